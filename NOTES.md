@@ -1,0 +1,12 @@
+# Notes
+
+## Open questions about the spec
+- **Does "no returned solution contains another" compare a cycle with a solution for a wanted result?** It can't. For `x - y = 1` the one basic solution is (1, 0), and the cycle (1, 1) contains it, yet both are needed to build (2, 1). So they come in two lists, and the rule holds within each. No solution for a wanted result contains a cycle either.
+- **When would candidates remain?** SPEC.md gives no limit, so there is none unless the caller sets one.
+
+## Rules that must always hold
+1. Every solution that I get balances exactly, and has no negative count.
+2. Every solution that I get is indivisible: it contains no other, and isn't listed twice.
+3. A list is called complete only when no candidates remain, and then every solution can be built from it.
+4. The pieces of a breakdown come from the list, and add up exactly to what I gave.
+5. A number that's too large gets me an error, and never a wrong answer.
