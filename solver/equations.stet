@@ -1,0 +1,22 @@
+// The balance equations, of which there is one for each item.
+import ./vectors { checked_dot, dot }
+
+// How much of one item each step makes, and how much of it should be left in the end.
+pub data Equation { amounts: List<Int>, wanted: Int }
+
+// How much more of the item these counts make than is wanted.
+pub spec fn Equation.surplus(self, counts: [Int]) -> Int { dot(@amounts, counts) - @wanted }
+
+pub spec fn all_hold(equations: [Equation], counts: [Int]) -> Bool {
+  every equation in equations { equation.surplus(counts) == 0 }
+}
+
+pub fn check_all(equations: [Equation], counts: [Int]) -> Bool {
+  claim if succeeds { result == all_hold(equations, counts) }
+
+  for equation in equations {
+    if checked_dot(equation.amounts, counts) != equation.wanted { return false }
+  }
+
+  true
+}
