@@ -6,6 +6,7 @@
 pub module
 
 import ./solver/equations { Equation, all_hold, check_all }
+import ./solver/search
 import ./solver/vectors { dot }
 
 pub type TooLarge = vectors.TooLarge
@@ -58,6 +59,23 @@ pub fn System.balances(self, counts: [Int]) -> Bool fails TooLarge {
   counts.size == @steps.size
     and counts.all(count => count >= 0)
     and check_all(@equations(@wanted), counts)
+}
+
+// The indivisible solutions of a system.
+pub type Basis {
+  // The combinations that cancel out, smallest first.
+  pub readonly cycles: List<List<Int>>,
+}
+
+pub fn System.solve(self) -> Basis fails TooLarge {
+  nothing = List.filled(@wanted.size, 0)
+  Basis { cycles: smallest_first(search.find_solutions(@equations(nothing), @steps.size)) }
+}
+
+// Sorts by the total number of steps, and then by the counts.
+fn smallest_first(take solutions: List<List<Int>>) -> List<List<Int>> {
+  solutions.sort_by(counts => (counts.sum(), counts[..]))
+  solutions
 }
 
 fn System.equations(self, net: [Int]) -> List<Equation> {

@@ -28,3 +28,39 @@ test "a net amount doesn't wrap around to zero" {
   most = Int.max_value()
   expect System([[least], [least], [least]]).balances([most, most, most]) fails TooLarge {}
 }
+
+test "a reaction is balanced with the smallest whole numbers" {
+  expect System(water).solve().cycles == [[2, 1, 2]]
+
+  // C8H18 + O2 -> CO2 + H2O, where the items are C, H and O.
+  octane = System([[8, 18, 0], [0, 0, 2], [-1, 0, -2], [0, -2, -1]])
+  expect octane.solve().cycles == [[2, 25, 16, 18]]
+}
+
+test "the example in Contejean and Devie's paper" {
+  expect System([[-1, -1], [1, 3], [2, -2], [-3, -1]]).solve().cycles
+    == [[0, 1, 1, 1], [4, 2, 1, 0]]
+}
+
+test "a solution that's the average of two others is still indivisible" {
+  expect System([[1], [1], [-2]]).solve().cycles == [[0, 2, 1], [1, 1, 1], [2, 0, 1]]
+}
+
+test "steps that can't cancel out have no solution" {
+  expect System([[1, -1], [-1, 2]]).solve().cycles.is_empty()
+  expect System([]).solve().cycles.is_empty()
+}
+
+test "a step that does nothing is a solution by itself" {
+  expect System([[1], [0], [-1]]).solve().cycles == [[0, 1, 0], [1, 0, 1]]
+  expect System([[], []]).solve().cycles == [[0, 1], [1, 0]]
+}
+
+test "amounts whose squares need more than 64 bits are solved exactly" {
+  expect System([[3 << 60], [-2 << 60]]).solve().cycles == [[2, 3]]
+}
+
+test "amounts whose squares add up to more than 128 bits are refused" {
+  most = Int.max_value()
+  expect System([[most, most, most], [-most, -most, -most]]).solve() fails TooLarge {}
+}

@@ -20,8 +20,30 @@ pub fn checked_dot(a: [Int], b: [Int]) -> i128 fails TooLarge {
   for at in 0..a.size {
     invariant total == range_list(0, at).sum(i => (a.get(i) else 0) * (b.get(i) else 0))
 
-    total = total.checked_add(i128(a[at]) * b[at]) else fail TooLarge {}
+    total = checked_sum(total, i128(a[at]) * b[at])
   }
 
   total
+}
+
+pub fn checked_sum(a: i128, b: i128) -> i128 fails TooLarge {
+  claim if succeeds { result == a + b }
+
+  a.checked_add(b) else fail TooLarge {}
+}
+
+// Whether whole runs every step at least as often as part does.
+pub spec fn contains(whole: [Int], part: [Int]) -> Bool {
+  whole.size == part.size and every step in 0..part.size { part[step] <= whole[step] }
+}
+
+pub fn check_contains(whole: [Int], part: [Int]) -> Bool {
+  require whole.size == part.size
+  claim result == contains(whole, part)
+
+  for step in 0..part.size {
+    if part[step] > whole[step] { return false }
+  }
+
+  true
 }

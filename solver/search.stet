@@ -1,0 +1,49 @@
+// The search of Contejean and Devie (1994), in its depth-first form. It holds at most one candidate
+// for each step, so only the solutions take more memory as it goes on.
+import ./candidate { Candidate, Overlaps }
+import ./equations { Equation }
+import ./vectors { check_contains }
+
+type Search { overlaps: Overlaps, found: List<List<Int>> }
+
+// Returns the indivisible solutions of equations that want nothing left over.
+pub fn find_solutions(equations: [Equation], step_count: Size) -> List<List<Int>> {
+  var search = Search { overlaps: Overlaps(equations, step_count), found: [] }
+  search.start_from_each_step(Candidate.empty(equations, step_count))
+  take search.found
+}
+
+// The empty combination has no imbalance to reduce, so every step is tried as the first.
+fn Search.start_from_each_step(edit self, take empty: Candidate) {
+  empty.is_frozen.fill(true)
+  for step in reverse 0..empty.counts.size {
+    empty.is_frozen[step] = false
+    var candidate = copy empty
+    if @grow(edit candidate, step) { @explore(candidate) }
+  }
+}
+
+// Finds the solutions that a candidate can grow into. Each call freezes one more step than its
+// caller, so the depth is at most the number of steps.
+fn Search.explore(edit self, take candidate: Candidate) {
+  while candidate.helpful_step(0) is some(step) {
+    // The combinations with no more of this step have to come first. Then every solution is found
+    // before the combinations that contain it, and none ever has to be taken back.
+    if candidate.helpful_step(step + 1) is not none {
+      var without_step = copy candidate
+      without_step.is_frozen[step] = true
+      @explore(without_step)
+    }
+
+    if not @grow(edit candidate, step) { return }
+  }
+}
+
+// Adds a step, and returns whether the combination is still a candidate.
+fn Search.grow(edit self, edit candidate: Candidate, step: Size) -> Bool {
+  candidate.add(step, @overlaps)
+  if @found.any(solution => check_contains(candidate.counts, solution)) { return false }
+  if candidate.imbalance != 0 { return true }
+  @found.push(candidate.counts)
+  false
+}

@@ -1,0 +1,69 @@
+// Compares the package with a model that tries every combination up to a size.
+import balance { System }
+
+const max_size = 9
+
+type Amount = Int where -3 <= it <= 3
+type Steps = List<[Amount; 2]> where it.size <= 5
+
+fn lists(steps: Steps) -> List<List<Int>> { steps.map(step => [Int(step[0]), Int(step[1])]) }
+
+// Every list of this many counts that add up to exactly size, in order.
+fn combinations(step_count: Int, size: Int) -> List<List<Int>> {
+  var all = List<List<Int>>()
+  if step_count == 0 {
+    if size == 0 { all.push([]) }
+    return all
+  }
+
+  for first in 0..=size {
+    for rest in combinations(step_count - 1, size - first) { all.push([first] + rest) }
+  }
+
+  all
+}
+
+fn leaves(steps: [List<Int>], counts: [Int], wanted: [Int]) -> Bool {
+  var net = List.filled(wanted.size, 0)
+  for step, count in counts {
+    for item, amount in steps[step] { net[item] += count * amount }
+  }
+
+  net == wanted
+}
+
+fn is_part_of(part: [Int], whole: [Int]) -> Bool {
+  for step, count in part {
+    if count > whole[step] { return false }
+  }
+
+  true
+}
+
+// The indivisible solutions of up to max_size steps, smallest first.
+fn model(steps: [List<Int>], wanted: [Int]) -> List<List<Int>> {
+  var found = List<List<Int>>()
+  for size in 1..=max_size {
+    for counts in combinations(steps.size, size) {
+      if leaves(steps, counts, wanted) and not found.any(part => is_part_of(part, counts)) {
+        found.push(counts)
+      }
+    }
+  }
+
+  found
+}
+
+// The model can't reach the larger solutions, so those are held to the rules instead.
+fn expect_agreement(steps: [List<Int>], wanted: [Int], solutions: [List<Int>]) {
+  expect solutions.filter(counts => counts.sum() <= max_size) == model(steps, wanted)
+  for counts in solutions {
+    expect leaves(steps, counts, wanted) and counts.all(count => count >= 0)
+    expect solutions.count(part => is_part_of(part, counts)) == 1
+  }
+}
+
+test "the cycles are those that the model finds" (drawn: Steps) {
+  steps = lists(drawn)
+  expect_agreement(steps, [0, 0], System(steps).solve().cycles)
+}
