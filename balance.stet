@@ -61,15 +61,22 @@ pub fn System.balances(self, counts: [Int]) -> Bool fails TooLarge {
     and check_all(@equations(@wanted), counts)
 }
 
-// The indivisible solutions of a system.
+// The indivisible solutions of a system. Both lists have the smallest first.
 pub type Basis {
-  // The combinations that cancel out, smallest first.
+  // The combinations that leave what's wanted. The one that runs no step is never listed.
+  pub readonly solutions: List<List<Int>>,
+  // The combinations that cancel out, which can be added to any solution. If nothing is wanted,
+  // they're the same as the solutions.
   pub readonly cycles: List<List<Int>>,
 }
 
 pub fn System.solve(self) -> Basis fails TooLarge {
   nothing = List.filled(@wanted.size, 0)
-  Basis { cycles: smallest_first(search.find_solutions(@equations(nothing), @steps.size)) }
+  cycles = smallest_first(search.find_solutions(@equations(nothing), @steps.size, []))
+  if @wanted == nothing { return Basis { solutions: cycles, cycles } }
+
+  solutions = smallest_first(search.find_solutions(@equations(@wanted), @steps.size, cycles))
+  Basis { solutions, cycles }
 }
 
 // Sorts by the total number of steps, and then by the counts.

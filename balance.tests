@@ -64,3 +64,26 @@ test "amounts whose squares add up to more than 128 bits are refused" {
   most = Int.max_value()
   expect System([[most, most, most], [-most, -most, -most]]).solve() fails TooLarge {}
 }
+
+test "every way to make a wanted amount is found" {
+  basis = System([[3], [5], [7]], wanted: [15]).solve()
+  expect basis.solutions == [[0, 3, 0], [1, 1, 1], [5, 0, 0]]
+  expect basis.cycles.is_empty()
+}
+
+test "a solution for a wanted result leaves out any cycle, though a cycle may contain it" {
+  basis = System([[1], [-1]], wanted: [1]).solve()
+  expect basis.solutions == [[1, 0]] and basis.cycles == [[1, 1]]
+}
+
+test "a wanted result that's out of reach has no solution" {
+  expect System([[2], [-2]], wanted: [1]).solve().solutions.is_empty()
+  expect System([[1]], wanted: [-1]).solve().solutions.is_empty()
+  expect System([[1, 0], [-1, 0]], wanted: [0, 1]).solve().solutions.is_empty()
+  expect System([], wanted: [1]).solve().solutions.is_empty()
+}
+
+test "wanting none of each item is the same as wanting nothing" {
+  expect System(water, wanted: [0, 0]).solve().solutions == [[2, 1, 2]]
+  expect System(water).solve().solutions == [[2, 1, 2]]
+}

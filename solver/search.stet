@@ -4,16 +4,26 @@ import ./candidate { Candidate, Overlaps }
 import ./equations { Equation }
 import ./vectors { check_contains }
 
-type Search { overlaps: Overlaps, found: List<List<Int>> }
+// A candidate that contains one of the known combinations is dropped.
+type Search { overlaps: Overlaps, known: List<List<Int>> }
 
-// Returns the indivisible solutions of equations that want nothing left over.
-pub fn find_solutions(equations: [Equation], step_count: Size) -> List<List<Int>> {
-  var search = Search { overlaps: Overlaps(equations, step_count), found: [] }
-  search.start_from_each_step(Candidate.empty(equations, step_count))
-  take search.found
+// Returns the indivisible solutions, other than the one that runs no step.
+//
+// If the equations want something left over, cycles has to be the indivisible combinations that
+// leave nothing. The search could otherwise go round one of them forever.
+pub fn find_solutions(
+  equations: [Equation],
+  step_count: Size,
+  cycles: [List<Int>],
+) -> List<List<Int>> {
+  var search = Search { overlaps: Overlaps(equations, step_count), known: copy cycles }
+  empty = Candidate.empty(equations, step_count)
+  if empty.imbalance == 0 { search.start_from_each_step(empty) } else { search.explore(empty) }
+  search.known.split_off(cycles.size)
 }
 
-// The empty combination has no imbalance to reduce, so every step is tried as the first.
+// When nothing is wanted there's no imbalance to reduce at first, so every step is tried as the
+// first.
 fn Search.start_from_each_step(edit self, take empty: Candidate) {
   empty.is_frozen.fill(true)
   for step in reverse 0..empty.counts.size {
@@ -42,8 +52,8 @@ fn Search.explore(edit self, take candidate: Candidate) {
 // Adds a step, and returns whether the combination is still a candidate.
 fn Search.grow(edit self, edit candidate: Candidate, step: Size) -> Bool {
   candidate.add(step, @overlaps)
-  if @found.any(solution => check_contains(candidate.counts, solution)) { return false }
+  if @known.any(solution => check_contains(candidate.counts, solution)) { return false }
   if candidate.imbalance != 0 { return true }
-  @found.push(candidate.counts)
+  @known.push(candidate.counts)
   false
 }

@@ -4,6 +4,7 @@ import balance { System }
 const max_size = 9
 
 type Amount = Int where -3 <= it <= 3
+type Wanted = Int where -6 <= it <= 6
 type Steps = List<[Amount; 2]> where it.size <= 5
 
 fn lists(steps: Steps) -> List<List<Int>> { steps.map(step => [Int(step[0]), Int(step[1])]) }
@@ -63,7 +64,13 @@ fn expect_agreement(steps: [List<Int>], wanted: [Int], solutions: [List<Int>]) {
   }
 }
 
-test "the cycles are those that the model finds" (drawn: Steps) {
+test "the solutions and cycles are those that the model finds" (
+  drawn: Steps,
+  a: Wanted,
+  b: Wanted,
+) {
   steps = lists(drawn)
-  expect_agreement(steps, [0, 0], System(steps).solve().cycles)
+  basis = System(steps, wanted: [a, b]).solve()
+  expect_agreement(steps, [0, 0], basis.cycles)
+  expect_agreement(steps, [a, b], basis.solutions)
 }
