@@ -6,9 +6,12 @@
 pub module
 
 import ./solver/equations { Equation, all_hold, check_all }
+import ./solver/progress as search_progress { Progress }
 import ./solver/search
 import ./solver/vectors { dot }
 
+pub type Limits = search_progress.Limits
+pub type Status = search_progress.Status
 pub type TooLarge = vectors.TooLarge
 
 // A step, or the wanted result, lists a different number of items than the first step does.
@@ -68,15 +71,24 @@ pub type Basis {
   // The combinations that cancel out, which can be added to any solution. If nothing is wanted,
   // they're the same as the solutions.
   pub readonly cycles: List<List<Int>>,
+  pub readonly status: Status,
 }
 
-pub fn System.solve(self) -> Basis fails TooLarge {
-  nothing = List.filled(@wanted.size, 0)
-  cycles = smallest_first(search.find_solutions(@equations(nothing), @steps.size, []))
-  if @wanted == nothing { return Basis { solutions: cycles, cycles } }
+// Searches until no candidates remain, which can take a very long time for a large table.
+pub fn System.solve(self) -> Basis fails TooLarge { @solve_partial(Limits {}) }
 
-  solutions = smallest_first(search.find_solutions(@equations(@wanted), @steps.size, cycles))
-  Basis { solutions, cycles }
+// Searches until no candidates remain within the limits. All that it returns is indivisible, but
+// some solutions may be missing unless the status is :complete.
+pub fn System.solve_partial(self, limits: Limits) -> Basis fails TooLarge {
+  var progress = Progress { limits }
+  nothing = List.filled(@wanted.size, 0)
+  cycles = @find(nothing, [], edit progress)
+  solutions = if @wanted == nothing { copy cycles } else { @find(@wanted, cycles, edit progress) }
+  Basis { solutions, cycles, status: progress.status }
+}
+
+fn System.find(self, net: [Int], cycles: [List<Int>], edit progress: Progress) -> List<List<Int>> {
+  smallest_first(search.find_solutions(@equations(net), @steps.size, cycles, edit progress))
 }
 
 // Sorts by the total number of steps, and then by the counts.

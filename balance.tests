@@ -87,3 +87,28 @@ test "wanting none of each item is the same as wanting nothing" {
   expect System(water, wanted: [0, 0]).solve().solutions == [[2, 1, 2]]
   expect System(water).solve().solutions == [[2, 1, 2]]
 }
+
+test "a limit on size leaves out just the larger solutions" {
+  basis = System([[1], [-1], [-5]]).solve_partial(Limits { max_size: 5 })
+  expect basis.solutions == [[1, 1, 0]] and basis.status == :reached_max_size
+}
+
+test "a limit on candidates stops a search that would take years" {
+  basis = System([[1], [-1 << 60]]).solve_partial(Limits { max_candidates: 1000 })
+  expect basis.solutions.is_empty() and basis.status == :reached_max_candidates
+}
+
+test "a search that needs exactly its limits is complete" {
+  system = System([[1]], wanted: [3])
+
+  // One candidate shows that there's no cycle, and three more reach the solution.
+  expect system.solve_partial(Limits { max_size: 3, max_candidates: 4 }).status == :complete
+  expect system.solve_partial(Limits { max_size: 2 }).status == :reached_max_size
+  expect system.solve_partial(Limits { max_candidates: 3 }).status == :reached_max_candidates
+}
+
+test "a list that has every solution isn't complete while a candidate remains" {
+  system = System([[1], [1]])
+  basis = system.solve_partial(Limits { max_candidates: 1 })
+  expect basis.solutions == system.solve().solutions and basis.status == :reached_max_candidates
+}

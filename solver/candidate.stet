@@ -8,6 +8,7 @@ import ./vectors { checked_dot, checked_sum }
 
 pub data Candidate {
   counts: List<Int>,
+  size: Int,  // The sum of the counts.
   // A frozen step can't be added again, since another candidate covers what that would lead to.
   is_frozen: List<Bool>,
   slopes: List<i128>,
@@ -34,7 +35,7 @@ pub fn Candidate.empty(equations: [Equation], step_count: Size) -> Candidate {
   }
 
   counts = List.filled(step_count, 0)
-  Candidate { counts, is_frozen: List.filled(step_count, false), slopes, imbalance }
+  Candidate { counts, size: 0, is_frozen: List.filled(step_count, false), slopes, imbalance }
 }
 
 // Returns the first step, from this one on, that isn't frozen and works against the imbalance.
@@ -55,4 +56,5 @@ pub fn Candidate.add(edit self, step: Size, overlaps: Overlaps) {
   // This is (r + a)² - r² = r·a + (r + a)·a, where r is the surpluses and a is the step.
   @imbalance = checked_sum(@imbalance, checked_sum(slope_before, @slopes[step]))
   @counts[step] += 1
+  @size += 1
 }

@@ -2,10 +2,11 @@
 // for each step, so only the solutions take more memory as it goes on.
 import ./candidate { Candidate, Overlaps }
 import ./equations { Equation }
+import ./progress { Progress }
 import ./vectors { check_contains }
 
 // A candidate that contains one of the known combinations is dropped.
-type Search { overlaps: Overlaps, known: List<List<Int>> }
+type Search { overlaps: Overlaps, known: List<List<Int>>, progress: Progress }
 
 // Returns the indivisible solutions, other than the one that runs no step.
 //
@@ -15,10 +16,12 @@ pub fn find_solutions(
   equations: [Equation],
   step_count: Size,
   cycles: [List<Int>],
+  edit progress: Progress,
 ) -> List<List<Int>> {
-  var search = Search { overlaps: Overlaps(equations, step_count), known: copy cycles }
+  var search = Search { overlaps: Overlaps(equations, step_count), known: copy cycles, progress }
   empty = Candidate.empty(equations, step_count)
   if empty.imbalance == 0 { search.start_from_each_step(empty) } else { search.explore(empty) }
+  progress = search.progress
   search.known.split_off(cycles.size)
 }
 
@@ -51,6 +54,7 @@ fn Search.explore(edit self, take candidate: Candidate) {
 
 // Adds a step, and returns whether the combination is still a candidate.
 fn Search.grow(edit self, edit candidate: Candidate, step: Size) -> Bool {
+  if not @progress.admit(candidate.size + 1) { return false }
   candidate.add(step, @overlaps)
   if @known.any(solution => check_contains(candidate.counts, solution)) { return false }
   if candidate.imbalance != 0 { return true }

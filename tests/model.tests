@@ -1,5 +1,5 @@
 // Compares the package with a model that tries every combination up to a size.
-import balance { System }
+import balance { Limits, System }
 
 const max_size = 9
 
@@ -71,6 +71,34 @@ test "the solutions and cycles are those that the model finds" (
 ) {
   steps = lists(drawn)
   basis = System(steps, wanted: [a, b]).solve()
+  expect basis.status == :complete
   expect_agreement(steps, [0, 0], basis.cycles)
   expect_agreement(steps, [a, b], basis.solutions)
+}
+
+type SmallLimit = Int where 0 <= it <= 30
+
+test "a limit only leaves solutions out, and the status says so" (
+  drawn: Steps,
+  a: Wanted,
+  b: Wanted,
+  size: SmallLimit?,
+  candidates: SmallLimit?,
+) {
+  system = System(lists(drawn), wanted: [a, b])
+  full = system.solve()
+  part = system.solve_partial(Limits {
+    max_size: size.map(n => Size(n)),
+    max_candidates: candidates.map(n => Size(n)),
+  })
+
+  for (all, listed) in [(full.solutions, part.solutions), (full.cycles, part.cycles)] {
+    small = all.filter(counts => counts.sum() <= (size else Int.max_value()))
+    match part.status {
+      :complete => expect listed == all
+      :reached_max_size => expect size is not none and listed == small
+      :reached_max_candidates =>
+        expect candidates is not none and listed.all(counts => small.has(counts))
+    }
+  }
 }
