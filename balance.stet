@@ -8,7 +8,7 @@ pub module
 import ./solver/equations { Equation, all_hold, check_all }
 import ./solver/progress as search_progress { Progress }
 import ./solver/search
-import ./solver/vectors { dot }
+import ./solver/vectors { dot, take_out_all }
 
 pub type Limits = search_progress.Limits
 pub type Status = search_progress.Status
@@ -66,6 +66,7 @@ pub fn System.balances(self, counts: [Int]) -> Bool fails TooLarge {
 
 // The indivisible solutions of a system. Both lists have the smallest first.
 pub type Basis {
+  pub readonly system: System,
   // The combinations that leave what's wanted. The one that runs no step is never listed.
   pub readonly solutions: List<List<Int>>,
   // The combinations that cancel out, which can be added to any solution. If nothing is wanted,
@@ -84,7 +85,37 @@ pub fn System.solve_partial(self, limits: Limits) -> Basis fails TooLarge {
   nothing = List.filled(@wanted.size, 0)
   cycles = @find(nothing, [], edit progress)
   solutions = if @wanted == nothing { copy cycles } else { @find(@wanted, cycles, edit progress) }
-  Basis { solutions, cycles, status: progress.status }
+  Basis { system: self, solutions, cycles, status: progress.status }
+}
+
+// An indivisible combination, and how many times it's used.
+pub data Piece { counts: List<Int>, times: Int }
+
+pub type BreakdownError = not_a_solution | missing_piece
+
+BreakdownError is Shown {
+  fn text(self) -> Text {
+    match self {
+      :not_a_solution => "the counts have to be one for each step, not negative, and balanced"
+      :missing_piece => "the search stopped before it found a piece that the breakdown needs"
+    }
+  }
+}
+
+// Splits a solution into pieces that add up to it. If something is wanted, the first piece is one
+// of the solutions, used once, and the others are cycles. There may be other ways to split it.
+pub fn Basis.break_down(self, counts: [Int]) -> List<Piece> fails BreakdownError | TooLarge {
+  if not @system.balances(counts) { fail BreakdownError.not_a_solution }
+
+  var rest = copy counts, pieces = List<Piece>()
+  for cycle in @cycles {
+    times = take_out_all(edit rest, cycle)
+    if times > 0 { pieces.push(Piece { counts: cycle, times }) }
+  }
+
+  if rest.all(count => count == 0) { return pieces }
+  if not @solutions.has(rest) { fail BreakdownError.missing_piece }
+  [Piece { counts: rest, times: 1 }] + pieces
 }
 
 fn System.find(self, net: [Int], cycles: [List<Int>], edit progress: Progress) -> List<List<Int>> {

@@ -112,3 +112,36 @@ test "a list that has every solution isn't complete while a candidate remains" {
   basis = system.solve_partial(Limits { max_candidates: 1 })
   expect basis.solutions == system.solve().solutions and basis.status == :reached_max_candidates
 }
+
+test "a solution breaks into indivisible pieces" {
+  basis = System([[1], [1], [-2]]).solve()
+  expect basis.break_down([1, 7, 4])
+    == [Piece { counts: [0, 2, 1], times: 3 }, Piece { counts: [1, 1, 1], times: 1 }]
+  expect basis.break_down([0, 0, 0]).is_empty()
+}
+
+test "a wanted result breaks into one solution and some cycles" {
+  basis = System([[1], [-1]], wanted: [2]).solve()
+  expect basis.break_down([7, 5])
+    == [Piece { counts: [2, 0], times: 1 }, Piece { counts: [1, 1], times: 5 }]
+}
+
+test "the largest counts break down at once" {
+  most = Int.max_value()
+  expect System([[1], [-1]]).solve().break_down([most, most])
+    == [Piece { counts: [1, 1], times: most }]
+}
+
+test "only a solution can be broken down" {
+  counts = each<List<Int>>([1, 1, 1], [-2, -1, -2], [2, 1], [2, 1, 2, 0])
+  expect System(water).solve().break_down(counts) fails BreakdownError.not_a_solution
+  expect System(water, wanted: [0, 1])
+    .solve()
+    .break_down([0, 0, 0]) fails BreakdownError.not_a_solution
+}
+
+test "a partial list breaks down what it has the pieces for, and refuses the rest" {
+  basis = System([[1], [-1], [-5]]).solve_partial(Limits { max_size: 5 })
+  expect basis.break_down([9, 9, 0]) == [Piece { counts: [1, 1, 0], times: 9 }]
+  expect basis.break_down([6, 1, 1]) fails BreakdownError.missing_piece
+}

@@ -47,3 +47,19 @@ pub fn check_contains(whole: [Int], part: [Int]) -> Bool {
 
   true
 }
+
+// Takes part out of whole as many times as it fits, and returns how many that was.
+pub fn take_out_all(edit whole: List<Int>, part: [Int]) -> Int {
+  require whole.size == part.size
+
+  var fewest: Int? = none
+  for step, count in part {
+    if count > 0 {
+      fewest = min(whole[step] / count, fewest else Int.max_value())
+    }
+  }
+
+  times = fewest else panic("a part has to run some step")
+  for step, count in part { whole[step] -= times * count }
+  times
+}

@@ -102,3 +102,24 @@ test "a limit only leaves solutions out, and the status says so" (
     }
   }
 }
+
+type Count = Int where 0 <= it <= 3
+
+test "any counts break down, as a solution for what they leave" (drawn: Steps, runs: [Count; 5]) {
+  steps = lists(drawn)
+  counts = List.filled_by(steps.size, step => Int(runs[step]))
+  var wanted: List<Int> = [0, 0]
+  for step, count in counts {
+    for item in 0..2 { wanted[item] += count * steps[step][item] }
+  }
+
+  basis = System(steps, wanted).solve()
+  var total = List.filled(steps.size, 0)
+  for at, piece in basis.break_down(counts) {
+    listed = if at == 0 { basis.solutions[..] } else { basis.cycles[..] }
+    expect piece.times > 0 and listed.has(piece.counts)
+    for step, count in piece.counts { total[step] += piece.times * count }
+  }
+
+  expect total == counts
+}
