@@ -2,11 +2,11 @@
 // for each step, so only the solutions take more memory as it goes on.
 import ./candidate { Candidate, Overlaps }
 import ./equations { Equation }
+import ./known { Known }
 import ./progress { Progress }
-import ./vectors { check_contains }
 
 // A candidate that contains one of the known combinations is dropped.
-type Search { overlaps: Overlaps, known: List<List<Int>>, progress: Progress }
+type Search { overlaps: Overlaps, known: Known, progress: Progress }
 
 // Returns the indivisible solutions, other than the one that runs no step.
 //
@@ -18,11 +18,12 @@ pub fn find_solutions(
   cycles: [List<Int>],
   edit progress: Progress,
 ) -> List<List<Int>> {
-  var search = Search { overlaps: Overlaps(equations, step_count), known: copy cycles, progress }
+  var search = Search { overlaps: Overlaps(equations, step_count), known: Known(), progress }
+  for cycle in cycles { search.known.add(cycle) }
   empty = Candidate.empty(equations, step_count)
   if empty.imbalance == 0 { search.start_from_each_step(empty) } else { search.explore(empty) }
   progress = search.progress
-  search.known.split_off(cycles.size)
+  copy search.known.solutions[cycles.size..]
 }
 
 // When nothing is wanted there's no imbalance to reduce at first, so every step is tried as the
@@ -56,8 +57,8 @@ fn Search.explore(edit self, take candidate: Candidate) {
 fn Search.grow(edit self, edit candidate: Candidate, step: Size) -> Bool {
   if not @progress.admit(candidate.size + 1) { return false }
   candidate.add(step, @overlaps)
-  if @known.any(solution => check_contains(candidate.counts, solution)) { return false }
+  if @known.has_part_of(candidate.counts, step) { return false }
   if candidate.imbalance != 0 { return true }
-  @known.push(candidate.counts)
+  @known.add(candidate.counts)
   false
 }

@@ -1,0 +1,55 @@
+// Runs large tables through the built package, and compares the answers with published ones or with
+// counts that were worked out another way.
+import balance { System }
+
+data WrongAnswer {}
+
+fn check(name: Str, system: System, solution_count: Int) {
+  start = Clock.monotonic()
+  found = system.solve().solutions
+  Console.print("{name}: {found.size} solutions in {Clock.monotonic() - start}")
+  if found.size != solution_count { fail WrongAnswer {} }
+  for counts in found {
+    if not system.balances(counts) { fail WrongAnswer {} }
+  }
+}
+
+// A step for each cell. Each item is how much more some line adds up to than the top row does.
+fn magic_squares(side: Size) -> System {
+  System(List.filled_by(side * side, cell => {
+    (row, column) = (cell / side, cell % side)
+    lines = List.filled_by(side, line => row == line)
+      + List.filled_by(side, line => column == line)
+      + [row == column, row + column == side - 1]
+    lines.map(is_on_line => Int(is_on_line) - Int(row == 0))
+  }))
+}
+
+fn count_ways_to_pay(amount: Size, coins: [Size]) -> Int {
+  var ways = List.filled(amount + 1, 0)
+  ways[0] = 1
+  for coin in coins {
+    for total in coin..=amount { ways[total] += ways[total - coin] }
+  }
+
+  ways[amount]
+}
+
+// Each trader swaps one good for the next, and the last gets the first good back.
+fn barter_ring(traders: Size) -> System {
+  System(List.filled_by(traders, trader => {
+    List.filled_by(traders, good => Int(good == (trader + 1) % traders) - Int(good == trader))
+  }))
+}
+
+fn main() {
+  // Ahmed, De Loera and Hemmecke, "Polyhedral cones of magic cubes and squares", has this count.
+  check("magic squares of side 4", magic_squares(4), 20)
+
+  change = System([[1], [5], [10], [25]], wanted: [500])
+  check("change for 500 cents", change, count_ways_to_pay(500, [1, 5, 10, 25]))
+
+  check("a ring of 300 traders", barter_ring(300), 1)
+  check("one buyer and 1,000 sellers", System([[-1]] + List.filled(1000, [1])), 1000)
+  check("a solution of 20 million steps", System([[10_000_001], [-10_000_000]]), 1)
+}
