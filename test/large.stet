@@ -42,9 +42,21 @@ fn barter_ring(traders: Size) -> System {
   }))
 }
 
+// The ways for two sums of numbers up to the largest to be equal, such as 1 + 1 + 3 = 5.
+fn equal_sums(largest: Size) -> System {
+  System(List.filled_by(2 * largest, step => {
+    number = step / 2 + 1
+    if step % 2 == 0 { [number] } else { [-number] }
+  }))
+}
+
 fn main() {
   // Ahmed, De Loera and Hemmecke, "Polyhedral cones of magic cubes and squares", has this count.
   check("magic squares of side 4", magic_squares(4), 20)
+
+  // Sturmfels, "Gröbner Bases and Convex Polytopes", counts 18,900 primitive partition identities.
+  // Each can be written either way round, and each number also equals itself.
+  check("equal sums of numbers up to 13", equal_sums(13), 2 * 18_900 + 13)
 
   change = System([[1], [5], [10], [25]], wanted: [500])
   check("change for 500 cents", change, count_ways_to_pay(500, [1, 5, 10, 25]))
