@@ -7,7 +7,6 @@ pub module
 
 import ./solver/equations { Equation, all_hold, check_all }
 import ./solver/progress as search_progress { Progress }
-import ./solver/search
 import ./solver/vectors { dot, take_out_all }
 
 pub type Limits = search_progress.Limits
@@ -119,7 +118,7 @@ pub fn Basis.break_down(self, counts: [Int]) -> List<Piece> fails BreakdownError
 }
 
 fn System.find(self, net: [Int], cycles: [List<Int>], edit progress: Progress) -> List<List<Int>> {
-  smallest_first(search.find_solutions(@equations(net), @steps.size, cycles, edit progress))
+  smallest_first(progress.find(@equations(net), @steps.size, cycles))
 }
 
 // Sorts by the total number of steps, and then by the counts.

@@ -39,9 +39,10 @@ pub fn Candidate.empty(equations: [Equation], step_count: Size) -> Candidate {
 }
 
 // Returns the first step, from this one on, that isn't frozen and works against the imbalance.
+// When nothing is wanted there's no imbalance at first, so then any step will do.
 pub fn Candidate.helpful_step(self, from: Size) -> Size? {
   for step in from..@slopes.size {
-    if @slopes[step] < 0 and not @is_frozen[step] { return step }
+    if (@slopes[step] < 0 or @imbalance == 0) and not @is_frozen[step] { return step }
   }
 
   none

@@ -1,4 +1,6 @@
-// The limits on a search, and whether it has run into them.
+// Runs a search within the caller's limits.
+import ./equations { Equation }
+import ./search { Search }
 
 // When to give up. A limit that's left out doesn't apply.
 pub data Limits {
@@ -19,19 +21,24 @@ pub type Status =
 // How far the searches for one system have got. They share their limits.
 pub data Progress { limits: Limits, tried: Int = 0, status: Status = :complete }
 
-// Counts a candidate of this size, or records which limit rules it out and returns false.
-pub fn Progress.admit(edit self, size: Int) -> Bool {
-  if @status == :reached_max_candidates { return false }
-  if @limits.max_size is some(most) and size > most {
-    @status = :reached_max_size
-    return false
+// Returns the indivisible solutions that can be found within the limits.
+pub fn Progress.find(
+  edit self,
+  equations: [Equation],
+  step_count: Size,
+  cycles: [List<Int>],
+) -> List<List<Int>> {
+  var search = Search(equations, step_count, cycles, @limits.max_size)
+  while not search.is_finished() {
+    if @limits.max_candidates is some(most) and @tried >= most {
+      @status = :reached_max_candidates
+      return copy search.solutions()
+    }
+
+    @tried += 1
+    search.advance()
   }
 
-  if @limits.max_candidates is some(most) and @tried >= most {
-    @status = :reached_max_candidates
-    return false
-  }
-
-  @tried += 1
-  true
+  if search.was_cut and @status == :complete { @status = :reached_max_size }
+  copy search.solutions()
 }

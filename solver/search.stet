@@ -3,62 +3,79 @@
 import ./candidate { Candidate, Overlaps }
 import ./equations { Equation }
 import ./known { Known }
-import ./progress { Progress }
 
-// A candidate that contains one of the known combinations is dropped.
-type Search { overlaps: Overlaps, known: Known, progress: Progress }
+// A candidate that's waiting to have a step added.
+type Branch { candidate: Candidate, step: Size }
 
-// Returns the indivisible solutions, other than the one that runs no step.
+pub type Search {
+  overlaps: Overlaps,
+  // The cycles that the search was given, and then the solutions that it has found.
+  known: Known,
+  cycle_count: Size,
+  branches: List<Branch>,
+  max_size: Size?,
+  // Whether a candidate was dropped only because it would have grown past max_size.
+  pub readonly was_cut: Bool,
+}
+
+// Starts a search for the indivisible solutions, other than the one that runs no step.
 //
 // If the equations want something left over, cycles has to be the indivisible combinations that
 // leave nothing. The search could otherwise go round one of them forever.
-pub fn find_solutions(
+pub fn Search.new(
   equations: [Equation],
   step_count: Size,
   cycles: [List<Int>],
-  edit progress: Progress,
-) -> List<List<Int>> {
-  var search = Search { overlaps: Overlaps(equations, step_count), known: Known(), progress }
-  for cycle in cycles { search.known.add(cycle) }
-  empty = Candidate.empty(equations, step_count)
-  if empty.imbalance == 0 { search.start_from_each_step(empty) } else { search.explore(empty) }
-  progress = search.progress
-  copy search.known.solutions[cycles.size..]
+  max_size: Size?,
+) -> Search {
+  var known = Known()
+  for cycle in cycles { known.add(cycle) }
+
+  overlaps = Overlaps(equations, step_count)
+  var search = Search {
+    overlaps,
+    known,
+    cycle_count: cycles.size,
+    branches: [],
+    max_size,
+    was_cut: false,
+  }
+
+  search.branch_from(Candidate.empty(equations, step_count))
+  search
 }
 
-// When nothing is wanted there's no imbalance to reduce at first, so every step is tried as the
-// first.
-fn Search.start_from_each_step(edit self, take empty: Candidate) {
-  empty.is_frozen.fill(true)
-  for step in reverse 0..empty.counts.size {
-    empty.is_frozen[step] = false
-    var candidate = copy empty
-    if @grow(edit candidate, step) { @explore(candidate) }
+pub fn Search.is_finished(self) -> Bool { @branches.is_empty() }
+
+pub fn Search.solutions(self) -> [List<Int>] { @known.solutions[@cycle_count..] }
+
+// Tries the next candidate.
+pub fn Search.advance(edit self) {
+  var branch = @branches.pop() else return
+  branch.candidate.add(branch.step, @overlaps)
+  if @known.has_part_of(branch.candidate.counts, branch.step) { return }
+  if branch.candidate.imbalance == 0 {
+    @known.add(take branch.candidate.counts)
+  } else {
+    @branch_from(take branch.candidate)
   }
 }
 
-// Finds the solutions that a candidate can grow into. Each call freezes one more step than its
-// caller, so the depth is at most the number of steps.
-fn Search.explore(edit self, take candidate: Candidate) {
-  while candidate.helpful_step(0) is some(step) {
-    // The combinations with no more of this step have to come first. Then every solution is found
-    // before the combinations that contain it, and none ever has to be taken back.
-    if candidate.helpful_step(step + 1) is not none {
-      var without_step = copy candidate
-      without_step.is_frozen[step] = true
-      @explore(without_step)
-    }
-
-    if not @grow(edit candidate, step) { return }
+// Adds a branch for each helpful step. Each step is frozen in the branches above its own, so no
+// combination is tried twice. Those branches are tried first, so every solution is found before the
+// combinations that contain it, and none ever has to be taken back.
+fn Search.branch_from(edit self, take candidate: Candidate) {
+  var step = candidate.helpful_step(0) else return
+  if @max_size is some(most) and candidate.size >= most {
+    @was_cut = true
+    return
   }
-}
 
-// Adds a step, and returns whether the combination is still a candidate.
-fn Search.grow(edit self, edit candidate: Candidate, step: Size) -> Bool {
-  if not @progress.admit(candidate.size + 1) { return false }
-  candidate.add(step, @overlaps)
-  if @known.has_part_of(candidate.counts, step) { return false }
-  if candidate.imbalance != 0 { return true }
-  @known.add(candidate.counts)
-  false
+  while candidate.helpful_step(step + 1) is some(next) {
+    @branches.push(Branch { candidate, step })
+    candidate.is_frozen[step] = true
+    step = next
+  }
+
+  @branches.push(Branch { candidate, step })
 }
