@@ -145,3 +145,43 @@ test "a partial list breaks down what it has the pieces for, and refuses the res
   expect basis.break_down([9, 9, 0]) == [Piece { counts: [1, 1, 0], times: 9 }]
   expect basis.break_down([6, 1, 1]) fails BreakdownError.missing_piece
 }
+
+test "equations that are nearly alike don't slow the search" {
+  // C6H12O6 + KMnO4 + H2SO4 -> CO2 + K2SO4 + MnSO4 + H2O, where the items are C, H, O, K, Mn and S.
+  // Steering by these equations as they stand takes over 10 million candidates.
+  glucose = System([
+    [6, 12, 6, 0, 0, 0],
+    [0, 0, 4, 1, 1, 0],
+    [0, 2, 4, 0, 0, 1],
+    [-1, 0, -2, 0, 0, 0],
+    [0, 0, -4, -2, 0, -1],
+    [0, 0, -4, 0, -1, -1],
+    [0, -2, -1, 0, 0, 0],
+  ])
+
+  basis = glucose.solve_partial(Limits { max_candidates: 20_000 })
+  expect basis.status == :complete and basis.solutions == [[5, 24, 36, 30, 12, 24, 66]]
+}
+
+test "an item that's counted in much smaller units doesn't slow the search" {
+  unit = each(1, 1000, 1_000_000_000)
+  system = System([[20 * unit, 1], [-30 * unit, 2], [5 * unit, -3], [-14 * unit, 1], [unit, -1]])
+  expect system.solve_partial(Limits { max_candidates: 20_000 }).status == :complete
+}
+
+test "equations that floats can't tell apart both have to hold" {
+  large = each(1 << 20, 1 << 31, 1 << 40, 1 << 60)
+  basis = System([[large, large], [-large, -large], [-large, 1 - large]])
+    .solve_partial(Limits { max_size: 12 })
+  expect basis.solutions == [[1, 1, 0]]
+}
+
+test "a long barter ring takes only a few candidates for each pair of traders" {
+  traders = 40
+  ring = System(List.filled_by(traders, trader => {
+    List.filled_by(traders, good => Int(good == (trader + 1) % traders) - Int(good == trader))
+  }))
+
+  basis = ring.solve_partial(Limits { max_candidates: 4 * traders * traders })
+  expect basis.status == :complete and basis.solutions == [List.filled(traders, 1)]
+}

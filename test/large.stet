@@ -50,6 +50,21 @@ fn equal_sums(largest: Size) -> System {
   }))
 }
 
+// K4Fe(CN)6 + KMnO4 + H2SO4 -> KHSO4 + Fe2(SO4)3 + MnSO4 + HNO3 + CO2 + H2O, which takes 1,028
+// molecules.
+const ferrocyanide: List<List<Int>> = [
+  // K, Fe, C, N, Mn, O, H, S
+  [4, 1, 6, 6, 0, 0, 0, 0],
+  [1, 0, 0, 0, 1, 4, 0, 0],
+  [0, 0, 0, 0, 0, 4, 2, 1],
+  [-1, 0, 0, 0, 0, -4, -1, -1],
+  [0, -2, 0, 0, 0, -12, 0, -3],
+  [0, 0, 0, 0, -1, -4, 0, -1],
+  [0, 0, 0, -1, 0, -3, -1, 0],
+  [0, 0, -1, 0, 0, -2, 0, 0],
+  [0, 0, 0, 0, 0, -1, -2, 0],
+]
+
 fn main() {
   // Ahmed, De Loera and Hemmecke, "Polyhedral cones of magic cubes and squares", has this count.
   check("magic squares of side 4", magic_squares(4), 20)
@@ -61,6 +76,7 @@ fn main() {
   change = System([[1], [5], [10], [25]], wanted: [500])
   check("change for 500 cents", change, count_ways_to_pay(500, [1, 5, 10, 25]))
 
+  check("oxidizing ferrocyanide", System(ferrocyanide), 1)
   check("a ring of 300 traders", barter_ring(300), 1)
   check("one buyer and 1,000 sellers", System([[-1]] + List.filled(1000, [1])), 1000)
   check("a solution of 20 million steps", System([[10_000_001], [-10_000_000]]), 1)

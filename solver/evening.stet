@@ -1,0 +1,92 @@
+// Rewrites equations so that the search often has fewer candidates to try.
+//
+// The search steers by the sum of the squares of the surpluses. If one equation has much larger
+// numbers than another, or two are nearly alike, that sum hardly notices some ways of being out of
+// balance, and candidates spread out along them. Equations of about the same length, and at about
+// right angles, don't have that fault. For some reactions this saves a factor of thousands.
+//
+// Floats only propose the weights. The mixing is exact, and any weights keep the same solutions.
+import math
+import ./equations { Equation }
+
+// Rounding the weights moves an equation by less than one part in this many.
+const precision = 64.0
+
+// If less of an equation than this is at right angles to the earlier ones, it's a rounding error.
+const least_new_part = 1e-9
+
+// The search multiplies two amounts and adds up the products in 128 bits, so this leaves it room.
+const max_length = F64(1 << 52)
+
+// Returns equations that have the same solutions, or none if their numbers would be too large.
+pub fn evened_out(equations: [Equation]) -> List<Equation>? {
+  all_weights = try propose_weights(equations)
+  var mixed = List<Equation>()
+  for at in 0..equations.size { mixed.push(try mix(equations[..at + 1], all_weights[at])) }
+  mixed
+}
+
+// Adds up a multiple of each equation. It returns none if a number doesn't fit, or if the last
+// equation would be left out and so lost.
+fn mix(equations: [Equation], weights: [Int]) -> Equation? {
+  require weights.size == equations.size
+
+  if try weights.last() == 0 { return none }
+
+  var total = Equation { amounts: List.filled(equations[0].amounts.size, 0), wanted: 0 }
+  for at, weight in weights {
+    if weight != 0 { total = try plus_multiple(total, weight, equations[at]) }
+  }
+
+  total
+}
+
+fn plus_multiple(take total: Equation, weight: Int, other: Equation) -> Equation? {
+  for step, amount in other.amounts {
+    total.amounts[step] = try total.amounts[step].checked_add(try weight.checked_mul(amount))
+  }
+
+  total.wanted = try total.wanted.checked_add(try weight.checked_mul(other.wanted))
+  total
+}
+
+// A vector of length 1, and the multiples of the first few equations that add up to it.
+type Direction { vector: List<F64>, weights: List<F64> }
+
+// For each equation, returns weights for it and those before it, by the Gram-Schmidt process.
+fn propose_weights(equations: [Equation]) -> List<List<Int>>? {
+  vectors = equations.map(equation => (equation.amounts + [equation.wanted]).map(n => F64(n)))
+  new_length = precision * math.sum(vectors.map(vector => length(vector)))
+  if new_length > max_length { return none }
+
+  var directions = List<Direction>(), all_weights = List<List<Int>>()
+  for at, vector in vectors {
+    if new_direction(vector, at, directions) is some(direction) {
+      var weights = List<Int>()
+      for weight in direction.weights { weights.push(try (weight * new_length).round().to_int()) }
+      all_weights.push(weights)
+      directions.push(direction)
+    } else {
+      // The earlier equations seem to imply this one. It's kept as it is, in case they don't.
+      all_weights.push(List.filled(at, 0) + [1])
+    }
+  }
+
+  all_weights
+}
+
+// The direction of the part of an equation that's at right angles to all the earlier ones.
+fn new_direction(equation: [F64], position: Size, earlier: [Direction]) -> Direction? {
+  var vector = copy equation, weights = List.filled(position, 0.0) + [1.0]
+  for direction in earlier {
+    shared = math.dot(vector, direction.vector)
+    for at, x in direction.vector { vector[at] -= shared * x }
+    for at, x in direction.weights { weights[at] -= shared * x }
+  }
+
+  left = length(vector)
+  if left <= least_new_part * length(equation) { return none }
+  Direction { vector: vector.map(x => x / left), weights: weights.map(x => x / left) }
+}
+
+fn length(vector: [F64]) -> F64 { math.dot(vector, vector).sqrt() }
