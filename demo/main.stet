@@ -1,0 +1,64 @@
+// Balances a reaction, plans some barter, and breaks a large plan into its pieces.
+import balance { Limits, System }
+
+// Writes counts as "2 H2 + 1 O2", leaving out the steps that aren't run.
+fn describe(names: [Str], counts: [Int]) -> Text {
+  var terms = List<Text>()
+  for step, count in counts {
+    if count > 0 { terms.push("{count} {names[step]}") }
+  }
+
+  terms.join(" + ")
+}
+
+// What goes into a reaction supplies atoms, and what comes out of it uses them up.
+fn burn_octane() {
+  reaction = System([
+    // C, H, O
+    [8, 18, 0],   // C8H18
+    [0, 0, 2],    // O2
+    [-1, 0, -2],  // CO2
+    [0, -2, -1],  // H2O
+  ])
+
+  Console.print("Burning octane:")
+  for counts in reaction.solve().solutions {
+    Console.print(
+      "  {describe(["C8H18", "O2"], counts[..2])} -> {describe(["CO2", "H2O"], counts[2..])}"
+    )
+  }
+}
+
+fn barter() {
+  names = ["buy-wool", "buy-cloth", "sell-wool", "sell-cloth"]
+  trades: List<List<Int>> = [
+    // grain, wool, cloth
+    [-2, 1, 0],
+    [0, -3, 1],
+    [1, -1, 0],
+    [8, 0, -1],
+  ]
+
+  // A limit keeps a table that's harder than it looks from running for hours.
+  basis = System(trades, wanted: [4, 0, 0]).solve_partial(Limits { max_candidates: 1_000_000 })
+  if basis.status != :complete {
+    Console.print("The search stopped early, so there may be more.")
+  }
+
+  Console.print("Ways to gain 4 grain:")
+  for counts in basis.solutions { Console.print("  {describe(names, counts)}") }
+
+  Console.print("Ways to end up where you began:")
+  for counts in basis.cycles { Console.print("  {describe(names, counts)}") }
+
+  plan = [21, 5, 6, 5]
+  Console.print("{describe(names, plan)} is:")
+  for piece in basis.break_down(plan) {
+    Console.print("  {piece.times} x ({describe(names, piece.counts)})")
+  }
+}
+
+fn main() {
+  burn_octane()
+  barter()
+}
