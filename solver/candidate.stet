@@ -1,9 +1,8 @@
 // A combination that's being grown, and the numbers that say which way to grow it.
-//
-// A combination's imbalance is the sum of the squares of each item's surplus. A step's slope is the
-// dot product of what it makes with those surpluses, so it's negative if the step works against
-// them.
-import ./equations { Equation }
+import ./equations { Equation, have_steps }
+import ./steering {
+  imbalance_after_adding, imbalance_of, overlap_is_dot, overlap_of, slope_after_adding, slope_of,
+}
 import ./vectors { checked_dot, checked_sum }
 
 pub data Candidate {
@@ -15,26 +14,76 @@ pub data Candidate {
   imbalance: i128,
 }
 
+// Whether the numbers that a candidate keeps up to date are those of its counts.
+pub spec fn Candidate.is_accurate(self, equations: [Equation], step_count: Int) -> Bool {
+  @counts.size == step_count
+    and @is_frozen.size == step_count
+    and @slopes.size == step_count
+    and (every count in @counts { count >= 0 })
+    and @size == @counts.sum()
+    and @imbalance == imbalance_of(equations, @counts)
+    and every step in 0..step_count { @slopes[step] == slope_of(equations, @counts, step) }
+}
+
 // What each step does to the slopes: the dot product of every step with every other.
 pub type Overlaps { rows: List<List<i128>> }
 
+pub spec fn Overlaps.is_accurate(self, equations: [Equation], step_count: Int) -> Bool {
+  have_steps(equations, step_count) and @rows.size == step_count and every step, row in @rows {
+    row.size == step_count
+      and every other in 0..step_count { row[other] == overlap_of(equations, step, other) }
+  }
+}
+
 pub fn Overlaps.new(equations: [Equation], step_count: Size) -> Overlaps {
+  proved require have_steps(equations, step_count)
+  claim if succeeds { result.is_accurate(equations, step_count) }
+
   steps = List.filled_by(step_count, step => equations.map(equation => equation.amounts[step]))
+  prove every step in 0..step_count {
+    every other in 0..step_count {
+      vectors.dot(steps[step], steps[other]) == overlap_of(equations, step, other)
+    }
+  } by {
+    overlap_is_dot(equations, step, other, steps[step], steps[other])
+  }
+
   Overlaps { rows: steps.map(step => steps.map(other => checked_dot(step, other))) }
 }
 
 // The combination that runs no step.
 pub fn Candidate.empty(equations: [Equation], step_count: Size) -> Candidate {
+  proved require have_steps(equations, step_count)
+  claim if succeeds { result.is_accurate(equations, step_count) }
+  claim if succeeds {
+    every step in 0..step_count { result.counts[step] == 0 and not result.is_frozen[step] }
+  }
+
+  counts = List.filled(step_count, 0)
   var slopes = List.filled(step_count, i128(0)), imbalance: i128 = 0
-  for equation in equations {
+  for at, equation in equations {
+    invariant slopes.size == step_count and imbalance == imbalance_of(equations[..at], counts)
+    invariant every step in 0..step_count {
+      slopes[step] == slope_of(equations[..at], counts, step)
+    }
+
     surplus = -i128(equation.wanted)
+    prove surplus == equation.surplus(counts) by {
+      vectors.dot_with_zeros(equation.amounts, counts)
+    }
+
     imbalance = checked_sum(imbalance, surplus * surplus)
     for step in 0..step_count {
+      invariant slopes.size == step_count
+      invariant every other in 0..step_count {
+        slopes[other]
+          == slope_of(equations[..if other < step { at + 1 } else { at }], counts, other)
+      }
+
       slopes[step] = checked_sum(slopes[step], surplus * equation.amounts[step])
     }
   }
 
-  counts = List.filled(step_count, 0)
   Candidate { counts, size: 0, is_frozen: List.filled(step_count, false), slopes, imbalance }
 }
 
@@ -48,9 +97,29 @@ pub fn Candidate.helpful_step(self, from: Size) -> Size? {
   none
 }
 
-pub fn Candidate.add(edit self, step: Size, overlaps: Overlaps) {
+pub fn Candidate.add(
+  edit self,
+  step: Size,
+  overlaps: Overlaps,
+  equations: ProofOnly<List<Equation>>,
+) {
+  proved require step < @counts.size and @is_accurate(equations, @counts.size)
+  proved require overlaps.is_accurate(equations, @counts.size)
+  claim if succeeds {
+    @is_accurate(equations, @counts.size) and @is_frozen == old @is_frozen
+  }
+
+  claim if succeeds {
+    @counts == (old @counts).with_item_at(step, old @counts[step] + 1)
+  }
+
   slope_before = @slopes[step]
   for other, overlap in overlaps.rows[step] {
+    invariant @slopes.size == @counts.size
+    invariant every at in 0..@slopes.size {
+      @slopes[at] == old @slopes[at] + if at < other { overlaps.rows[step][at] } else { 0 }
+    }
+
     @slopes[other] = checked_sum(@slopes[other], overlap)
   }
 
@@ -58,4 +127,11 @@ pub fn Candidate.add(edit self, step: Size, overlaps: Overlaps) {
   @imbalance = checked_sum(@imbalance, checked_sum(slope_before, @slopes[step]))
   @counts[step] += 1
   @size += 1
+
+  proof imbalance_after_adding(equations, old @counts, @counts, step)
+  prove every other in 0..@counts.size {
+    @slopes[other] == slope_of(equations, @counts, other)
+  } by {
+    slope_after_adding(equations, old @counts, @counts, step, other)
+  }
 }

@@ -4,6 +4,8 @@ import ./vectors { checked_dot, dot }
 // How much of one item each step makes, and how much of it should be left in the end.
 pub data Equation { amounts: List<Int>, wanted: Int }
 
+pub spec fn Equation.amount(self, step: Int) -> Int { @amounts.get(step) else 0 }
+
 // How much more of the item these counts make than is wanted.
 pub spec fn Equation.surplus(self, counts: [Int]) -> Int { dot(@amounts, counts) - @wanted }
 
@@ -19,4 +21,8 @@ pub fn check_all(equations: [Equation], counts: [Int]) -> Bool {
   }
 
   true
+}
+
+pub spec fn have_steps(equations: [Equation], step_count: Int) -> Bool {
+  every equation in equations { equation.amounts.size == step_count }
 }

@@ -8,6 +8,7 @@ import ./known { Known }
 type Branch { candidate: Candidate, step: Size }
 
 pub type Search {
+  equations: ProofOnly<List<Equation>>,
   overlaps: Overlaps,
   // The cycles that the search was given, and then the solutions that it has found.
   known: Known,
@@ -33,6 +34,7 @@ pub fn Search.new(
 
   overlaps = Overlaps(equations, step_count)
   var search = Search {
+    equations: proof_only(copy equations),
     overlaps,
     known,
     cycle_count: cycles.size,
@@ -52,7 +54,7 @@ pub fn Search.solutions(self) -> [List<Int>] { @known.solutions[@cycle_count..] 
 // Tries the next candidate.
 pub fn Search.advance(edit self) {
   var branch = @branches.pop() else return
-  branch.candidate.add(branch.step, @overlaps)
+  branch.candidate.add(branch.step, @overlaps, @equations)
   if @known.has_part_of(branch.candidate.counts, branch.step) { return }
   if branch.candidate.imbalance == 0 {
     @known.add(take branch.candidate.counts)

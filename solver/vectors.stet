@@ -12,6 +12,23 @@ pub spec fn dot(a: [Int], b: [Int]) -> Int {
   range_list(0, a.size).sum(i => (a.get(i) else 0) * (b.get(i) else 0))
 }
 
+pub proof fn dot_after_adding(a: [Int], before: [Int], after: [Int], at: Int) {
+  require 0 <= at < a.size, before.size == a.size, after == before.with_item_at(at, before[at] + 1)
+  claim dot(a, after) == dot(a, before) + a[at]
+
+  sum_differs_at(
+    range_list(0, a.size),
+    at,
+    i => (a.get(i) else 0) * (after.get(i) else 0),
+    i => (a.get(i) else 0) * (before.get(i) else 0),
+  )
+}
+
+pub proof fn dot_with_zeros(a: [Int], zeros: [Int]) {
+  require every count in zeros { count == 0 }
+  claim dot(a, zeros) == 0 and dot(zeros, a) == 0
+}
+
 pub fn checked_dot(a: [Int], b: [Int]) -> i128 fails TooLarge {
   require a.size == b.size
   claim if succeeds { result == dot(a, b) }
