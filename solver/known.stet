@@ -1,5 +1,5 @@
 // The solutions that have been found, with an index for asking whether a candidate contains one.
-import ./vectors { check_contains }
+import ./vectors { check_contains, contains, contains_any }
 
 const lane_count = 16
 
@@ -8,9 +8,32 @@ const lane_count = 16
 // another, none of its lanes is smaller, so most comparisons needn't look at the counts.
 type Sketch = [u8; lane_count]
 
+spec fn lane_value(counts: [Int], lane: Int) -> Int {
+  last = counts.last() else return 0
+  before = lane_value(counts[..counts.size - 1], lane)
+  if (counts.size - 1) % lane_count == lane { max(before, min(last, 255)) } else { before }
+}
+
+spec fn is_sketch_of(sketch: Sketch, counts: [Int]) -> Bool {
+  every lane in 0..lane_count { sketch[lane] == lane_value(counts, lane) }
+}
+
+proof fn lanes_keep_order(whole: [Int], part: [Int], lane: Int) {
+  require contains(whole, part)
+  claim lane_value(part, lane) <= lane_value(whole, lane)
+
+  if whole.size > 0 {
+    lanes_keep_order(whole[..whole.size - 1], part[..part.size - 1], lane)
+  }
+}
+
 fn sketch_of(counts: [Int]) -> Sketch {
+  claim is_sketch_of(result, counts)
+
   var sketch = [u8(0); lane_count]
   for step, count in counts {
+    invariant is_sketch_of(sketch, counts[..step])
+
     sketch[step % lane_count] = max(sketch[step % lane_count], u8(min(count, 255)))
   }
 
@@ -18,8 +41,15 @@ fn sketch_of(counts: [Int]) -> Sketch {
 }
 
 inline fn may_contain(whole: Sketch, part: Sketch) -> Bool {
+  claim if every lane in 0..lane_count { part[lane] <= whole[lane] } { result }
+
   var excess: u8 = 0
-  for lane in 0..lane_count { excess |= part[lane].saturating_sub(whole[lane]) }
+  for lane in 0..lane_count {
+    invariant if every each in 0..lane_count { part[each] <= whole[each] } { excess == 0 }
+
+    excess |= part[lane].saturating_sub(whole[lane])
+  }
+
   excess == 0
 }
 
@@ -30,26 +60,81 @@ pub type Known {
   // For a step and a positive count, the solutions that run it just that often.
   by_count: Map<(Size, Int), List<Entry>> = Map(),
 }
-
-pub fn Known.new() -> Known { Known {} }
-
-pub fn Known.add(edit self, take solution: List<Int>) {
-  entry = Entry { sketch: sketch_of(solution), position: @solutions.size }
-  for step, count in solution {
-    if count > 0 { @by_count.get_or_insert((step, count), []).push(entry) }
+  claim every position, solution in @solutions {
+    every step, count in solution { count <= 0 or is_filed(@by_count, step, count, position) }
   }
 
+  claim every _, entries in @by_count {
+    every entry in entries {
+      entry.position < @solutions.size and is_sketch_of(entry.sketch, @solutions[entry.position])
+    }
+  }
+
+spec fn is_filed(
+  by_count: Map<(Size, Int), List<Entry>>,
+  step: Size,
+  count: Int,
+  position: Int,
+) -> Bool {
+  by_count.get((step, count)) is some(entries)
+    and any entry in entries { entry.position == position }
+}
+
+pub fn Known.new() -> Known {
+  claim result.solutions.is_empty()
+
+  Known {}
+}
+
+pub fn Known.add(edit self, take solution: List<Int>) {
+  claim @solutions == old @solutions + [old solution]
+
+  entry = Entry { sketch: sketch_of(solution), position: @solutions.size }
   @solutions.push(solution)
+  for step, count in @solutions[entry.position] {
+    invariant every position, each in @solutions {
+      every at, n in each {
+        n <= 0
+          or (position == entry.position and at >= step)
+          or is_filed(@by_count, at, n, position)
+      }
+    }
+
+    invariant every _, entries in @by_count {
+      every filed in entries {
+        filed.position < @solutions.size and is_sketch_of(filed.sketch, @solutions[filed.position])
+      }
+    }
+
+    if count > 0 { @by_count.get_or_insert((step, count), []).push(entry) }
+  }
 }
 
 // Whether counts contains a solution, given that it contained none before this step was last added.
 // Any that it contains now must run the step exactly as often as it does.
 pub simd fn Known.has_part_of(self, counts: [Int], added_step: Size) -> Bool {
+  claim if result { contains_any(counts, @solutions) }
+  claim result or every solution in @solutions {
+    not (contains(counts, solution) and solution[added_step] == counts[added_step] > 0)
+  }
+
   entries = @by_count.get((added_step, counts[added_step])) else return false
   sketch = sketch_of(counts)
 
   // The search found the latest ones close to this candidate, so they're the likeliest.
-  for entry in reverse entries {
+  for at, entry in reverse entries {
+    invariant every later in at..entries.size {
+      not contains(counts, @solutions[entries[later].position])
+    }
+
+    prove if contains(counts, @solutions[entry.position]) {
+      every lane in 0..lane_count { entry.sketch[lane] <= sketch[lane] }
+    } by {
+      prove every lane in 0..lane_count { entry.sketch[lane] <= sketch[lane] } by {
+        lanes_keep_order(counts, @solutions[entry.position], lane)
+      }
+    }
+
     if may_contain(sketch, entry.sketch) and check_contains(counts, @solutions[entry.position]) {
       return true
     }

@@ -54,6 +54,15 @@ pub spec fn contains(whole: [Int], part: [Int]) -> Bool {
   whole.size == part.size and every step in 0..part.size { part[step] <= whole[step] }
 }
 
+pub spec fn contains_any(whole: [Int], parts: [List<Int>]) -> Bool {
+  any part in parts { contains(whole, part) }
+}
+
+// Whether after is before with one more of a step.
+pub spec fn is_one_more(after: [Int], before: [Int], step: Int) -> Bool {
+  0 <= step < before.size and after == before.with_item_at(step, before[step] + 1)
+}
+
 pub fn check_contains(whole: [Int], part: [Int]) -> Bool {
   require whole.size == part.size
   claim result == contains(whole, part)
