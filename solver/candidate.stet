@@ -3,7 +3,7 @@ import ./equations { Equation, have_steps }
 import ./steering {
   imbalance_after_adding, imbalance_of, overlap_is_dot, overlap_of, slope_after_adding, slope_of,
 }
-import ./vectors { checked_dot, checked_sum }
+import ./vectors { checked_dot, checked_sum, contains, is_one_more }
 
 pub data Candidate {
   counts: List<Int>,
@@ -87,9 +87,28 @@ pub fn Candidate.empty(equations: [Equation], step_count: Size) -> Candidate {
   Candidate { counts, size: 0, is_frozen: List.filled(step_count, false), slopes, imbalance }
 }
 
+pub spec fn Candidate.is_helpful(self, step: Int) -> Bool {
+  @is_frozen.get(step) == false
+    and @slopes.get(step) is some(slope)
+    and (slope < 0 or @imbalance == 0)
+}
+
+pub spec fn Candidate.is_first_helpful(self, step: Int) -> Bool {
+  @is_helpful(step) and every earlier in 0..step { not @is_helpful(earlier) }
+}
+
+// Whether the candidate could grow into these counts.
+pub spec fn Candidate.leads_to(self, counts: [Int]) -> Bool {
+  contains(counts, @counts)
+    and every step, count in counts { @is_frozen.get(step) != true or count == @counts[step] }
+}
+
 // Returns the first step, from this one on, that isn't frozen and works against the imbalance.
 // When nothing is wanted there's no imbalance at first, so then any step will do.
 pub fn Candidate.helpful_step(self, from: Size) -> Size? {
+  claim if result is some(step) { from <= step < @slopes.size and @is_helpful(step) }
+  claim every step in from..(result else @slopes.size) { not @is_helpful(step) }
+
   for step in from..@slopes.size {
     if (@slopes[step] < 0 or @imbalance == 0) and not @is_frozen[step] { return step }
   }
@@ -109,9 +128,7 @@ pub fn Candidate.add(
     @is_accurate(equations, @counts.size) and @is_frozen == old @is_frozen
   }
 
-  claim if succeeds {
-    @counts == (old @counts).with_item_at(step, old @counts[step] + 1)
-  }
+  claim if succeeds { is_one_more(@counts, old @counts, step) }
 
   slope_before = @slopes[step]
   for other, overlap in overlaps.rows[step] {

@@ -1,5 +1,5 @@
 // The balance equations, of which there is one for each item.
-import ./vectors { checked_dot, dot }
+import ./vectors { checked_dot, contains, dot, runs_a_step }
 
 // How much of one item each step makes, and how much of it should be left in the end.
 pub data Equation { amounts: List<Int>, wanted: Int }
@@ -25,4 +25,16 @@ pub fn check_all(equations: [Equation], counts: [Int]) -> Bool {
 
 pub spec fn have_steps(equations: [Equation], step_count: Int) -> Bool {
   every equation in equations { equation.amounts.size == step_count }
+}
+
+// Whether the counts run some step, run none a negative number of times, and balance.
+pub spec fn is_solution(equations: [Equation], step_count: Int, counts: [Int]) -> Bool {
+  counts.size == step_count and runs_a_step(counts) and all_hold(equations, counts)
+}
+
+// Whether the counts are a solution that contains no other.
+pub spec fn is_indivisible(equations: [Equation], step_count: Int, counts: [Int]) -> Bool {
+  is_solution(equations, step_count, counts) and every part: List<Int> {
+    if is_solution(equations, step_count, part) and contains(counts, part) { part == counts }
+  }
 }

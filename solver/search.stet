@@ -1,14 +1,29 @@
 // The search of Contejean and Devie (1994), in its depth-first form. It holds at most one candidate
 // for each step, so only the solutions take more memory as it goes on.
+
+part search_proof
+
 import ./candidate { Candidate, Overlaps }
-import ./equations { Equation }
+import ./equations { Equation, all_hold, have_steps, is_indivisible, is_solution }
 import ./known { Known }
+import ./steering { no_imbalance_means_balanced, some_missing_step_helps }
+import ./vectors {
+  a_part_is_smaller, contains, contains_any, has_no_repeats, is_one_more, runs_a_step,
+}
 
 // A candidate that's waiting to have a step added.
 type Branch { candidate: Candidate, step: Size }
 
+// What a search was asked for, which only the proofs need.
+pub spec data Task {
+  equations: List<Equation>,
+  step_count: Int,
+  cycles: List<List<Int>>,
+  max_size: Int?,
+}
+
 pub type Search {
-  equations: ProofOnly<List<Equation>>,
+  pub readonly task: ProofOnly<Task>,
   overlaps: Overlaps,
   // The cycles that the search was given, and then the solutions that it has found.
   known: Known,
@@ -29,13 +44,23 @@ pub fn Search.new(
   cycles: [List<Int>],
   max_size: Size?,
 ) -> Search {
-  var known = Known()
-  for cycle in cycles { known.add(cycle) }
+  proved require have_steps(equations, step_count)
+  proved require every cycle in cycles { runs_a_step(cycle) }
+  claim if succeeds { result.is_sound() }
+  claim if succeeds {
+    identical(result.task, Task { equations, step_count, cycles, max_size })
+  }
 
-  overlaps = Overlaps(equations, step_count)
+  var known = Known()
+  for at, cycle in cycles {
+    invariant known.solutions == cycles[..at]
+
+    known.add(cycle)
+  }
+
   var search = Search {
-    equations: proof_only(copy equations),
-    overlaps,
+    task: proof_only(Task { equations, step_count, cycles, max_size }),
+    overlaps: Overlaps(equations, step_count),
     known,
     cycle_count: cycles.size,
     branches: [],
@@ -43,22 +68,60 @@ pub fn Search.new(
     was_cut: false,
   }
 
-  search.branch_from(Candidate.empty(equations, step_count))
+  empty = Candidate.empty(equations, step_count)
+  proof starts_soundly(search.state(), empty)
+  search.branch_from(empty)
   search
 }
 
 pub fn Search.is_finished(self) -> Bool { @branches.is_empty() }
 
-pub fn Search.solutions(self) -> [List<Int>] { @known.solutions[@cycle_count..] }
+pub fn Search.solutions(self) -> [List<Int>] {
+  proved require @is_sound()
+  claim every counts in result {
+    is_indivisible(@task.equations, @task.step_count, counts) and is_within(counts, @task.max_size)
+  }
+
+  claim has_no_repeats(result)
+  claim if @task.max_size is none { not @was_cut }
+  claim if @is_finished() {
+    every counts: List<Int> {
+      if is_solution(@task.equations, @task.step_count, counts)
+          and (not @was_cut or is_within(counts, @task.max_size)) {
+        contains_any(counts, @task.cycles) or contains_any(counts, result)
+      }
+    }
+  }
+
+  proof what_soundness_gives(@state())
+  @known.solutions[@cycle_count..]
+}
+
+pub spec fn is_within(counts: [Int], max_size: Int?) -> Bool {
+  if max_size is some(most) { counts.sum() <= most } else { true }
+}
 
 // Tries the next candidate.
 pub fn Search.advance(edit self) {
+  proved require @is_sound()
+  claim if succeeds { @is_sound() and identical(@task, old @task) }
+
+  spec before = @state()
   var branch = @branches.pop() else return
-  branch.candidate.add(branch.step, @overlaps, @equations)
-  if @known.has_part_of(branch.candidate.counts, branch.step) { return }
+  proof top_is_well_formed(before)
+  branch.candidate.add(branch.step, @overlaps, proof_only(@task.equations))
+  proof after_growing(before, branch.candidate)
+  if @known.has_part_of(branch.candidate.counts, branch.step) {
+    proof after_pruning(before, branch.candidate, @state())
+    return
+  }
+
   if branch.candidate.imbalance == 0 {
+    spec solution = branch.candidate
     @known.add(take branch.candidate.counts)
+    proof after_recording(before, solution, @state())
   } else {
+    proof before_branching(before, branch.candidate, @state())
     @branch_from(take branch.candidate)
   }
 }
@@ -67,17 +130,38 @@ pub fn Search.advance(edit self) {
 // combination is tried twice. Those branches are tried first, so every solution is found before the
 // combinations that contain it, and none ever has to be taken back.
 fn Search.branch_from(edit self, take candidate: Candidate) {
-  var step = candidate.helpful_step(0) else return
-  if @max_size is some(most) and candidate.size >= most {
-    @was_cut = true
+  proved require @is_set_up() and @state().is_sound_with(candidate)
+  claim @is_sound() and identical(@task, old @task)
+
+  proof candidate_is_accurate(@state(), candidate)
+  var step = candidate.helpful_step(0) else {
+    proof after_dead_end(@state(), candidate)
     return
   }
 
-  while candidate.helpful_step(step + 1) is some(next) {
-    @branches.push(Branch { candidate, step })
-    candidate.is_frozen[step] = true
-    step = next
+  if @max_size is some(most) and candidate.size >= most {
+    spec before = @state()
+    @was_cut = true
+    proof after_cutting(before, candidate, @state())
+    return
   }
 
-  @branches.push(Branch { candidate, step })
+  loop {
+    invariant @is_set_up() and identical(@task, old @task) and @state().is_sound_with(candidate)
+    invariant @task.has_room_after(candidate) and candidate.is_first_helpful(step)
+
+    spec before = @state()
+    spec branch = Branch { candidate, step }
+    proof candidate_is_accurate(before, candidate)
+    next = candidate.helpful_step(step + 1) else {
+      @branches.push(Branch { candidate, step })
+      proof after_last_branch(before, branch, @state())
+      return
+    }
+
+    @branches.push(Branch { candidate, step })
+    candidate.is_frozen[step] = true
+    proof after_branch(before, branch, @state(), candidate)
+    step = next
+  }
 }

@@ -63,6 +63,26 @@ pub spec fn is_one_more(after: [Int], before: [Int], step: Int) -> Bool {
   0 <= step < before.size and after == before.with_item_at(step, before[step] + 1)
 }
 
+// Whether no count is negative, and some count is positive.
+pub spec fn runs_a_step(counts: [Int]) -> Bool {
+  (every count in counts { count >= 0 }) and any count in counts { count > 0 }
+}
+
+pub spec fn has_no_repeats(list: [List<Int>]) -> Bool {
+  every later in 0..list.size {
+    every earlier in 0..later { list[earlier] != list[later] }
+  }
+}
+
+pub proof fn a_part_is_smaller(whole: [Int], part: [Int]) {
+  require contains(whole, part)
+  claim part == whole or part.sum() < whole.sum()
+
+  if whole.size > 0 {
+    a_part_is_smaller(whole[..whole.size - 1], part[..part.size - 1])
+  }
+}
+
 pub fn check_contains(whole: [Int], part: [Int]) -> Bool {
   require whole.size == part.size
   claim result == contains(whole, part)

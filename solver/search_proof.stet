@@ -1,0 +1,341 @@
+// Why the search finds every indivisible solution, and nothing else. Nothing here is compiled.
+//
+// Each solution either contains something known or lies ahead of a branch, so none is missed. And
+// each branch adds a step that's frozen in those above it, so nothing that lies ahead of it is part
+// of a solution that they lead to.
+part of search
+
+spec data State { task: Task, known: List<List<Int>>, branches: List<Branch>, was_cut: Bool }
+
+spec fn Search.state(self) -> State {
+  State { task: @task, known: @known.solutions, branches: @branches, was_cut: @was_cut }
+}
+
+spec fn Search.is_set_up(self) -> Bool {
+  @overlaps.is_accurate(@task.equations, @task.step_count)
+    and @cycle_count == @task.cycles.size
+    and @max_size == @task.max_size
+}
+
+pub spec fn Search.is_sound(self) -> Bool { @is_set_up() and @state().is_sound() }
+
+spec fn Branch.leads_to(self, counts: [Int]) -> Bool {
+  @candidate.leads_to(counts) and @step < counts.size and counts[@step] > @candidate.counts[@step]
+}
+
+spec fn Branch.is_below(self, candidate: Candidate) -> Bool {
+  contains(candidate.counts, @candidate.counts)
+    and @step < candidate.counts.size
+    and candidate.is_frozen.get(@step) == true
+    and candidate.counts[@step] == @candidate.counts[@step]
+}
+
+spec fn Task.is_solved_by(self, counts: [Int]) -> Bool {
+  is_solution(@equations, @step_count, counts)
+}
+
+spec fn Task.has_room_after(self, candidate: Candidate) -> Bool {
+  if @max_size is some(most) { candidate.size < most } else { true }
+}
+
+spec fn Task.allows(self, branch: Branch) -> Bool {
+  branch.candidate.is_accurate(@equations, @step_count)
+    and branch.candidate.is_frozen.get(branch.step) == false
+    and @has_room_after(branch.candidate)
+}
+
+spec fn State.found(self) -> [List<Int>] { @known[min(@task.cycles.size, @known.size)..] }
+
+spec fn State.has_good_results(self) -> Bool {
+  opaque
+  have_steps(@task.equations, @task.step_count)
+    and @known == @task.cycles + @found()
+    and (@task.max_size is not none or not @was_cut)
+    and has_no_repeats(@found())
+    and every counts in @found() {
+      is_indivisible(@task.equations, @task.step_count, counts)
+        and is_within(counts, @task.max_size)
+    }
+}
+
+spec fn State.has_good_branches(self) -> Bool {
+  opaque
+  every at, branch in @branches {
+    @task.allows(branch)
+      and not contains_any(branch.candidate.counts, @known)
+      and every below in 0..at { @branches[below].is_below(branch.candidate) }
+  }
+}
+
+spec fn State.accounts_for(self, counts: [Int]) -> Bool {
+  (@was_cut and not is_within(counts, @task.max_size))
+    or contains_any(counts, @known)
+    or any branch in @branches { branch.leads_to(counts) }
+}
+
+spec fn State.is_sound(self) -> Bool {
+  opaque
+  @has_good_results()
+    and @has_good_branches()
+    and every counts: List<Int> { not @task.is_solved_by(counts) or @accounts_for(counts) }
+}
+
+// The same, while a candidate is off the stack and has yet to be given its branches.
+spec fn State.is_sound_with(self, candidate: Candidate) -> Bool {
+  opaque
+  @has_good_results()
+    and @has_good_branches()
+    and candidate.is_accurate(@task.equations, @task.step_count)
+    and not @task.is_solved_by(candidate.counts)
+    and not contains_any(candidate.counts, @known)
+    and (every branch in @branches { branch.is_below(candidate) })
+    and every counts: List<Int> {
+      not @task.is_solved_by(counts) or @accounts_for(counts) or candidate.leads_to(counts)
+    }
+}
+
+// Whether the candidate is what the top branch becomes when its step is added.
+spec fn State.grows_into(self, candidate: Candidate) -> Bool {
+  @branches.last() is some(top)
+    and candidate.is_accurate(@task.equations, @task.step_count)
+    and candidate.is_frozen == top.candidate.is_frozen
+    and is_one_more(candidate.counts, top.candidate.counts, top.step)
+}
+
+spec fn State.popped(self) -> State {
+  State { ..self, branches: @branches[..max(@branches.size - 1, 0)] }
+}
+
+proof fn what_soundness_gives(state: State) {
+  require state.is_sound()
+  claim state.known == state.task.cycles + state.found() and has_no_repeats(state.found())
+  claim state.task.max_size is not none or not state.was_cut
+  claim every counts in state.found() {
+    is_indivisible(state.task.equations, state.task.step_count, counts)
+      and is_within(counts, state.task.max_size)
+  }
+
+  claim if state.branches.is_empty() {
+    every counts: List<Int> {
+      if state.task.is_solved_by(counts)
+          and (not state.was_cut or is_within(counts, state.task.max_size)) {
+        contains_any(counts, state.task.cycles) or contains_any(counts, state.found())
+      }
+    }
+  }
+}
+
+proof fn starts_soundly(state: State, empty: Candidate) {
+  require have_steps(state.task.equations, state.task.step_count)
+  require state.known == state.task.cycles, state.branches.is_empty(), not state.was_cut
+  require every cycle in state.known { runs_a_step(cycle) }
+  require empty.is_accurate(state.task.equations, state.task.step_count)
+  require every step in 0..state.task.step_count {
+    empty.counts[step] == 0 and not empty.is_frozen[step]
+  }
+
+  claim state.is_sound_with(empty)
+
+  prove state.has_good_results() and state.has_good_branches()
+  prove not contains_any(empty.counts, state.known)
+  prove every counts: List<Int> {
+    not state.task.is_solved_by(counts) or empty.leads_to(counts)
+  }
+}
+
+proof fn top_is_well_formed(state: State) {
+  require state.is_sound(), state.branches.size > 0
+  claim state.task.allows(state.branches[state.branches.size - 1])
+}
+
+proof fn candidate_is_accurate(state: State, candidate: Candidate) {
+  require state.is_sound_with(candidate)
+  claim candidate.is_accurate(state.task.equations, state.task.step_count)
+}
+
+proof fn after_growing(state: State, grown: Candidate) {
+  require state.is_sound(), state.grows_into(grown)
+
+  spec top = state.branches[state.branches.size - 1]
+  claim state.popped().has_good_results() and state.popped().has_good_branches()
+  claim runs_a_step(grown.counts) and is_within(grown.counts, state.task.max_size)
+  claim (grown.imbalance == 0) == state.task.is_solved_by(grown.counts)
+  claim every branch in state.popped().branches {
+    branch.is_below(grown) and not contains(branch.candidate.counts, grown.counts)
+  }
+
+  // So the index need only look at the known solutions that run the step this often.
+  claim every known in state.known {
+    if contains(grown.counts, known) { known[top.step] == grown.counts[top.step] > 0 }
+  }
+
+  claim every counts: List<Int> {
+    not state.task.is_solved_by(counts)
+      or state.popped().accounts_for(counts)
+      or grown.leads_to(counts)
+  }
+
+  prove state.has_good_results() and state.has_good_branches()
+  prove state.task.allows(top) and not contains_any(top.candidate.counts, state.known)
+  prove every branch in state.popped().branches { branch.is_below(top.candidate) }
+  prove grown.counts[top.step] > 0
+  no_imbalance_means_balanced(state.task.equations, grown.counts)
+  prove every known in state.known { not contains(top.candidate.counts, known) }
+  prove every counts: List<Int> {
+    if top.leads_to(counts) { grown.leads_to(counts) }
+  }
+}
+
+proof fn after_pruning(state: State, grown: Candidate, after: State) {
+  require state.is_sound(), state.grows_into(grown), identical(after, state.popped())
+  require contains_any(grown.counts, state.known)
+  claim after.is_sound()
+
+  after_growing(state, grown)
+  prove every counts: List<Int> {
+    if grown.leads_to(counts) { contains_any(counts, state.known) }
+  }
+}
+
+proof fn before_branching(state: State, grown: Candidate, after: State) {
+  require state.is_sound(), state.grows_into(grown), identical(after, state.popped())
+  require not contains_any(grown.counts, state.known), grown.imbalance != 0
+  claim after.is_sound_with(grown)
+
+  after_growing(state, grown)
+}
+
+// A smaller solution would contain something known, or lie ahead of a branch further down.
+proof fn new_solution_is_indivisible(state: State, grown: Candidate) {
+  require state.is_sound(), state.grows_into(grown)
+  require not contains_any(grown.counts, state.known), grown.imbalance == 0
+  claim is_indivisible(state.task.equations, state.task.step_count, grown.counts)
+
+  after_growing(state, grown)
+  prove every part: List<Int> {
+    if state.task.is_solved_by(part) and contains(grown.counts, part) { part == grown.counts }
+  } by {
+    a_part_is_smaller(grown.counts, part)
+    prove not contains_any(part, state.known)
+    prove every branch in state.popped().branches { not branch.leads_to(part) }
+    prove not state.popped().accounts_for(part)
+    prove contains(part, grown.counts)
+  }
+}
+
+proof fn after_recording(state: State, grown: Candidate, after: State) {
+  require state.is_sound(), state.grows_into(grown)
+  require identical(after, State { ..state.popped(), known: state.known + [grown.counts] })
+  require not contains_any(grown.counts, state.known), grown.imbalance == 0
+  claim after.is_sound()
+
+  after_growing(state, grown)
+  new_solution_is_indivisible(state, grown)
+  what_soundness_gives(state)
+  prove after.found() == state.found() + [grown.counts]
+  prove every counts in state.found() { counts != grown.counts }
+  prove after.has_good_results()
+  prove after.has_good_branches()
+  prove every counts: List<Int> {
+    if contains_any(counts, state.known) or grown.leads_to(counts) {
+      contains_any(counts, after.known)
+    }
+  }
+}
+
+proof fn some_helpful_step_leads_on(state: State, candidate: Candidate, solution: [Int]) {
+  require state.is_sound_with(candidate),
+    state.task.is_solved_by(solution),
+    candidate.leads_to(solution)
+  claim any step in 0..solution.size {
+    candidate.is_helpful(step) and solution[step] > candidate.counts[step]
+  }
+
+  prove have_steps(state.task.equations, state.task.step_count)
+  prove candidate.is_accurate(state.task.equations, state.task.step_count)
+  prove solution != candidate.counts
+
+  no_imbalance_means_balanced(state.task.equations, candidate.counts)
+  if candidate.imbalance != 0 {
+    some_missing_step_helps(state.task.equations, candidate.counts, solution)
+  }
+}
+
+proof fn after_dead_end(state: State, candidate: Candidate) {
+  require state.is_sound_with(candidate)
+  require every step in 0..candidate.slopes.size { not candidate.is_helpful(step) }
+  claim state.is_sound()
+
+  prove every counts: List<Int> {
+    if state.task.is_solved_by(counts) and candidate.leads_to(counts) { false }
+  } by {
+    some_helpful_step_leads_on(state, candidate, counts)
+  }
+}
+
+proof fn after_cutting(state: State, candidate: Candidate, after: State) {
+  require state.is_sound_with(candidate), not state.task.has_room_after(candidate)
+  require identical(after, State { ..state, was_cut: true })
+  claim after.is_sound()
+
+  prove after.has_good_results() and after.has_good_branches()
+  prove every counts: List<Int> {
+    if state.task.is_solved_by(counts) and candidate.leads_to(counts) {
+      not is_within(counts, state.task.max_size)
+    }
+  } by {
+    a_part_is_smaller(counts, candidate.counts)
+  }
+}
+
+proof fn after_pushing(state: State, branch: Branch, after: State) {
+  require state.is_sound_with(branch.candidate), state.task.has_room_after(branch.candidate)
+  require branch.candidate.is_helpful(branch.step)
+  require identical(after, State { ..state, branches: state.branches + [branch] })
+  claim after.has_good_results() and after.has_good_branches()
+  claim every counts: List<Int> {
+    if state.accounts_for(counts) or branch.leads_to(counts) { after.accounts_for(counts) }
+  }
+
+  prove state.has_good_results() and state.has_good_branches()
+  prove state.task.allows(branch)
+}
+
+proof fn after_branch(state: State, branch: Branch, after: State, rest: Candidate) {
+  require state.is_sound_with(branch.candidate), state.task.has_room_after(branch.candidate)
+  require branch.candidate.is_helpful(branch.step)
+  require identical(after, State { ..state, branches: state.branches + [branch] })
+  require identical(rest, Candidate {
+    ..branch.candidate,
+    is_frozen: branch.candidate.is_frozen.with_item_at(branch.step, true),
+  })
+
+  claim after.is_sound_with(rest)
+
+  after_pushing(state, branch, after)
+  candidate_is_accurate(state, branch.candidate)
+  prove every below in after.branches { below.is_below(rest) }
+  prove every counts: List<Int> {
+    if branch.candidate.leads_to(counts) { branch.leads_to(counts) or rest.leads_to(counts) }
+  }
+}
+
+proof fn after_last_branch(state: State, branch: Branch, after: State) {
+  require state.is_sound_with(branch.candidate), state.task.has_room_after(branch.candidate)
+  require branch.candidate.is_first_helpful(branch.step)
+  require every step in branch.step + 1..branch.candidate.slopes.size {
+    not branch.candidate.is_helpful(step)
+  }
+
+  require identical(after, State { ..state, branches: state.branches + [branch] })
+  claim after.is_sound()
+
+  after_pushing(state, branch, after)
+  prove every counts: List<Int> {
+    if state.task.is_solved_by(counts) and branch.candidate.leads_to(counts) {
+      branch.leads_to(counts)
+    }
+  } by {
+    some_helpful_step_leads_on(state, branch.candidate, counts)
+  }
+}
