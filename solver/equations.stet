@@ -38,3 +38,9 @@ pub spec fn is_indivisible(equations: [Equation], step_count: Int, counts: [Int]
     if is_solution(equations, step_count, part) and contains(counts, part) { part == counts }
   }
 }
+
+pub spec fn are_equivalent(a: [Equation], b: [Equation], step_count: Int) -> Bool {
+  every counts: List<Int> {
+    counts.size != step_count or all_hold(a, counts) == all_hold(b, counts)
+  }
+}

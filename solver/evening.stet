@@ -7,7 +7,8 @@
 //
 // Floats only propose the weights. The mixing is exact, and any weights keep the same solutions.
 import math
-import ./equations { Equation }
+import ./equations { Equation, all_hold, are_equivalent, have_steps }
+import ./vectors { dot_of_sum, dot_with_zeros }
 
 // Rounding the weights moves an equation by less than one part in this many.
 const precision = 64.0
@@ -19,22 +20,51 @@ const least_new_part = 1e-9
 const max_length = F64(1 << 52)
 
 // Returns equations that have the same solutions, or none if their numbers would be too large.
-pub fn evened_out(equations: [Equation]) -> List<Equation>? {
+pub fn evened_out(equations: [Equation], step_count: Size) -> List<Equation>? {
+  proved require have_steps(equations, step_count)
+  claim if result is some(evened) {
+    have_steps(evened, step_count) and are_equivalent(evened, equations, step_count)
+  }
+
   all_weights = try propose_weights(equations)
   var mixed = List<Equation>()
-  for at in 0..equations.size { mixed.push(try mix(equations[..at + 1], all_weights[at])) }
+  for at in 0..equations.size {
+    invariant have_steps(mixed, step_count) and are_equivalent(mixed, equations[..at], step_count)
+
+    equation = try mix(equations[..at + 1], all_weights[at], step_count)
+    proof one_more_equation(mixed, equation, equations[..at + 1], step_count)
+    mixed.push(equation)
+  }
+
   mixed
 }
 
 // Adds up a multiple of each equation. It returns none if a number doesn't fit, or if the last
 // equation would be left out and so lost.
-fn mix(equations: [Equation], weights: [Int]) -> Equation? {
+fn mix(equations: [Equation], weights: [Int], step_count: Size) -> Equation? {
   require weights.size == equations.size
+  proved require have_steps(equations, step_count)
+  claim if result is some(total) {
+    total.amounts.size == step_count and can_replace_last(total, equations)
+  }
 
-  if try weights.last() == 0 { return none }
+  last_weight = try weights.last()
+  if last_weight == 0 { return none }
 
-  var total = Equation { amounts: List.filled(equations[0].amounts.size, 0), wanted: 0 }
+  var total = Equation { amounts: List.filled(step_count, 0), wanted: 0 }
+  prove every counts: List<Int> { total.surplus(counts) == 0 } by {
+    dot_with_zeros(counts, total.amounts)
+  }
+
   for at, weight in weights {
+    invariant total.amounts.size == step_count
+    invariant every counts: List<Int> {
+      if all_hold(equations[..equations.size - 1], counts) {
+        total.surplus(counts)
+          == if at < weights.size { 0 } else { last_weight * equations[at - 1].surplus(counts) }
+      }
+    }
+
     if weight != 0 { total = try plus_multiple(total, weight, equations[at]) }
   }
 
@@ -42,12 +72,60 @@ fn mix(equations: [Equation], weights: [Int]) -> Equation? {
 }
 
 fn plus_multiple(take total: Equation, weight: Int, other: Equation) -> Equation? {
+  require total.amounts.size == other.amounts.size
+  claim if result is some(sum) {
+    sum.amounts.size == other.amounts.size and every counts: List<Int> {
+      sum.surplus(counts) == (old total).surplus(counts) + weight * other.surplus(counts)
+    }
+  }
+
   for step, amount in other.amounts {
+    invariant total.amounts.size == other.amounts.size
+    invariant every at, before in old total.amounts {
+      total.amounts[at] == if at < step { before + weight * other.amounts[at] } else { before }
+    }
+
     total.amounts[step] = try total.amounts[step].checked_add(try weight.checked_mul(amount))
   }
 
   total.wanted = try total.wanted.checked_add(try weight.checked_mul(other.wanted))
+  prove every counts: List<Int> {
+    total.surplus(counts) == (old total).surplus(counts) + weight * other.surplus(counts)
+  } by {
+    dot_of_sum(total.amounts, old total.amounts, weight, other.amounts, counts)
+  }
+
   total
+}
+
+// Whether an equation says the same as the last of these, wherever the others hold.
+spec fn can_replace_last(equation: Equation, equations: [Equation]) -> Bool {
+  equations.last() is some(last) and every counts: List<Int> {
+    if all_hold(equations[..equations.size - 1], counts) {
+      (equation.surplus(counts) == 0) == (last.surplus(counts) == 0)
+    }
+  }
+}
+
+proof fn one_more_equation(
+  mixed: [Equation],
+  next: Equation,
+  equations: [Equation],
+  step_count: Int,
+) {
+  require can_replace_last(next, equations)
+  require are_equivalent(mixed, equations[..equations.size - 1], step_count)
+  claim are_equivalent(mixed + [next], equations, step_count)
+
+  prove every counts: List<Int> {
+    all_hold(mixed + [next], counts) == (all_hold(mixed, counts) and next.surplus(counts) == 0)
+  }
+
+  prove every counts: List<Int> {
+    all_hold(equations, counts)
+      == (all_hold(equations[..equations.size - 1], counts)
+        and equations[equations.size - 1].surplus(counts) == 0)
+  }
 }
 
 // A vector of length 1, and the multiples of the first few equations that add up to it.

@@ -12,15 +12,18 @@ fn solve(equations: [Equation]) -> List<List<Int>> {
 test "evened equations have the same solutions" (rows: [[Amount; 5]; 3]) {
   equations =
     rows.map(row => Equation { amounts: row[..4].map(amount => Int(amount)), wanted: row[4] })
-  evened = evened_out(equations) else panic("small numbers fit")
+  evened = evened_out(equations, 4) else panic("small numbers fit")
   expect solve(evened) == solve(equations)
 }
 
 test "evened equations are about as long as each other, and at about right angles" {
-  evened = evened_out([
-    Equation { amounts: [1000, 2000, -500], wanted: 0 },
-    Equation { amounts: [2, 5, -1], wanted: 0 },
-  ])
+  evened = evened_out(
+    [
+      Equation { amounts: [1000, 2000, -500], wanted: 0 },
+      Equation { amounts: [2, 5, -1], wanted: 0 },
+    ],
+    3,
+  )
   [a, b] = (evened else []).map(equation => equation.amounts.map(amount => F64(amount)))
     else panic("there are two")
   expect (length(a) / length(b) - 1.0).abs() < 0.02
@@ -29,5 +32,5 @@ test "evened equations are about as long as each other, and at about right angle
 
 test "an equation is never lost to a weight of zero, or wrapped by a large one" {
   equations = [Equation { amounts: [1], wanted: 0 }, Equation { amounts: [2], wanted: 0 }]
-  expect mix(equations, [1, 0]) is none and mix(equations, [1, 1 << 62]) is none
+  expect mix(equations, [1, 0], 1) is none and mix(equations, [1, 1 << 62], 1) is none
 }

@@ -1,7 +1,8 @@
 // Runs a search within the caller's limits.
-import ./equations { Equation }
+import ./equations { Equation, are_equivalent, have_steps, is_indivisible, is_solution }
 import ./evening { evened_out }
-import ./search { Search }
+import ./search { Search, is_within }
+import ./vectors { contains_any, has_no_repeats, runs_a_step }
 
 // When to give up. A limit that's left out doesn't apply.
 pub data Limits {
@@ -19,8 +20,23 @@ pub type Status =
   // Solutions of any size may be missing.
   | reached_max_candidates
 
+// Whether a search that ended this way went far enough to account for these counts.
+pub spec fn Status.reaches(self, counts: [Int], limits: Limits) -> Bool {
+  self == :complete or (self == :reached_max_size and is_within(counts, limits.max_size))
+}
+
 // How far the searches for one system have got. They share their limits.
 pub data Progress { limits: Limits, tried: Int = 0, status: Status = :complete }
+
+// Whether the status has only changed for the worse, and only because of a limit that was set.
+pub spec fn Progress.follows(self, before: Progress) -> Bool {
+  @limits == before.limits and match @status {
+    :complete => before.status == :complete
+    :reached_max_size =>
+      before.status == @status or (before.status == :complete and @limits.max_size is not none)
+    :reached_max_candidates => before.status == @status or @limits.max_candidates is not none
+  }
+}
 
 // Returns the indivisible solutions that can be found within the limits.
 //
@@ -32,20 +48,68 @@ pub fn Progress.find(
   step_count: Size,
   cycles: [List<Int>],
 ) -> List<List<Int>> {
+  proved require have_steps(equations, step_count)
+  proved require every cycle in cycles { runs_a_step(cycle) }
+  claim if succeeds { @follows(old self) and has_no_repeats(result) }
+  claim if succeeds {
+    every counts in result {
+      is_indivisible(equations, step_count, counts) and is_within(counts, @limits.max_size)
+    }
+  }
+
+  claim if succeeds {
+    every counts: List<Int> {
+      if is_solution(equations, step_count, counts) and @status.reaches(counts, @limits) {
+        contains_any(counts, cycles) or contains_any(counts, result)
+      }
+    }
+  }
+
   var searches: List<Search> = [Search(equations, step_count, cycles, @limits.max_size)]
-  if equations.size > 1 and evened_out(equations) is some(evened) {
+  if equations.size > 1 and evened_out(equations, step_count) is some(evened) {
     searches.push(Search(evened, step_count, cycles, @limits.max_size))
   }
 
   winner = @race(edit searches)
+  prove are_equivalent(searches[winner].task.equations, equations, step_count)
+  prove every counts: List<Int> {
+    is_solution(searches[winner].task.equations, step_count, counts)
+      == is_solution(equations, step_count, counts)
+  }
+
   copy searches[winner].solutions()
 }
 
 // Returns the position of the search that finishes first, or has found the most at the limit.
 fn Progress.race(edit self, edit searches: List<Search>) -> Size {
+  proved require every search in searches {
+    search.is_sound() and search.task.max_size == @limits.max_size
+  }
+
+  claim if succeeds {
+    @follows(old self) and searches.size == old searches.size and result < searches.size
+  }
+
+  claim if succeeds {
+    every at, search in searches {
+      search.is_sound() and identical(search.task, old searches[at].task)
+    }
+  }
+
+  claim if succeeds and @status != :reached_max_candidates { searches[result].is_finished() }
+  claim if succeeds and @status == :complete { not searches[result].was_cut }
+
   var turn = 0
   loop {
+    invariant @limits == old @limits
+      and @status == old @status
+      and searches.size == old searches.size
+    invariant every at, search in searches {
+      search.is_sound() and identical(search.task, old searches[at].task)
+    }
+
     if searches.find_where(search => search.is_finished()) is some(winner) {
+      proof searches[winner].only_a_limit_cuts()
       if searches[winner].was_cut and @status == :complete { @status = :reached_max_size }
       return winner
     }

@@ -83,7 +83,6 @@ pub fn Search.solutions(self) -> [List<Int>] {
   }
 
   claim has_no_repeats(result)
-  claim if @task.max_size is none { not @was_cut }
   claim if @is_finished() {
     every counts: List<Int> {
       if is_solution(@task.equations, @task.step_count, counts)

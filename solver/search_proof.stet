@@ -17,7 +17,10 @@ spec fn Search.is_set_up(self) -> Bool {
     and @max_size == @task.max_size
 }
 
-pub spec fn Search.is_sound(self) -> Bool { @is_set_up() and @state().is_sound() }
+pub spec fn Search.is_sound(self) -> Bool {
+  opaque
+  @is_set_up() and @state().is_sound()
+}
 
 spec fn Branch.leads_to(self, counts: [Int]) -> Bool {
   @candidate.leads_to(counts) and @step < counts.size and counts[@step] > @candidate.counts[@step]
@@ -123,6 +126,13 @@ proof fn what_soundness_gives(state: State) {
       }
     }
   }
+}
+
+pub proof fn Search.only_a_limit_cuts(self) {
+  require @is_sound()
+  claim if @was_cut { @task.max_size is not none }
+
+  what_soundness_gives(@state())
 }
 
 proof fn starts_soundly(state: State, empty: Candidate) {

@@ -24,6 +24,37 @@ pub proof fn dot_after_adding(a: [Int], before: [Int], after: [Int], at: Int) {
   )
 }
 
+// Whether total is a + times * b.
+pub spec fn is_sum(total: [Int], a: [Int], times: Int, b: [Int]) -> Bool {
+  total.size == a.size
+    and b.size == a.size
+    and every at in 0..a.size { total[at] == a[at] + times * b[at] }
+}
+
+pub proof fn dot_of_sum(total: [Int], a: [Int], times: Int, b: [Int], other: [Int]) {
+  require is_sum(total, a, times, b)
+  claim dot(total, other) == dot(a, other) + times * dot(b, other)
+  claim dot(other, total) == dot(other, a) + times * dot(other, b)
+
+  prove every n in 0..=a.size {
+    dot_of_first(total, other, n) == dot_of_first(a, other, n) + times * dot_of_first(b, other, n)
+  }
+
+  prove every n in 0..=other.size {
+    dot_of_first(other, total, n) == dot_of_first(other, a, n) + times * dot_of_first(other, b, n)
+  }
+}
+
+spec fn dot_of_first(a: [Int], b: [Int], n: Int) -> Int {
+  claim result == range_list(0, n).sum(i => (a.get(i) else 0) * (b.get(i) else 0))
+
+  if n <= 0 {
+    0
+  } else {
+    dot_of_first(a, b, n - 1) + (a.get(n - 1) else 0) * (b.get(n - 1) else 0)
+  }
+}
+
 pub proof fn dot_with_zeros(a: [Int], zeros: [Int]) {
   require every count in zeros { count == 0 }
   claim dot(a, zeros) == 0 and dot(zeros, a) == 0
