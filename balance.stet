@@ -5,9 +5,13 @@
 
 pub module
 
-import ./solver/equations { Equation, all_hold, check_all }
+part solver/system_proof
+
+import ./solver/equations { Equation, all_hold, check_all, have_steps }
 import ./solver/progress as search_progress { Progress }
-import ./solver/vectors { dot, take_out_all }
+import ./solver/vectors {
+  contains, contains_any, difference, dot, fits, has_no_repeats, runs_a_step, take_out_all,
+}
 
 pub type Limits = search_progress.Limits
 pub type Status = search_progress.Status
@@ -71,20 +75,62 @@ pub type Basis {
   // The combinations that cancel out, which can be added to any solution. If nothing is wanted,
   // they're the same as the solutions.
   pub readonly cycles: List<List<Int>>,
+  pub readonly limits: Limits,
   pub readonly status: Status,
 }
+  // All that's listed balances, has no negative count, is indivisible and is listed once.
+  claim every counts in @solutions { @system.is_indivisible(counts, @system.wanted) }
+  claim every counts in @cycles { @system.is_indivisible(counts, @system.nothing()) }
+  claim has_no_repeats(@solutions) and has_no_repeats(@cycles)
+  claim @system.wanted != @system.nothing() or @solutions == @cycles
+
+  // As far as the status says, every solution and every cycle contains something that's listed.
+  claim @system.is_covered(@system.nothing(), @cycles, @status, @limits)
+  claim @system.is_covered(@system.wanted, @cycles + @solutions, @status, @limits)
 
 // Searches until no candidates remain, which can take a very long time for a large table.
-pub fn System.solve(self) -> Basis fails TooLarge { @solve_partial(Limits {}) }
+pub fn System.solve(self) -> Basis fails TooLarge {
+  claim if succeeds { result.system == self and result.status == :complete }
+
+  @solve_partial(Limits {})
+}
 
 // Searches until no candidates remain within the limits. All that it returns is indivisible, but
 // some solutions may be missing unless the status is :complete.
 pub fn System.solve_partial(self, limits: Limits) -> Basis fails TooLarge {
+  claim if succeeds { result.system == self and result.limits == limits }
+  claim if succeeds and result.status == :reached_max_size { limits.max_size is not none }
+  claim if succeeds and result.status == :reached_max_candidates {
+    limits.max_candidates is not none
+  }
+
   var progress = Progress { limits }
   nothing = List.filled(@wanted.size, 0)
+  prove nothing == @nothing()
   cycles = @find(nothing, [], edit progress)
-  solutions = if @wanted == nothing { copy cycles } else { @find(@wanted, cycles, edit progress) }
-  Basis { system: self, solutions, cycles, status: progress.status }
+  prove [] + cycles == cycles
+  if @wanted == nothing {
+    prove @is_covered(@wanted, cycles + cycles, progress.status, limits)
+    return Basis { system: self, solutions: cycles, cycles, limits, status: progress.status }
+  }
+
+  solutions = @find(@wanted, cycles, edit progress)
+  prove @is_covered(nothing, cycles, progress.status, limits)
+  Basis { system: self, solutions, cycles, limits, status: progress.status }
+}
+
+// No indivisible solution or cycle is left out, as far as the status says.
+pub proof fn nothing_is_left_out(basis: Basis, counts: [Int]) {
+  require fits(counts), basis.status.reaches(counts, basis.limits)
+  claim if basis.system.is_indivisible(counts, basis.system.wanted) { basis.solutions.has(counts) }
+  claim if basis.system.is_indivisible(counts, basis.system.nothing()) { basis.cycles.has(counts) }
+
+  if basis.system.is_indivisible(counts, basis.system.wanted)
+      and basis.system.wanted != basis.system.nothing() {
+    prove every cycle in basis.cycles { not contains(counts, cycle) } by {
+      holds_no_cycle(basis.system, counts, cycle)
+    }
+  }
 }
 
 // An indivisible combination, and how many times it's used.
@@ -118,17 +164,54 @@ pub fn Basis.break_down(self, counts: [Int]) -> List<Piece> fails BreakdownError
 }
 
 fn System.find(self, net: [Int], cycles: [List<Int>], edit progress: Progress) -> List<List<Int>> {
-  smallest_first(progress.find(@equations(net), @steps.size, cycles))
+  require net.size == @wanted.size
+  proved require every cycle in cycles { runs_a_step(cycle) }
+  claim if succeeds { progress.follows(old progress) and has_no_repeats(result) }
+  claim if succeeds {
+    every counts in result { @is_indivisible(counts, net) }
+  }
+
+  claim if succeeds {
+    @is_covered(net, cycles + result, progress.status, progress.limits)
+  }
+
+  all = @equations(net)
+  found = progress.find(all, @steps.size, cycles)
+  prove every counts: List<Int> {
+    equations.is_solution(all, @steps.size, counts) == @is_solution(counts, net)
+  }
+
+  prove every counts in found { @is_indivisible(counts, net) }
+  spec unsorted = found
+  sorted = smallest_first(found)
+  prove every counts: List<Int> {
+    if contains_any(counts, cycles) or contains_any(counts, unsorted) {
+      contains_any(counts, cycles + sorted)
+    }
+  }
+
+  sorted
 }
 
 // Sorts by the total number of steps, and then by the counts.
 fn smallest_first(take solutions: List<List<Int>>) -> List<List<Int>> {
+  claim is_permutation(old solutions, result)
+  claim if has_no_repeats(old solutions) { has_no_repeats(result) }
+
   solutions.sort_by(counts => (counts.sum(), counts[..]))
+  proof if has_no_repeats(old solutions) {
+    vectors.reordering_adds_no_repeats(old solutions, solutions)
+  }
+
   solutions
 }
 
 fn System.equations(self, net: [Int]) -> List<Equation> {
   require net.size == @wanted.size
+  claim have_steps(result, @steps.size)
+  claim every counts: List<Int> {
+    all_hold(result, counts) == every item, amount in net { @net_amount(counts, item) == amount }
+  }
 
   List.filled_by(net.size, item => Equation { amounts: @amounts_of(item), wanted: net[item] })
 }
@@ -136,15 +219,44 @@ fn System.equations(self, net: [Int]) -> List<Equation> {
 // How much of an item each step makes.
 fn System.amounts_of(self, item: Size) -> List<Int> {
   require item < @wanted.size
+  claim result == @steps.map(step => step.get(item) else 0)
 
   @steps.map(step => step[item])
 }
 
-// Whether running each step this many times leaves exactly this much of each item.
+// The claims above are written in terms of these definitions, which are never compiled.
+
+// How much of an item is left by running each step this many times.
+pub spec fn System.net_amount(self, counts: [Int], item: Int) -> Int {
+  dot(@steps.map(step => step.get(item) else 0), counts)
+}
+
+pub spec fn System.nothing(self) -> List<Int> { @wanted.map(_ => 0) }
+
 pub spec fn System.leaves(self, counts: [Int], net: [Int]) -> Bool {
   counts.size == @steps.size
     and (every count in counts { count >= 0 })
-    and every item, amount in net {
-      dot(@steps.map(step => step.get(item) else 0), counts) == amount
-    }
+    and every item, amount in net { @net_amount(counts, item) == amount }
+}
+
+pub spec fn System.is_solution(self, counts: [Int], net: [Int]) -> Bool {
+  @leaves(counts, net) and any count in counts { count > 0 }
+}
+
+pub spec fn System.is_indivisible(self, counts: [Int], net: [Int]) -> Bool {
+  @is_solution(counts, net) and every part: List<Int> {
+    if @is_solution(part, net) and contains(counts, part) { part == counts }
+  }
+}
+
+pub spec fn System.is_covered(
+  self,
+  net: [Int],
+  parts: [List<Int>],
+  status: Status,
+  limits: Limits,
+) -> Bool {
+  every counts: List<Int> {
+    if @is_solution(counts, net) and status.reaches(counts, limits) { contains_any(counts, parts) }
+  }
 }

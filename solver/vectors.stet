@@ -105,6 +105,32 @@ pub spec fn has_no_repeats(list: [List<Int>]) -> Bool {
   }
 }
 
+pub proof fn reordering_adds_no_repeats(before: [List<Int>], after: [List<Int>]) {
+  require has_no_repeats(before), is_permutation(before, after)
+  claim has_no_repeats(after)
+
+  no_repeats_by_count(before)
+  no_repeats_by_count(after)
+}
+
+proof fn no_repeats_by_count(list: [List<Int>]) {
+  claim has_no_repeats(list) == every counts in list { list.count_of(counts) == 1 }
+
+  if list.size > 0 { no_repeats_by_count(list[..list.size - 1]) }
+}
+
+pub spec fn difference(whole: [Int], part: [Int]) -> List<Int> {
+  claim result.size == whole.size
+  claim every step, count in result { count == whole[step] - (part.get(step) else 0) }
+
+  range_list(0, whole.size).map(step => (whole.get(step) else 0) - (part.get(step) else 0))
+}
+
+// Whether a program could hold this list. A proof's lists and numbers have no limits.
+pub spec fn fits(counts: [Int]) -> Bool {
+  counts.size <= 1 << 48 and every count in counts { Int.min_value() <= count <= Int.max_value() }
+}
+
 pub proof fn a_part_is_smaller(whole: [Int], part: [Int]) {
   require contains(whole, part)
   claim part == whole or part.sum() < whole.sum()
