@@ -150,15 +150,42 @@ BreakdownError is Shown {
 // Splits a solution into pieces that add up to it. If something is wanted, the first piece is one
 // of the solutions, used once, and the others are cycles. There may be other ways to split it.
 pub fn Basis.break_down(self, counts: [Int]) -> List<Piece> fails BreakdownError | TooLarge {
+  spec is_balanced = @system.leaves(counts, @system.wanted)
+
+  claim if succeeds {
+    is_balanced and every step, count in counts { total_runs(result, step) == count }
+  }
+
+  claim if succeeds and @system.wanted == @system.nothing() { @are_cycles(result) }
+  claim if succeeds and @system.wanted != @system.nothing() {
+    result.first() is some(first)
+      and first.times == 1
+      and @solutions.has(first.counts)
+      and @are_cycles(result[1..])
+  }
+
+  // Every solution can be built from a complete list.
+  claim if is_balanced and @status.reaches(counts, @limits) { succeeds or fails TooLarge }
+
   if not @system.balances(counts) { fail BreakdownError.not_a_solution }
 
   var rest = copy counts, pieces = List<Piece>()
-  for cycle in @cycles {
+  for at, cycle in @cycles {
+    invariant @system.leaves(rest, @system.wanted) and contains(counts, rest)
+    invariant every done in 0..at { not contains(rest, @cycles[done]) }
+    invariant @are_cycles(pieces)
+    invariant every step, count in counts { total_runs(pieces, step) + rest[step] == count }
+
+    spec before = rest
     times = take_out_all(edit rest, cycle)
+    proof after_taking_out_cycle(@system, before, times, cycle, rest)
     if times > 0 { pieces.push(Piece { counts: cycle, times }) }
   }
 
+  proof if @system.wanted != @system.nothing() { something_takes_a_step(@system, rest) }
   if rest.all(count => count == 0) { return pieces }
+
+  proof if @status.reaches(counts, @limits) { what_is_left_is_listed(self, counts, rest) }
   if not @solutions.has(rest) { fail BreakdownError.missing_piece }
   [Piece { counts: rest, times: 1 }] + pieces
 }
@@ -259,4 +286,13 @@ pub spec fn System.is_covered(
   every counts: List<Int> {
     if @is_solution(counts, net) and status.reaches(counts, limits) { contains_any(counts, parts) }
   }
+}
+
+// How many times these pieces run a step, between them.
+pub spec fn total_runs(pieces: [Piece], step: Int) -> Int {
+  pieces.sum(piece => piece.times * (piece.counts.get(step) else 0))
+}
+
+pub spec fn Basis.are_cycles(self, pieces: [Piece]) -> Bool {
+  every piece in pieces { piece.times > 0 and @cycles.has(piece.counts) }
 }

@@ -42,3 +42,41 @@ proof fn holds_no_cycle(system: System, solution: [Int], cycle: [Int]) {
     prove fits(rest) and contains(solution, rest) and rest != solution
   }
 }
+
+proof fn after_taking_out_cycle(
+  system: System,
+  whole: [Int],
+  times: Int,
+  cycle: [Int],
+  rest: [Int],
+) {
+  require system.leaves(whole, system.wanted), system.leaves(cycle, system.nothing())
+  require times >= 0, vectors.is_sum(whole, rest, times, cycle), every count in rest { count >= 0 }
+  claim system.leaves(rest, system.wanted) and contains(whole, rest)
+
+  after_taking_out(system, whole, times, cycle, rest)
+  prove every count in cycle { times * count >= 0 }
+}
+
+// What's left contains a listed solution. Any more than that would be a cycle, and so contain a
+// listed one, but those have all been taken out.
+proof fn what_is_left_is_listed(basis: Basis, counts: [Int], rest: [Int]) {
+  require fits(counts), basis.status.reaches(counts, basis.limits), contains(counts, rest)
+  require basis.system.is_solution(rest, basis.system.wanted), not contains_any(rest, basis.cycles)
+  claim basis.solutions.has(rest)
+
+  vectors.a_part_is_smaller(counts, rest)
+  prove fits(rest) and basis.status.reaches(rest, basis.limits)
+  prove contains_any(rest, basis.cycles + basis.solutions)
+  prove every solution in basis.solutions {
+    if contains(rest, solution) { solution == rest }
+  } by {
+    spec extra = difference(rest, solution)
+    after_taking_out(basis.system, rest, 1, solution, extra)
+    prove basis.system.leaves(extra, basis.system.nothing()) and contains(rest, extra)
+    vectors.a_part_is_smaller(rest, extra)
+    prove fits(extra) and basis.status.reaches(extra, basis.limits)
+    prove not contains_any(extra, basis.cycles)
+    prove not basis.system.is_solution(extra, basis.system.nothing())
+  }
+}

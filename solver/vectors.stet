@@ -154,15 +154,36 @@ pub fn check_contains(whole: [Int], part: [Int]) -> Bool {
 // Takes part out of whole as many times as it fits, and returns how many that was.
 pub fn take_out_all(edit whole: List<Int>, part: [Int]) -> Int {
   require whole.size == part.size
+  proved require runs_a_step(part) and every count in whole { count >= 0 }
+  claim result >= 0 and is_sum(old whole, whole, result, part)
+  claim (every count in whole { count >= 0 }) and not contains(whole, part)
 
   var fewest: Int? = none
   for step, count in part {
+    invariant every at in 0..step {
+      part[at] == 0 or (fewest is some(most) and most <= whole[at] / part[at])
+    }
+
+    invariant if fewest is some(most) {
+      any at in 0..step { part[at] > 0 and most == whole[at] / part[at] }
+    }
+
     if count > 0 {
       fewest = min(whole[step] / count, fewest else Int.max_value())
     }
   }
 
   times = fewest else panic("a part has to run some step")
-  for step, count in part { whole[step] -= times * count }
+  prove times >= 0 and every at in 0..part.size { 0 <= times * part[at] <= whole[at] }
+  prove any at in 0..part.size { whole[at] - times * part[at] < part[at] }
+  for step, count in part {
+    invariant whole.size == part.size
+    invariant every at, before in old whole {
+      whole[at] == if at < step { before - times * part[at] } else { before }
+    }
+
+    whole[step] -= times * count
+  }
+
   times
 }
