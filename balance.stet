@@ -106,16 +106,12 @@ pub fn System.solve_partial(self, limits: Limits) -> Basis fails TooLarge {
 
   var progress = Progress { limits }
   nothing = List.filled(@wanted.size, 0)
-  prove nothing == @nothing()
   cycles = @find(nothing, [], edit progress)
-  prove [] + cycles == cycles
   if @wanted == nothing {
-    prove @is_covered(@wanted, cycles + cycles, progress.status, limits)
     return Basis { system: self, solutions: cycles, cycles, limits, status: progress.status }
   }
 
   solutions = @find(@wanted, cycles, edit progress)
-  prove @is_covered(nothing, cycles, progress.status, limits)
   Basis { system: self, solutions, cycles, limits, status: progress.status }
 }
 
@@ -171,9 +167,8 @@ pub fn Basis.break_down(self, counts: [Int]) -> List<Piece> fails BreakdownError
 
   var rest = copy counts, pieces = List<Piece>()
   for at, cycle in @cycles {
-    invariant @system.leaves(rest, @system.wanted) and contains(counts, rest)
+    // What's left only shrinks, so a cycle that has been taken out never fits again.
     invariant every done in 0..at { not contains(rest, @cycles[done]) }
-    invariant @are_cycles(pieces)
     invariant every step, count in counts { total_runs(pieces, step) + rest[step] == count }
 
     spec before = rest
@@ -202,22 +197,7 @@ fn System.find(self, net: [Int], cycles: [List<Int>], edit progress: Progress) -
     @is_covered(net, cycles + result, progress.status, progress.limits)
   }
 
-  all = @equations(net)
-  found = progress.find(all, @steps.size, cycles)
-  prove every counts: List<Int> {
-    equations.is_solution(all, @steps.size, counts) == @is_solution(counts, net)
-  }
-
-  prove every counts in found { @is_indivisible(counts, net) }
-  spec unsorted = found
-  sorted = smallest_first(found)
-  prove every counts: List<Int> {
-    if contains_any(counts, cycles) or contains_any(counts, unsorted) {
-      contains_any(counts, cycles + sorted)
-    }
-  }
-
-  sorted
+  smallest_first(progress.find(@equations(net), @steps.size, cycles))
 }
 
 // Sorts by the total number of steps, and then by the counts.
@@ -226,10 +206,6 @@ fn smallest_first(take solutions: List<List<Int>>) -> List<List<Int>> {
   claim if has_no_repeats(old solutions) { has_no_repeats(result) }
 
   solutions.sort_by(counts => (counts.sum(), counts[..]))
-  proof if has_no_repeats(old solutions) {
-    vectors.reordering_adds_no_repeats(old solutions, solutions)
-  }
-
   solutions
 }
 

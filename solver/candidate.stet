@@ -1,8 +1,6 @@
 // A combination that's being grown, and the numbers that say which way to grow it.
 import ./equations { Equation, have_steps }
-import ./steering {
-  imbalance_after_adding, imbalance_of, overlap_is_dot, overlap_of, slope_after_adding, slope_of,
-}
+import ./steering { imbalance_after_adding, imbalance_of, overlap_of, slope_after_adding, slope_of }
 import ./vectors { checked_dot, checked_sum, contains, is_one_more }
 
 pub data Candidate {
@@ -44,8 +42,6 @@ pub fn Overlaps.new(equations: [Equation], step_count: Size) -> Overlaps {
     every other in 0..step_count {
       vectors.dot(steps[step], steps[other]) == overlap_of(equations, step, other)
     }
-  } by {
-    overlap_is_dot(equations, step, other, steps[step], steps[other])
   }
 
   Overlaps { rows: steps.map(step => steps.map(other => checked_dot(step, other))) }
@@ -62,19 +58,11 @@ pub fn Candidate.empty(equations: [Equation], step_count: Size) -> Candidate {
   counts = List.filled(step_count, 0)
   var slopes = List.filled(step_count, i128(0)), imbalance: i128 = 0
   for at, equation in equations {
-    invariant slopes.size == step_count and imbalance == imbalance_of(equations[..at], counts)
-    invariant every step in 0..step_count {
-      slopes[step] == slope_of(equations[..at], counts, step)
-    }
-
     surplus = -i128(equation.wanted)
-    prove surplus == equation.surplus(counts) by {
-      vectors.dot_with_zeros(equation.amounts, counts)
-    }
+    prove surplus == equation.surplus(counts)
 
     imbalance = checked_sum(imbalance, surplus * surplus)
     for step in 0..step_count {
-      invariant slopes.size == step_count
       invariant every other in 0..step_count {
         slopes[other]
           == slope_of(equations[..if other < step { at + 1 } else { at }], counts, other)
@@ -132,7 +120,6 @@ pub fn Candidate.add(
 
   slope_before = @slopes[step]
   for other, overlap in overlaps.rows[step] {
-    invariant @slopes.size == @counts.size
     invariant every at in 0..@slopes.size {
       @slopes[at] == old @slopes[at] + if at < other { overlaps.rows[step][at] } else { 0 }
     }

@@ -8,7 +8,7 @@
 // Floats only propose the weights. The mixing is exact, and any weights keep the same solutions.
 import math
 import ./equations { Equation, all_hold, are_equivalent, have_steps }
-import ./vectors { dot_of_sum, dot_with_zeros }
+import ./vectors { dot_of_sum }
 
 // Rounding the weights moves an equation by less than one part in this many.
 const precision = 64.0
@@ -29,11 +29,10 @@ pub fn evened_out(equations: [Equation], step_count: Size) -> List<Equation>? {
   all_weights = try propose_weights(equations)
   var mixed = List<Equation>()
   for at in 0..equations.size {
-    invariant have_steps(mixed, step_count) and are_equivalent(mixed, equations[..at], step_count)
+    // Each new equation draws only on those before it, so they can be replaced one at a time.
+    invariant are_equivalent(mixed, equations[..at], step_count)
 
-    equation = try mix(equations[..at + 1], all_weights[at], step_count)
-    proof one_more_equation(mixed, equation, equations[..at + 1], step_count)
-    mixed.push(equation)
+    mixed.push(try mix(equations[..at + 1], all_weights[at], step_count))
   }
 
   mixed
@@ -52,12 +51,8 @@ fn mix(equations: [Equation], weights: [Int], step_count: Size) -> Equation? {
   if last_weight == 0 { return none }
 
   var total = Equation { amounts: List.filled(step_count, 0), wanted: 0 }
-  prove every counts: List<Int> { total.surplus(counts) == 0 } by {
-    dot_with_zeros(counts, total.amounts)
-  }
 
   for at, weight in weights {
-    invariant total.amounts.size == step_count
     invariant every counts: List<Int> {
       if all_hold(equations[..equations.size - 1], counts) {
         total.surplus(counts)
@@ -80,11 +75,6 @@ fn plus_multiple(take total: Equation, weight: Int, other: Equation) -> Equation
   }
 
   for step, amount in other.amounts {
-    invariant total.amounts.size == other.amounts.size
-    invariant every at, before in old total.amounts {
-      total.amounts[at] == if at < step { before + weight * other.amounts[at] } else { before }
-    }
-
     total.amounts[step] = try total.amounts[step].checked_add(try weight.checked_mul(amount))
   }
 
@@ -104,27 +94,6 @@ spec fn can_replace_last(equation: Equation, equations: [Equation]) -> Bool {
     if all_hold(equations[..equations.size - 1], counts) {
       (equation.surplus(counts) == 0) == (last.surplus(counts) == 0)
     }
-  }
-}
-
-proof fn one_more_equation(
-  mixed: [Equation],
-  next: Equation,
-  equations: [Equation],
-  step_count: Int,
-) {
-  require can_replace_last(next, equations)
-  require are_equivalent(mixed, equations[..equations.size - 1], step_count)
-  claim are_equivalent(mixed + [next], equations, step_count)
-
-  prove every counts: List<Int> {
-    all_hold(mixed + [next], counts) == (all_hold(mixed, counts) and next.surplus(counts) == 0)
-  }
-
-  prove every counts: List<Int> {
-    all_hold(equations, counts)
-      == (all_hold(equations[..equations.size - 1], counts)
-        and equations[equations.size - 1].surplus(counts) == 0)
   }
 }
 

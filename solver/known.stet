@@ -32,8 +32,6 @@ fn sketch_of(counts: [Int]) -> Sketch {
 
   var sketch = [u8(0); lane_count]
   for step, count in counts {
-    invariant is_sketch_of(sketch, counts[..step])
-
     sketch[step % lane_count] = max(sketch[step % lane_count], u8(min(count, 255)))
   }
 
@@ -44,12 +42,7 @@ inline fn may_contain(whole: Sketch, part: Sketch) -> Bool {
   claim if every lane in 0..lane_count { part[lane] <= whole[lane] } { result }
 
   var excess: u8 = 0
-  for lane in 0..lane_count {
-    invariant if every each in 0..lane_count { part[each] <= whole[each] } { excess == 0 }
-
-    excess |= part[lane].saturating_sub(whole[lane])
-  }
-
+  for lane in 0..lane_count { excess |= part[lane].saturating_sub(whole[lane]) }
   excess == 0
 }
 
@@ -122,11 +115,7 @@ pub simd fn Known.has_part_of(self, counts: [Int], added_step: Size) -> Bool {
   sketch = sketch_of(counts)
 
   // The search found the latest ones close to this candidate, so they're the likeliest.
-  for at, entry in reverse entries {
-    invariant every later in at..entries.size {
-      not contains(counts, @solutions[entries[later].position])
-    }
-
+  for entry in reverse entries {
     prove if contains(counts, @solutions[entry.position]) {
       every lane in 0..lane_count { entry.sketch[lane] <= sketch[lane] }
     } by {

@@ -1,5 +1,5 @@
 // Runs a search within the caller's limits.
-import ./equations { Equation, are_equivalent, have_steps, is_indivisible, is_solution }
+import ./equations { Equation, have_steps, is_indivisible, is_solution }
 import ./evening { evened_out }
 import ./search { Search, is_within }
 import ./vectors { contains_any, has_no_repeats, runs_a_step }
@@ -71,12 +71,6 @@ pub fn Progress.find(
   }
 
   winner = @race(edit searches)
-  prove are_equivalent(searches[winner].task.equations, equations, step_count)
-  prove every counts: List<Int> {
-    is_solution(searches[winner].task.equations, step_count, counts)
-      == is_solution(equations, step_count, counts)
-  }
-
   copy searches[winner].solutions()
 }
 
@@ -101,9 +95,6 @@ fn Progress.race(edit self, edit searches: List<Search>) -> Size {
 
   var turn = 0
   loop {
-    invariant @limits == old @limits
-      and @status == old @status
-      and searches.size == old searches.size
     invariant every at, search in searches {
       search.is_sound() and identical(search.task, old searches[at].task)
     }

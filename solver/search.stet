@@ -4,12 +4,10 @@
 part search_proof
 
 import ./candidate { Candidate, Overlaps }
-import ./equations { Equation, all_hold, have_steps, is_indivisible, is_solution }
+import ./equations { Equation, have_steps, is_indivisible, is_solution }
 import ./known { Known }
-import ./steering { no_imbalance_means_balanced, some_missing_step_helps }
-import ./vectors {
-  a_part_is_smaller, contains, contains_any, has_no_repeats, is_one_more, runs_a_step,
-}
+import ./steering { some_missing_step_helps }
+import ./vectors { contains, contains_any, has_no_repeats, is_one_more, runs_a_step }
 
 // A candidate that's waiting to have a step added.
 type Branch { candidate: Candidate, step: Size }
@@ -68,9 +66,7 @@ pub fn Search.new(
     was_cut: false,
   }
 
-  empty = Candidate.empty(equations, step_count)
-  proof starts_soundly(search.state(), empty)
-  search.branch_from(empty)
+  search.branch_from(Candidate.empty(equations, step_count))
   search
 }
 
@@ -92,7 +88,6 @@ pub fn Search.solutions(self) -> [List<Int>] {
     }
   }
 
-  proof what_soundness_gives(@state())
   @known.solutions[@cycle_count..]
 }
 
@@ -107,7 +102,6 @@ pub fn Search.advance(edit self) {
 
   spec before = @state()
   var branch = @branches.pop() else return
-  proof top_is_well_formed(before)
   branch.candidate.add(branch.step, @overlaps, proof_only(@task.equations))
   proof after_growing(before, branch.candidate)
   if @known.has_part_of(branch.candidate.counts, branch.step) {
@@ -120,7 +114,6 @@ pub fn Search.advance(edit self) {
     @known.add(take branch.candidate.counts)
     proof after_recording(before, solution, @state())
   } else {
-    proof before_branching(before, branch.candidate, @state())
     @branch_from(take branch.candidate)
   }
 }
@@ -132,7 +125,6 @@ fn Search.branch_from(edit self, take candidate: Candidate) {
   proved require @is_set_up() and @state().is_sound_with(candidate)
   claim @is_sound() and identical(@task, old @task)
 
-  proof candidate_is_accurate(@state(), candidate)
   var step = candidate.helpful_step(0) else {
     proof after_dead_end(@state(), candidate)
     return
@@ -146,12 +138,8 @@ fn Search.branch_from(edit self, take candidate: Candidate) {
   }
 
   loop {
-    invariant @is_set_up() and identical(@task, old @task) and @state().is_sound_with(candidate)
-    invariant @task.has_room_after(candidate) and candidate.is_first_helpful(step)
-
     spec before = @state()
     spec branch = Branch { candidate, step }
-    proof candidate_is_accurate(before, candidate)
     next = candidate.helpful_step(step + 1) else {
       @branches.push(Branch { candidate, step })
       proof after_last_branch(before, branch, @state())

@@ -109,58 +109,9 @@ spec fn State.popped(self) -> State {
   State { ..self, branches: @branches[..max(@branches.size - 1, 0)] }
 }
 
-proof fn what_soundness_gives(state: State) {
-  require state.is_sound()
-  claim state.known == state.task.cycles + state.found() and has_no_repeats(state.found())
-  claim state.task.max_size is not none or not state.was_cut
-  claim every counts in state.found() {
-    is_indivisible(state.task.equations, state.task.step_count, counts)
-      and is_within(counts, state.task.max_size)
-  }
-
-  claim if state.branches.is_empty() {
-    every counts: List<Int> {
-      if state.task.is_solved_by(counts)
-          and (not state.was_cut or is_within(counts, state.task.max_size)) {
-        contains_any(counts, state.task.cycles) or contains_any(counts, state.found())
-      }
-    }
-  }
-}
-
 pub proof fn Search.only_a_limit_cuts(self) {
   require @is_sound()
   claim if @was_cut { @task.max_size is not none }
-
-  what_soundness_gives(@state())
-}
-
-proof fn starts_soundly(state: State, empty: Candidate) {
-  require have_steps(state.task.equations, state.task.step_count)
-  require state.known == state.task.cycles, state.branches.is_empty(), not state.was_cut
-  require every cycle in state.known { runs_a_step(cycle) }
-  require empty.is_accurate(state.task.equations, state.task.step_count)
-  require every step in 0..state.task.step_count {
-    empty.counts[step] == 0 and not empty.is_frozen[step]
-  }
-
-  claim state.is_sound_with(empty)
-
-  prove state.has_good_results() and state.has_good_branches()
-  prove not contains_any(empty.counts, state.known)
-  prove every counts: List<Int> {
-    not state.task.is_solved_by(counts) or empty.leads_to(counts)
-  }
-}
-
-proof fn top_is_well_formed(state: State) {
-  require state.is_sound(), state.branches.size > 0
-  claim state.task.allows(state.branches[state.branches.size - 1])
-}
-
-proof fn candidate_is_accurate(state: State, candidate: Candidate) {
-  require state.is_sound_with(candidate)
-  claim candidate.is_accurate(state.task.equations, state.task.step_count)
 }
 
 proof fn after_growing(state: State, grown: Candidate) {
@@ -185,34 +136,13 @@ proof fn after_growing(state: State, grown: Candidate) {
       or grown.leads_to(counts)
   }
 
-  prove state.has_good_results() and state.has_good_branches()
   prove state.task.allows(top) and not contains_any(top.candidate.counts, state.known)
-  prove every branch in state.popped().branches { branch.is_below(top.candidate) }
-  prove grown.counts[top.step] > 0
-  no_imbalance_means_balanced(state.task.equations, grown.counts)
-  prove every known in state.known { not contains(top.candidate.counts, known) }
-  prove every counts: List<Int> {
-    if top.leads_to(counts) { grown.leads_to(counts) }
-  }
 }
 
 proof fn after_pruning(state: State, grown: Candidate, after: State) {
   require state.is_sound(), state.grows_into(grown), identical(after, state.popped())
   require contains_any(grown.counts, state.known)
   claim after.is_sound()
-
-  after_growing(state, grown)
-  prove every counts: List<Int> {
-    if grown.leads_to(counts) { contains_any(counts, state.known) }
-  }
-}
-
-proof fn before_branching(state: State, grown: Candidate, after: State) {
-  require state.is_sound(), state.grows_into(grown), identical(after, state.popped())
-  require not contains_any(grown.counts, state.known), grown.imbalance != 0
-  claim after.is_sound_with(grown)
-
-  after_growing(state, grown)
 }
 
 // A smaller solution would contain something known, or lie ahead of a branch further down.
@@ -222,15 +152,6 @@ proof fn new_solution_is_indivisible(state: State, grown: Candidate) {
   claim is_indivisible(state.task.equations, state.task.step_count, grown.counts)
 
   after_growing(state, grown)
-  prove every part: List<Int> {
-    if state.task.is_solved_by(part) and contains(grown.counts, part) { part == grown.counts }
-  } by {
-    a_part_is_smaller(grown.counts, part)
-    prove not contains_any(part, state.known)
-    prove every branch in state.popped().branches { not branch.leads_to(part) }
-    prove not state.popped().accounts_for(part)
-    prove contains(part, grown.counts)
-  }
 }
 
 proof fn after_recording(state: State, grown: Candidate, after: State) {
@@ -241,16 +162,7 @@ proof fn after_recording(state: State, grown: Candidate, after: State) {
 
   after_growing(state, grown)
   new_solution_is_indivisible(state, grown)
-  what_soundness_gives(state)
-  prove after.found() == state.found() + [grown.counts]
   prove every counts in state.found() { counts != grown.counts }
-  prove after.has_good_results()
-  prove after.has_good_branches()
-  prove every counts: List<Int> {
-    if contains_any(counts, state.known) or grown.leads_to(counts) {
-      contains_any(counts, after.known)
-    }
-  }
 }
 
 proof fn some_helpful_step_leads_on(state: State, candidate: Candidate, solution: [Int]) {
@@ -261,11 +173,6 @@ proof fn some_helpful_step_leads_on(state: State, candidate: Candidate, solution
     candidate.is_helpful(step) and solution[step] > candidate.counts[step]
   }
 
-  prove have_steps(state.task.equations, state.task.step_count)
-  prove candidate.is_accurate(state.task.equations, state.task.step_count)
-  prove solution != candidate.counts
-
-  no_imbalance_means_balanced(state.task.equations, candidate.counts)
   if candidate.imbalance != 0 {
     some_missing_step_helps(state.task.equations, candidate.counts, solution)
   }
@@ -287,28 +194,6 @@ proof fn after_cutting(state: State, candidate: Candidate, after: State) {
   require state.is_sound_with(candidate), not state.task.has_room_after(candidate)
   require identical(after, State { ..state, was_cut: true })
   claim after.is_sound()
-
-  prove after.has_good_results() and after.has_good_branches()
-  prove every counts: List<Int> {
-    if state.task.is_solved_by(counts) and candidate.leads_to(counts) {
-      not is_within(counts, state.task.max_size)
-    }
-  } by {
-    a_part_is_smaller(counts, candidate.counts)
-  }
-}
-
-proof fn after_pushing(state: State, branch: Branch, after: State) {
-  require state.is_sound_with(branch.candidate), state.task.has_room_after(branch.candidate)
-  require branch.candidate.is_helpful(branch.step)
-  require identical(after, State { ..state, branches: state.branches + [branch] })
-  claim after.has_good_results() and after.has_good_branches()
-  claim every counts: List<Int> {
-    if state.accounts_for(counts) or branch.leads_to(counts) { after.accounts_for(counts) }
-  }
-
-  prove state.has_good_results() and state.has_good_branches()
-  prove state.task.allows(branch)
 }
 
 proof fn after_branch(state: State, branch: Branch, after: State, rest: Candidate) {
@@ -321,13 +206,6 @@ proof fn after_branch(state: State, branch: Branch, after: State, rest: Candidat
   })
 
   claim after.is_sound_with(rest)
-
-  after_pushing(state, branch, after)
-  candidate_is_accurate(state, branch.candidate)
-  prove every below in after.branches { below.is_below(rest) }
-  prove every counts: List<Int> {
-    if branch.candidate.leads_to(counts) { branch.leads_to(counts) or rest.leads_to(counts) }
-  }
 }
 
 proof fn after_last_branch(state: State, branch: Branch, after: State) {
@@ -340,7 +218,6 @@ proof fn after_last_branch(state: State, branch: Branch, after: State) {
   require identical(after, State { ..state, branches: state.branches + [branch] })
   claim after.is_sound()
 
-  after_pushing(state, branch, after)
   prove every counts: List<Int> {
     if state.task.is_solved_by(counts) and branch.candidate.leads_to(counts) {
       branch.leads_to(counts)

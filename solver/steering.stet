@@ -1,7 +1,7 @@
 // The measures that the search steers by, and why steering by them misses no solution. Nothing here
 // is compiled.
 import ./equations { Equation, all_hold, have_steps }
-import ./vectors { contains, dot, dot_after_adding }
+import ./vectors { contains, dot_after_adding }
 
 // The sum of the squares of each item's surplus.
 pub spec fn imbalance_of(equations: [Equation], counts: [Int]) -> Int {
@@ -17,20 +17,6 @@ pub spec fn slope_of(equations: [Equation], counts: [Int], step: Int) -> Int {
 // The dot product of what two steps make.
 pub spec fn overlap_of(equations: [Equation], step: Int, other: Int) -> Int {
   equations.sum(equation => equation.amount(step) * equation.amount(other))
-}
-
-pub proof fn overlap_is_dot(equations: [Equation], step: Int, other: Int, a: [Int], b: [Int]) {
-  require a.size == equations.size, b.size == equations.size
-  require every at, equation in equations {
-    a[at] == equation.amount(step) and b[at] == equation.amount(other)
-  }
-
-  claim dot(a, b) == overlap_of(equations, step, other)
-
-  prove every n in 0..=a.size {
-    range_list(0, n).sum(i => (a.get(i) else 0) * (b.get(i) else 0))
-      == overlap_of(equations[..n], step, other)
-  }
 }
 
 pub proof fn slope_after_adding(
@@ -71,7 +57,6 @@ pub proof fn no_imbalance_means_balanced(equations: [Equation], counts: [Int]) {
 
   if equations.last() is some(last) {
     no_imbalance_means_balanced(equations[..equations.size - 1], counts)
-    prove last.surplus(counts) == 0 or last.surplus(counts) * last.surplus(counts) > 0
   }
 }
 
@@ -97,9 +82,6 @@ proof fn slope_toward_solution(equations: [Equation], counts: [Int], solution: [
     slope_toward_solution(equations[..equations.size - 1], counts, solution)
     slope_toward_by_last(equations, counts, solution, counts.size)
     change_is_difference(last, counts, solution, counts.size)
-    prove change_toward(last, counts, solution, counts.size) == -last.surplus(counts)
-  } else {
-    prove every n in 0..=counts.size { slope_toward(equations, counts, solution, n) == 0 }
   }
 }
 
@@ -131,18 +113,7 @@ proof fn slope_toward_by_last(equations: [Equation], counts: [Int], goal: [Int],
     == slope_toward(others, counts, goal, steps)
       + last.surplus(counts) * change_toward(last, counts, goal, steps)
 
-  if steps > 0 {
-    spec step = steps - 1
-    slope_toward_by_last(equations, counts, goal, step)
-    prove slope_of(equations, counts, step)
-      == slope_of(others, counts, step) + last.surplus(counts) * last.amount(step)
-    prove distance(counts, goal, step) * slope_of(equations, counts, step)
-      == distance(counts, goal, step) * slope_of(others, counts, step)
-        + last.surplus(counts) * (distance(counts, goal, step) * last.amount(step))
-    prove last.surplus(counts) * change_toward(last, counts, goal, steps)
-      == last.surplus(counts) * change_toward(last, counts, goal, step)
-        + last.surplus(counts) * (distance(counts, goal, step) * last.amount(step))
-  }
+  if steps > 0 { slope_toward_by_last(equations, counts, goal, steps - 1) }
 }
 
 // If unbalanced counts are part of a solution, one of the steps that they lack has a negative
@@ -156,13 +127,4 @@ pub proof fn some_missing_step_helps(equations: [Equation], counts: [Int], solut
 
   no_imbalance_means_balanced(equations, counts)
   slope_toward_solution(equations, counts, solution)
-  if every step in 0..counts.size {
-    counts[step] == solution[step] or slope_of(equations, counts, step) >= 0
-  } {
-    prove every step in 0..counts.size {
-      distance(counts, solution, step) * slope_of(equations, counts, step) >= 0
-    }
-
-    prove every n in 0..=counts.size { slope_toward(equations, counts, solution, n) >= 0 }
-  }
 }

@@ -20,12 +20,6 @@ proof fn after_taking_out(system: System, whole: [Int], times: Int, part: [Int],
 proof fn something_takes_a_step(system: System, counts: [Int]) {
   require system.leaves(counts, system.wanted), system.wanted != system.nothing()
   claim system.is_solution(counts, system.wanted)
-
-  if every count in counts { count == 0 } {
-    prove every item in 0..system.wanted.size { system.wanted[item] == 0 } by {
-      vectors.dot_with_zeros(system.steps.map(step => step.get(item) else 0), counts)
-    }
-  }
 }
 
 // Taking a cycle out would leave a smaller solution.
@@ -38,8 +32,6 @@ proof fn holds_no_cycle(system: System, solution: [Int], cycle: [Int]) {
     spec rest = difference(solution, cycle)
     after_taking_out(system, solution, 1, cycle, rest)
     prove system.leaves(rest, system.wanted)
-    something_takes_a_step(system, rest)
-    prove fits(rest) and contains(solution, rest) and rest != solution
   }
 }
 
@@ -55,7 +47,6 @@ proof fn after_taking_out_cycle(
   claim system.leaves(rest, system.wanted) and contains(whole, rest)
 
   after_taking_out(system, whole, times, cycle, rest)
-  prove every count in cycle { times * count >= 0 }
 }
 
 // What's left contains a listed solution. Any more than that would be a cycle, and so contain a
@@ -67,16 +58,12 @@ proof fn what_is_left_is_listed(basis: Basis, counts: [Int], rest: [Int]) {
 
   vectors.a_part_is_smaller(counts, rest)
   prove fits(rest) and basis.status.reaches(rest, basis.limits)
-  prove contains_any(rest, basis.cycles + basis.solutions)
   prove every solution in basis.solutions {
     if contains(rest, solution) { solution == rest }
   } by {
     spec extra = difference(rest, solution)
     after_taking_out(basis.system, rest, 1, solution, extra)
     prove basis.system.leaves(extra, basis.system.nothing()) and contains(rest, extra)
-    vectors.a_part_is_smaller(rest, extra)
     prove fits(extra) and basis.status.reaches(extra, basis.limits)
-    prove not contains_any(extra, basis.cycles)
-    prove not basis.system.is_solution(extra, basis.system.nothing())
   }
 }

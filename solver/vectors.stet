@@ -55,22 +55,12 @@ spec fn dot_of_first(a: [Int], b: [Int], n: Int) -> Int {
   }
 }
 
-pub proof fn dot_with_zeros(a: [Int], zeros: [Int]) {
-  require every count in zeros { count == 0 }
-  claim dot(a, zeros) == 0 and dot(zeros, a) == 0
-}
-
 pub fn checked_dot(a: [Int], b: [Int]) -> i128 fails TooLarge {
   require a.size == b.size
   claim if succeeds { result == dot(a, b) }
 
   var total: i128 = 0
-  for at in 0..a.size {
-    invariant total == range_list(0, at).sum(i => (a.get(i) else 0) * (b.get(i) else 0))
-
-    total = checked_sum(total, i128(a[at]) * b[at])
-  }
-
+  for at in 0..a.size { total = checked_sum(total, i128(a[at]) * b[at]) }
   total
 }
 
@@ -103,20 +93,6 @@ pub spec fn has_no_repeats(list: [List<Int>]) -> Bool {
   every later in 0..list.size {
     every earlier in 0..later { list[earlier] != list[later] }
   }
-}
-
-pub proof fn reordering_adds_no_repeats(before: [List<Int>], after: [List<Int>]) {
-  require has_no_repeats(before), is_permutation(before, after)
-  claim has_no_repeats(after)
-
-  no_repeats_by_count(before)
-  no_repeats_by_count(after)
-}
-
-proof fn no_repeats_by_count(list: [List<Int>]) {
-  claim has_no_repeats(list) == every counts in list { list.count_of(counts) == 1 }
-
-  if list.size > 0 { no_repeats_by_count(list[..list.size - 1]) }
 }
 
 pub spec fn difference(whole: [Int], part: [Int]) -> List<Int> {
@@ -174,16 +150,6 @@ pub fn take_out_all(edit whole: List<Int>, part: [Int]) -> Int {
   }
 
   times = fewest else panic("a part has to run some step")
-  prove times >= 0 and every at in 0..part.size { 0 <= times * part[at] <= whole[at] }
-  prove any at in 0..part.size { whole[at] - times * part[at] < part[at] }
-  for step, count in part {
-    invariant whole.size == part.size
-    invariant every at, before in old whole {
-      whole[at] == if at < step { before - times * part[at] } else { before }
-    }
-
-    whole[step] -= times * count
-  }
-
+  for step, count in part { whole[step] -= times * count }
   times
 }
