@@ -185,3 +185,11 @@ test "a long barter ring takes only a few candidates for each pair of traders" {
   basis = ring.solve_partial(Limits { max_candidates: 4 * traders * traders })
   expect basis.status == :complete and basis.solutions == [List.filled(traders, 1)]
 }
+
+test "a refusal says what was wrong" {
+  expect "{ShapeError.uneven_step(2)}" == "step 2 doesn't list as many items as step 0"
+  expect "{ShapeError.uneven_wanted}".contains("wanted result")
+  expect "{BreakdownError.not_a_solution}".contains("balanced")
+  expect "{BreakdownError.missing_piece}".contains("search stopped")
+  expect "{TooLarge {}}".contains("too large")
+}

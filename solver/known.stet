@@ -106,6 +106,7 @@ pub fn Known.add(edit self, take solution: List<Int>) {
 // Whether counts contains a solution, given that it contained none before this step was last added.
 // Any that it contains now must run the step exactly as often as it does.
 pub simd fn Known.has_part_of(self, counts: [Int], added_step: Size) -> Bool {
+  require added_step < counts.size
   claim if result { contains_any(counts, @solutions) }
   claim result or every solution in @solutions {
     not (contains(counts, solution) and solution[added_step] == counts[added_step] > 0)

@@ -1,5 +1,5 @@
 // Compares the package with a model that tries every combination up to a size.
-import balance { Limits, System }
+import balance { Limits, System, TooLarge }
 
 const max_size = 9
 
@@ -122,4 +122,22 @@ test "any counts break down, as a solution for what they leave" (drawn: Steps, r
   }
 
   expect total == counts
+}
+
+type Shift = Int where 0 <= it < 64
+
+// These tables are far beyond the model, so they're searched only a little way.
+test "a table of any numbers gives true solutions, or is refused as too large" (
+  rows: [[Int; 3]; 4],
+  wanted: [Int; 3],
+  shift: Shift,
+) {
+  steps = rows.map(row => row.map(amount => amount >> shift))
+  system = System(steps, wanted.map(amount => amount >> shift))
+  basis = system.solve_partial(Limits { max_candidates: 200 }) catch TooLarge(_) {
+    expect shift < 8
+    return
+  }
+
+  for counts in basis.solutions { expect system.balances(counts) }
 }
