@@ -1,5 +1,6 @@
 // Compares the package with a model that tries every combination up to a size.
 import balance { Limits, System, TooLarge }
+import random
 
 const max_size = 9
 
@@ -24,13 +25,17 @@ fn combinations(step_count: Int, size: Int) -> List<List<Int>> {
   all
 }
 
-fn leaves(steps: [List<Int>], counts: [Int], wanted: [Int]) -> Bool {
-  var net = List.filled(wanted.size, 0)
+fn left_by(steps: [List<Int>], counts: [Int], item_count: Int) -> List<i128> {
+  var net = List.filled(item_count, i128(0))
   for step, count in counts {
-    for item, amount in steps[step] { net[item] += count * amount }
+    for item, amount in steps[step] { net[item] += i128(count) * amount }
   }
 
-  net == wanted
+  net
+}
+
+fn leaves(steps: [List<Int>], counts: [Int], wanted: [Int]) -> Bool {
+  left_by(steps, counts, wanted.size) == wanted.map(amount => i128(amount))
 }
 
 fn is_part_of(part: [Int], whole: [Int]) -> Bool {
@@ -41,10 +46,10 @@ fn is_part_of(part: [Int], whole: [Int]) -> Bool {
   true
 }
 
-// The indivisible solutions of up to max_size steps, smallest first.
-fn model(steps: [List<Int>], wanted: [Int]) -> List<List<Int>> {
+// The indivisible solutions of up to this size, smallest first.
+fn model(steps: [List<Int>], wanted: [Int], largest: Int) -> List<List<Int>> {
   var found = List<List<Int>>()
-  for size in 1..=max_size {
+  for size in 1..=largest {
     for counts in combinations(steps.size, size) {
       if leaves(steps, counts, wanted) and not found.any(part => is_part_of(part, counts)) {
         found.push(counts)
@@ -57,7 +62,7 @@ fn model(steps: [List<Int>], wanted: [Int]) -> List<List<Int>> {
 
 // The model can't reach the larger solutions, so those are held to the rules instead.
 fn expect_agreement(steps: [List<Int>], wanted: [Int], solutions: [List<Int>]) {
-  expect solutions.filter(counts => counts.sum() <= max_size) == model(steps, wanted)
+  expect solutions.filter(counts => counts.sum() <= max_size) == model(steps, wanted, max_size)
   for counts in solutions {
     expect leaves(steps, counts, wanted) and counts.all(count => count >= 0)
     expect solutions.count(part => is_part_of(part, counts)) == 1
@@ -140,4 +145,43 @@ test "a table of any numbers gives true solutions, or is refused as too large" (
   }
 
   for counts in basis.solutions { expect system.balances(counts) }
+}
+
+// A table that was built around a solution and a cycle, since one that's drawn freely seldom has
+// either.
+data Planted { steps: List<List<Int>>, wanted: List<Int> }
+
+// The solution runs some steps, and the cycle runs one less and then a step that undoes them.
+fn plant(edit rng: random.Rng, step_count: Int, item_count: Int, most: Int, size: Int) -> Planted {
+  var steps = List.filled_by(step_count - 1, _ => {
+    List.filled_by(item_count, _ => rng.between(-most, most))
+  })
+
+  wanted = left_by_some_runs(edit rng, steps, size)
+  undoing = left_by_some_runs(edit rng, steps, size - 1).map(amount => -amount)
+  steps.push(undoing)
+  rng.shuffle(edit steps)
+  Planted { steps, wanted }
+}
+
+fn left_by_some_runs(edit rng: random.Rng, steps: [List<Int>], runs: Int) -> List<Int> {
+  var counts = List.filled(steps.size, 0)
+  for _ in 0..runs { counts[rng.below(steps.size)] += 1 }
+  left_by(steps, counts, steps[0].size).map(amount => Int(amount))
+}
+
+fn expect_agreement_up_to(size: Size, planted: Planted) {
+  basis = System(planted.steps, planted.wanted).solve_partial(Limits { max_size: size })
+  expect basis.status != :reached_max_candidates
+  expect not basis.solutions.is_empty() and not basis.cycles.is_empty()
+  expect basis.solutions == model(planted.steps, planted.wanted, size)
+  expect basis.cycles == model(planted.steps, planted.wanted.map(_ => 0), size)
+}
+
+test "large amounts give the model's solutions, and aren't refused" (seed: u64) {
+  var rng = random.new(seed)
+  for bits in [8, 20, 31, 32, 40, 43, 46, 50, 53, 56, 59] {
+    planted = plant(edit rng, step_count: 4, item_count: 3, most: 1 << bits, size: 5)
+    expect_agreement_up_to(5, planted)
+  }
 }
