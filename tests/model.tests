@@ -1,5 +1,5 @@
 // Compares the package with a model that tries every combination up to a size.
-import balance { Limits, System, TooLarge }
+import balance { Basis, BreakdownError, Limits, Piece, System, TooLarge }
 import random
 
 const max_size = 9
@@ -183,5 +183,63 @@ test "large amounts give the model's solutions, and aren't refused" (seed: u64) 
   for bits in [8, 20, 31, 32, 40, 43, 46, 50, 53, 56, 59] {
     planted = plant(edit rng, step_count: 4, item_count: 3, most: 1 << bits, size: 5)
     expect_agreement_up_to(5, planted)
+  }
+}
+
+type ItemCount = Int where 1 <= it <= 6
+
+// Past 16 steps, several share each lane of the index's sketches.
+test "tables of many steps and items give the model's solutions" (seed: u64, items: ItemCount) {
+  var rng = random.new(seed)
+  for (step_count, size) in [(6, 7), (7, 6), (9, 5), (12, 4), (19, 3), (40, 2)] {
+    expect_agreement_up_to(size, plant(edit rng, step_count, items, most: 2, size))
+  }
+}
+
+// A listed solution and a few cycles, each run a number of times that has up to this many bits.
+fn build_from(edit rng: random.Rng, basis: Basis, bits: Int) -> List<Int> {
+  var counts = rng.choice(basis.solutions) else panic("one was planted")
+  for cycle in rng.sample(basis.cycles, min(basis.cycles.size, 4)) {
+    times = rng.below(1 << bits)
+    for step, count in cycle { counts[step] += times * count }
+  }
+
+  counts
+}
+
+// Takes out each cycle as often as it fits, and returns none if what's left isn't listed.
+fn model_breakdown(basis: Basis, counts: [Int]) -> List<Piece>? {
+  var rest = copy counts, pieces = List<Piece>()
+  for cycle in basis.cycles {
+    var times = 0
+    for bit in reverse 0..52 {
+      part = cycle.map(count => count << bit)
+      if is_part_of(part, rest) {
+        rest = List.filled_by(rest.size, step => rest[step] - part[step])
+        times += 1 << bit
+      }
+    }
+
+    if times > 0 { pieces.push(Piece { counts: cycle, times }) }
+  }
+
+  if rest.sum() == 0 { return pieces }
+  if basis.solutions.has(rest) { [Piece { counts: rest, times: 1 }] + pieces } else { none }
+}
+
+test "large counts break down as the model's do, by a whole list or a partial one" (seed: u64) {
+  var rng = random.new(seed)
+  planted = plant(edit rng, step_count: 5, item_count: 2, most: 2, size: 3)
+  system = System(planted.steps, planted.wanted)
+  full = system.solve()
+  part = system.solve_partial(Limits { max_size: 4 })
+  for bits in [1, 11, 33, 40] {
+    counts = build_from(edit rng, full, bits)
+    expect full.break_down(counts) == model_breakdown(full, counts)
+    if model_breakdown(part, counts) is some(pieces) {
+      expect part.break_down(counts) == pieces
+    } else {
+      expect part.break_down(counts) fails BreakdownError.missing_piece
+    }
   }
 }
