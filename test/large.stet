@@ -1,17 +1,50 @@
 // Runs large tables through the built package, and compares the answers with published ones or with
 // counts that were worked out another way.
-import balance { System }
+import balance { Basis, Limits, Status, System }
 
 data WrongAnswer {}
 
 fn check(name: Str, system: System, solution_count: Int) {
   start = Clock.monotonic()
-  found = system.solve().solutions
+  basis = system.solve()
+  found = basis.solutions
   Console.print("{name}: {found.size} solutions in {Clock.monotonic() - start}")
   if found.size != solution_count { fail WrongAnswer {} }
   for counts in found {
     if not system.balances(counts) { fail WrongAnswer {} }
   }
+
+  check_breakdown(basis)
+}
+
+// Adds every cycle to the largest solution, millions of times, and takes that apart again.
+fn check_breakdown(basis: Basis) {
+  var counts = basis.solutions.last() else fail WrongAnswer {}
+  for at, cycle in basis.cycles {
+    for step, count in cycle { counts[step] += (5_000_000 + at) * count }
+  }
+
+  for piece in basis.break_down(counts) {
+    for step, count in piece.counts { counts[step] -= piece.times * count }
+  }
+
+  if counts.any(count => count != 0) { fail WrongAnswer {} }
+}
+
+fn check_limits(name: Str, system: System, limits: Limits, status: Status, solution_count: Int) {
+  basis = system.solve_partial(limits)
+  Console.print("{name}: {basis.solutions.size} solutions, {basis.status}")
+  if basis.status != status or basis.solutions.size != solution_count { fail WrongAnswer {} }
+}
+
+// A step for each cell, and an item for each row and each column, which has to add up to the total.
+fn squares_with_total(side: Size, total: Int) -> System {
+  steps = List.filled_by(side * side, cell => {
+    List.filled_by(side, row => Int(cell / side == row))
+      + List.filled_by(side, column => Int(cell % side == column))
+  })
+
+  System(steps, wanted: List.filled(2 * side, total))
 }
 
 // A step for each cell. Each item is how much more some line adds up to than the top row does.
@@ -75,6 +108,20 @@ fn main() {
 
   change = System([[1], [5], [10], [25]], wanted: [500])
   check("change for 500 cents", change, count_ways_to_pay(500, [1, 5, 10, 25]))
+
+  // MacMahon counted the squares of side 3 whose rows and columns add up to n. There are
+  // C(n + 2, 4) + C(n + 3, 4) + C(n + 4, 4).
+  check("squares of side 3 with totals of 6", squares_with_total(3, 6), 70 + 126 + 210)
+
+  // With totals of 1, there's a square for each way to order the rows.
+  orders = squares_with_total(5, 1)
+  check("squares of side 5 with totals of 1", orders, 5 * 4 * 3 * 2)
+  check_limits("those of size 5", orders, Limits { max_size: 5 }, :reached_max_size, 5 * 4 * 3 * 2)
+  check_limits("those of size 4", orders, Limits { max_size: 4 }, :reached_max_size, 0)
+
+  endless = System([[1, 1], [-1 << 40, -1 << 40]])
+  limits = Limits { max_candidates: 1_000_000 }
+  check_limits("a solution of a trillion steps", endless, limits, :reached_max_candidates, 0)
 
   check("oxidizing ferrocyanide", System(ferrocyanide), 1)
   check("a ring of 300 traders", barter_ring(300), 1)
