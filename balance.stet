@@ -9,6 +9,7 @@ part solver/system_proof
 
 import ./solver/equations { Equation, all_hold, check_all, have_steps }
 import ./solver/progress as search_progress { Progress }
+import ./solver/search { is_within }
 import ./solver/vectors {
   contains, contains_any, difference, dot, fits, has_no_repeats, runs_a_step, take_out_all,
 }
@@ -83,6 +84,8 @@ pub type Basis {
   claim every counts in @cycles { @system.is_indivisible(counts, @system.nothing()) }
   claim has_no_repeats(@solutions) and has_no_repeats(@cycles)
   claim @system.wanted != @system.nothing() or @solutions == @cycles
+  claim is_smallest_first(@solutions) and is_smallest_first(@cycles)
+  claim every counts in @solutions + @cycles { is_within(counts, @limits.max_size) }
 
   // As far as the status says, every solution and every cycle contains something that's listed.
   claim @system.is_covered(@system.nothing(), @cycles, @status, @limits)
@@ -189,8 +192,11 @@ fn System.find(self, net: [Int], cycles: [List<Int>], edit progress: Progress) -
   require net.size == @wanted.size
   proved require every cycle in cycles { runs_a_step(cycle) }
   claim if succeeds { progress.follows(old progress) and has_no_repeats(result) }
+  claim if succeeds { is_smallest_first(result) }
   claim if succeeds {
-    every counts in result { @is_indivisible(counts, net) }
+    every counts in result {
+      @is_indivisible(counts, net) and is_within(counts, progress.limits.max_size)
+    }
   }
 
   claim if succeeds {
@@ -202,7 +208,7 @@ fn System.find(self, net: [Int], cycles: [List<Int>], edit progress: Progress) -
 
 // Sorts by the total number of steps, and then by the counts.
 fn smallest_first(take solutions: List<List<Int>>) -> List<List<Int>> {
-  claim is_permutation(old solutions, result)
+  claim is_permutation(old solutions, result) and is_smallest_first(result)
   claim if has_no_repeats(old solutions) { has_no_repeats(result) }
 
   solutions.sort_by(counts => (counts.sum(), counts[..]))
@@ -261,6 +267,17 @@ pub spec fn System.is_covered(
 ) -> Bool {
   every counts: List<Int> {
     if @is_solution(counts, net) and status.reaches(counts, limits) { contains_any(counts, parts) }
+  }
+}
+
+// Whether the lists are in order of their sums, and those with the same sum in order of their
+// counts.
+pub spec fn is_smallest_first(list: [List<Int>]) -> Bool {
+  every later in 0..list.size {
+    every earlier in 0..later {
+      list[earlier].sum() < list[later].sum()
+        or (list[earlier].sum() == list[later].sum() and list[earlier] <= list[later])
+    }
   }
 }
 
