@@ -11,7 +11,8 @@ import ./solver/equations { Equation, all_hold, check_all, have_steps }
 import ./solver/progress as search_progress { Progress }
 import ./solver/search { is_within }
 import ./solver/vectors {
-  contains, contains_any, difference, dot, fits, has_no_repeats, runs_a_step, take_out_all,
+  contains, contains_any, difference, dot, fits, gross_dot, has_no_repeats, runs_a_step,
+  take_out_all,
 }
 
 pub type Limits = search_progress.Limits
@@ -40,6 +41,17 @@ pub fn System.new(steps: [List<Int>], wanted: [Int] = []) -> System fails ShapeE
     step.size == steps[0].size and (wanted.is_empty() or step.size == wanted.size)
   }
 
+  // The error names the first uneven step, and only blames what's wanted if there's none.
+  claim if fails :uneven_step(at) {
+    at < steps.size
+      and steps[at].size != steps[0].size
+      and every step in steps[..at] { step.size == steps[0].size }
+  }
+
+  claim if fails :uneven_wanted {
+    every step in steps { step.size == steps[0].size }
+  }
+
   claim if succeeds { result.steps == steps }
   claim if succeeds {
     if wanted.is_empty() {
@@ -61,7 +73,7 @@ pub fn System.new(steps: [List<Int>], wanted: [Int] = []) -> System fails ShapeE
 
 // Whether there is a count for each step, none is negative, and they leave exactly what's wanted.
 pub fn System.balances(self, counts: [Int]) -> Bool fails TooLarge {
-  claim if succeeds { result == @leaves(counts, @wanted) }
+  claim if succeeds { result == @leaves(counts, @wanted) } else { @is_too_large(counts) }
 
   counts.size == @steps.size
     and counts.all(count => count >= 0)
@@ -166,6 +178,11 @@ pub fn Basis.break_down(self, counts: [Int]) -> List<Piece> fails BreakdownError
   // Every solution can be built from a complete list.
   claim if is_balanced and @status.reaches(counts, @limits) { succeeds or fails TooLarge }
 
+  // Each refusal gives its true reason.
+  claim if fails TooLarge { @system.is_too_large(counts) }
+  claim if fails BreakdownError.not_a_solution { not is_balanced }
+  claim if fails BreakdownError.missing_piece { is_balanced }
+
   if not @system.balances(counts) { fail BreakdownError.not_a_solution }
 
   var rest = copy counts, pieces = List<Piece>()
@@ -217,7 +234,11 @@ fn smallest_first(take solutions: List<List<Int>>) -> List<List<Int>> {
 
 fn System.equations(self, net: [Int]) -> List<Equation> {
   require net.size == @wanted.size
-  claim have_steps(result, @steps.size)
+  claim have_steps(result, @steps.size) and result.size == net.size
+  claim every item, equation in result {
+    equation.amounts == @steps.map(step => step.get(item) else 0) and equation.wanted == net[item]
+  }
+
   claim every counts: List<Int> {
     all_hold(result, counts) == every item, amount in net { @net_amount(counts, item) == amount }
   }
@@ -238,6 +259,13 @@ fn System.amounts_of(self, item: Size) -> List<Int> {
 // How much of an item is left by running each step this many times.
 pub spec fn System.net_amount(self, counts: [Int], item: Int) -> Int {
   dot(@steps.map(step => step.get(item) else 0), counts)
+}
+
+// Whether all that these counts make and consume of some item comes to more than 128 bits hold.
+pub spec fn System.is_too_large(self, counts: [Int]) -> Bool {
+  any item in 0..@wanted.size {
+    gross_dot(@steps.map(step => step.get(item) else 0), counts) >= 1 << 127
+  }
 }
 
 pub spec fn System.nothing(self) -> List<Int> { @wanted.map(_ => 0) }

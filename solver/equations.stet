@@ -1,5 +1,5 @@
 // The balance equations, of which there is one for each item.
-import ./vectors { checked_dot, contains, dot, runs_a_step }
+import ./vectors { checked_dot, contains, dot, gross_dot, runs_a_step }
 
 // How much of one item each step makes, and how much of it should be left in the end.
 pub data Equation { amounts: List<Int>, wanted: Int }
@@ -15,6 +15,9 @@ pub spec fn all_hold(equations: [Equation], counts: [Int]) -> Bool {
 
 pub fn check_all(equations: [Equation], counts: [Int]) -> Bool {
   claim if succeeds { result == all_hold(equations, counts) }
+  claim if fails {
+    any equation in equations { gross_dot(equation.amounts, counts) >= 1 << 127 }
+  }
 
   for equation in equations {
     if checked_dot(equation.amounts, counts) != equation.wanted { return false }

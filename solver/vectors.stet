@@ -12,6 +12,33 @@ pub spec fn dot(a: [Int], b: [Int]) -> Int {
   range_list(0, a.size).sum(i => (a.get(i) else 0) * (b.get(i) else 0))
 }
 
+// The same sum, with no product counted as negative. No running total of the dot product is larger.
+pub spec fn gross_dot(a: [Int], b: [Int]) -> Int {
+  range_list(0, a.size).sum(i => magnitude((a.get(i) else 0) * (b.get(i) else 0)))
+}
+
+pub spec fn magnitude(n: Int) -> Int { max(n, -n) }
+
+proof fn running_total_is_within_gross(a: [Int], b: [Int], n: Int) {
+  require 0 <= n <= a.size
+  claim magnitude(range_list(0, n).sum(i => (a.get(i) else 0) * (b.get(i) else 0)))
+    <= gross_dot(a, b)
+
+  prove every k in 0..=a.size { magnitude(dot_of_first(a, b, k)) <= gross_of_first(a, b, k) }
+
+  prove every k in n..=a.size { gross_of_first(a, b, n) <= gross_of_first(a, b, k) }
+}
+
+spec fn gross_of_first(a: [Int], b: [Int], n: Int) -> Int {
+  claim result == range_list(0, n).sum(i => magnitude((a.get(i) else 0) * (b.get(i) else 0)))
+
+  if n <= 0 {
+    0
+  } else {
+    gross_of_first(a, b, n - 1) + magnitude((a.get(n - 1) else 0) * (b.get(n - 1) else 0))
+  }
+}
+
 pub proof fn dot_after_adding(a: [Int], before: [Int], after: [Int], at: Int) {
   require 0 <= at < a.size, before.size == a.size, after == before.with_item_at(at, before[at] + 1)
   claim dot(a, after) == dot(a, before) + a[at]
@@ -57,10 +84,14 @@ spec fn dot_of_first(a: [Int], b: [Int], n: Int) -> Int {
 
 pub fn checked_dot(a: [Int], b: [Int]) -> i128 fails TooLarge {
   require a.size == b.size
-  claim if succeeds { result == dot(a, b) }
+  claim if succeeds { result == dot(a, b) } else { gross_dot(a, b) >= 1 << 127 }
 
   var total: i128 = 0
-  for at in 0..a.size { total = checked_sum(total, i128(a[at]) * b[at]) }
+  for at in 0..a.size {
+    proof running_total_is_within_gross(a, b, at + 1)
+    total = checked_sum(total, i128(a[at]) * b[at])
+  }
+
   total
 }
 
