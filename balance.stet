@@ -8,7 +8,7 @@ pub module
 part solver/system_proof
 
 import ./solver/equations { Equation, all_hold, check_all, have_steps }
-import ./solver/progress as search_progress { Progress }
+import ./solver/progress as search_progress { Progress, candidates_tried }
 import ./solver/search { is_within }
 import ./solver/vectors {
   contains, contains_any, difference, dot, fits, gross_dot, has_no_repeats, runs_a_step,
@@ -115,8 +115,11 @@ pub fn System.solve(self) -> Basis fails TooLarge {
 pub fn System.solve_partial(self, limits: Limits) -> Basis fails TooLarge {
   claim if succeeds { result.system == self and result.limits == limits }
   claim if succeeds and result.status == :reached_max_size { limits.max_size is not none }
+
+  // It tries no more candidates than it's allowed, and doesn't give up any sooner.
+  claim if limits.max_candidates is some(most) { candidates_tried() <= most }
   claim if succeeds and result.status == :reached_max_candidates {
-    limits.max_candidates is not none
+    limits.max_candidates is some(most) and candidates_tried() == most
   }
 
   var progress = Progress { limits }
@@ -208,6 +211,9 @@ pub fn Basis.break_down(self, counts: [Int]) -> List<Piece> fails BreakdownError
 fn System.find(self, net: [Int], cycles: [List<Int>], edit progress: Progress) -> List<List<Int>> {
   require net.size == @wanted.size
   proved require every cycle in cycles { runs_a_step(cycle) }
+  proved require progress.keeps_to_limit()
+  claim progress.keeps_to_limit() and progress.limits == old progress.limits
+  claim progress.tried == old progress.tried + candidates_tried()
   claim if succeeds { progress.follows(old progress) and has_no_repeats(result) }
   claim if succeeds { is_smallest_first(result) }
   claim if succeeds {

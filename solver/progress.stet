@@ -1,4 +1,5 @@
 // Runs a search within the caller's limits.
+import ./candidate { Candidate }
 import ./equations { Equation, have_steps, is_indivisible, is_solution }
 import ./evening { evened_out }
 import ./search { Search, is_within }
@@ -28,6 +29,18 @@ pub spec fn Status.reaches(self, counts: [Int], limits: Limits) -> Bool {
 // How far the searches for one system have got. They share their limits.
 pub data Progress { limits: Limits, tried: Int = 0, status: Status = :complete }
 
+// How many candidates have been tried so far in the call that a claim is about, by every search.
+pub spec fn candidates_tried() -> Int { Candidate.add.calls.size }
+
+// Whether the count is within max_candidates, and has reached it if the status says so.
+pub spec fn Progress.keeps_to_limit(self) -> Bool {
+  if @limits.max_candidates is some(most) {
+    @tried <= most and (@status != :reached_max_candidates or @tried == most)
+  } else {
+    true
+  }
+}
+
 // Whether the status has only changed for the worse, and only because of a limit that was set.
 pub spec fn Progress.follows(self, before: Progress) -> Bool {
   @limits == before.limits and match @status {
@@ -50,6 +63,8 @@ pub fn Progress.find(
 ) -> List<List<Int>> {
   proved require have_steps(equations, step_count)
   proved require every cycle in cycles { runs_a_step(cycle) }
+  proved require @keeps_to_limit()
+  claim @keeps_to_limit() and @limits == old @limits and @tried == old @tried + candidates_tried()
   claim if succeeds { @follows(old self) and has_no_repeats(result) }
   claim if succeeds {
     every counts in result {
@@ -80,6 +95,8 @@ fn Progress.race(edit self, edit searches: List<Search>) -> Size {
     search.is_sound() and search.task.max_size == @limits.max_size
   }
 
+  proved require @keeps_to_limit()
+  claim @keeps_to_limit() and @limits == old @limits and @tried == old @tried + candidates_tried()
   claim if succeeds {
     @follows(old self) and searches.size == old searches.size and result < searches.size
   }
@@ -95,6 +112,7 @@ fn Progress.race(edit self, edit searches: List<Search>) -> Size {
 
   var turn = 0
   loop {
+    invariant @tried == old @tried + candidates_tried()
     invariant every at, search in searches {
       search.is_sound() and identical(search.task, old searches[at].task)
     }

@@ -99,6 +99,7 @@ pub spec fn is_within(counts: [Int], max_size: Int?) -> Bool {
 pub fn Search.advance(edit self) {
   proved require @is_sound()
   claim if succeeds { @is_sound() and identical(@task, old @task) }
+  claim Candidate.add.calls.size == if (old self).is_finished() { 0 } else { 1 }
 
   spec before = @state()
   var branch = @branches.pop() else return
