@@ -107,6 +107,14 @@ test "a search that needs exactly its limits is complete" {
   expect system.solve_partial(Limits { max_candidates: 3 }).status == :reached_max_candidates
 }
 
+test "max_candidates is shared by the two searches that a table of several items gets" {
+  // One turn shows that there's no cycle. Then they take turns, and the first one's third is the
+  // solution.
+  system = System([[1, 2]], wanted: [3, 6])
+  expect system.solve_partial(Limits { max_candidates: 6 }).solutions == [[3]]
+  expect system.solve_partial(Limits { max_candidates: 5 }).solutions.is_empty()
+}
+
 test "a list that has every solution isn't complete while a candidate remains" {
   system = System([[1], [1]])
   basis = system.solve_partial(Limits { max_candidates: 1 })

@@ -109,6 +109,9 @@ fn Progress.race(edit self, edit searches: List<Search>) -> Size {
 
   claim if succeeds and @status != :reached_max_candidates { searches[result].is_finished() }
   claim if succeeds and @status == :complete { not searches[result].was_cut }
+  claim if succeeds and not searches[result].is_finished() {
+    every search in searches { search.solutions().size <= searches[result].solutions().size }
+  }
 
   var turn = 0
   loop {
