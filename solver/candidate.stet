@@ -1,7 +1,10 @@
 // A combination that's being grown, and the numbers that say which way to grow it.
 import ./equations { Equation, have_steps }
+import ./headroom { are_modest, most_imbalance, start_has_room, step_has_room }
 import ./steering { imbalance_after_adding, imbalance_of, overlap_of, slope_after_adding, slope_of }
-import ./vectors { checked_dot, checked_sum, contains, is_one_more }
+import ./vectors {
+  checked_dot, checked_sum, contains, gross_dot, gross_is_within_squares, is_one_more,
+}
 
 pub data Candidate {
   counts: List<Int>,
@@ -23,6 +26,9 @@ pub spec fn Candidate.is_accurate(self, equations: [Equation], step_count: Int) 
     and every step in 0..step_count { @slopes[step] == slope_of(equations, @counts, step) }
 }
 
+// Whether the imbalance has grown slowly enough that it can never overflow.
+pub spec fn Candidate.has_room(self) -> Bool { @imbalance <= most_imbalance(@size) }
+
 // What each step does to the slopes: the dot product of every step with every other.
 pub type Overlaps { rows: List<List<i128>> }
 
@@ -36,12 +42,22 @@ pub spec fn Overlaps.is_accurate(self, equations: [Equation], step_count: Int) -
 pub fn Overlaps.new(equations: [Equation], step_count: Size) -> Overlaps {
   proved require have_steps(equations, step_count)
   claim if succeeds { result.is_accurate(equations, step_count) }
+  claim if are_modest(equations, step_count) { succeeds }
 
   steps = List.filled_by(step_count, step => equations.map(equation => equation.amounts[step]))
   prove every step in 0..step_count {
     every other in 0..step_count {
       vectors.dot(steps[step], steps[other]) == overlap_of(equations, step, other)
     }
+  }
+
+  prove every step in 0..step_count {
+    every other in 0..step_count {
+      2 * gross_dot(steps[step], steps[other])
+        <= overlap_of(equations, step, step) + overlap_of(equations, other, other)
+    }
+  } by {
+    gross_is_within_squares(steps[step], steps[other], equations.size)
   }
 
   Overlaps { rows: steps.map(step => steps.map(other => checked_dot(step, other))) }
@@ -55,11 +71,14 @@ pub fn Candidate.empty(equations: [Equation], step_count: Size) -> Candidate {
     every step in 0..step_count { result.counts[step] == 0 and not result.is_frozen[step] }
   }
 
+  claim if are_modest(equations, step_count) { succeeds and result.has_room() }
+
   counts = List.filled(step_count, 0)
   var slopes = List.filled(step_count, i128(0)), imbalance: i128 = 0
   for at, equation in equations {
     surplus = -i128(equation.wanted)
     prove surplus == equation.surplus(counts)
+    proof start_has_room(equations, counts, at + 1)
 
     imbalance = checked_sum(imbalance, surplus * surplus)
     for step in 0..step_count {
@@ -68,10 +87,13 @@ pub fn Candidate.empty(equations: [Equation], step_count: Size) -> Candidate {
           == slope_of(equations[..if other < step { at + 1 } else { at }], counts, other)
       }
 
+      prove slope_of(equations[..at + 1], counts, step)
+        == slopes[step] + surplus * equation.amounts[step]
       slopes[step] = checked_sum(slopes[step], surplus * equation.amounts[step])
     }
   }
 
+  proof start_has_room(equations, counts, equations.size)
   Candidate { counts, size: 0, is_frozen: List.filled(step_count, false), slopes, imbalance }
 }
 
@@ -118,6 +140,12 @@ pub fn Candidate.add(
 
   claim if succeeds { is_one_more(@counts, old @counts, step) }
 
+  spec is_safe = are_modest(equations, old @counts.size)
+    and (old self).has_room()
+    and (old self).is_helpful(step)
+  claim if is_safe { succeeds and @has_room() }
+
+  proof if is_safe { step_has_room(equations, @counts, @size, step) }
   slope_before = @slopes[step]
   for other, overlap in overlaps.rows[step] {
     invariant every at in 0..@slopes.size {

@@ -5,6 +5,7 @@ part search_proof
 
 import ./candidate { Candidate, Overlaps }
 import ./equations { Equation, have_steps, is_indivisible, is_solution }
+import ./headroom { are_modest }
 import ./known { Known }
 import ./steering { some_missing_step_helps }
 import ./vectors { contains, contains_any, has_no_repeats, is_one_more, runs_a_step }
@@ -19,6 +20,8 @@ pub spec data Task {
   cycles: List<List<Int>>,
   max_size: Int?,
 }
+
+pub spec fn Task.is_modest(self) -> Bool { are_modest(@equations, @step_count) }
 
 pub type Search {
   pub readonly task: ProofOnly<Task>,
@@ -48,6 +51,8 @@ pub fn Search.new(
   claim if succeeds {
     identical(result.task, Task { equations, step_count, cycles, max_size })
   }
+
+  claim if are_modest(equations, step_count) { succeeds }
 
   var known = Known()
   for at, cycle in cycles {
@@ -99,6 +104,7 @@ pub spec fn is_within(counts: [Int], max_size: Int?) -> Bool {
 pub fn Search.advance(edit self) {
   proved require @is_sound()
   claim if succeeds { @is_sound() and identical(@task, old @task) }
+  claim if (old @task).is_modest() { succeeds }
   claim Candidate.add.calls.size == if (old self).is_finished() { 0 } else { 1 }
 
   spec before = @state()

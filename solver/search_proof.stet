@@ -43,7 +43,8 @@ spec fn Task.has_room_after(self, candidate: Candidate) -> Bool {
 
 spec fn Task.allows(self, branch: Branch) -> Bool {
   branch.candidate.is_accurate(@equations, @step_count)
-    and branch.candidate.is_frozen.get(branch.step) == false
+    and branch.candidate.is_helpful(branch.step)
+    and (not @is_modest() or branch.candidate.has_room())
     and @has_room_after(branch.candidate)
 }
 
@@ -89,6 +90,7 @@ spec fn State.is_sound_with(self, candidate: Candidate) -> Bool {
   @has_good_results()
     and @has_good_branches()
     and candidate.is_accurate(@task.equations, @task.step_count)
+    and (not @task.is_modest() or candidate.has_room())
     and not @task.is_solved_by(candidate.counts)
     and not contains_any(candidate.counts, @known)
     and (every branch in @branches { branch.is_below(candidate) })

@@ -19,6 +19,24 @@ pub spec fn gross_dot(a: [Int], b: [Int]) -> Int {
 
 pub spec fn magnitude(n: Int) -> Int { max(n, -n) }
 
+pub proof fn product_is_within_squares(x: Int, y: Int) {
+  claim 2 * magnitude(x * y) <= x * x + y * y
+
+  prove (x - y) * (x - y) >= 0
+  prove (x + y) * (x + y) >= 0
+}
+
+pub proof fn gross_is_within_squares(a: [Int], b: [Int], n: Int) {
+  require n >= 0
+  claim 2 * gross_of_first(a, b, n) <= dot_of_first(a, a, n) + dot_of_first(b, b, n)
+  claim if n == a.size == b.size { 2 * gross_dot(a, b) <= dot(a, a) + dot(b, b) }
+
+  if n > 0 {
+    gross_is_within_squares(a, b, n - 1)
+    product_is_within_squares(a.get(n - 1) else 0, b.get(n - 1) else 0)
+  }
+}
+
 proof fn running_total_is_within_gross(a: [Int], b: [Int], n: Int) {
   require 0 <= n <= a.size
   claim magnitude(range_list(0, n).sum(i => (a.get(i) else 0) * (b.get(i) else 0)))
