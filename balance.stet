@@ -8,8 +8,10 @@ pub module
 part solver/system_proof
 
 import ./solver/equations { Equation, all_hold, check_all, have_steps }
+import ./solver/headroom { are_modest }
 import ./solver/progress as search_progress { Progress, candidates_tried }
 import ./solver/search { is_within }
+import ./solver/steering
 import ./solver/vectors {
   contains, contains_any, difference, dot, fits, gross_dot, has_no_repeats, runs_a_step,
   take_out_all,
@@ -106,6 +108,7 @@ pub type Basis {
 // Searches until no candidates remain, which can take a very long time for a large table.
 pub fn System.solve(self) -> Basis fails TooLarge {
   claim if succeeds { result.system == self and result.status == :complete }
+  claim if @is_modest() { succeeds }
 
   @solve_partial(Limits {})
 }
@@ -113,6 +116,7 @@ pub fn System.solve(self) -> Basis fails TooLarge {
 // Searches until no candidates remain within the limits. All that it returns is indivisible, but
 // some solutions may be missing unless the status is :complete.
 pub fn System.solve_partial(self, limits: Limits) -> Basis fails TooLarge {
+  claim if @is_modest() { succeeds }
   claim if succeeds { result.system == self and result.limits == limits }
   claim if succeeds and result.status == :reached_max_size { limits.max_size is not none }
 
@@ -214,6 +218,7 @@ fn System.find(self, net: [Int], cycles: [List<Int>], edit progress: Progress) -
   proved require progress.keeps_to_limit()
   claim progress.keeps_to_limit() and progress.limits == old progress.limits
   claim progress.tried == old progress.tried + candidates_tried()
+  claim if @has_modest_steps() and is_modest_net(net) { succeeds }
   claim if succeeds { progress.follows(old progress) and has_no_repeats(result) }
   claim if succeeds { is_smallest_first(result) }
   claim if succeeds {
@@ -226,7 +231,9 @@ fn System.find(self, net: [Int], cycles: [List<Int>], edit progress: Progress) -
     @is_covered(net, cycles + result, progress.status, progress.limits)
   }
 
-  smallest_first(progress.find(@equations(net), @steps.size, cycles))
+  equations = @equations(net)
+  proof modest_table_has_modest_equations(self, net, equations)
+  smallest_first(progress.find(equations, @steps.size, cycles))
 }
 
 // Sorts by the total number of steps, and then by the counts.
@@ -273,6 +280,15 @@ pub spec fn System.is_too_large(self, counts: [Int]) -> Bool {
     gross_dot(@steps.map(step => step.get(item) else 0), counts) >= 1 << 127
   }
 }
+
+// Whether the table's numbers are small enough that no search of it can overflow, however long.
+pub spec fn System.is_modest(self) -> Bool { @has_modest_steps() and is_modest_net(@wanted) }
+
+pub spec fn System.has_modest_steps(self) -> Bool {
+  every step in @steps { step.sum(amount => amount * amount) <= 1 << 63 }
+}
+
+pub spec fn is_modest_net(net: [Int]) -> Bool { net.sum(amount => amount * amount) <= 1 << 124 }
 
 pub spec fn System.nothing(self) -> List<Int> { @wanted.map(_ => 0) }
 

@@ -65,6 +65,11 @@ test "amounts whose squares add up to more than 128 bits are refused" {
   expect System([[most, most, most], [-most, -most, -most]]).solve() fails TooLarge {}
 }
 
+test "a search whose imbalance outgrows 128 bits partway is refused" {
+  most = Int.max_value()
+  expect System([[1, 0, 1 << 62]], wanted: [most, most, 0]).solve() fails TooLarge {}
+}
+
 test "every way to make a wanted amount is found" {
   basis = System([[3], [5], [7]], wanted: [15]).solve()
   expect basis.solutions == [[0, 3, 0], [1, 1, 1], [5, 0, 0]]

@@ -2,8 +2,9 @@
 import ./candidate { Candidate }
 import ./equations { Equation, have_steps, is_indivisible, is_solution }
 import ./evening { evened_out }
+import ./headroom { are_modest }
 import ./search { Search, is_within }
-import ./vectors { contains_any, has_no_repeats, runs_a_step }
+import ./vectors { TooLarge, contains_any, has_no_repeats, runs_a_step }
 
 // When to give up. A limit that's left out doesn't apply.
 pub data Limits {
@@ -55,6 +56,7 @@ pub spec fn Progress.follows(self, before: Progress) -> Bool {
 //
 // Evening the equations out speeds most tables up, but it makes a sparse one such as a long barter
 // ring exponentially slower. So both forms are searched in turns, until one of them finishes.
+// Evening also scales the numbers up, so if those overflow, the plain search goes on alone.
 pub fn Progress.find(
   edit self,
   equations: [Equation],
@@ -65,6 +67,7 @@ pub fn Progress.find(
   proved require every cycle in cycles { runs_a_step(cycle) }
   proved require @keeps_to_limit()
   claim @keeps_to_limit() and @limits == old @limits and @tried == old @tried + candidates_tried()
+  claim if are_modest(equations, step_count) { succeeds }
   claim if succeeds { @follows(old self) and has_no_repeats(result) }
   claim if succeeds {
     every counts in result {
@@ -82,23 +85,26 @@ pub fn Progress.find(
 
   var searches: List<Search> = [Search(equations, step_count, cycles, @limits.max_size)]
   if equations.size > 1 and evened_out(equations, step_count) is some(evened) {
-    searches.push(Search(evened, step_count, cycles, @limits.max_size))
+    searches.push(Search(evened, step_count, cycles, @limits.max_size)) catch TooLarge(_) {}
   }
 
   winner = @race(edit searches)
   copy searches[winner].solutions()
 }
 
-// Returns the position of the search that finishes first, or has found the most at the limit.
+// Returns the position of the search that finishes first, or has found the most at the limit. It
+// only fails if the first search does. If another fails, all but the first are dropped.
 fn Progress.race(edit self, edit searches: List<Search>) -> Size {
+  require not searches.is_empty()
   proved require every search in searches {
     search.is_sound() and search.task.max_size == @limits.max_size
   }
 
   proved require @keeps_to_limit()
   claim @keeps_to_limit() and @limits == old @limits and @tried == old @tried + candidates_tried()
+  claim if (old searches[0].task).is_modest() { succeeds }
   claim if succeeds {
-    @follows(old self) and searches.size == old searches.size and result < searches.size
+    @follows(old self) and result < searches.size <= old searches.size
   }
 
   claim if succeeds {
@@ -115,6 +121,7 @@ fn Progress.race(edit self, edit searches: List<Search>) -> Size {
 
   var turn = 0
   loop {
+    invariant turn < searches.size <= old searches.size
     invariant @tried == old @tried + candidates_tried()
     invariant every at, search in searches {
       search.is_sound() and identical(search.task, old searches[at].task)
@@ -132,7 +139,11 @@ fn Progress.race(edit self, edit searches: List<Search>) -> Size {
     }
 
     @tried += 1
-    searches[turn].advance()
+    searches[turn].advance() catch TooLarge(error) {
+      if turn == 0 { fail error }
+      searches.truncate(1)
+    }
+
     turn = if turn + 1 < searches.size { turn + 1 } else { 0 }
   }
 }

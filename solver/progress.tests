@@ -37,3 +37,23 @@ test "at max_candidates, the searches have had equal turns, and the one with mos
   // Always returning the same one mustn't pass.
   expect plain_leads > 0 and evened_leads > 0
 }
+
+const ordinary: List<Equation> = [Equation { amounts: [1, -40], wanted: 0 }]
+
+// The imbalance only just fits at the start, and the first candidate's doesn't.
+const overflowing: List<Equation> = [
+  Equation { amounts: [1, 0], wanted: Int.max_value() },
+  Equation { amounts: [0, 0], wanted: Int.max_value() },
+  Equation { amounts: [1 << 62, 0], wanted: 0 },
+]
+
+test "a race goes on without its second search if that overflows, but not without its first" {
+  var progress = Progress { limits: Limits {} }
+  var searches: List<Search> = [Search(ordinary, 2, [], none), Search(overflowing, 2, [], none)]
+  winner = progress.race(edit searches)
+  expect searches.size == 1 and searches[winner].solutions() == [[40, 1]]
+  expect progress.status == :complete
+
+  searches = [Search(overflowing, 2, [], none), Search(ordinary, 2, [], none)]
+  expect progress.race(edit searches) fails TooLarge {}
+}

@@ -1,4 +1,5 @@
-// What happens when one solution is taken out of another. Nothing here is compiled.
+// What happens when one solution is taken out of another, and when a table is turned into
+// equations. Nothing here is compiled.
 part of balance
 
 proof fn after_taking_out(system: System, whole: [Int], times: Int, part: [Int], rest: [Int]) {
@@ -65,5 +66,24 @@ proof fn what_is_left_is_listed(basis: Basis, counts: [Int], rest: [Int]) {
     after_taking_out(basis.system, rest, 1, solution, extra)
     prove basis.system.leaves(extra, basis.system.nothing()) and contains(rest, extra)
     prove fits(extra) and basis.status.reaches(extra, basis.limits)
+  }
+}
+
+proof fn modest_table_has_modest_equations(system: System, net: [Int], equations: [Equation]) {
+  require equations.size == net.size == system.wanted.size
+  require every item, equation in equations {
+    equation.amounts == system.steps.map(step => step.get(item) else 0)
+      and equation.wanted == net[item]
+  }
+
+  claim if system.has_modest_steps() and is_modest_net(net) {
+    are_modest(equations, system.steps.size)
+  }
+
+  prove equations.map(equation => equation.wanted) == net
+  prove every at, step in system.steps {
+    steering.overlap_of(equations, at, at) == step.sum(amount => amount * amount)
+  } by {
+    prove equations.map(equation => equation.amount(at)) == step
   }
 }
