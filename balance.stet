@@ -5,6 +5,8 @@
 
 pub module
 
+must only panic explicitly
+
 part solver/system_proof
 
 import ./solver/equations { Equation, all_hold, check_all, have_steps }
@@ -13,7 +15,7 @@ import ./solver/progress as search_progress { Progress, candidates_tried }
 import ./solver/search { is_within }
 import ./solver/steering
 import ./solver/vectors {
-  contains, contains_any, difference, dot, fits, gross_dot, has_no_repeats, runs_a_step,
+  contains, contains_any, count_one, difference, dot, fits, gross_dot, has_no_repeats, runs_a_step,
   take_out_all,
 }
 
@@ -39,6 +41,7 @@ pub type System { pub readonly steps: List<List<Int>>, pub readonly wanted: List
 
 // If wanted is left out, the steps have to cancel out.
 pub fn System.new(steps: [List<Int>], wanted: [Int] = []) -> System fails ShapeError {
+  claim never panics
   claim succeeds == every step in steps {
     step.size == steps[0].size and (wanted.is_empty() or step.size == wanted.size)
   }
@@ -75,6 +78,7 @@ pub fn System.new(steps: [List<Int>], wanted: [Int] = []) -> System fails ShapeE
 
 // Whether there is a count for each step, none is negative, and they leave exactly what's wanted.
 pub fn System.balances(self, counts: [Int]) -> Bool fails TooLarge {
+  claim never panics
   claim if succeeds { result == @leaves(counts, @wanted) } else { @is_too_large(counts) }
 
   counts.size == @steps.size
@@ -107,6 +111,7 @@ pub type Basis {
 
 // Searches until no candidates remain, which can take a very long time for a large table.
 pub fn System.solve(self) -> Basis fails TooLarge {
+  claim never panics except [count_one]
   claim if succeeds { result.system == self and result.status == :complete }
   claim if @is_modest() { succeeds }
 
@@ -116,6 +121,7 @@ pub fn System.solve(self) -> Basis fails TooLarge {
 // Searches until no candidates remain within the limits. All that it returns is indivisible, but
 // some solutions may be missing unless the status is :complete.
 pub fn System.solve_partial(self, limits: Limits) -> Basis fails TooLarge {
+  claim never panics except [count_one]
   claim if @is_modest() { succeeds }
   claim if succeeds { result.system == self and result.limits == limits }
   claim if succeeds and result.status == :reached_max_size { limits.max_size is not none }
@@ -170,6 +176,7 @@ BreakdownError is Shown {
 pub fn Basis.break_down(self, counts: [Int]) -> List<Piece> fails BreakdownError | TooLarge {
   spec is_balanced = @system.leaves(counts, @system.wanted)
 
+  claim never panics
   claim if succeeds {
     is_balanced and every step, count in counts { total_runs(result, step) == count }
   }
@@ -214,7 +221,7 @@ pub fn Basis.break_down(self, counts: [Int]) -> List<Piece> fails BreakdownError
 
 fn System.find(self, net: [Int], cycles: [List<Int>], edit progress: Progress) -> List<List<Int>> {
   require net.size == @wanted.size
-  proved require every cycle in cycles { runs_a_step(cycle) }
+  proved require every cycle in cycles { cycle.size == @steps.size and runs_a_step(cycle) }
   proved require progress.keeps_to_limit()
   claim progress.keeps_to_limit() and progress.limits == old progress.limits
   claim progress.tried == old progress.tried + candidates_tried()
@@ -241,7 +248,10 @@ fn smallest_first(take solutions: List<List<Int>>) -> List<List<Int>> {
   claim is_permutation(old solutions, result) and is_smallest_first(result)
   claim if has_no_repeats(old solutions) { has_no_repeats(result) }
 
-  solutions.sort_by(counts => (counts.sum(), counts[..]))
+  solutions.sort_by(counts => (counts.sum(count => i128(count)), counts[..]))
+
+  // The proof takes ten times as long without this.
+  prove every counts in solutions { counts.sum(count => i128(count)) == counts.sum() }
   solutions
 }
 

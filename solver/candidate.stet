@@ -3,7 +3,7 @@ import ./equations { Equation, have_steps }
 import ./headroom { are_modest, most_imbalance, start_has_room, step_has_room }
 import ./steering { imbalance_after_adding, imbalance_of, overlap_of, slope_after_adding, slope_of }
 import ./vectors {
-  checked_dot, checked_sum, contains, gross_dot, gross_is_within_squares, is_one_more,
+  checked_dot, checked_sum, contains, count_one, gross_dot, gross_is_within_squares, is_one_more,
 }
 
 pub data Candidate {
@@ -116,6 +116,7 @@ pub spec fn Candidate.leads_to(self, counts: [Int]) -> Bool {
 // Returns the first step, from this one on, that isn't frozen and works against the imbalance.
 // When nothing is wanted there's no imbalance at first, so then any step will do.
 pub fn Candidate.helpful_step(self, from: Size) -> Size? {
+  proved require @is_frozen.size == @slopes.size
   claim if result is some(step) { from <= step < @slopes.size and @is_helpful(step) }
   claim every step in from..(result else @slopes.size) { not @is_helpful(step) }
 
@@ -157,8 +158,8 @@ pub fn Candidate.add(
 
   // This is (r + a)² - r² = r·a + (r + a)·a, where r is the surpluses and a is the step.
   @imbalance = checked_sum(@imbalance, checked_sum(slope_before, @slopes[step]))
-  @counts[step] += 1
-  @size += 1
+  count_one(edit @counts[step])
+  count_one(edit @size)
 
   proof imbalance_after_adding(equations, old @counts, @counts, step)
   prove every other in 0..@counts.size {

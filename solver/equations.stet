@@ -14,6 +14,7 @@ pub spec fn all_hold(equations: [Equation], counts: [Int]) -> Bool {
 }
 
 pub fn check_all(equations: [Equation], counts: [Int]) -> Bool {
+  proved require have_steps(equations, counts.size)
   claim if succeeds { result == all_hold(equations, counts) }
   claim if fails {
     any equation in equations { gross_dot(equation.amounts, counts) >= 1 << 127 }

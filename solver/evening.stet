@@ -26,7 +26,7 @@ pub fn evened_out(equations: [Equation], step_count: Size) -> List<Equation>? {
     have_steps(evened, step_count) and are_equivalent(evened, equations, step_count)
   }
 
-  all_weights = try propose_weights(equations)
+  all_weights = try propose_weights(equations, proof_only(step_count))
   var mixed = List<Equation>()
   for at in 0..equations.size {
     // Each new equation draws only on those before it, so they can be replaced one at a time.
@@ -101,13 +101,24 @@ spec fn can_replace_last(equation: Equation, equations: [Equation]) -> Bool {
 type Direction { vector: List<F64>, weights: List<F64> }
 
 // For each equation, returns weights for it and those before it, by the Gram-Schmidt process.
-fn propose_weights(equations: [Equation]) -> List<List<Int>>? {
+fn propose_weights(equations: [Equation], step_count: ProofOnly<Size>) -> List<List<Int>>? {
+  proved require have_steps(equations, step_count)
+  claim if result is some(all) {
+    all.size == equations.size and every at, weights in all { weights.size == at + 1 }
+  }
+
   vectors = equations.map(equation => (equation.amounts + [equation.wanted]).map(n => F64(n)))
   new_length = precision * math.sum(vectors.map(vector => length(vector)))
   if new_length > max_length { return none }
 
   var directions = List<Direction>(), all_weights = List<List<Int>>()
   for at, vector in vectors {
+    invariant all_weights.size == at
+      and every done, weights in all_weights { weights.size == done + 1 }
+    invariant every direction in directions {
+      direction.vector.size == step_count + 1 and direction.weights.size <= at
+    }
+
     if new_direction(vector, at, directions) is some(direction) {
       var weights = List<Int>()
       for weight in direction.weights { weights.push(try (weight * new_length).round().to_int()) }
@@ -124,6 +135,14 @@ fn propose_weights(equations: [Equation]) -> List<List<Int>>? {
 
 // The direction of the part of an equation that's at right angles to all the earlier ones.
 fn new_direction(equation: [F64], position: Size, earlier: [Direction]) -> Direction? {
+  proved require every direction in earlier {
+    direction.vector.size == equation.size and direction.weights.size <= position
+  }
+
+  claim if result is some(direction) {
+    direction.vector.size == equation.size and direction.weights.size == position + 1
+  }
+
   var vector = copy equation, weights = List.filled(position, 0.0) + [1.0]
   for direction in earlier {
     shared = math.dot(vector, direction.vector)

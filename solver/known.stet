@@ -28,6 +28,7 @@ proof fn lanes_keep_order(whole: [Int], part: [Int], lane: Int) {
 }
 
 fn sketch_of(counts: [Int]) -> Sketch {
+  proved require every count in counts { count >= 0 }
   claim is_sketch_of(result, counts)
 
   var sketch = [u8(0); lane_count]
@@ -80,6 +81,7 @@ pub fn Known.new() -> Known {
 }
 
 pub fn Known.add(edit self, take solution: List<Int>) {
+  proved require every count in solution { count >= 0 }
   claim @solutions == old @solutions + [old solution]
 
   entry = Entry { sketch: sketch_of(solution), position: @solutions.size }
@@ -107,6 +109,8 @@ pub fn Known.add(edit self, take solution: List<Int>) {
 // Any that it contains now must run the step exactly as often as it does.
 pub simd fn Known.has_part_of(self, counts: [Int], added_step: Size) -> Bool {
   require added_step < counts.size
+  proved require every count in counts { count >= 0 }
+  proved require every solution in @solutions { solution.size == counts.size }
   claim if result { contains_any(counts, @solutions) }
   claim result or every solution in @solutions {
     not (contains(counts, solution) and solution[added_step] == counts[added_step] > 0)

@@ -4,7 +4,7 @@ import ./equations { Equation, have_steps, is_indivisible, is_solution }
 import ./evening { evened_out }
 import ./headroom { are_modest }
 import ./search { Search, is_within }
-import ./vectors { TooLarge, contains_any, has_no_repeats, runs_a_step }
+import ./vectors { TooLarge, contains_any, count_one, has_no_repeats, runs_a_step }
 
 // When to give up. A limit that's left out doesn't apply.
 pub data Limits {
@@ -64,7 +64,7 @@ pub fn Progress.find(
   cycles: [List<Int>],
 ) -> List<List<Int>> {
   proved require have_steps(equations, step_count)
-  proved require every cycle in cycles { runs_a_step(cycle) }
+  proved require every cycle in cycles { cycle.size == step_count and runs_a_step(cycle) }
   proved require @keeps_to_limit()
   claim @keeps_to_limit() and @limits == old @limits and @tried == old @tried + candidates_tried()
   claim if are_modest(equations, step_count) { succeeds }
@@ -135,10 +135,10 @@ fn Progress.race(edit self, edit searches: List<Search>) -> Size {
 
     if @limits.max_candidates is some(most) and @tried >= most {
       @status = :reached_max_candidates
-      return searches.find_max_by(search => search.solutions().size) else panic("there's a search")
+      return searches.find_max_by(search => search.solutions().size) else never
     }
 
-    @tried += 1
+    count_one(edit @tried)
     searches[turn].advance() catch TooLarge(error) {
       if turn == 0 { fail error }
       searches.truncate(1)

@@ -46,7 +46,7 @@ pub fn Search.new(
   max_size: Size?,
 ) -> Search {
   proved require have_steps(equations, step_count)
-  proved require every cycle in cycles { runs_a_step(cycle) }
+  proved require every cycle in cycles { cycle.size == step_count and runs_a_step(cycle) }
   claim if succeeds { result.is_sound() }
   claim if succeeds {
     identical(result.task, Task { equations, step_count, cycles, max_size })

@@ -54,6 +54,7 @@ spec fn State.has_good_results(self) -> Bool {
   opaque
   have_steps(@task.equations, @task.step_count)
     and @known == @task.cycles + @found()
+    and (every counts in @known { counts.size == @task.step_count })
     and (@task.max_size is not none or not @was_cut)
     and has_no_repeats(@found())
     and every counts in @found() {

@@ -119,6 +119,10 @@ pub fn checked_sum(a: i128, b: i128) -> i128 fails TooLarge {
   a.checked_add(b) else fail TooLarge {}
 }
 
+// Everything that's counted goes up by one for each candidate at most, so it would take centuries
+// to overflow. It's the only place where the package can panic.
+pub inline fn count_one(edit count: Int) { count += 1 }
+
 // Whether whole runs every step at least as often as part does.
 pub spec fn contains(whole: [Int], part: [Int]) -> Bool {
   whole.size == part.size and every step in 0..part.size { part[step] <= whole[step] }
@@ -198,7 +202,7 @@ pub fn take_out_all(edit whole: List<Int>, part: [Int]) -> Int {
     }
   }
 
-  times = fewest else panic("a part has to run some step")
+  times = fewest else never
   for step, count in part { whole[step] -= times * count }
   times
 }
