@@ -249,9 +249,6 @@ fn smallest_first(take solutions: List<List<Int>>) -> List<List<Int>> {
   claim if has_no_repeats(old solutions) { has_no_repeats(result) }
 
   solutions.sort_by(counts => (counts.sum(count => i128(count)), counts[..]))
-
-  // The proof takes ten times as long without this.
-  prove every counts in solutions { counts.sum(count => i128(count)) == counts.sum() }
   solutions
 }
 

@@ -93,7 +93,6 @@ pub fn Candidate.empty(equations: [Equation], step_count: Size) -> Candidate {
     }
   }
 
-  proof start_has_room(equations, counts, equations.size)
   Candidate { counts, size: 0, is_frozen: List.filled(step_count, false), slopes, imbalance }
 }
 

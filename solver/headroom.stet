@@ -4,11 +4,8 @@
 // imbalance. That leaves room in 128 bits for as many steps as a count can hold, and no slope is
 // larger than the mean of the imbalance and the step's square.
 import ./equations { Equation, have_steps }
-import ./steering {
-  imbalance_after_adding, imbalance_of, no_imbalance_means_balanced, overlap_of, slope_after_adding,
-  slope_of,
-}
-import ./vectors { magnitude, product_is_within_squares }
+import ./steering { imbalance_after_adding, imbalance_of, overlap_of, slope_after_adding, slope_of }
+import ./vectors { magnitude }
 
 // Whether the squares of what's wanted, and of each step's amounts, add up to little enough.
 pub spec fn are_modest(equations: [Equation], step_count: Int) -> Bool {
@@ -25,7 +22,6 @@ pub proof fn slope_is_within_squares(equations: [Equation], counts: [Int], step:
 
   if equations.last() is some(last) {
     slope_is_within_squares(equations[..equations.size - 1], counts, step)
-    product_is_within_squares(last.surplus(counts), last.amount(step))
   }
 }
 
@@ -35,14 +31,8 @@ pub proof fn first_few_are_modest(equations: [Equation], step_count: Int, count:
   decreases equations.size
 
   if count < equations.size {
-    spec last = equations[equations.size - 1]
     spec others = equations[..equations.size - 1]
     first_few_are_modest(others, step_count, count)
-    prove others[..count] == equations[..count]
-    prove last.wanted * last.wanted >= 0
-    prove every step in 0..step_count {
-      overlap_of(others, step, step) <= overlap_of(equations, step, step)
-    }
   }
 }
 
@@ -57,7 +47,6 @@ pub proof fn start_has_room(equations: [Equation], zeros: [Int], count: Int) {
   }
 
   first_few_are_modest(equations, zeros.size, count)
-  prove every equation in first { equation.surplus(zeros) == -equation.wanted }
   sum_same(
     first,
     equation => equation.surplus(zeros) * equation.surplus(zeros),
@@ -88,9 +77,7 @@ pub proof fn step_has_room(equations: [Equation], counts: [Int], size: Int, step
   spec after = counts.with_item_at(step, counts[step] + 1)
   imbalance_after_adding(equations, counts, after, step)
   slope_after_adding(equations, counts, after, step, step)
-  no_imbalance_means_balanced(equations, after)
   slope_is_within_squares(equations, counts, step)
-  prove imbalance_of(equations, after) <= most_imbalance(size + 1)
   prove every other in 0..counts.size {
     magnitude(slope_of(equations, counts, other) + overlap_of(equations, step, other)) <= 1 << 126
   } by {

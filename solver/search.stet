@@ -138,9 +138,7 @@ fn Search.branch_from(edit self, take candidate: Candidate) {
   }
 
   if @max_size is some(most) and candidate.size >= most {
-    spec before = @state()
     @was_cut = true
-    proof after_cutting(before, candidate, @state())
     return
   }
 

@@ -165,7 +165,6 @@ proof fn after_recording(state: State, grown: Candidate, after: State) {
 
   after_growing(state, grown)
   new_solution_is_indivisible(state, grown)
-  prove every counts in state.found() { counts != grown.counts }
 }
 
 proof fn some_helpful_step_leads_on(state: State, candidate: Candidate, solution: [Int]) {
@@ -191,12 +190,6 @@ proof fn after_dead_end(state: State, candidate: Candidate) {
   } by {
     some_helpful_step_leads_on(state, candidate, counts)
   }
-}
-
-proof fn after_cutting(state: State, candidate: Candidate, after: State) {
-  require state.is_sound_with(candidate), not state.task.has_room_after(candidate)
-  require identical(after, State { ..state, was_cut: true })
-  claim after.is_sound()
 }
 
 proof fn after_branch(state: State, branch: Branch, after: State, rest: Candidate) {

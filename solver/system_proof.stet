@@ -57,8 +57,6 @@ proof fn what_is_left_is_listed(basis: Basis, counts: [Int], rest: [Int]) {
   require basis.system.is_solution(rest, basis.system.wanted), not contains_any(rest, basis.cycles)
   claim basis.solutions.has(rest)
 
-  vectors.a_part_is_smaller(counts, rest)
-  prove fits(rest) and basis.status.reaches(rest, basis.limits)
   prove every solution in basis.solutions {
     if contains(rest, solution) { solution == rest }
   } by {
@@ -80,10 +78,7 @@ proof fn modest_table_has_modest_equations(system: System, net: [Int], equations
     are_modest(equations, system.steps.size)
   }
 
-  prove equations.map(equation => equation.wanted) == net
   prove every at, step in system.steps {
     steering.overlap_of(equations, at, at) == step.sum(amount => amount * amount)
-  } by {
-    prove equations.map(equation => equation.amount(at)) == step
   }
 }

@@ -19,11 +19,11 @@ pub spec fn gross_dot(a: [Int], b: [Int]) -> Int {
 
 pub spec fn magnitude(n: Int) -> Int { max(n, -n) }
 
-pub proof fn product_is_within_squares(x: Int, y: Int) {
+proof fn product_is_within_squares(x: Int, y: Int) {
   claim 2 * magnitude(x * y) <= x * x + y * y
 
-  prove (x - y) * (x - y) >= 0
-  prove (x + y) * (x + y) >= 0
+  // Multiplied out, these are the claim for each sign of the product.
+  prove (x - y) * (x - y) >= 0 and (x + y) * (x + y) >= 0
 }
 
 pub proof fn gross_is_within_squares(a: [Int], b: [Int], n: Int) {
