@@ -57,10 +57,23 @@ For every table, whenever a call returns:
 - The pieces of a breakdown come from the lists, and add up exactly to the original.
 - With a complete list, `break_down` refuses no solution, except as `TooLarge`.
 - `balances` is true exactly when the counts leave what's wanted, with none negative.
+- Both lists are in order of size, and then of their counts. Nothing listed is over `max_size`.
+- A search tries at most `max_candidates` in all, and has tried exactly that many if its status is `:reached_max_candidates`.
+
+A call only refuses for these reasons:
+- `System` refuses just the tables whose lists differ in size. It names the first uneven step, and blames `wanted` only if there's none.
+- `solve` and `solve_partial` never refuse a table if the squares of each step's amounts add up to at most 2^63, and those of `wanted` to at most 2^124. That covers any number of steps with up to 900 items and amounts of up to 100 million.
+- `balances` and `break_down` give `TooLarge` only if all that the counts make and consume of some item comes to 2^127 or more.
+- `:not_a_solution` means that the counts don't balance, and `:missing_piece` that they do, but the list is partial.
+
+No call panics, unless a search tries about 2^63 candidates, which would take centuries. That counter is the one check left at run time that isn't proved to pass. Running out of memory isn't covered.
 
 ## What's only tested
-- That the search ends (Contejean and Devie prove this on paper), how fast it is, and that no call panics.
-- That `TooLarge` only happens with huge numbers. The tests try amounts of up to 2^55 in small tables, and get no refusal.
-- The order of the lists, that a search keeps to its limits, and which error a refusal gives.
+- That the search ends (Contejean and Devie prove this on paper), and how fast it is.
+- That tables with larger numbers than those above are solved too. The tests try amounts of up to 2^59 in small tables, and get no refusal.
+- That a search whose `max_size` cuts nothing off says `:complete`, and that one which needs exactly `max_candidates` does.
+- What a list holds at `max_candidates`. A table of several items is searched in two forms, and it's proved that the one with more solutions is picked. That they get equal turns, and that all of its solutions are passed on, is only tested.
+- Which breakdown is given when there are several, and which solutions a partial list breaks down beyond what its status promises.
+- The wording of errors.
 
-The tests also compare the package with a model that tries every small combination, and with published counts.
+The tests also compare the package with published counts, and with a model that tries every small combination, on tables of up to 40 steps and 6 items.
