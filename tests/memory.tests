@@ -1,5 +1,6 @@
 // Checks that a table with a small answer needs little memory, however long and thin it is.
 import balance { Basis, Limits, System }
+import random
 import tasks
 
 // The test fails if the search takes more memory than this, or a few times as much for a moment.
@@ -19,4 +20,32 @@ test "a few steps with many items take little memory" {
   made = List.filled_by(5000, item => item % 7 + 1)
   system = System([made, made.map(amount => -2 * amount)])
   expect solve_in_megabytes(8, system, Limits {}).solutions == [[2, 1]]
+}
+
+const amount_count = 4096
+
+// From 2 steps of 2,048 items to 4,096 steps of 1. The amounts are large enough that few balance.
+fn draw_table(edit rng: random.Rng, step_count: Int) -> List<List<Int>> {
+  List.filled_by(step_count, _ => {
+    List.filled_by(amount_count / step_count, _ => rng.between(-1_000_000, 1_000_000))
+  })
+}
+
+test "tables of one size need little memory, whatever their shape" (seed: u64) {
+  set_time_limit(120s)
+  var rng = random.new(seed)
+  for step_count in [2, 16, 64, 512, amount_count] {
+    steps = draw_table(edit rng, step_count)
+    for system in [System(steps), System(steps, wanted: steps[0])] {
+      _ = solve_in_megabytes(8, system, Limits { max_candidates: 10 })
+    }
+  }
+}
+
+test "a search that tries every step needs little memory, whatever the table's shape" {
+  set_time_limit(120s)
+  var rng = random.new(1)
+  steps = draw_table(edit rng, step_count: each(2, 16, 64, 512, 2048, amount_count))
+  basis = solve_in_megabytes(48, System(steps, wanted: steps[0]), Limits { max_size: 1 })
+  expect basis.solutions == [[1] + List.filled(steps.size - 1, 0)]
 }
