@@ -26,16 +26,35 @@ pub fn evened_out(equations: [Equation], step_count: Size) -> List<Equation>? {
     have_steps(evened, step_count) and are_equivalent(evened, equations, step_count)
   }
 
-  all_weights = try propose_weights(equations, proof_only(step_count))
-  var mixed = List<Equation>()
-  for at in 0..equations.size {
-    // Each new equation draws only on those before it, so they can be replaced one at a time.
-    invariant are_equivalent(mixed, equations[..at], step_count)
+  new_length = precision * math.sum(equations.map(equation => length(as_vector(equation))))
+  if new_length > max_length { return none }
 
-    mixed.push(try mix(equations[..at + 1], all_weights[at], step_count))
+  // This is the Gram-Schmidt process. Only the independent equations get weights, since there may
+  // be far more items than steps, and a weight for each pair of them would fill the memory.
+  var evened = List<Equation>(), independent = List<Equation>(), directions = List<Direction>()
+  for at, equation in equations {
+    // Each new equation draws only on those before it, so they can be replaced one at a time.
+    invariant are_equivalent(evened, equations[..at], step_count)
+    invariant every counts: List<Int> {
+      if all_hold(equations[..at], counts) { all_hold(independent, counts) }
+    }
+
+    invariant have_steps(independent, step_count) and independent.size == directions.size
+    invariant are_in_order(directions, step_count + 1)
+
+    if new_direction(as_vector(equation), directions) is some(direction) {
+      var weights = List<Int>()
+      for weight in direction.weights { weights.push(try (weight * new_length).round().to_int()) }
+      independent.push(equation)
+      directions.push(direction)
+      evened.push(try mix(independent, weights, step_count))
+    } else {
+      // The earlier equations seem to imply this one. It's kept as it is, in case they don't.
+      evened.push(equation)
+    }
   }
 
-  mixed
+  evened
 }
 
 // Adds up a multiple of each equation. It returns none if a number doesn't fit, or if the last
@@ -97,53 +116,24 @@ spec fn can_replace_last(equation: Equation, equations: [Equation]) -> Bool {
   }
 }
 
-// A vector of length 1, and the multiples of the first few equations that add up to it.
+// A vector of length 1, and the multiples of the first few independent equations that add up to it.
 type Direction { vector: List<F64>, weights: List<F64> }
 
-// For each equation, returns weights for it and those before it, by the Gram-Schmidt process.
-fn propose_weights(equations: [Equation], step_count: ProofOnly<Size>) -> List<List<Int>>? {
-  proved require have_steps(equations, step_count)
-  claim if result is some(all) {
-    all.size == equations.size and every at, weights in all { weights.size == at + 1 }
+// Whether each has a vector of this size, and a weight for its own equation and each earlier one.
+spec fn are_in_order(directions: [Direction], size: Int) -> Bool {
+  every at, direction in directions {
+    direction.vector.size == size and direction.weights.size == at + 1
   }
-
-  vectors = equations.map(equation => (equation.amounts + [equation.wanted]).map(n => F64(n)))
-  new_length = precision * math.sum(vectors.map(vector => length(vector)))
-  if new_length > max_length { return none }
-
-  var directions = List<Direction>(), all_weights = List<List<Int>>()
-  for at, vector in vectors {
-    invariant all_weights.size == at
-      and every done, weights in all_weights { weights.size == done + 1 }
-    invariant every direction in directions {
-      direction.vector.size == step_count + 1 and direction.weights.size <= at
-    }
-
-    if new_direction(vector, at, directions) is some(direction) {
-      var weights = List<Int>()
-      for weight in direction.weights { weights.push(try (weight * new_length).round().to_int()) }
-      all_weights.push(weights)
-      directions.push(direction)
-    } else {
-      // The earlier equations seem to imply this one. It's kept as it is, in case they don't.
-      all_weights.push(List.filled(at, 0) + [1])
-    }
-  }
-
-  all_weights
 }
 
 // The direction of the part of an equation that's at right angles to all the earlier ones.
-fn new_direction(equation: [F64], position: Size, earlier: [Direction]) -> Direction? {
-  proved require every direction in earlier {
-    direction.vector.size == equation.size and direction.weights.size <= position
-  }
-
+fn new_direction(equation: [F64], earlier: [Direction]) -> Direction? {
+  proved require are_in_order(earlier, equation.size)
   claim if result is some(direction) {
-    direction.vector.size == equation.size and direction.weights.size == position + 1
+    direction.vector.size == equation.size and direction.weights.size == earlier.size + 1
   }
 
-  var vector = copy equation, weights = List.filled(position, 0.0) + [1.0]
+  var vector = copy equation, weights = List.filled(earlier.size, 0.0) + [1.0]
   for direction in earlier {
     shared = math.dot(vector, direction.vector)
     for at, x in direction.vector { vector[at] -= shared * x }
@@ -153,6 +143,10 @@ fn new_direction(equation: [F64], position: Size, earlier: [Direction]) -> Direc
   left = length(vector)
   if left <= least_new_part * length(equation) { return none }
   Direction { vector: vector.map(x => x / left), weights: weights.map(x => x / left) }
+}
+
+fn as_vector(equation: Equation) -> List<F64> {
+  (equation.amounts + [equation.wanted]).map(n => F64(n))
 }
 
 fn length(vector: [F64]) -> F64 { math.dot(vector, vector).sqrt() }
