@@ -112,18 +112,44 @@ pub spec fn Candidate.leads_to(self, counts: [Int]) -> Bool {
     and every step, count in counts { @is_frozen.get(step) != true or count == @counts[step] }
 }
 
-// Returns the first step, from this one on, that isn't frozen and works against the imbalance.
-// When nothing is wanted there's no imbalance at first, so then any step will do.
-pub fn Candidate.helpful_step(self, from: Size) -> Size? {
-  proved require @is_frozen.size == @slopes.size
-  claim if result is some(step) { from <= step < @slopes.size and @is_helpful(step) }
-  claim every step in from..(result else @slopes.size) { not @is_helpful(step) }
+// Returns the last step before this position that isn't frozen and works against the imbalance.
+pub fn Candidate.helpful_step_before(self, end: Size) -> Size? {
+  proved require end <= @slopes.size == @is_frozen.size
+  claim if result is some(step) { step < end and @is_helpful(step) }
+  claim every step in (result else -1) + 1..end { not @is_helpful(step) }
 
-  for step in from..@slopes.size {
-    if (@slopes[step] < 0 or @imbalance == 0) and not @is_frozen[step] { return step }
+  for step in reverse 0..end {
+    if @points_back(step) and not @is_frozen[step] { return step }
   }
 
   none
+}
+
+pub fn Candidate.freeze_helpful_steps_before(edit self, end: Size) {
+  proved require end <= @slopes.size == @is_frozen.size
+  claim @is_frozen_from(old self, end)
+
+  for step in 0..end {
+    invariant @is_frozen_from(old self, step)
+
+    if @points_back(step) { @is_frozen[step] = true }
+  }
+}
+
+// Whether this is the other candidate, with its helpful steps before this position frozen.
+pub spec fn Candidate.is_frozen_from(self, other: Candidate, end: Int) -> Bool {
+  identical(self, Candidate { ..other, is_frozen: @is_frozen })
+    and @is_frozen.size == other.is_frozen.size
+    and every step, is_frozen in @is_frozen {
+      is_frozen == (other.is_frozen[step] or (step < end and other.is_helpful(step)))
+    }
+}
+
+// When nothing is wanted there's no imbalance at first, so then any step will do.
+fn Candidate.points_back(self, step: Size) -> Bool {
+  require step < @slopes.size
+
+  @slopes[step] < 0 or @imbalance == 0
 }
 
 pub fn Candidate.add(

@@ -1,5 +1,5 @@
-// The search of Contejean and Devie (1994), in its depth-first form. It holds at most one candidate
-// for each step, so only the solutions take more memory as it goes on.
+// The search of Contejean and Devie (1994), in its depth-first form. The only candidates that it
+// holds are on the way to the one that it's trying, and there's at most one for each step.
 
 part search_proof
 
@@ -10,7 +10,7 @@ import ./known { Known }
 import ./steering { some_missing_step_helps }
 import ./vectors { contains, contains_any, has_no_repeats, is_one_more, runs_a_step }
 
-// A candidate that's waiting to have a step added.
+// A candidate that's waiting to be grown by a step, and then by each helpful step before that one.
 type Branch { candidate: Candidate, step: Size }
 
 // What a search was asked for, which only the proofs need.
@@ -107,8 +107,9 @@ pub fn Search.advance(edit self) {
   claim if (old @task).is_modest() { succeeds }
   claim Candidate.add.calls.size == if (old self).is_finished() { 0 } else { 1 }
 
-  spec before = @state()
-  var branch = @branches.pop() else return
+  if @is_finished() { return }
+  var branch = @take_branch()
+  spec before = @state().pushed(branch)
   branch.candidate.add(branch.step, @overlaps, proof_only(@task.equations))
   proof after_growing(before, branch.candidate)
   if @known.has_part_of(branch.candidate.counts, branch.step) {
@@ -125,14 +126,32 @@ pub fn Search.advance(edit self) {
   }
 }
 
-// Adds a branch for each helpful step. Each step is frozen in the branches above its own, so no
-// combination is tried twice. Those branches are tried first, so every solution is found before the
-// combinations that contain it, and none ever has to be taken back.
+// Takes the top branch's step off the stack, and leaves its earlier helpful steps there. Those are
+// frozen in the branch that's returned, so no combination is tried twice. It's tried before them,
+// so every solution is found before the combinations that contain it, and none has to be taken
+// back.
+fn Search.take_branch(edit self) -> Branch {
+  proved require @is_sound() and not @branches.is_empty()
+  claim @is_set_up() and identical(@task, old @task)
+  claim @state().pushed(result).is_sound() and result.candidate.is_first_helpful(result.step)
+
+  spec before = @state()
+  var branch = @branches.pop() else never
+  if branch.candidate.helpful_step_before(branch.step) is some(earlier) {
+    @branches.push(Branch { candidate: branch.candidate, step: earlier })
+    branch.candidate.freeze_helpful_steps_before(branch.step)
+    proof after_splitting(before, earlier, branch, @state().pushed(branch))
+  }
+
+  branch
+}
+
+// Puts a candidate on the stack, unless no step helps it or it's already as large as allowed.
 fn Search.branch_from(edit self, take candidate: Candidate) {
   proved require @is_set_up() and @state().is_sound_with(candidate)
   claim @is_sound() and identical(@task, old @task)
 
-  var step = candidate.helpful_step(0) else {
+  step = candidate.helpful_step_before(candidate.counts.size) else {
     proof after_dead_end(@state(), candidate)
     return
   }
@@ -142,18 +161,8 @@ fn Search.branch_from(edit self, take candidate: Candidate) {
     return
   }
 
-  loop {
-    spec before = @state()
-    spec branch = Branch { candidate, step }
-    next = candidate.helpful_step(step + 1) else {
-      @branches.push(Branch { candidate, step })
-      proof after_last_branch(before, branch, @state())
-      return
-    }
-
-    @branches.push(Branch { candidate, step })
-    candidate.is_frozen[step] = true
-    proof after_branch(before, branch, @state(), candidate)
-    step = next
-  }
+  spec before = @state()
+  spec branch = Branch { candidate, step }
+  @branches.push(Branch { candidate, step })
+  proof after_branching(before, branch, @state())
 }

@@ -1,8 +1,8 @@
 // Why the search finds every indivisible solution, and nothing else. Nothing here is compiled.
 //
 // Each solution either contains something known or lies ahead of a branch, so none is missed. And
-// each branch adds a step that's frozen in those above it, so nothing that lies ahead of it is part
-// of a solution that they lead to.
+// each branch adds steps that are frozen in those above it, so nothing that lies ahead of it is
+// part of a solution that they lead to.
 part of search
 
 spec data State { task: Task, known: List<List<Int>>, branches: List<Branch>, was_cut: Bool }
@@ -22,15 +22,19 @@ pub spec fn Search.is_sound(self) -> Bool {
   @is_set_up() and @state().is_sound()
 }
 
+spec fn Branch.may_add(self, step: Int) -> Bool { step <= @step and @candidate.is_helpful(step) }
+
 spec fn Branch.leads_to(self, counts: [Int]) -> Bool {
-  @candidate.leads_to(counts) and @step < counts.size and counts[@step] > @candidate.counts[@step]
+  @candidate.leads_to(counts)
+    and any step in 0..counts.size { @may_add(step) and counts[step] > @candidate.counts[step] }
 }
 
 spec fn Branch.is_below(self, candidate: Candidate) -> Bool {
-  contains(candidate.counts, @candidate.counts)
-    and @step < candidate.counts.size
-    and candidate.is_frozen.get(@step) == true
-    and candidate.counts[@step] == @candidate.counts[@step]
+  contains(candidate.counts, @candidate.counts) and every step in 0..candidate.counts.size {
+    if @may_add(step) {
+      candidate.is_frozen.get(step) == true and candidate.counts[step] == @candidate.counts[step]
+    }
+  }
 }
 
 spec fn Task.is_solved_by(self, counts: [Int]) -> Bool {
@@ -100,9 +104,10 @@ spec fn State.is_sound_with(self, candidate: Candidate) -> Bool {
     }
 }
 
-// Whether the candidate is what the top branch becomes when its step is added.
+// Whether the candidate is what the top branch becomes when its only step is added.
 spec fn State.grows_into(self, candidate: Candidate) -> Bool {
   @branches.last() is some(top)
+    and top.candidate.is_first_helpful(top.step)
     and candidate.is_accurate(@task.equations, @task.step_count)
     and candidate.is_frozen == top.candidate.is_frozen
     and is_one_more(candidate.counts, top.candidate.counts, top.step)
@@ -110,6 +115,10 @@ spec fn State.grows_into(self, candidate: Candidate) -> Bool {
 
 spec fn State.popped(self) -> State {
   State { ..self, branches: @branches[..max(@branches.size - 1, 0)] }
+}
+
+spec fn State.pushed(self, branch: Branch) -> State {
+  State { ..self, branches: @branches + [branch] }
 }
 
 pub proof fn Search.only_a_limit_cuts(self) {
@@ -192,26 +201,38 @@ proof fn after_dead_end(state: State, candidate: Candidate) {
   }
 }
 
-proof fn after_branch(state: State, branch: Branch, after: State, rest: Candidate) {
-  require state.is_sound_with(branch.candidate), state.task.has_room_after(branch.candidate)
-  require branch.candidate.is_helpful(branch.step)
-  require identical(after, State { ..state, branches: state.branches + [branch] })
-  require identical(rest, Candidate {
-    ..branch.candidate,
-    is_frozen: branch.candidate.is_frozen.with_item_at(branch.step, true),
-  })
+// A solution that lies ahead of the top branch either adds one of its earlier steps, or adds none
+// of them and so lies ahead of the part that's taken.
+proof fn after_splitting(state: State, earlier: Size, taken: Branch, after: State) {
+  require state.is_sound(), state.branches.size > 0
 
-  claim after.is_sound_with(rest)
+  spec top = state.branches[state.branches.size - 1]
+  spec left = Branch { candidate: top.candidate, step: earlier }
+
+  require earlier < top.step, top.candidate.is_helpful(earlier)
+  require every step in earlier + 1..top.step { not top.candidate.is_helpful(step) }
+  require taken.step == top.step, taken.candidate.is_frozen_from(top.candidate, top.step)
+  require identical(after, state.popped().pushed(left).pushed(taken))
+
+  claim after.is_sound()
+
+  prove state.task.allows(top) and state.task.allows(left) and state.task.allows(taken)
+  prove left.is_below(taken.candidate)
+  prove every branch in state.popped().branches { branch.is_below(taken.candidate) }
+  prove after.has_good_results() and after.has_good_branches()
+  prove every counts: List<Int> {
+    if top.leads_to(counts) { left.leads_to(counts) or taken.leads_to(counts) }
+  }
 }
 
-proof fn after_last_branch(state: State, branch: Branch, after: State) {
+proof fn after_branching(state: State, branch: Branch, after: State) {
   require state.is_sound_with(branch.candidate), state.task.has_room_after(branch.candidate)
-  require branch.candidate.is_first_helpful(branch.step)
+  require branch.candidate.is_helpful(branch.step)
   require every step in branch.step + 1..branch.candidate.slopes.size {
     not branch.candidate.is_helpful(step)
   }
 
-  require identical(after, State { ..state, branches: state.branches + [branch] })
+  require identical(after, state.pushed(branch))
   claim after.is_sound()
 
   prove every counts: List<Int> {
