@@ -39,7 +39,7 @@ demo/main.stet is a longer example.
 Amounts and counts can be any Int. A call fails with `TooLarge` if a sum of products doesn't fit in 128 bits.
 
 ## How long it takes
-The search is Contejean and Devie's, which adds one step at a time. Its time grows with the size of the solutions, and can grow exponentially with the number of steps, so set `max_candidates` for a table that you haven't tried. Memory grows only with the solutions found and the squares of the numbers of steps and items. test/large.stet runs these, on one core:
+The search is Contejean and Devie's, which adds one step at a time. Its time grows with the size of the solutions, and can grow exponentially with the number of steps, so set `max_candidates` for a table that you haven't tried. test/large.stet runs these, on one core:
 
 | Table | Solutions | Time |
 |-|-:|-:|
@@ -48,6 +48,8 @@ The search is Contejean and Devie's, which adds one step at a time. Its time gro
 | A barter ring of 300 traders | 1 | 0.15 s |
 | Equal sums of numbers up to 13 | 37,813 | 0.5 s |
 | Change for 500 cents, in four coins | 19,006 | 1.4 s |
+
+A search holds a few copies of the table and of what it has found, and a list of counts for each candidate on the way to the one that it's trying. A table with thousands of steps also fills a cache of up to 512 MB.
 
 ## What's proved
 For every table, whenever a call returns:
@@ -69,7 +71,7 @@ A call only refuses for these reasons:
 No call panics, unless a search tries about 2^63 candidates, which would take centuries. That counter is the one check left at run time that isn't proved to pass. Running out of memory isn't covered.
 
 ## What's only tested
-- That the search ends (Contejean and Devie prove this on paper), and how fast it is.
+- That the search ends (Contejean and Devie prove this on paper), and how much time and memory it takes.
 - That tables with larger numbers than those above are solved too. The tests try amounts of up to 2^59 in small tables, and get no refusal.
 - That a search whose `max_size` cuts nothing off says `:complete`, and that one which needs exactly `max_candidates` does.
 - What a list holds at `max_candidates`. A table of several items is searched in two forms, and it's proved that the one with more solutions is picked. That they get equal turns, and that all of its solutions are passed on, is only tested.

@@ -1,10 +1,9 @@
 // A combination that's being grown, and the numbers that say which way to grow it.
 import ./equations { Equation, have_steps }
 import ./headroom { are_modest, most_imbalance, start_has_room, step_has_room }
-import ./steering { imbalance_after_adding, imbalance_of, overlap_of, slope_after_adding, slope_of }
-import ./vectors {
-  checked_dot, checked_sum, contains, count_one, gross_dot, gross_is_within_squares, is_one_more,
-}
+import ./overlaps { Overlaps }
+import ./steering { imbalance_after_adding, imbalance_of, slope_after_adding, slope_of }
+import ./vectors { checked_sum, contains, count_one, is_one_more }
 
 pub data Candidate {
   counts: List<Int>,
@@ -28,40 +27,6 @@ pub spec fn Candidate.is_accurate(self, equations: [Equation], step_count: Int) 
 
 // Whether the imbalance has grown slowly enough that it can never overflow.
 pub spec fn Candidate.has_room(self) -> Bool { @imbalance <= most_imbalance(@size) }
-
-// What each step does to the slopes: the dot product of every step with every other.
-pub type Overlaps { rows: List<List<i128>> }
-
-pub spec fn Overlaps.is_accurate(self, equations: [Equation], step_count: Int) -> Bool {
-  have_steps(equations, step_count) and @rows.size == step_count and every step, row in @rows {
-    row.size == step_count
-      and every other in 0..step_count { row[other] == overlap_of(equations, step, other) }
-  }
-}
-
-pub fn Overlaps.new(equations: [Equation], step_count: Size) -> Overlaps {
-  proved require have_steps(equations, step_count)
-  claim if succeeds { result.is_accurate(equations, step_count) }
-  claim if are_modest(equations, step_count) { succeeds }
-
-  steps = List.filled_by(step_count, step => equations.map(equation => equation.amounts[step]))
-  prove every step in 0..step_count {
-    every other in 0..step_count {
-      vectors.dot(steps[step], steps[other]) == overlap_of(equations, step, other)
-    }
-  }
-
-  prove every step in 0..step_count {
-    every other in 0..step_count {
-      2 * gross_dot(steps[step], steps[other])
-        <= overlap_of(equations, step, step) + overlap_of(equations, other, other)
-    }
-  } by {
-    gross_is_within_squares(steps[step], steps[other], equations.size)
-  }
-
-  Overlaps { rows: steps.map(step => steps.map(other => checked_dot(step, other))) }
-}
 
 // The combination that runs no step.
 pub fn Candidate.empty(equations: [Equation], step_count: Size) -> Candidate {
@@ -146,7 +111,7 @@ pub spec fn Candidate.is_frozen_from(self, other: Candidate, end: Int) -> Bool {
 }
 
 // When nothing is wanted there's no imbalance at first, so then any step will do.
-fn Candidate.points_back(self, step: Size) -> Bool {
+inline fn Candidate.points_back(self, step: Size) -> Bool {
   require step < @slopes.size
 
   @slopes[step] < 0 or @imbalance == 0
@@ -155,7 +120,7 @@ fn Candidate.points_back(self, step: Size) -> Bool {
 pub fn Candidate.add(
   edit self,
   step: Size,
-  overlaps: Overlaps,
+  edit overlaps: Overlaps,
   equations: ProofOnly<List<Equation>>,
 ) {
   proved require step < @counts.size and @is_accurate(equations, @counts.size)
@@ -165,6 +130,7 @@ pub fn Candidate.add(
   }
 
   claim if succeeds { is_one_more(@counts, old @counts, step) }
+  claim if succeeds { overlaps.is_accurate(equations, @counts.size) }
 
   spec is_safe = are_modest(equations, old @counts.size)
     and (old self).has_room()
@@ -173,6 +139,7 @@ pub fn Candidate.add(
 
   proof if is_safe { step_has_room(equations, @counts, @size, step) }
   slope_before = @slopes[step]
+  overlaps.keep_row(step, equations)
   for other, overlap in overlaps.rows[step] {
     invariant every at in 0..@slopes.size {
       @slopes[at] == old @slopes[at] + if at < other { overlaps.rows[step][at] } else { 0 }

@@ -3,10 +3,11 @@
 
 part search_proof
 
-import ./candidate { Candidate, Overlaps }
+import ./candidate { Candidate }
 import ./equations { Equation, have_steps, is_indivisible, is_solution }
 import ./headroom { are_modest }
 import ./known { Known }
+import ./overlaps { Overlaps }
 import ./steering { some_missing_step_helps }
 import ./vectors { contains, contains_any, has_no_repeats, is_one_more, runs_a_step }
 
@@ -110,7 +111,7 @@ pub fn Search.advance(edit self) {
   if @is_finished() { return }
   var branch = @take_branch()
   spec before = @state().pushed(branch)
-  branch.candidate.add(branch.step, @overlaps, proof_only(@task.equations))
+  branch.candidate.add(branch.step, edit @overlaps, proof_only(@task.equations))
   proof after_growing(before, branch.candidate)
   if @known.has_part_of(branch.candidate.counts, branch.step) {
     proof after_pruning(before, branch.candidate, @state())

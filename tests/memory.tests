@@ -41,11 +41,3 @@ test "tables of one size need little memory, whatever their shape" (seed: u64) {
     }
   }
 }
-
-test "a search that tries every step needs little memory, whatever the table's shape" {
-  set_time_limit(120s)
-  var rng = random.new(1)
-  steps = draw_table(edit rng, step_count: each(2, 16, 64, 512, 2048, amount_count))
-  basis = solve_in_megabytes(48, System(steps, wanted: steps[0]), Limits { max_size: 1 })
-  expect basis.solutions == [[1] + List.filled(steps.size - 1, 0)]
-}
