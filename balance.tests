@@ -177,7 +177,7 @@ test "equations that are nearly alike don't slow the search" {
 }
 
 test "an item that's counted in much smaller units doesn't slow the search" {
-  unit = each(1, 1000, 1_000_000_000)
+  unit = each(1, 1000, 1_000_000_000, 10_000_000_000_000, 100_000_000_000_000_000)
   system = System([[20 * unit, 1], [-30 * unit, 2], [5 * unit, -3], [-14 * unit, 1], [unit, -1]])
   expect system.solve_partial(Limits { max_candidates: 20_000 }).status == :complete
 }
