@@ -108,6 +108,25 @@ test "a limit only leaves solutions out, and the status says so" (
   }
 }
 
+type Unit = Int where 1 <= it <= 1 << 60
+
+test "the units that items are counted in change nothing, even at a limit" (
+  drawn: Steps,
+  a: Wanted,
+  b: Wanted,
+  units: [Unit; 2],
+) {
+  steps = lists(drawn)
+  scaled_steps = steps.map(step => List.filled_by(2, item => step[item] * units[item]))
+  for most in [3, 30, 300, 30_000] {
+    limits = Limits { max_candidates: most }
+    plain = System(steps, wanted: [a, b]).solve_partial(limits)
+    scaled = System(scaled_steps, wanted: [a * units[0], b * units[1]]).solve_partial(limits)
+    expect scaled.status == plain.status
+    expect scaled.solutions == plain.solutions and scaled.cycles == plain.cycles
+  }
+}
+
 type Count = Int where 0 <= it <= 3
 
 test "any counts break down, as a solution for what they leave" (drawn: Steps, runs: [Count; 5]) {
