@@ -36,7 +36,7 @@ demo/main.stet is a longer example.
 | `basis.status` | `:complete` if no candidates remain, `:reached_max_size` if the lists are only known to be whole up to that size, or `:reached_max_candidates` if anything may be missing. |
 | `basis.break_down(counts)` | Returns pieces that add up to a solution: one of `solutions` if something is wanted, and then cycles. It fails with `:not_a_solution`, or with `:missing_piece` if a partial list falls short. |
 
-Amounts and counts can be any Int. A call fails with `TooLarge` if a sum of products doesn't fit in 128 bits.
+Amounts and counts can be any Int, and each item can be counted in any unit, since its common factor is divided out before the search. A call fails with `TooLarge` if a sum of products doesn't fit in 128 bits.
 
 ## How long it takes
 The search is Contejean and Devie's, which adds one step at a time. Its time grows with the size of the solutions, and can grow exponentially with the number of steps, so set `max_candidates` for a table that you haven't tried. test/large.stet runs these, on one core:

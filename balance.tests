@@ -58,16 +58,24 @@ test "a step that does nothing is a solution by itself" {
 
 test "amounts whose squares need more than 64 bits are solved exactly" {
   expect System([[3 << 60], [-2 << 60]]).solve().cycles == [[2, 3]]
+  expect System([[1 << 60], [(1 << 60) + 1]], wanted: [(5 << 60) + 3]).solve().solutions == [[2, 3]]
+}
+
+test "the largest amounts are solved if a common factor makes them small" {
+  (least, most) = (Int.min_value(), Int.max_value())
+  expect System([[most, most, most], [-most, -most, -most]]).solve().cycles == [[1, 1]]
+  expect System([[least, least, least]], wanted: [least, least, least]).solve().solutions == [[1]]
+  expect System([[least], [3 << 61]]).solve().cycles == [[3, 4]]
 }
 
 test "amounts whose squares add up to more than 128 bits are refused" {
   most = Int.max_value()
-  expect System([[most, most, most], [-most, -most, -most]]).solve() fails TooLarge {}
+  expect System([[most, most, most], [1 - most, 1 - most, 1 - most]]).solve() fails TooLarge {}
 }
 
 test "a search whose imbalance outgrows 128 bits partway is refused" {
   most = Int.max_value()
-  expect System([[1, 0, 1 << 62]], wanted: [most, most, 0]).solve() fails TooLarge {}
+  expect System([[1, 0, 1 << 62], [0, -1, 1]], wanted: [most, most, 0]).solve() fails TooLarge {}
 }
 
 test "every way to make a wanted amount is found" {

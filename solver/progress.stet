@@ -4,6 +4,7 @@ import ./equations { Equation, have_steps, is_indivisible, is_solution }
 import ./evening { evened_out }
 import ./headroom { are_modest }
 import ./search { Search, is_within }
+import ./units { in_lowest_terms }
 import ./vectors { TooLarge, contains_any, count_one, has_no_repeats, runs_a_step }
 
 // When to give up. A limit that's left out doesn't apply.
@@ -83,8 +84,9 @@ pub fn Progress.find(
     }
   }
 
-  var searches: List<Search> = [Search(equations, step_count, cycles, @limits.max_size)]
-  if equations.size > 1 and evened_out(equations, step_count) is some(evened) {
+  plain = in_lowest_terms(equations, proof_only(step_count))
+  var searches: List<Search> = [Search(plain, step_count, cycles, @limits.max_size)]
+  if plain.size > 1 and evened_out(plain, step_count) is some(evened) {
     searches.push(Search(evened, step_count, cycles, @limits.max_size)) catch TooLarge(_) {}
   }
 

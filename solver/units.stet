@@ -1,0 +1,91 @@
+// Divides each equation by its common factor, so that the units in which an item is counted don't
+// change the search. Very small units would otherwise make its numbers too large to even out.
+import ./equations { Equation, are_equivalent, have_steps }
+import ./headroom { are_modest }
+import ./steering { overlap_of }
+import ./vectors { dot_of_sum }
+
+pub fn in_lowest_terms(equations: [Equation], step_count: ProofOnly<Size>) -> List<Equation> {
+  proved require have_steps(equations, step_count)
+  claim have_steps(result, step_count) and are_equivalent(result, equations, step_count)
+  claim if are_modest(equations, step_count) { are_modest(result, step_count) }
+
+  reduced = equations.map(equation => reduce(equation))
+  proof smaller_equations_are_modest(reduced, equations, step_count)
+  reduced
+}
+
+fn reduce(equation: Equation) -> Equation {
+  claim is_reduced_from(result, equation)
+
+  factor = common_factor(equation.amounts + [equation.wanted])
+  reduced = Equation {
+    amounts: equation.amounts.map(amount => amount / factor),
+    wanted: equation.wanted / factor,
+  }
+
+  proof after_dividing(reduced, factor, equation)
+  reduced
+}
+
+// The greatest common divisor, or 1 if the numbers are all zero.
+fn common_factor(numbers: [Int]) -> Int {
+  claim result > 0 and every number in numbers { number % result == 0 }
+
+  var factor = 0
+  for at, number in numbers {
+    invariant factor >= 0 and every done in numbers[..at] { divides(factor, done) }
+
+    // The least Int has no positive counterpart, so half of it stands in.
+    factor = factor.gcd(if number == Int.min_value() { number / 2 } else { number })
+  }
+
+  max(factor, 1)
+}
+
+spec fn divides(factor: Int, number: Int) -> Bool {
+  if factor == 0 { number == 0 } else { number % factor == 0 }
+}
+
+// Whether an equation says the same as another, in numbers that are no larger.
+spec fn is_reduced_from(reduced: Equation, equation: Equation) -> Bool {
+  reduced.amounts.size == equation.amounts.size
+    and reduced.wanted * reduced.wanted <= equation.wanted * equation.wanted
+    and (every step, amount in reduced.amounts {
+      amount * amount <= equation.amounts[step] * equation.amounts[step]
+    })
+    and every counts: List<Int> {
+      (reduced.surplus(counts) == 0) == (equation.surplus(counts) == 0)
+    }
+}
+
+proof fn after_dividing(reduced: Equation, factor: Int, equation: Equation) {
+  require factor > 0, reduced.amounts.size == equation.amounts.size
+  require equation.wanted == factor * reduced.wanted
+  require every step, amount in equation.amounts { amount == factor * reduced.amounts[step] }
+  claim is_reduced_from(reduced, equation)
+
+  prove every counts: List<Int> {
+    equation.surplus(counts) == factor * reduced.surplus(counts)
+  } by {
+    dot_of_sum(equation.amounts, reduced.amounts, factor - 1, reduced.amounts, counts)
+  }
+}
+
+proof fn smaller_equations_are_modest(reduced: [Equation], equations: [Equation], step_count: Int) {
+  require reduced.size == equations.size
+  require every at, equation in equations { is_reduced_from(reduced[at], equation) }
+  claim reduced.sum(equation => equation.wanted * equation.wanted)
+    <= equations.sum(equation => equation.wanted * equation.wanted)
+  claim every step in 0..step_count {
+    overlap_of(reduced, step, step) <= overlap_of(equations, step, step)
+  }
+
+  if equations.size > 0 {
+    smaller_equations_are_modest(
+      reduced[..reduced.size - 1],
+      equations[..equations.size - 1],
+      step_count,
+    )
+  }
+}
