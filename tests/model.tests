@@ -108,6 +108,34 @@ test "a limit only leaves solutions out, and the status says so" (
   }
 }
 
+// No candidate is larger than the number that have been tried.
+test "a max_size that no candidate reaches changes nothing" (drawn: Steps, a: Wanted, b: Wanted) {
+  system = System(lists(drawn), wanted: [a, b])
+  for most in [3, 30, 300, 30_000] {
+    free = system.solve_partial(Limits { max_candidates: most })
+    limited = system.solve_partial(Limits { max_candidates: most, max_size: most + 1 })
+    expect limited.status == free.status
+    expect limited.solutions == free.solutions and limited.cycles == free.cycles
+  }
+}
+
+// So a list at the limit can't be held back, or it would jump when the search is complete.
+test "each candidate that's allowed adds one to the lists, or none" (seed: u64) {
+  var rng = random.new(seed)
+  planted = plant(edit rng, step_count: 4, item_count: rng.between(1, 2), most: 2, size: 3)
+  for wanted in [planted.wanted, planted.wanted.map(_ => 0)] {
+    system = System(planted.steps, wanted)
+    var listed_before = 0
+    for most in 0..200 {
+      basis = system.solve_partial(Limits { max_candidates: most })
+      listed = Set.of(basis.solutions + basis.cycles).size
+      expect listed_before <= listed <= listed_before + 1
+      if basis.status == :complete { break }
+      listed_before = listed
+    }
+  }
+}
+
 type Unit = Int where 1 <= it <= 1 << 60
 
 test "the units that items are counted in change nothing, even at a limit" (
@@ -251,14 +279,27 @@ test "large counts break down as the model's do, by a whole list or a partial on
   planted = plant(edit rng, step_count: 5, item_count: 2, most: 2, size: 3)
   system = System(planted.steps, planted.wanted)
   full = system.solve()
-  part = system.solve_partial(Limits { max_size: 4 })
+  parts = [system.solve_partial(Limits { max_size: 4 }), one_candidate_short(system)]
   for bits in [1, 11, 33, 40] {
     counts = build_from(edit rng, full, bits)
     expect full.break_down(counts) == model_breakdown(full, counts)
-    if model_breakdown(part, counts) is some(pieces) {
-      expect part.break_down(counts) == pieces
-    } else {
-      expect part.break_down(counts) fails BreakdownError.missing_piece
+    for part in parts {
+      if model_breakdown(part, counts) is some(pieces) {
+        expect part.break_down(counts) == pieces
+      } else {
+        expect part.break_down(counts) fails BreakdownError.missing_piece
+      }
     }
   }
+}
+
+// The list from the largest max_candidates that doesn't let the search finish.
+fn one_candidate_short(system: System) -> Basis {
+  var most = 0
+  for bit in reverse 0..16 {
+    basis = system.solve_partial(Limits { max_candidates: most + (1 << bit) })
+    if basis.status != :complete { most += 1 << bit }
+  }
+
+  system.solve_partial(Limits { max_candidates: most })
 }
