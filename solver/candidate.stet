@@ -95,8 +95,6 @@ pub fn Candidate.freeze_helpful_steps_before(edit self, end: Size) {
   claim @is_frozen_from(old self, end)
 
   for step in 0..end {
-    invariant @is_frozen_from(old self, step)
-
     if @points_back(step) { @is_frozen[step] = true }
   }
 }

@@ -40,7 +40,6 @@ pub fn evened_out(equations: [Equation], step_count: Size) -> List<Equation>? {
     }
 
     invariant have_steps(independent, step_count) and independent.size == directions.size
-    invariant are_in_order(directions, step_count + 1)
 
     if new_direction(as_vector(equation), directions) is some(direction) {
       var weights = List<Int>()

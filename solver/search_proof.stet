@@ -217,12 +217,8 @@ proof fn after_splitting(state: State, earlier: Size, taken: Branch, after: Stat
   claim after.is_sound()
 
   prove state.task.allows(top) and state.task.allows(left) and state.task.allows(taken)
-  prove left.is_below(taken.candidate)
   prove every branch in state.popped().branches { branch.is_below(taken.candidate) }
   prove after.has_good_results() and after.has_good_branches()
-  prove every counts: List<Int> {
-    if top.leads_to(counts) { left.leads_to(counts) or taken.leads_to(counts) }
-  }
 }
 
 proof fn after_branching(state: State, branch: Branch, after: State) {
