@@ -34,12 +34,12 @@ demo/main.stet is a longer example.
 | `basis.solutions` | The indivisible solutions, smallest first. The combination that runs no step is never listed. |
 | `basis.cycles` | The indivisible combinations that cancel out, and so can be added to any solution. If nothing is wanted, they're the same as `solutions`. |
 | `basis.status` | `:complete` if no candidates remain, `:reached_max_size` if the lists are only known to be whole up to that size, or `:reached_max_candidates` if anything may be missing. |
-| `basis.break_down(counts)` | Returns pieces that add up to a solution: one of `solutions` if something is wanted, and then cycles. It fails with `:not_a_solution`, or with `:missing_piece` if a partial list falls short. |
+| `basis.break_down(counts)` | Returns pieces that add up to a solution: one of `solutions` if something is wanted, and then cycles. It fails with `:not_a_solution`, or with `:missing_piece` if the list is partial and what's left after taking out its cycles isn't in it. That can happen even to a sum of listed pieces. |
 
 Amounts and counts can be any Int, and each item can be counted in any unit, since its common factor is divided out before the search. A call fails with `TooLarge` if a sum of products doesn't fit in 128 bits.
 
 ## How long it takes
-The search is Contejean and Devie's, which adds one step at a time. Its time grows with the size of the solutions, and can grow exponentially with the number of steps, so set `max_candidates` for a table that you haven't tried. test/large.stet runs these, on one core:
+The search is Contejean and Devie's, which adds one step at a time. Its time grows with the size of the solutions, and can grow exponentially with the number of steps, so set `max_candidates` for a table that you haven't tried. That isn't a limit on time, since a candidate takes longer as more solutions are found. test/large.stet runs these, on one core:
 
 | Table | Solutions | Time |
 |-|-:|-:|
@@ -73,7 +73,8 @@ No call panics, unless a search tries about 2^63 candidates, which would take ce
 ## What's only tested
 - That the search ends (Contejean and Devie prove this on paper), and how much time and memory it takes.
 - That tables with larger numbers than those above are solved too. The tests try amounts of up to 2^59 in small tables, and get no refusal.
-- That a search whose `max_size` cuts nothing off says `:complete`, and that one which needs exactly `max_candidates` does.
+- That an item's units don't change the search. That dividing them out keeps the same solutions is proved.
+- That a search whose `max_size` no candidate reaches says `:complete`, and that one which needs exactly `max_candidates` does.
 - What a list holds at `max_candidates`. A table of several items is searched in two forms, and it's proved that the one with more solutions is picked. That they get equal turns, and that all of its solutions are passed on, is only tested.
 - Which breakdown is given when there are several, and which solutions a partial list breaks down beyond what its status promises.
 - The wording of errors.
