@@ -134,6 +134,62 @@ test "a list that has every solution isn't complete while a candidate remains" {
   expect basis.solutions == system.solve().solutions and basis.status == :reached_max_candidates
 }
 
+test "a cycle that takes all the candidates doesn't hide a solution of one step" {
+  basis = System([[1], [-10_000_000]], wanted: [1])
+    .solve_partial(Limits { max_candidates: each(12, 1_000_000) })
+  expect basis.solutions == [[1, 0]] and basis.cycles.is_empty()
+  expect basis.status == :reached_max_candidates
+  expect basis.break_down([1, 0]) == [Piece { counts: [1, 0], times: 1 }]
+}
+
+test "the small solutions are listed whatever the order of the steps" {
+  order = [each(0..4), each(0..4), each(0..4), each(0..4)]
+  if Set.of(order).size < 4 { return }
+
+  steps: List<List<Int>> = [[2], [-3], [1], [-10_000_000]]
+  solutions: List<List<Int>> = [[0, 0, 1, 0], [2, 1, 0, 0]]
+  basis = System(order.map(step => steps[step]), wanted: [1])
+    .solve_partial(Limits { max_candidates: 420 })
+  expect basis.solutions == solutions.map(counts => order.map(step => counts[step]))
+  expect basis.status == :reached_max_candidates
+}
+
+test "a market with many cycles doesn't hide a deal of two trades" {
+  trades: List<List<Int>> = [
+    [-4, 4, 0, 0],
+    [0, -1, 0, 2],
+    [0, -4, 4, 0],
+    [0, -1, 0, 3],
+    [0, 1, -4, 0],
+    [-4, 0, 0, 3],
+    [3, 0, -1, 0],
+    [1, 0, 0, -4],
+  ]
+
+  basis = System(trades, wanted: [0, -5, 4, 2]).solve_partial(Limits { max_candidates: 360 })
+  expect basis.solutions.first() == [0, 1, 1, 0, 0, 0, 0, 0]
+  expect basis.status == :reached_max_candidates
+}
+
+test "a solution that holds a cycle isn't listed, though the cycle may not be known" {
+  basis =
+    System([[1], [-1], [-10_000_000]], wanted: [2]).solve_partial(Limits { max_candidates: 1000 })
+  expect basis.solutions == [[2, 0, 0]] and basis.status == :reached_max_candidates
+}
+
+test "a wanted result with no small solution still stops at the limit" {
+  basis = System([[2], [-10_000_000]], wanted: [1]).solve_partial(Limits { max_candidates: 1000 })
+  expect basis.solutions.is_empty() and basis.cycles.is_empty()
+  expect basis.status == :reached_max_candidates
+}
+
+test "a search that takes 27 candidates with no limit is complete within a limit of 54" {
+  basis = System([[3], [5], [-2]], wanted: [4]).solve_partial(Limits { max_candidates: 54 })
+  expect basis.status == :complete
+  expect basis.solutions == [[2, 0, 1], [1, 1, 2], [0, 2, 3]]
+  expect basis.cycles == [[2, 0, 3], [1, 1, 4], [0, 2, 5]]
+}
+
 test "a solution breaks into indivisible pieces" {
   basis = System([[1], [1], [-2]]).solve()
   expect basis.break_down([1, 7, 4])
