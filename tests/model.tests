@@ -243,6 +243,61 @@ test "tables of many steps and items give the model's solutions" (seed: u64, ite
   }
 }
 
+// The max_candidates at which README.md promises every solution of this size.
+fn enough_for(step_count: Int, size: Int) -> Size {
+  var combination_count = 1
+  for k in 1..=size { combination_count = combination_count * (step_count + k) / k }
+  Size(4 * size * combination_count)
+}
+
+expect enough_for(20, 2) == 1848
+
+fn expect_small_solutions(planted: Planted, largest: Size) {
+  system = System(planted.steps, planted.wanted)
+  small = model(planted.steps, planted.wanted, largest)
+  for size in 1..=largest {
+    max_candidates = enough_for(planted.steps.size, size)
+    for cap in [none, size - 1, size, size + 1] {
+      basis = system.solve_partial(Limits { max_size: cap.map(n => Size(n)), max_candidates })
+      expect basis.solutions.filter(counts => counts.sum() <= size)
+        == small.filter(counts => counts.sum() <= min(size, cap else size))
+    }
+  }
+}
+
+// One step is so large that a search which follows it, for a cycle or a solution, never comes back.
+test "a limit lists every solution that's small enough for it" (seed: u64, items: ItemCount) {
+  set_time_limit(120s)
+  var rng = random.new(seed)
+  for (step_count, size) in [(2, 6), (3, 5), (5, 4), (8, 3), (19, 2)] {
+    var planted = plant(edit rng, step_count, items, most: 4, size: rng.between(1, size))
+    if planted.wanted.all(amount => amount == 0) { continue }
+
+    expect_small_solutions(planted, size)
+    huge = planted.steps[rng.below(step_count)].map(amount => -10_000_000 * amount)
+    planted.steps.insert(rng.below(step_count + 1), huge)
+    expect_small_solutions(planted, size)
+  }
+}
+
+// Each trade gives up some of one good for some of another.
+fn draw_market(edit rng: random.Rng, good_count: Int, trade_count: Int) -> List<List<Int>> {
+  List.filled_by(trade_count, _ => {
+    var trade = List.filled(good_count, 0)
+    given = rng.below(good_count)
+    trade[given] = -rng.between(1, 4)
+    trade[(given + rng.between(1, good_count - 1)) % good_count] = rng.between(1, 4)
+    trade
+  })
+}
+
+test "a market lists every deal of two trades, however many cycles it has" (seed: u64) {
+  var rng = random.new(seed)
+  steps = draw_market(edit rng, good_count: 8, trade_count: 20)
+  wanted = left_by_some_runs(edit rng, steps, 2)
+  if wanted.any(amount => amount != 0) { expect_small_solutions(Planted { steps, wanted }, 2) }
+}
+
 // A listed solution and a few cycles, each run a number of times that has up to this many bits.
 fn build_from(edit rng: random.Rng, basis: Basis, bits: Int) -> List<Int> {
   var counts = rng.choice(basis.solutions) else panic("one was planted")
