@@ -127,6 +127,14 @@ pub fn Search.advance(edit self) {
   }
 }
 
+// Starts a finished search again from the combination that runs no step, with a larger max_size. It
+// keeps what it has found, so it only adds solutions that were too large before.
+pub fn Search.deepen(edit self, start: Candidate, max_size: Size) {
+  @max_size = max_size
+  @was_cut = false
+  @branch_from(start)
+}
+
 // Takes the top branch's step off the stack, and leaves its earlier helpful steps there. Those are
 // frozen in the branch that's returned, so no combination is tried twice. It's tried before them,
 // so every solution is found before the combinations that contain it, and none has to be taken
