@@ -134,6 +134,7 @@ pub fn System.solve_partial(self, limits: Limits) -> Basis fails TooLarge {
 
   var progress = Progress { limits }
   nothing = List.filled(@wanted.size, 0)
+  if @wanted != nothing { progress.send_scout(@equations(@wanted), @steps.size) }
   cycles = @find(nothing, [], edit progress)
   if @wanted == nothing {
     return Basis { system: self, solutions: cycles, cycles, limits, status: progress.status }

@@ -114,18 +114,19 @@ test "a limit on candidates stops a search that would take years" {
 test "a search that needs exactly its limits is complete" {
   system = System([[1]], wanted: [3])
 
-  // One candidate shows that there's no cycle, and three more reach the solution.
-  expect system.solve_partial(Limits { max_size: 3, max_candidates: 4 }).status == :complete
+  // One candidate shows that there's no cycle, and three more reach the solution. The scout has the
+  // three in between.
+  expect system.solve_partial(Limits { max_size: 3, max_candidates: 7 }).status == :complete
   expect system.solve_partial(Limits { max_size: 2 }).status == :reached_max_size
-  expect system.solve_partial(Limits { max_candidates: 3 }).status == :reached_max_candidates
+  expect system.solve_partial(Limits { max_candidates: 6 }).status == :reached_max_candidates
 }
 
 test "max_candidates is shared by the two searches that a table of several items gets" {
   // One turn shows that there's no cycle. Then they take turns, and the first one's third is the
-  // solution.
+  // solution. The scout has the five turns in between, and would need six.
   system = System([[1, 2]], wanted: [3, 6])
-  expect system.solve_partial(Limits { max_candidates: 6 }).solutions == [[3]]
-  expect system.solve_partial(Limits { max_candidates: 5 }).solutions.is_empty()
+  expect system.solve_partial(Limits { max_candidates: 11 }).solutions == [[3]]
+  expect system.solve_partial(Limits { max_candidates: 10 }).solutions.is_empty()
 }
 
 test "a list that has every solution isn't complete while a candidate remains" {

@@ -3,6 +3,7 @@ import ./candidate { Candidate }
 import ./equations { Equation, have_steps, is_indivisible, is_solution }
 import ./evening { evened_out }
 import ./headroom { are_modest }
+import ./scout { Scout }
 import ./search { Search, is_within }
 import ./units { in_lowest_terms }
 import ./vectors { TooLarge, contains_any, count_one, has_no_repeats, runs_a_step }
@@ -20,7 +21,7 @@ pub type Status =
   | complete
   // Every solution up to max_size was found, but there may be larger ones.
   | reached_max_size
-  // Solutions of any size may be missing.
+  // Any cycle may be missing, and any solution but the small ones for a wanted result.
   | reached_max_candidates
 
 // Whether a search that ended this way went far enough to account for these counts.
@@ -29,7 +30,14 @@ pub spec fn Status.reaches(self, counts: [Int], limits: Limits) -> Bool {
 }
 
 // How far the searches for one system have got. They share their limits.
-pub data Progress { limits: Limits, tried: Int = 0, status: Status = :complete }
+pub data Progress {
+  limits: Limits,
+  tried: Int = 0,
+  status: Status = :complete,
+  scouting: Scouting = :off,
+}
+
+pub type Scouting = off | on(Scout) | overflowed
 
 // How many candidates have been tried so far in the call that a claim is about, by every search.
 pub spec fn candidates_tried() -> Int { Candidate.add.calls.size }
@@ -51,6 +59,15 @@ pub spec fn Progress.follows(self, before: Progress) -> Bool {
       before.status == @status or (before.status == :complete and @limits.max_size is not none)
     :reached_max_candidates => before.status == @status or @limits.max_candidates is not none
   }
+}
+
+// If there's a limit on candidates, gives every second one to a scout for the wanted result. The
+// other searches try what they would have without it, so they finish within twice as many.
+pub fn Progress.send_scout(edit self, equations: [Equation], step_count: Size) {
+  proved require have_steps(equations, step_count)
+
+  if @limits.max_candidates is none { return }
+  @scouting = :on(Scout(equations, step_count, @limits.max_size))
 }
 
 // Returns the indivisible solutions that can be found within the limits.
@@ -91,11 +108,25 @@ pub fn Progress.find(
   }
 
   winner = @race(edit searches)
+  if @status == :reached_max_candidates and equations.any(equation => equation.wanted != 0) {
+    return @all_found(searches)
+  }
+
   copy searches[winner].solutions()
 }
 
+// What the scout and the searches have found between them. Adding just the winner's to the scout's
+// could list fewer at a higher limit, since a new winner may have more in common with the scout.
+fn Progress.all_found(self, searches: [Search]) -> List<List<Int>> {
+  var found = Set<List<Int>>()
+  if @scouting is :on(scout) { found.extend(scout.solutions()) }
+  for search in searches { found.extend(search.solutions()) }
+  found.keys()
+}
+
 // Returns the position of the search that finishes first, or has found the most at the limit. It
-// only fails if the first search does. If another fails, all but the first are dropped.
+// fails if the first search does. If another fails, all but the first are dropped. If the scout
+// fails, that only matters at the limit, where the list could lack a solution that's promised.
 fn Progress.race(edit self, edit searches: List<Search>) -> Size {
   require not searches.is_empty()
   proved require every search in searches {
@@ -136,11 +167,17 @@ fn Progress.race(edit self, edit searches: List<Search>) -> Size {
     }
 
     if @limits.max_candidates is some(most) and @tried >= most {
+      if @scouting is :overflowed { fail TooLarge {} }
       @status = :reached_max_candidates
       return searches.find_max_by(search => search.solutions().size) else never
     }
 
     count_one(edit @tried)
+    if @tried % 2 == 0 and edit @scouting is :on(scout) and not scout.is_finished() {
+      scout.advance() catch TooLarge(_) { @scouting = :overflowed }
+      continue
+    }
+
     searches[turn].advance() catch TooLarge(error) {
       if turn == 0 { fail error }
       searches.truncate(1)
