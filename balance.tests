@@ -191,6 +191,31 @@ test "a search that takes 27 candidates with no limit is complete within a limit
   expect basis.cycles == [[2, 0, 3], [1, 1, 4], [0, 2, 5]]
 }
 
+type Amount = Int where -3 <= it <= 3
+type Steps = List<[Amount; 2]> where it.size <= 5
+type SizeLimit = Int where 0 <= it <= 12
+
+test "a limit of twice the candidates that a search takes without one changes nothing" (
+  drawn: Steps,
+  wanted: [Amount; 2],
+  size: SizeLimit?,
+) {
+  system = System(drawn.map(step => [step[0], step[1]]), wanted: [wanted[0], wanted[1]])
+  limits = Limits { max_size: size.map(n => Size(n)) }
+  var progress = Progress { limits }
+  cycles = system.find([0, 0], [], edit progress)
+  var enough = progress.tried
+  if system.wanted != [0, 0] {
+    _ = system.find(system.wanted, cycles, edit progress)
+    enough = 2 * progress.tried
+  }
+
+  free = system.solve_partial(limits)
+  limited = system.solve_partial(Limits { ..limits, max_candidates: Size(enough) })
+  expect limited.status == free.status
+  expect limited.solutions == free.solutions and limited.cycles == free.cycles
+}
+
 test "a solution breaks into indivisible pieces" {
   basis = System([[1], [1], [-2]]).solve()
   expect basis.break_down([1, 7, 4])

@@ -57,3 +57,15 @@ test "a race goes on without its second search if that overflows, but not withou
   searches = [Search(overflowing, 2, [], none), Search(ordinary, 2, [], none)]
   expect progress.race(edit searches) fails TooLarge {}
 }
+
+test "a race goes on if the scout overflows, but then fails if it reaches the limit" {
+  // The scout overflows on its first candidate, and the search takes 42.
+  too_large = List.filled(3, Equation { amounts: [Int.max_value(), -1], wanted: 1 })
+  var progress = Progress { limits: Limits { max_candidates: 43 } }
+  progress.send_scout(too_large, 2)
+  expect progress.find(ordinary, 2, []) == [[40, 1]] and progress.status == :complete
+
+  progress = Progress { limits: Limits { max_candidates: 42 } }
+  progress.send_scout(too_large, 2)
+  expect progress.find(ordinary, 2, []) fails TooLarge {}
+}

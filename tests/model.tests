@@ -136,6 +136,26 @@ test "each candidate that's allowed adds one to the lists, or none" (seed: u64) 
   }
 }
 
+// These tables have enough solutions for the scout and the two forms to find different ones.
+test "a higher limit keeps every solution for a wanted result, and as many cycles" (seed: u64) {
+  set_time_limit(120s)
+  var rng = random.new(seed)
+  planted = plant(edit rng, step_count: 5, item_count: 2, most: 2, size: 8)
+  if planted.wanted == [0, 0] { return }
+
+  system = System(planted.steps, planted.wanted)
+  full = system.solve()
+  var before = system.solve_partial(Limits { max_candidates: 0 })
+  for most in 10..2000 by 10 {
+    basis = system.solve_partial(Limits { max_candidates: most })
+    expect basis.solutions == full.solutions.filter(counts => basis.solutions.has(counts))
+    expect before.solutions.all(counts => basis.solutions.has(counts))
+    expect before.cycles.size <= basis.cycles.size
+    if basis.status == :complete { break }
+    before = basis
+  }
+}
+
 type Unit = Int where 1 <= it <= 1 << 60
 
 test "the units that items are counted in change nothing, even at a limit" (
