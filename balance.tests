@@ -249,6 +249,18 @@ test "a partial list breaks down what it has the pieces for, and refuses the res
   expect basis.break_down([6, 1, 1]) fails BreakdownError.missing_piece
 }
 
+test "a partial list may refuse a sum of its own pieces, and gives a true reason" {
+  system = System([[4], [-2], [2], [-3]])
+  partial = system.solve_partial(Limits { max_size: 5 })
+  expect partial.solutions.has([1, 0, 1, 2]) and partial.solutions.has([2, 1, 0, 2])
+  expect partial.break_down([3, 1, 1, 4]) fails BreakdownError.missing_piece
+  expect "{BreakdownError.missing_piece}"
+    == "no breakdown was found in this partial list, but a complete list would give one"
+
+  expect system.solve().break_down([3, 1, 1, 4])
+    == [Piece { counts: [0, 1, 1, 0], times: 1 }, Piece { counts: [3, 0, 0, 4], times: 1 }]
+}
+
 test "equations that are nearly alike don't slow the search" {
   // C6H12O6 + KMnO4 + H2SO4 -> CO2 + K2SO4 + MnSO4 + H2O, where the items are C, H, O, K, Mn and S.
   // Steering by these equations as they stand takes over 10 million candidates.
@@ -293,6 +305,5 @@ test "a refusal says what was wrong" {
   expect "{ShapeError.uneven_step(2)}" == "step 2 doesn't list as many items as step 0"
   expect "{ShapeError.uneven_wanted}".contains("wanted result")
   expect "{BreakdownError.not_a_solution}".contains("balanced")
-  expect "{BreakdownError.missing_piece}".contains("search stopped")
   expect "{TooLarge {}}".contains("too large")
 }
