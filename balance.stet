@@ -167,7 +167,8 @@ BreakdownError is Shown {
   fn text(self) -> Text {
     match self {
       :not_a_solution => "the counts have to be one for each step, not negative, and balanced"
-      :missing_piece => "the search stopped before it found a piece that the breakdown needs"
+      :missing_piece =>
+        "no breakdown was found in this partial list, but a complete list would give one"
     }
   }
 }
