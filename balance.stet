@@ -134,7 +134,12 @@ pub fn System.solve_partial(self, limits: Limits) -> Basis fails TooLarge {
 
   var progress = Progress { limits }
   nothing = List.filled(@wanted.size, 0)
-  if @wanted != nothing { progress.send_scout(@equations(@wanted), @steps.size) }
+  if @wanted != nothing {
+    equations = @equations(@wanted)
+    proof modest_table_has_modest_equations(self, @wanted, equations)
+    progress.send_scout(equations, @steps.size)
+  }
+
   cycles = @find(nothing, [], edit progress)
   if @wanted == nothing {
     return Basis { system: self, solutions: cycles, cycles, limits, status: progress.status }
@@ -224,11 +229,21 @@ pub fn Basis.break_down(self, counts: [Int]) -> List<Piece> fails BreakdownError
 fn System.find(self, net: [Int], cycles: [List<Int>], edit progress: Progress) -> List<List<Int>> {
   require net.size == @wanted.size
   proved require every cycle in cycles { cycle.size == @steps.size and runs_a_step(cycle) }
-  proved require progress.keeps_to_limit()
+  proved require progress.keeps_to_limit() and progress.has_sound_scout()
+  proved require if net != @nothing() and progress.scouting is :on(scout) {
+    scout.is_for(@equations(net), @steps.size)
+  }
+
   claim progress.keeps_to_limit() and progress.limits == old progress.limits
   claim progress.tried == old progress.tried + candidates_tried()
-  claim if @has_modest_steps() and is_modest_net(net) { succeeds }
-  claim if succeeds { progress.follows(old progress) and has_no_repeats(result) }
+  claim if @has_modest_steps() and is_modest_net(net) and (old progress.scouting).is_modest() {
+    succeeds
+  }
+
+  claim if succeeds {
+    progress.follows(old progress) and progress.has_sound_scout() and has_no_repeats(result)
+  }
+
   claim if succeeds { is_smallest_first(result) }
   claim if succeeds {
     every counts in result {

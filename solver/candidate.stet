@@ -28,15 +28,18 @@ pub spec fn Candidate.is_accurate(self, equations: [Equation], step_count: Int) 
 // Whether the imbalance has grown slowly enough that it can never overflow.
 pub spec fn Candidate.has_room(self) -> Bool { @imbalance <= most_imbalance(@size) }
 
+// Whether this is where a search begins, with no step run and none frozen.
+pub spec fn Candidate.is_start(self, equations: [Equation], step_count: Int) -> Bool {
+  @is_accurate(equations, step_count)
+    and (every step in 0..step_count { @counts[step] == 0 and not @is_frozen[step] })
+    and (not are_modest(equations, step_count) or @has_room())
+}
+
 // The combination that runs no step.
 pub fn Candidate.empty(equations: [Equation], step_count: Size) -> Candidate {
   proved require have_steps(equations, step_count)
-  claim if succeeds { result.is_accurate(equations, step_count) }
-  claim if succeeds {
-    every step in 0..step_count { result.counts[step] == 0 and not result.is_frozen[step] }
-  }
-
-  claim if are_modest(equations, step_count) { succeeds and result.has_room() }
+  claim if succeeds { result.is_start(equations, step_count) }
+  claim if are_modest(equations, step_count) { succeeds }
 
   counts = List.filled(step_count, 0)
   var slopes = List.filled(step_count, i128(0)), imbalance: i128 = 0

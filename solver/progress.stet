@@ -51,9 +51,36 @@ pub spec fn Progress.keeps_to_limit(self) -> Bool {
   }
 }
 
+pub spec fn Progress.has_sound_scout(self) -> Bool {
+  (@scouting is :off or @limits.max_candidates is not none) and match @scouting {
+    :off => true
+    :on(scout) =>
+      scout.is_sound() and scout.task().max_size == (@limits.max_size else Size.largest())
+    :overflowed => @status != :reached_max_candidates
+  }
+}
+
+// Whether the scout hasn't overflowed, and never can.
+pub spec fn Scouting.is_modest(self) -> Bool {
+  self is :off or (self is :on(scout) and scout.task().is_modest())
+}
+
+// Whether it's the same scout, unless that has overflowed on numbers that aren't modest.
+pub spec fn Scouting.follows(self, before: Scouting) -> Bool {
+  match self {
+    :off => before is :off
+    :on(scout) => before is :on(earlier) and identical(scout.task(), earlier.task())
+    :overflowed => not before.is_modest()
+  }
+}
+
+pub spec fn wants_something(equations: [Equation]) -> Bool {
+  any equation in equations { equation.wanted != 0 }
+}
+
 // Whether the status has only changed for the worse, and only because of a limit that was set.
 pub spec fn Progress.follows(self, before: Progress) -> Bool {
-  @limits == before.limits and match @status {
+  @limits == before.limits and @scouting.follows(before.scouting) and match @status {
     :complete => before.status == :complete
     :reached_max_size =>
       before.status == @status or (before.status == :complete and @limits.max_size is not none)
@@ -65,6 +92,11 @@ pub spec fn Progress.follows(self, before: Progress) -> Bool {
 // other searches try what they would have without it, so they finish within twice as many.
 pub fn Progress.send_scout(edit self, equations: [Equation], step_count: Size) {
   proved require have_steps(equations, step_count)
+  proved require @scouting is :off
+  claim @limits == old @limits and @tried == old @tried and @status == old @status
+  claim if are_modest(equations, step_count) { succeeds and @scouting.is_modest() }
+  claim if succeeds { @has_sound_scout() }
+  claim if succeeds and @scouting is :on(scout) { scout.is_for(equations, step_count) }
 
   if @limits.max_candidates is none { return }
   @scouting = :on(Scout(equations, step_count, @limits.max_size))
@@ -83,10 +115,17 @@ pub fn Progress.find(
 ) -> List<List<Int>> {
   proved require have_steps(equations, step_count)
   proved require every cycle in cycles { cycle.size == step_count and runs_a_step(cycle) }
-  proved require @keeps_to_limit()
+  proved require @keeps_to_limit() and @has_sound_scout()
+  proved require if wants_something(equations) and @scouting is :on(scout) {
+    scout.is_for(equations, step_count)
+  }
+
   claim @keeps_to_limit() and @limits == old @limits and @tried == old @tried + candidates_tried()
-  claim if are_modest(equations, step_count) { succeeds }
-  claim if succeeds { @follows(old self) and has_no_repeats(result) }
+  claim if are_modest(equations, step_count) and (old @scouting).is_modest() { succeeds }
+  claim if succeeds {
+    @follows(old self) and @has_sound_scout() and has_no_repeats(result)
+  }
+
   claim if succeeds {
     every counts in result {
       is_indivisible(equations, step_count, counts) and is_within(counts, @limits.max_size)
@@ -118,10 +157,24 @@ pub fn Progress.find(
 // What the scout and the searches have found between them. Adding just the winner's to the scout's
 // could list fewer at a higher limit, since a new winner may have more in common with the scout.
 fn Progress.all_found(self, searches: [Search]) -> List<List<Int>> {
+  proved require @has_sound_scout() and every search in searches { search.is_sound() }
+  claim has_no_repeats(result)
+  claim every counts: List<Int> { result.has(counts) == @has_found(searches, counts) }
+
   var found = Set<List<Int>>()
   if @scouting is :on(scout) { found.extend(scout.solutions()) }
-  for search in searches { found.extend(search.solutions()) }
+  for at, search in searches {
+    invariant every counts: List<Int> { found.has(counts) == @has_found(searches[..at], counts) }
+
+    found.extend(search.solutions())
+  }
+
   found.keys()
+}
+
+spec fn Progress.has_found(self, searches: [Search], counts: [Int]) -> Bool {
+  (@scouting is :on(scout) and scout.found().has(counts))
+    or any search in searches { search.found().has(counts) }
 }
 
 // Returns the position of the search that finishes first, or has found the most at the limit. It
@@ -133,11 +186,11 @@ fn Progress.race(edit self, edit searches: List<Search>) -> Size {
     search.is_sound() and search.task.max_size == @limits.max_size
   }
 
-  proved require @keeps_to_limit()
+  proved require @keeps_to_limit() and @has_sound_scout()
   claim @keeps_to_limit() and @limits == old @limits and @tried == old @tried + candidates_tried()
-  claim if (old searches[0].task).is_modest() { succeeds }
+  claim if (old searches[0].task).is_modest() and (old @scouting).is_modest() { succeeds }
   claim if succeeds {
-    @follows(old self) and result < searches.size <= old searches.size
+    @follows(old self) and @has_sound_scout() and result < searches.size <= old searches.size
   }
 
   claim if succeeds {
@@ -156,6 +209,7 @@ fn Progress.race(edit self, edit searches: List<Search>) -> Size {
   loop {
     invariant turn < searches.size <= old searches.size
     invariant @tried == old @tried + candidates_tried()
+    invariant @has_sound_scout() and @scouting.follows(old @scouting)
     invariant every at, search in searches {
       search.is_sound() and identical(search.task, old searches[at].task)
     }

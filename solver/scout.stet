@@ -5,9 +5,11 @@
 // a cycle forever, so it needn't wait for the cycles to be found. What it finds is indivisible all
 // the same, since a solution that holds a cycle also holds a smaller solution.
 import ./candidate { Candidate }
-import ./equations { Equation, have_steps }
-import ./search { Search }
+import ./equations { Equation, are_equivalent, have_steps, is_indivisible }
+import ./headroom { are_modest }
+import ./search { Search, Task, is_within }
 import ./units { in_lowest_terms }
+import ./vectors { has_no_repeats }
 
 pub type Scout {
   search: Search,
@@ -18,8 +20,29 @@ pub type Scout {
   max_depth: Size,
 }
 
+// What the scout was asked for, over all its rounds.
+pub spec fn Scout.task(self) -> Task { Task { ..@search.task, max_size: @max_depth } }
+
+pub spec fn Scout.is_sound(self) -> Bool {
+  opaque
+  @search.is_sound()
+    and @search.task.cycles.is_empty()
+    and @search.task.max_size == @depth
+    and @depth <= @max_depth
+    and @start.is_start(@search.task.equations, @search.task.step_count)
+}
+
+pub spec fn Scout.found(self) -> [List<Int>] { @search.found() }
+
+pub spec fn Scout.is_for(self, equations: [Equation], step_count: Int) -> Bool {
+  @task().step_count == step_count and are_equivalent(@task().equations, equations, step_count)
+}
+
 pub fn Scout.new(equations: [Equation], step_count: Size, max_size: Size?) -> Scout {
   proved require have_steps(equations, step_count)
+  claim if succeeds { result.is_sound() and result.is_for(equations, step_count) }
+  claim if succeeds { result.task().max_size == (max_size else Size.largest()) }
+  claim if are_modest(equations, step_count) { succeeds and result.task().is_modest() }
 
   plain = in_lowest_terms(equations, proof_only(step_count))
   var scout = Scout {
@@ -36,17 +59,36 @@ pub fn Scout.new(equations: [Equation], step_count: Size, max_size: Size?) -> Sc
 // Whether it has found every indivisible solution that's within max_size.
 pub fn Scout.is_finished(self) -> Bool { @search.is_finished() }
 
-pub fn Scout.solutions(self) -> [List<Int>] { @search.solutions() }
+pub fn Scout.solutions(self) -> [List<Int>] {
+  proved require @is_sound()
+  claim result == @found()
+  claim every counts in result {
+    is_indivisible(@task().equations, @task().step_count, counts)
+      and is_within(counts, @task().max_size)
+  }
+
+  @search.solutions()
+}
 
 // Tries the next candidate.
 pub fn Scout.advance(edit self) {
+  proved require @is_sound() and not @is_finished()
+  claim if succeeds { @is_sound() and identical(@task(), (old self).task()) }
+  claim if (old self).task().is_modest() { succeeds }
+  claim Candidate.add.calls.size == 1
+
   @search.advance()
   @find_work()
 }
 
 // Begins the next round if this one is over, and a larger solution is both possible and allowed.
 fn Scout.find_work(edit self) {
+  proved require @is_sound()
+  claim @is_sound() and identical(@task(), (old self).task())
+
   while @search.is_finished() and @search.was_cut and @depth < @max_depth {
+    invariant @is_sound() and identical(@task(), (old self).task())
+
     @depth += 1
     @search.deepen(@start, @depth)
   }

@@ -80,6 +80,7 @@ pub fn Search.is_finished(self) -> Bool { @branches.is_empty() }
 
 pub fn Search.solutions(self) -> [List<Int>] {
   proved require @is_sound()
+  claim result == @found()
   claim every counts in result {
     is_indivisible(@task.equations, @task.step_count, counts) and is_within(counts, @task.max_size)
   }
@@ -130,6 +131,12 @@ pub fn Search.advance(edit self) {
 // Starts a finished search again from the combination that runs no step, with a larger max_size. It
 // keeps what it has found, so it only adds solutions that were too large before.
 pub fn Search.deepen(edit self, start: Candidate, max_size: Size) {
+  proved require @is_sound() and @is_finished() and @task.cycles.is_empty()
+  proved require @task.max_size is some(most) and most < max_size
+  proved require start.is_start(@task.equations, @task.step_count)
+  claim @is_sound() and identical(@task, Task { ..old @task, max_size })
+
+  @task = proof_only(Task { ..@task, max_size })
   @max_size = max_size
   @was_cut = false
   @branch_from(start)

@@ -11,6 +11,8 @@ spec fn Search.state(self) -> State {
   State { task: @task, known: @known.solutions, branches: @branches, was_cut: @was_cut }
 }
 
+pub spec fn Search.found(self) -> [List<Int>] { @state().found() }
+
 spec fn Search.is_set_up(self) -> Bool {
   @overlaps.is_accurate(@task.equations, @task.step_count)
     and @cycle_count == @task.cycles.size
