@@ -109,6 +109,11 @@ pub type Basis {
   claim @system.is_covered(@system.nothing(), @cycles, @status, @limits)
   claim @system.is_covered(@system.wanted, @cycles + @solutions, @status, @limits)
 
+  // At max_candidates, that still goes for the small solutions for a wanted result.
+  claim if @status == :reached_max_candidates and @system.wanted != @system.nothing() {
+    @system.has_small_covered(@system.wanted, @solutions, @limits)
+  }
+
 // Searches until no candidates remain, which can take a very long time for a large table.
 pub fn System.solve(self) -> Basis fails TooLarge {
   claim never panics except [count_one]
@@ -161,6 +166,16 @@ pub proof fn nothing_is_left_out(basis: Basis, counts: [Int]) {
       holds_no_cycle(basis.system, counts, cycle)
     }
   }
+}
+
+// Whatever the status, the limits hide no solution for a wanted result that's small enough.
+pub proof fn small_solutions_are_listed(basis: Basis, counts: [Int]) {
+  require basis.system.wanted != basis.system.nothing()
+  require fits(counts), basis.system.is_indivisible(counts, basis.system.wanted)
+  require basis.limits.promise(counts)
+  claim basis.solutions.has(counts)
+
+  if basis.status != :reached_max_candidates { nothing_is_left_out(basis, counts) }
 }
 
 // An indivisible combination, and how many times it's used.
@@ -255,6 +270,13 @@ fn System.find(self, net: [Int], cycles: [List<Int>], edit progress: Progress) -
     @is_covered(net, cycles + result, progress.status, progress.limits)
   }
 
+  claim if succeeds
+      and progress.status == :reached_max_candidates
+      and net != @nothing()
+      and progress.scouting is not :off {
+    @has_small_covered(net, result, progress.limits)
+  }
+
   equations = @equations(net)
   proof modest_table_has_modest_equations(self, net, equations)
   smallest_first(progress.find(equations, @steps.size, cycles))
@@ -341,6 +363,12 @@ pub spec fn System.is_covered(
 ) -> Bool {
   every counts: List<Int> {
     if @is_solution(counts, net) and status.reaches(counts, limits) { contains_any(counts, parts) }
+  }
+}
+
+pub spec fn System.has_small_covered(self, net: [Int], parts: [List<Int>], limits: Limits) -> Bool {
+  every counts: List<Int> {
+    if @is_solution(counts, net) and limits.promise(counts) { contains_any(counts, parts) }
   }
 }
 

@@ -1,9 +1,10 @@
 // Runs a search within the caller's limits.
 import ./candidate { Candidate }
+import ./effort { combination_count }
 import ./equations { Equation, have_steps, is_indivisible, is_solution }
 import ./evening { evened_out }
 import ./headroom { are_modest }
-import ./scout { Scout }
+import ./scout { Scout, turns_for }
 import ./search { Search, is_within }
 import ./units { in_lowest_terms }
 import ./vectors { TooLarge, contains_any, count_one, has_no_repeats, runs_a_step }
@@ -23,6 +24,14 @@ pub type Status =
   | reached_max_size
   // Any cycle may be missing, and any solution but the small ones for a wanted result.
   | reached_max_candidates
+
+// Whether a solution for a wanted result is small enough that these limits can't hide it.
+pub spec fn Limits.promise(self, counts: [Int]) -> Bool {
+  size = counts.sum()
+  is_within(counts, @max_size)
+    and @max_candidates is some(most)
+    and most >= 4 * size * combination_count(counts.size, size)
+}
 
 // Whether a search that ended this way went far enough to account for these counts.
 pub spec fn Status.reaches(self, counts: [Int], limits: Limits) -> Bool {
@@ -52,10 +61,11 @@ pub spec fn Progress.keeps_to_limit(self) -> Bool {
 }
 
 pub spec fn Progress.has_sound_scout(self) -> Bool {
-  (@scouting is :off or @limits.max_candidates is not none) and match @scouting {
+  @tried >= 0 and (@scouting is :off or @limits.max_candidates is not none) and match @scouting {
     :off => true
-    :on(scout) =>
-      scout.is_sound() and scout.task().max_size == (@limits.max_size else Size.largest())
+    :on(scout) => scout.is_sound()
+      and scout.has_had(@tried / 2)
+      and scout.task().max_size == (@limits.max_size else Size.largest())
     :overflowed => @status != :reached_max_candidates
   }
 }
@@ -92,10 +102,13 @@ pub spec fn Progress.follows(self, before: Progress) -> Bool {
 // other searches try what they would have without it, so they finish within twice as many.
 pub fn Progress.send_scout(edit self, equations: [Equation], step_count: Size) {
   proved require have_steps(equations, step_count)
-  proved require @scouting is :off
+  proved require @scouting is :off and @tried == 0
   claim @limits == old @limits and @tried == old @tried and @status == old @status
   claim if are_modest(equations, step_count) { succeeds and @scouting.is_modest() }
-  claim if succeeds { @has_sound_scout() }
+  claim if succeeds {
+    @has_sound_scout() and (@scouting is :off) == (@limits.max_candidates is none)
+  }
+
   claim if succeeds and @scouting is :on(scout) { scout.is_for(equations, step_count) }
 
   if @limits.max_candidates is none { return }
@@ -140,6 +153,17 @@ pub fn Progress.find(
     }
   }
 
+  claim if succeeds
+      and @status == :reached_max_candidates
+      and wants_something(equations)
+      and @scouting is not :off {
+    every counts: List<Int> {
+      if is_solution(equations, step_count, counts) and @limits.promise(counts) {
+        contains_any(counts, result)
+      }
+    }
+  }
+
   plain = in_lowest_terms(equations, proof_only(step_count))
   var searches: List<Search> = [Search(plain, step_count, cycles, @limits.max_size)]
   if plain.size > 1 and evened_out(plain, step_count) is some(evened) {
@@ -148,7 +172,12 @@ pub fn Progress.find(
 
   winner = @race(edit searches)
   if @status == :reached_max_candidates and equations.any(equation => equation.wanted != 0) {
-    return @all_found(searches)
+    found = @all_found(searches)
+    proof if @scouting is :on(scout) {
+      scout_keeps_promise(self, scout, equations, step_count, found)
+    }
+
+    return found
   }
 
   copy searches[winner].solutions()
@@ -175,6 +204,29 @@ fn Progress.all_found(self, searches: [Search]) -> List<List<Int>> {
 spec fn Progress.has_found(self, searches: [Search], counts: [Int]) -> Bool {
   (@scouting is :on(scout) and scout.found().has(counts))
     or any search in searches { search.found().has(counts) }
+}
+
+// By the limit, the scout has had half the candidates, which is twice what it needs.
+proof fn scout_keeps_promise(
+  progress: Progress,
+  scout: Scout,
+  equations: [Equation],
+  step_count: Int,
+  found: [List<Int>],
+) {
+  require progress.has_sound_scout(),
+    progress.keeps_to_limit(),
+    progress.status == :reached_max_candidates
+  require identical(progress.scouting, :on(scout)), scout.is_for(equations, step_count)
+  require every counts in scout.found() { found.has(counts) }
+  claim every counts: List<Int> {
+    if is_solution(equations, step_count, counts) and progress.limits.promise(counts) {
+      contains_any(counts, found)
+    }
+  } by {
+    prove 0 <= counts.sum() <= turns_for(counts.size, counts.sum())
+    scout.finds_small_solutions(progress.tried / 2, counts)
+  }
 }
 
 // Returns the position of the search that finishes first, or has found the most at the limit. It

@@ -5,11 +5,12 @@
 // a cycle forever, so it needn't wait for the cycles to be found. What it finds is indivisible all
 // the same, since a solution that holds a cycle also holds a smaller solution.
 import ./candidate { Candidate }
-import ./equations { Equation, are_equivalent, have_steps, is_indivisible }
+import ./effort { combination_count, more_room_makes_more }
+import ./equations { Equation, are_equivalent, have_steps, is_indivisible, is_solution }
 import ./headroom { are_modest }
 import ./search { Search, Task, is_within }
 import ./units { in_lowest_terms }
-import ./vectors { has_no_repeats }
+import ./vectors { contains_any }
 
 pub type Scout {
   search: Search,
@@ -25,11 +26,63 @@ pub spec fn Scout.task(self) -> Task { Task { ..@search.task, max_size: @max_dep
 
 pub spec fn Scout.is_sound(self) -> Bool {
   opaque
+  @is_set_up() and not @is_between_rounds()
+}
+
+spec fn Scout.is_between_rounds(self) -> Bool {
+  @search.is_finished() and @search.was_cut and @depth < @max_depth
+}
+
+spec fn Scout.is_set_up(self) -> Bool {
   @search.is_sound()
     and @search.task.cycles.is_empty()
     and @search.task.max_size == @depth
     and @depth <= @max_depth
     and @start.is_start(@search.task.equations, @search.task.step_count)
+    and every counts: List<Int> {
+      not (@is_solved_by(counts) and counts.sum() < @depth) or contains_any(counts, @found())
+    }
+}
+
+spec fn Scout.is_solved_by(self, counts: [Int]) -> Bool {
+  is_solution(@search.task.equations, @search.task.step_count, counts)
+}
+
+// At most how many candidates the rounds up to this size take between them.
+pub spec fn turns_for(step_count: Int, size: Int) -> Int {
+  size * combination_count(step_count, size)
+}
+
+proof fn more_rounds_take_more(step_count: Int, smaller: Int, larger: Int) {
+  require 0 <= smaller <= larger
+  claim turns_for(step_count, smaller) + (larger - smaller) * combination_count(step_count, larger)
+    <= turns_for(step_count, larger)
+
+  more_room_makes_more(step_count, smaller, larger)
+}
+
+// At most how many candidates the scout has tried, going by how far it has got.
+pub spec fn Scout.most_tried(self) -> Int {
+  opaque
+  turns_for(@search.task.step_count, @depth) - @search.work_left()
+}
+
+pub spec fn Scout.has_had(self, turns: Int) -> Bool { @is_finished() or turns <= @most_tried() }
+
+// A scout that has had enough turns for a solution's size has found it, or a part of it.
+pub proof fn Scout.finds_small_solutions(self, turns: Int, counts: [Int]) {
+  require @is_sound(), @has_had(turns)
+  require is_solution(@task().equations, @task().step_count, counts),
+    is_within(counts, @task().max_size)
+  require turns_for(@task().step_count, counts.sum()) <= turns
+  claim contains_any(counts, @found())
+
+  @search.has_work_until_finished()
+  if @is_finished() {
+    @search.misses_nothing()
+  } else if @depth <= counts.sum() {
+    more_rounds_take_more(@task().step_count, @depth, counts.sum())
+  }
 }
 
 pub spec fn Scout.found(self) -> [List<Int>] { @search.found() }
@@ -40,7 +93,10 @@ pub spec fn Scout.is_for(self, equations: [Equation], step_count: Int) -> Bool {
 
 pub fn Scout.new(equations: [Equation], step_count: Size, max_size: Size?) -> Scout {
   proved require have_steps(equations, step_count)
-  claim if succeeds { result.is_sound() and result.is_for(equations, step_count) }
+  claim if succeeds {
+    result.is_sound() and result.is_for(equations, step_count) and result.has_had(0)
+  }
+
   claim if succeeds { result.task().max_size == (max_size else Size.largest()) }
   claim if are_modest(equations, step_count) { succeeds and result.task().is_modest() }
 
@@ -52,6 +108,7 @@ pub fn Scout.new(equations: [Equation], step_count: Size, max_size: Size?) -> Sc
     max_depth: max_size else Size.largest(),
   }
 
+  proof scout.search.has_no_room_at_size_0()
   scout.find_work()
   scout
 }
@@ -76,6 +133,7 @@ pub fn Scout.advance(edit self) {
   claim if succeeds { @is_sound() and identical(@task(), (old self).task()) }
   claim if (old self).task().is_modest() { succeeds }
   claim Candidate.add.calls.size == 1
+  claim if succeeds { @most_tried() > (old self).most_tried() }
 
   @search.advance()
   @find_work()
@@ -83,12 +141,16 @@ pub fn Scout.advance(edit self) {
 
 // Begins the next round if this one is over, and a larger solution is both possible and allowed.
 fn Scout.find_work(edit self) {
-  proved require @is_sound()
+  proved require @is_set_up()
   claim @is_sound() and identical(@task(), (old self).task())
+  claim @most_tried() >= (old self).most_tried()
 
   while @search.is_finished() and @search.was_cut and @depth < @max_depth {
-    invariant @is_sound() and identical(@task(), (old self).task())
+    invariant @is_set_up() and identical(@task(), (old self).task())
+    invariant @most_tried() >= (old self).most_tried()
 
+    proof @search.misses_nothing()
+    proof more_rounds_take_more(@task().step_count, @depth, @depth + 1)
     @depth += 1
     @search.deepen(@start, @depth)
   }

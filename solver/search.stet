@@ -1,9 +1,13 @@
 // The search of Contejean and Devie (1994), in its depth-first form. The only candidates that it
 // holds are on the way to the one that it's trying, and there's at most one for each step.
 
-part search_proof
+part search_effort, search_proof
 
 import ./candidate { Candidate }
+import ./effort {
+  after_freezing, combination_count, free_count, more_steps_make_more, one_less_after_helpful,
+  same_if_frozen_alike, same_if_none_helps,
+}
 import ./equations { Equation, have_steps, is_indivisible, is_solution }
 import ./headroom { are_modest }
 import ./known { Known }
@@ -108,12 +112,18 @@ pub fn Search.advance(edit self) {
   claim if succeeds { @is_sound() and identical(@task, old @task) }
   claim if (old @task).is_modest() { succeeds }
   claim Candidate.add.calls.size == if (old self).is_finished() { 0 } else { 1 }
+  claim if succeeds { (old self).found().is_prefix_of(@found()) }
+  claim if succeeds and @task.max_size is not none and not (old self).is_finished() {
+    @work_left() < (old self).work_left()
+  }
 
   if @is_finished() { return }
   var branch = @take_branch()
+  spec taken = branch
   spec before = @state().pushed(branch)
   branch.candidate.add(branch.step, edit @overlaps, proof_only(@task.equations))
   proof after_growing(before, branch.candidate)
+  proof growing_keeps_work(@task, taken, branch.candidate)
   if @known.has_part_of(branch.candidate.counts, branch.step) {
     proof after_pruning(before, branch.candidate, @state())
     return
@@ -135,7 +145,10 @@ pub fn Search.deepen(edit self, start: Candidate, max_size: Size) {
   proved require @task.max_size is some(most) and most < max_size
   proved require start.is_start(@task.equations, @task.step_count)
   claim @is_sound() and identical(@task, Task { ..old @task, max_size })
+  claim @found() == (old self).found()
+  claim @work_left() < combination_count(@task.step_count, max_size)
 
+  proof more_steps_make_more(free_count(start, 0), @task.step_count, max_size)
   @task = proof_only(Task { ..@task, max_size })
   @max_size = max_size
   @was_cut = false
@@ -150,6 +163,7 @@ fn Search.take_branch(edit self) -> Branch {
   proved require @is_sound() and not @branches.is_empty()
   claim @is_set_up() and identical(@task, old @task)
   claim @state().pushed(result).is_sound() and result.candidate.is_first_helpful(result.step)
+  claim @work_left() + @task.work_in(result) == (old self).work_left()
 
   spec before = @state()
   var branch = @branches.pop() else never
@@ -157,6 +171,12 @@ fn Search.take_branch(edit self) -> Branch {
     @branches.push(Branch { candidate: branch.candidate, step: earlier })
     branch.candidate.freeze_helpful_steps_before(branch.step)
     proof after_splitting(before, earlier, branch, @state().pushed(branch))
+    proof splitting_shares_work(
+      @task,
+      before.branches[before.branches.size - 1],
+      @branches[@branches.size - 1],
+      branch,
+    )
   }
 
   branch
@@ -166,6 +186,7 @@ fn Search.take_branch(edit self) -> Branch {
 fn Search.branch_from(edit self, take candidate: Candidate) {
   proved require @is_set_up() and @state().is_sound_with(candidate)
   claim @is_sound() and identical(@task, old @task)
+  claim @work_left() < (old self).work_left() + @task.reach(old candidate, 0)
 
   step = candidate.helpful_step_before(candidate.counts.size) else {
     proof after_dead_end(@state(), candidate)

@@ -128,6 +128,15 @@ pub proof fn Search.only_a_limit_cuts(self) {
   claim if @was_cut { @task.max_size is not none }
 }
 
+pub proof fn Search.misses_nothing(self) {
+  require @is_sound(), @is_finished(), @task.cycles.is_empty()
+  claim every counts: List<Int> {
+    if @task.is_solved_by(counts) and (not @was_cut or is_within(counts, @task.max_size)) {
+      contains_any(counts, @found())
+    }
+  }
+}
+
 proof fn after_growing(state: State, grown: Candidate) {
   require state.is_sound(), state.grows_into(grown)
 
