@@ -19,16 +19,8 @@ pub proof fn more_steps_make_more(fewer: Int, more: Int, size: Int) {
   if fewer < more { more_steps_make_more(fewer, more - 1, size) }
 }
 
-pub proof fn more_room_makes_more(step_count: Int, smaller: Int, larger: Int) {
-  require 0 <= smaller <= larger
-  claim combination_count(step_count, smaller) <= combination_count(step_count, larger)
-  decreases larger - smaller
-
-  if smaller < larger { more_room_makes_more(step_count, smaller, larger - 1) }
-}
-
 // How many of the first few steps wouldn't be frozen, if the helpful ones before end were.
-pub spec fn free_among(candidate: Candidate, end: Int, steps: Int) -> Int {
+spec fn free_among(candidate: Candidate, end: Int, steps: Int) -> Int {
   claim 0 <= result <= max(steps, 0)
 
   if steps <= 0 { return 0 }
@@ -38,6 +30,7 @@ pub spec fn free_among(candidate: Candidate, end: Int, steps: Int) -> Int {
   free_among(candidate, end, step) + Int(is_free)
 }
 
+// The same, of all the steps.
 pub spec fn free_count(candidate: Candidate, end: Int) -> Int {
   free_among(candidate, end, candidate.is_frozen.size)
 }
@@ -65,11 +58,4 @@ pub proof fn after_freezing(frozen: Candidate, candidate: Candidate, end: Int, s
   claim free_among(frozen, end + 1, steps) == free_among(candidate, end + 1, steps)
 
   if steps > 0 { after_freezing(frozen, candidate, end, steps - 1) }
-}
-
-pub proof fn same_if_frozen_alike(a: Candidate, b: Candidate, steps: Int) {
-  require a.is_frozen == b.is_frozen
-  claim free_among(a, 0, steps) == free_among(b, 0, steps)
-
-  if steps > 0 { same_if_frozen_alike(a, b, steps - 1) }
 }

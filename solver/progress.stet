@@ -1,4 +1,7 @@
 // Runs a search within the caller's limits.
+
+part progress_proof
+
 import ./candidate { Candidate }
 import ./effort { combination_count }
 import ./equations { Equation, have_steps, is_indivisible, is_solution }
@@ -46,6 +49,7 @@ pub data Progress {
   scouting: Scouting = :off,
 }
 
+// A scout is only sent if something is wanted and max_candidates is set.
 pub type Scouting = off | on(Scout) | overflowed
 
 // How many candidates have been tried so far in the call that a claim is about, by every search.
@@ -58,34 +62,6 @@ pub spec fn Progress.keeps_to_limit(self) -> Bool {
   } else {
     true
   }
-}
-
-pub spec fn Progress.has_sound_scout(self) -> Bool {
-  @tried >= 0 and (@scouting is :off or @limits.max_candidates is not none) and match @scouting {
-    :off => true
-    :on(scout) => scout.is_sound()
-      and scout.has_had(@tried / 2)
-      and scout.task().max_size == (@limits.max_size else Size.largest())
-    :overflowed => @status != :reached_max_candidates
-  }
-}
-
-// Whether the scout hasn't overflowed, and never can.
-pub spec fn Scouting.is_modest(self) -> Bool {
-  self is :off or (self is :on(scout) and scout.task().is_modest())
-}
-
-// Whether it's the same scout, unless that has overflowed on numbers that aren't modest.
-pub spec fn Scouting.follows(self, before: Scouting) -> Bool {
-  match self {
-    :off => before is :off
-    :on(scout) => before is :on(earlier) and identical(scout.task(), earlier.task())
-    :overflowed => not before.is_modest()
-  }
-}
-
-pub spec fn wants_something(equations: [Equation]) -> Bool {
-  any equation in equations { equation.wanted != 0 }
 }
 
 // Whether the status has only changed for the worse, and only because of a limit that was set.
@@ -199,34 +175,6 @@ fn Progress.all_found(self, searches: [Search]) -> List<List<Int>> {
   }
 
   found.keys()
-}
-
-spec fn Progress.has_found(self, searches: [Search], counts: [Int]) -> Bool {
-  (@scouting is :on(scout) and scout.found().has(counts))
-    or any search in searches { search.found().has(counts) }
-}
-
-// By the limit, the scout has had half the candidates, which is twice what it needs.
-proof fn scout_keeps_promise(
-  progress: Progress,
-  scout: Scout,
-  equations: [Equation],
-  step_count: Int,
-  found: [List<Int>],
-) {
-  require progress.has_sound_scout(),
-    progress.keeps_to_limit(),
-    progress.status == :reached_max_candidates
-  require identical(progress.scouting, :on(scout)), scout.is_for(equations, step_count)
-  require every counts in scout.found() { found.has(counts) }
-  claim every counts: List<Int> {
-    if is_solution(equations, step_count, counts) and progress.limits.promise(counts) {
-      contains_any(counts, found)
-    }
-  } by {
-    prove 0 <= counts.sum() <= turns_for(counts.size, counts.sum())
-    scout.finds_small_solutions(progress.tried / 2, counts)
-  }
 }
 
 // Returns the position of the search that finishes first, or has found the most at the limit. It

@@ -4,8 +4,11 @@
 // It searches up to size 1, then up to size 2, and so on. A limit on size keeps it from going round
 // a cycle forever, so it needn't wait for the cycles to be found. What it finds is indivisible all
 // the same, since a solution that holds a cycle also holds a smaller solution.
+
+part scout_proof
+
 import ./candidate { Candidate }
-import ./effort { combination_count, more_room_makes_more }
+import ./effort { combination_count }
 import ./equations { Equation, are_equivalent, have_steps, is_indivisible, is_solution }
 import ./headroom { are_modest }
 import ./search { Search, Task, is_within }
@@ -19,76 +22,6 @@ pub type Scout {
   // The size that this round goes up to, and the caller's limit on that.
   depth: Size,
   max_depth: Size,
-}
-
-// What the scout was asked for, over all its rounds.
-pub spec fn Scout.task(self) -> Task { Task { ..@search.task, max_size: @max_depth } }
-
-pub spec fn Scout.is_sound(self) -> Bool {
-  opaque
-  @is_set_up() and not @is_between_rounds()
-}
-
-spec fn Scout.is_between_rounds(self) -> Bool {
-  @search.is_finished() and @search.was_cut and @depth < @max_depth
-}
-
-spec fn Scout.is_set_up(self) -> Bool {
-  @search.is_sound()
-    and @search.task.cycles.is_empty()
-    and @search.task.max_size == @depth
-    and @depth <= @max_depth
-    and @start.is_start(@search.task.equations, @search.task.step_count)
-    and every counts: List<Int> {
-      not (@is_solved_by(counts) and counts.sum() < @depth) or contains_any(counts, @found())
-    }
-}
-
-spec fn Scout.is_solved_by(self, counts: [Int]) -> Bool {
-  is_solution(@search.task.equations, @search.task.step_count, counts)
-}
-
-// At most how many candidates the rounds up to this size take between them.
-pub spec fn turns_for(step_count: Int, size: Int) -> Int {
-  size * combination_count(step_count, size)
-}
-
-proof fn more_rounds_take_more(step_count: Int, smaller: Int, larger: Int) {
-  require 0 <= smaller <= larger
-  claim turns_for(step_count, smaller) + (larger - smaller) * combination_count(step_count, larger)
-    <= turns_for(step_count, larger)
-
-  more_room_makes_more(step_count, smaller, larger)
-}
-
-// At most how many candidates the scout has tried, going by how far it has got.
-pub spec fn Scout.most_tried(self) -> Int {
-  opaque
-  turns_for(@search.task.step_count, @depth) - @search.work_left()
-}
-
-pub spec fn Scout.has_had(self, turns: Int) -> Bool { @is_finished() or turns <= @most_tried() }
-
-// A scout that has had enough turns for a solution's size has found it, or a part of it.
-pub proof fn Scout.finds_small_solutions(self, turns: Int, counts: [Int]) {
-  require @is_sound(), @has_had(turns)
-  require is_solution(@task().equations, @task().step_count, counts),
-    is_within(counts, @task().max_size)
-  require turns_for(@task().step_count, counts.sum()) <= turns
-  claim contains_any(counts, @found())
-
-  @search.has_work_until_finished()
-  if @is_finished() {
-    @search.misses_nothing()
-  } else if @depth <= counts.sum() {
-    more_rounds_take_more(@task().step_count, @depth, counts.sum())
-  }
-}
-
-pub spec fn Scout.found(self) -> [List<Int>] { @search.found() }
-
-pub spec fn Scout.is_for(self, equations: [Equation], step_count: Int) -> Bool {
-  @task().step_count == step_count and are_equivalent(@task().equations, equations, step_count)
 }
 
 pub fn Scout.new(equations: [Equation], step_count: Size, max_size: Size?) -> Scout {
@@ -147,7 +80,6 @@ fn Scout.find_work(edit self) {
 
   while @search.is_finished() and @search.was_cut and @depth < @max_depth {
     invariant @is_set_up() and identical(@task(), (old self).task())
-    invariant @most_tried() >= (old self).most_tried()
 
     proof @search.misses_nothing()
     proof more_rounds_take_more(@task().step_count, @depth, @depth + 1)

@@ -6,7 +6,7 @@ part search_effort, search_proof
 import ./candidate { Candidate }
 import ./effort {
   after_freezing, combination_count, free_count, more_steps_make_more, one_less_after_helpful,
-  same_if_frozen_alike, same_if_none_helps,
+  same_if_none_helps,
 }
 import ./equations { Equation, have_steps, is_indivisible, is_solution }
 import ./headroom { are_modest }

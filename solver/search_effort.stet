@@ -28,7 +28,6 @@ proof fn branch_has_work(task: Task, branch: Branch) {
   claim task.work_in(branch) >= 1
 
   spec candidate = branch.candidate
-  one_less_after_helpful(candidate, branch.step, candidate.is_frozen.size)
   more_steps_make_more(
     free_count(candidate, branch.step),
     free_count(candidate, 0),
@@ -41,7 +40,6 @@ pub proof fn Search.has_work_until_finished(self) {
   claim @work_left() >= @branches.size
 
   prove every branch in @branches { @task.work_in(branch) >= 1 } by {
-    prove @task.allows(branch)
     branch_has_work(@task, branch)
   }
 }
@@ -65,12 +63,9 @@ proof fn growing_keeps_work(task: Task, branch: Branch, grown: Candidate) {
   spec steps = grown.is_frozen.size
   same_if_none_helps(branch.candidate, 0, branch.step, steps)
   one_less_after_helpful(branch.candidate, branch.step, steps)
-  same_if_frozen_alike(grown, branch.candidate, steps)
 }
 
 pub proof fn Search.has_no_room_at_size_0(self) {
   require @is_sound(), @task.max_size == 0
   claim @work_left() == 0
-
-  prove every branch in @branches { @task.allows(branch) and branch.candidate.size >= 0 }
 }
