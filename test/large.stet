@@ -123,6 +123,14 @@ fn main() {
   limits = Limits { max_candidates: 1_000_000 }
   check_limits("a solution of a trillion steps", endless, limits, :reached_max_candidates, 0)
 
+  // Its cycles alone take far more than the limit, which promises the solutions of up to size 2.
+  // There's one for 7 itself, three for two numbers that add up to it, and 33 for two that differ
+  // by it.
+  sums = System(equal_sums(40).steps, wanted: [7]).solve_partial(limits)
+  small_count = sums.solutions.count(counts => counts.sum() <= 2)
+  Console.print("ways to make 7 from two numbers up to 40: {small_count}, {sums.status}")
+  if sums.status != :reached_max_candidates or small_count != 1 + 3 + 33 { fail WrongAnswer {} }
+
   check("oxidizing ferrocyanide", System(ferrocyanide), 1)
   check("a ring of 300 traders", barter_ring(300), 1)
   check("one buyer and 1,000 sellers", System([[-1]] + List.filled(1000, [1])), 1000)
