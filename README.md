@@ -33,10 +33,15 @@ demo/main.stet is a longer example.
 | `system.balances(counts)` | Says whether the counts leave exactly what's wanted, with none negative. |
 | `basis.solutions` | The indivisible solutions, smallest first. The combination that runs no step is never listed. |
 | `basis.cycles` | The indivisible combinations that cancel out, and so can be added to any solution. If nothing is wanted, they're the same as `solutions`. |
-| `basis.status` | `:complete` if no candidates remain, `:reached_max_size` if the lists are only known to be whole up to that size, or `:reached_max_candidates` if anything may be missing. |
+| `basis.status` | `:complete` if no candidates remain, `:reached_max_size` if the lists are only known to be whole up to that size, or `:reached_max_candidates` if cycles and larger solutions may be missing. |
 | `basis.break_down(counts)` | Returns pieces that add up to a solution: one of `solutions` if something is wanted, and then cycles. It fails with `:not_a_solution`, or with `:missing_piece` if the list is partial and what's left after taking out its cycles isn't in it. That can happen even to a sum of listed pieces. |
 
 Amounts and counts can be any Int, and each item can be counted in any unit, since its common factor is divided out before the search. A call fails with `TooLarge` if a sum of products doesn't fit in 128 bits.
+
+## What a limit on candidates still lists
+When something is wanted, `max_candidates` can't hide the small solutions. In a table of n steps, every indivisible solution of size s is listed once the limit is at least 4 × s × C(n + s, s), unless s is over `max_size`. C(n + s, s) is the number of combinations of size s or less. For 20 steps and a solution of size 2, that's 1,848 candidates. It holds however many cycles the table has, however large they are, and whatever the order of the steps.
+
+For that, up to half of the candidates go to a scout, which looks for the wanted result one size at a time. So such a search may need up to twice as many to finish. If nothing is wanted, there's no scout and no such promise. A higher limit never lists fewer solutions or fewer cycles.
 
 ## How long it takes
 The search is Contejean and Devie's, which adds one step at a time. Its time grows with the size of the solutions, and can grow exponentially with the number of steps, so set `max_candidates` for a table that you haven't tried. That isn't a limit on time, since a candidate takes longer as more solutions are found. test/large.stet runs these, on one core:
@@ -49,18 +54,19 @@ The search is Contejean and Devie's, which adds one step at a time. Its time gro
 | Equal sums of numbers up to 13 | 37,813 | 0.5 s |
 | Change for 500 cents, in four coins | 19,006 | 1.4 s |
 
-A search holds a few copies of the table and of what it has found, and a list of counts for each candidate on the way to the one that it's trying. A table with thousands of steps also fills a cache of up to 512 MB.
+A search holds a few copies of the table and of what it has found, and a list of counts for each candidate on the way to the one that it's trying. A table with thousands of steps also fills a cache of up to 512 MB, or 768 MB with the scout.
 
 ## What's proved
 For every table, whenever a call returns:
 - Every listed solution and cycle balances exactly, and has no negative count.
 - Each is indivisible, even in a partial list: no solution contains any other solution, and no cycle any other cycle. None is listed twice.
 - A `:complete` list has every indivisible solution and cycle, and one that `:reached_max_size` has all up to that size. `solve` only returns a complete one.
+- If something is wanted, every indivisible solution that's small enough for `max_candidates` by the bound above, and within `max_size`, is listed.
 - The pieces of a breakdown come from the lists, and add up exactly to the original.
 - With a complete list, `break_down` refuses no solution, except as `TooLarge`.
 - `balances` is true exactly when the counts leave what's wanted, with none negative.
 - Both lists are in order of size, and then of their counts. Nothing listed is over `max_size`.
-- A search tries at most `max_candidates` in all, and has tried exactly that many if its status is `:reached_max_candidates`.
+- A search tries at most `max_candidates` in all, counting the scout's, and has tried exactly that many if its status is `:reached_max_candidates`.
 
 A call only refuses for these reasons:
 - `System` refuses just the tables whose lists differ in size. It names the first uneven step, and blames `wanted` only if there's none.
@@ -75,7 +81,8 @@ No call panics, unless a search tries about 2^63 candidates, which would take ce
 - That tables with larger numbers than those above are solved too. The tests try amounts of up to 2^59 in small tables, and get no refusal.
 - That an item's units don't change the search. That dividing them out keeps the same solutions is proved.
 - That a search whose `max_size` no candidate reaches says `:complete`, and that one which needs exactly `max_candidates` does.
-- What a list holds at `max_candidates`. A table of several items is searched in two forms, and it's proved that the one with more solutions is picked. That they get equal turns, and that all of its solutions are passed on, is only tested.
+- That the scout at most doubles the candidates that a search needs, and doesn't change the status that it finishes with.
+- What a list holds at `max_candidates`, beyond the small solutions, and that a higher limit never lists fewer. A table of several items is searched in two forms. That they get equal turns, and that what they've found is passed on, is only tested.
 - Which breakdown is given when there are several, and which solutions a partial list breaks down beyond what its status promises.
 - The wording of errors.
 
