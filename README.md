@@ -33,7 +33,7 @@ demo/main.stet is a longer example.
 | `system.balances(counts)` | Says whether the counts leave exactly what's wanted, with none negative. |
 | `basis.solutions` | The indivisible solutions, smallest first. The combination that runs no step is never listed. |
 | `basis.cycles` | The indivisible combinations that cancel out, and so can be added to any solution. If nothing is wanted, they're the same as `solutions`. |
-| `basis.status` | `:complete` if no candidates remain, `:reached_max_size` if the lists are only known to be whole up to that size, or `:reached_max_candidates` if cycles and larger solutions may be missing. |
+| `basis.status` | `:complete` if no candidates remain, `:reached_max_size` if the lists are only known to be whole up to that size, or `:reached_max_candidates` if anything may be missing but the small solutions for a wanted result (see below). |
 | `basis.break_down(counts)` | Returns pieces that add up to a solution: one of `solutions` if something is wanted, and then cycles. It fails with `:not_a_solution`, or with `:missing_piece` if the list is partial and what's left after taking out its cycles isn't in it. That can happen even to a sum of listed pieces. |
 
 Amounts and counts can be any Int, and each item can be counted in any unit, since its common factor is divided out before the search. A call fails with `TooLarge` if a sum of products doesn't fit in 128 bits.
