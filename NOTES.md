@@ -8,12 +8,17 @@ None.
 2. Every solution that I get is indivisible: it contains no other, and isn't listed twice, even when the search hasn't found the cycles yet.
 3. A list is called complete only when no candidates remain, and then every solution can be built from it.
 4. The pieces of a breakdown come from the list, and add up exactly to what I gave.
-5. A number that's too large gets me an error, and never a wrong answer. Ordinary numbers never get that error.
+5. A number that's too large, a leftover included, gets me an error, and never a wrong answer. Ordinary numbers never get that error.
 6. A search keeps to the limits that I set.
 7. No input makes a call panic.
 8. A long, thin table doesn't take memory for each pair of its steps or items, beyond a cache of fixed size.
-9. The units that I count an item in change neither the answer nor the search for it.
-10. A limit on candidates never hides a solution for my wanted result that's small enough for that limit. In a table of n steps, one of size s is listed at 4 × s × C(n + s, s) candidates, unless s is over `max_size`.
+9. The units that I count an item in change neither the answer nor the search for it. They only scale that item's leftovers.
+10. A limit on candidates never hides a solution for my wanted result, or a lean plan, that's small enough for that limit. In a table of n steps, one of size s is listed at 4 × s × C(n + s, s) candidates, unless s is over `max_size`.
+11. Every plan that I get meets my order, and its leftovers are exactly what would be left.
+12. Every plan that I get is lean, even in a partial list: no runs can be dropped from it, singly or together.
+13. A list of plans keeps to my limits, and is called complete only when it has every lean plan.
+14. Without limits, a search for plans always ends, also when steps feed each other in a loop and there's no plan.
+15. A trimmed plan comes from the list, and it and the dropped runs add up exactly to what I gave. A complete list trims every plan.
 
 ## Other rules
 - Solutions and cycles are two lists, and each is free of containment within itself. For `x - y = 1`, the cycle (1, 1) contains the solution (1, 0), and both are listed.
@@ -29,3 +34,6 @@ None.
 - `max_candidates` doesn't limit setting up, which takes time in proportion to the table's size, times the number of steps or of items, whichever is less.
 - A breakdown takes out each cycle as often as it fits, in the list's order. It needn't have the fewest pieces.
 - If nothing is wanted, counts of all zeros balance, and break down into no pieces.
+- If running no step is already a plan, it's listed, though it's never listed as a solution. So with nothing wanted, it's the only lean plan.
+- A leftover is an Int. If a plan that would be listed has a larger one, the whole call fails with `TooLarge`. Counts that are given to be trimmed may leave more than that.
+- A search for plans gives every second candidate to a scout too, if `max_candidates` is set. A higher `max_candidates` never loses a plan.
