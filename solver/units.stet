@@ -15,7 +15,7 @@ pub fn in_lowest_terms(equations: [Equation], step_count: ProofOnly<Size>) -> Li
   reduced
 }
 
-fn reduce(equation: Equation) -> Equation {
+pub fn reduce(equation: Equation) -> Equation {
   claim is_reduced_from(result, equation)
 
   factor = common_factor(equation.amounts + [equation.wanted])
@@ -26,6 +26,21 @@ fn reduce(equation: Equation) -> Equation {
 
   proof after_dividing(reduced, factor, equation)
   reduced
+}
+
+// Reduces an equation that may have a surplus. The steps only leave multiples of their own common
+// factor, so what's wanted can be rounded up to one.
+pub fn reduce_at_least(equation: Equation) -> Equation {
+  claim result.amounts.size == equation.amounts.size
+  claim every counts: List<Int> {
+    (result.surplus(counts) >= 0) == (equation.surplus(counts) >= 0)
+  }
+
+  factor = common_factor(equation.amounts)
+  Equation {
+    amounts: equation.amounts.map(amount => amount / factor),
+    wanted: equation.wanted.ceil_div(factor),
+  }
 }
 
 // The greatest common divisor, or 1 if the numbers are all zero.
@@ -48,7 +63,7 @@ spec fn divides(factor: Int, number: Int) -> Bool {
 }
 
 // Whether an equation says the same as another, in numbers that are no larger.
-spec fn is_reduced_from(reduced: Equation, equation: Equation) -> Bool {
+pub spec fn is_reduced_from(reduced: Equation, equation: Equation) -> Bool {
   reduced.amounts.size == equation.amounts.size
     and reduced.wanted * reduced.wanted <= equation.wanted * equation.wanted
     and (every step, amount in reduced.amounts {

@@ -1,0 +1,77 @@
+// What a plan has to leave: at least the wanted amount of each marked item, and exactly that of
+// every other.
+import /solver/equations { Equation, have_steps }
+import /solver/units { reduce, reduce_at_least }
+import /solver/vectors { TooLarge, checked_dot, contains, gross_dot }
+
+pub type Order {
+  pub readonly equations: List<Equation>,
+  pub readonly is_marked: List<Bool>,
+  pub readonly step_count: Size,
+}
+  claim @is_marked.size == @equations.size and have_steps(@equations, @step_count)
+
+pub fn Order.new(take equations: List<Equation>, is_marked: [Bool], step_count: Size) -> Order {
+  proved require is_marked.size == equations.size and have_steps(equations, step_count)
+  claim result.equations == old equations
+  claim result.is_marked == is_marked and result.step_count == step_count
+
+  Order { equations, is_marked: copy is_marked, step_count }
+}
+
+pub spec fn Order.is_plan(self, counts: [Int]) -> Bool {
+  counts.size == @step_count
+    and (every count in counts { count >= 0 })
+    and every item, equation in @equations {
+      equation.surplus(counts) == 0 or (@is_marked[item] and equation.surplus(counts) > 0)
+    }
+}
+
+// Whether the counts are a plan that contains no other.
+pub spec fn Order.is_lean(self, counts: [Int]) -> Bool {
+  @is_plan(counts) and every part: List<Int> {
+    if @is_plan(part) and contains(counts, part) { part == counts }
+  }
+}
+
+pub fn Order.is_met_by(self, counts: [Int]) -> Bool fails TooLarge {
+  claim if succeeds { result == @is_plan(counts) }
+  claim if fails {
+    any equation in @equations { gross_dot(equation.amounts, counts) >= 1 << 127 }
+  }
+
+  if counts.size != @step_count or counts.any(count => count < 0) { return false }
+  for item, equation in @equations {
+    left = checked_dot(equation.amounts, counts)
+    if left < equation.wanted or (left > equation.wanted and not @is_marked[item]) { return false }
+  }
+
+  true
+}
+
+// For each item, what the counts leave minus what's wanted.
+pub fn Order.leftovers(self, counts: [Int]) -> List<Int> fails TooLarge {
+  proved require counts.size == @step_count
+  claim if succeeds {
+    result.size == @equations.size
+      and every item, equation in @equations { result[item] == equation.surplus(counts) }
+  }
+
+  @equations.map(equation => {
+    surplus = checked_dot(equation.amounts, counts).checked_sub(equation.wanted)
+      else fail TooLarge {}
+    Int.of(surplus) else fail TooLarge {}
+  })
+}
+
+// The same order in each item's coarsest unit, so that the caller's units don't change the search.
+pub fn Order.in_lowest_terms(self) -> Order {
+  claim result.step_count == @step_count
+  claim every counts: List<Int> { result.is_plan(counts) == @is_plan(counts) }
+
+  equations = List.filled_by(@equations.size, item => {
+    if @is_marked[item] { reduce_at_least(@equations[item]) } else { reduce(@equations[item]) }
+  })
+
+  Order(equations, @is_marked, @step_count)
+}
