@@ -2,7 +2,7 @@
 // every other.
 import /solver/equations { Equation, have_steps }
 import /solver/units { reduce, reduce_at_least }
-import /solver/vectors { TooLarge, checked_dot, contains, gross_dot }
+import /solver/vectors { TooLarge, checked_difference, checked_dot, contains, gross_dot }
 
 pub type Order {
   pub readonly equations: List<Equation>,
@@ -58,8 +58,7 @@ pub fn Order.leftovers(self, counts: [Int]) -> List<Int> fails TooLarge {
   }
 
   @equations.map(equation => {
-    surplus = checked_dot(equation.amounts, counts).checked_sub(equation.wanted)
-      else fail TooLarge {}
+    surplus = checked_difference(checked_dot(equation.amounts, counts), equation.wanted)
     Int.of(surplus) else fail TooLarge {}
   })
 }

@@ -27,6 +27,17 @@ proof fn lanes_keep_order(whole: [Int], part: [Int], lane: Int) {
   }
 }
 
+proof fn sketches_keep_order(whole: [Int], whole_sketch: Sketch, part: [Int], part_sketch: Sketch) {
+  require is_sketch_of(whole_sketch, whole), is_sketch_of(part_sketch, part)
+  claim if contains(whole, part) {
+    every lane in 0..lane_count { part_sketch[lane] <= whole_sketch[lane] }
+  } by {
+    prove every lane in 0..lane_count { part_sketch[lane] <= whole_sketch[lane] } by {
+      lanes_keep_order(whole, part, lane)
+    }
+  }
+}
+
 fn sketch_of(counts: [Int]) -> Sketch {
   proved require every count in counts { count >= 0 }
   claim is_sketch_of(result, counts)
@@ -53,7 +64,11 @@ pub type Known {
   pub readonly solutions: List<List<Int>> = [],
   // For a step and a positive count, the solutions that run it just that often.
   by_count: Map<(Size, Int), List<Entry>> = Map(),
+  sketches: List<Sketch> = [],
 }
+  claim @sketches.size == @solutions.size
+  claim every position, solution in @solutions { is_sketch_of(@sketches[position], solution) }
+
   claim every position, solution in @solutions {
     every step, count in solution { count <= 0 or is_filed(@by_count, step, count, position) }
   }
@@ -86,6 +101,7 @@ pub fn Known.add(edit self, take solution: List<Int>) {
 
   entry = Entry { sketch: sketch_of(solution), position: @solutions.size }
   @solutions.push(solution)
+  @sketches.push(entry.sketch)
   for step, count in @solutions[entry.position] {
     invariant every position, each in @solutions {
       every at, n in each {
@@ -121,18 +137,28 @@ pub simd fn Known.has_part_of(self, counts: [Int], added_step: Size) -> Bool {
 
   // The search found the latest ones close to this candidate, so they're the likeliest.
   for entry in reverse entries {
-    prove if contains(counts, @solutions[entry.position]) {
-      every lane in 0..lane_count { entry.sketch[lane] <= sketch[lane] }
-    } by {
-      prove every lane in 0..lane_count { entry.sketch[lane] <= sketch[lane] } by {
-        lanes_keep_order(counts, @solutions[entry.position], lane)
-      }
-    }
-
+    proof sketches_keep_order(counts, sketch, @solutions[entry.position], entry.sketch)
     if may_contain(sketch, entry.sketch) and check_contains(counts, @solutions[entry.position]) {
       return true
     }
   }
 
   false
+}
+
+// The position of the latest solution that counts contains. It assumes nothing about how the counts
+// were reached, so it can't use the index.
+pub simd fn Known.find_last_part_of(self, counts: [Int]) -> Size? {
+  proved require every count in counts { count >= 0 }
+  proved require every solution in @solutions { solution.size == counts.size }
+  claim if result is some(at) { at < @solutions.size and contains(counts, @solutions[at]) }
+  claim every at in (result else -1) + 1..@solutions.size { not contains(counts, @solutions[at]) }
+
+  sketch = sketch_of(counts)
+  for at in reverse 0..@solutions.size {
+    proof sketches_keep_order(counts, sketch, @solutions[at], @sketches[at])
+    if may_contain(sketch, @sketches[at]) and check_contains(counts, @solutions[at]) { return at }
+  }
+
+  none
 }

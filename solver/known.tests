@@ -12,4 +12,5 @@ test "counts that share a lane, or don't fit in one, are still compared exactly"
   known.add(solution)
   is_part = solution[1] <= counts[1] and solution[1 + lane_count] <= counts[1 + lane_count]
   expect known.has_part_of(counts, 0) == is_part
+  expect (known.find_last_part_of(counts) == 0) == is_part
 }
