@@ -7,8 +7,10 @@ pub module
 
 must only panic explicitly
 
-part solver/system_proof
+part plans, solver/system_proof
 
+import ./planner/limits { find_lean_plans }
+import ./planner/order { Order }
 import ./solver/equations { Equation, all_hold, check_all, have_steps }
 import ./solver/headroom { are_modest }
 import ./solver/progress as search_progress { Progress, candidates_tried }

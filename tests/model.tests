@@ -11,7 +11,7 @@ type Steps = List<[Amount; 2]> where it.size <= 5
 fn lists(steps: Steps) -> List<List<Int>> { steps.map(step => [Int(step[0]), Int(step[1])]) }
 
 // Every list of this many counts that add up to exactly size, in order.
-fn combinations(step_count: Int, size: Int) -> List<List<Int>> {
+pub fn combinations(step_count: Int, size: Int) -> List<List<Int>> {
   var all = List<List<Int>>()
   if step_count == 0 {
     if size == 0 { all.push([]) }
@@ -25,7 +25,7 @@ fn combinations(step_count: Int, size: Int) -> List<List<Int>> {
   all
 }
 
-fn left_by(steps: [List<Int>], counts: [Int], item_count: Int) -> List<i128> {
+pub fn left_by(steps: [List<Int>], counts: [Int], item_count: Int) -> List<i128> {
   var net = List.filled(item_count, i128(0))
   for step, count in counts {
     for item, amount in steps[step] { net[item] += i128(count) * amount }
@@ -38,7 +38,7 @@ fn leaves(steps: [List<Int>], counts: [Int], wanted: [Int]) -> Bool {
   left_by(steps, counts, wanted.size) == wanted.map(amount => i128(amount))
 }
 
-fn is_part_of(part: [Int], whole: [Int]) -> Bool {
+pub fn is_part_of(part: [Int], whole: [Int]) -> Bool {
   for step, count in part {
     if count > whole[step] { return false }
   }

@@ -1,0 +1,93 @@
+// Plans for tables whose answers were worked out by hand.
+import balance { Limits, NoSuchItem, Plan, System, TooLarge }
+
+fn plan(counts: [Int], leftovers: [Int]) -> Plan {
+  Plan { counts: copy counts, leftovers: copy leftovers }
+}
+
+fn all_plans(system: System, marked: [Int]) -> List<Plan> {
+  list = system.plan(marked)
+  expect list.status == :complete
+  list.plans
+}
+
+// The items are iron, copper, cable and circuit, and one circuit is wanted.
+fn circuit(cable_batch: Int = 2) -> System {
+  System([[1, 0, 0, 0], [0, 1, 0, 0], [0, -1, cable_batch, 0], [-1, 0, -3, 1]], [0, 0, 0, 1])
+}
+
+test "one circuit takes a spare cable or a spare circuit" {
+  expect all_plans(circuit(), []).is_empty()
+  expect all_plans(circuit(), [2]) == [plan([1, 2, 2, 1], [0, 0, 1, 0])]
+  expect all_plans(circuit(), [3]) == [plan([2, 3, 3, 2], [0, 0, 0, 1])]
+}
+
+test "the order of the marks and their repeats don't matter" {
+  expect all_plans(circuit(), [3, 2, 3]) == [plan([1, 2, 2, 1], [0, 0, 1, 0])]
+}
+
+test "the first mark that isn't an item is named" {
+  expect circuit().plan([2, 7, 4]) fails NoSuchItem { position: 7 }
+  expect circuit().plan([3, 4]) fails NoSuchItem { position: 4 }
+  expect circuit().plan_partial([-1, 9], Limits { max_size: 0 }) fails NoSuchItem { position: -1 }
+  expect "{NoSuchItem { position: 7 }}" == "item 7 is marked, but the table has no such item"
+}
+
+test "a large leftover takes no more candidates than a small one" {
+  list = circuit(cable_batch: 1_000_000_000).plan_partial([2], Limits { max_candidates: 20 })
+  expect list.plans == [plan([1, 1, 1, 1], [0, 0, 999_999_997, 0])] and list.status == :complete
+}
+
+const trades: List<List<Int>> = [[-2, 3], [-1, 1]]
+
+test "a negative wanted amount of a marked item is a stock" {
+  expect all_plans(System(trades, [-6, 7]), [0, 1])
+    == [plan([2, 1], [1, 0]), plan([3, 0], [0, 2]), plan([1, 4], [0, 0])]
+  expect all_plans(System(trades, [-4, 7]), [0, 1]).is_empty()
+}
+
+test "if running no step is a plan, it's the whole list under any limits" {
+  limits = Limits { max_size: each<Size?>(none, 0), max_candidates: each<Size?>(none, 0) }
+  list = System(trades, [-5, 0]).plan_partial([0, 1], limits)
+  expect list.plans == [plan([0, 0], [5, 0])] and list.status == :complete
+}
+
+test "a table with nothing wanted, no steps or no items has plans too" {
+  expect all_plans(System([[1], [-1]]), []) == [plan([0, 0], [0])]
+  expect all_plans(System([[], []]), []) == [plan([0, 0], [])]
+  expect all_plans(System([], [-1]), [0]) == [plan([], [1])]
+  expect all_plans(System([], [1]), [0]).is_empty()
+}
+
+test "an exact solution isn't listed if a plan with leftovers is inside it" {
+  expect all_plans(System([[3], [5], [-2]], [4]), [0])
+    == [plan([0, 1, 0], [1]), plan([2, 0, 0], [2])]
+}
+
+test "leftovers are in the caller's units" {
+  expect all_plans(System([[3000], [5000], [-2000]], [3001]), [0])
+    == [plan([0, 1, 0], [1999]), plan([2, 0, 0], [2999])]
+}
+
+test "a limit on size leaves out just the larger plans" {
+  list = System([[1], [10_000_000]], [10_000_000]).plan_partial([0], Limits { max_size: 5 })
+  expect list.plans == [plan([0, 1], [0])] and list.status == :reached_max_size
+}
+
+const detour: List<List<Int>> = [[2, -1], [-1, 1], [1, 0]]
+
+test "a plan isn't lean if some runs can only be dropped together" {
+  system = System(detour, [2, 0])
+  lean = [plan([0, 0, 2], [0, 0]), plan([1, 1, 1], [0, 0]), plan([2, 2, 0], [0, 0])]
+  expect all_plans(system, [0]) == lean
+
+  limits = Limits { max_size: each(0..8), max_candidates: each(0..30) }
+  expect system.plan_partial([0], limits).plans.all(listed => lean.has(listed))
+}
+
+test "a leftover that doesn't fit in an Int is refused" {
+  most = Int.max_value()
+  expect all_plans(System([[1, most]], [1, 0]), [1]) == [plan([1], [0, most])]
+  expect System([[1, most]], [2, 0]).plan([1]) fails TooLarge {}
+  expect System([[1]], [Int.min_value()]).plan([0]) fails TooLarge {}
+}
