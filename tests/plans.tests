@@ -74,6 +74,26 @@ test "a limit on size leaves out just the larger plans" {
   expect list.plans == [plan([0, 1], [0])] and list.status == :reached_max_size
 }
 
+test "a loop that piles up an item for ever doesn't keep the search from ending" {
+  expect all_plans(System([[1, -1, 1], [-1, 1, 0]], [1, 0, 0]), [0, 1, 2]).is_empty()
+}
+
+test "a loop that gains nothing, or eats a large stock, doesn't either" {
+  expect all_plans(System([[2], [-2]], [1]), []).is_empty()
+  expect all_plans(System([[1, -1, -1], [-1, 1, 0]], [1, 0, -1 << 60]), [0, 1, 2]).is_empty()
+}
+
+test "a lean plan goes round a loop as often as it needs what that piles up" {
+  system = System([[1, -1, 1], [-1, 1, 0], [1, 0, -100]], [1, 0, 0])
+  expect all_plans(system, [0, 1, 2]) == [plan([100, 100, 1], [0, 0, 0])]
+}
+
+test "a loop that piles up two items may be needed for either" {
+  system = System([[1, -1, 1, 1], [-1, 1, 0, 0], [1, 0, -7, 0], [1, 0, 0, -9]], [1, 0, 0, 0])
+  expect all_plans(system, [0, 1, 2, 3])
+    == [plan([7, 7, 1, 0], [0, 0, 0, 7]), plan([9, 9, 0, 1], [0, 0, 9, 0])]
+}
+
 const detour: List<List<Int>> = [[2, -1], [-1, 1], [1, 0]]
 
 test "a plan isn't lean if some runs can only be dropped together" {

@@ -54,6 +54,59 @@ test "a list up to a size has the model's plans" (seed: u64, items: ItemCount) {
   }
 }
 
+// The search for solutions gives the plans by another road, if there's a step to dump each marked
+// item.
+fn Problem.by_dumping(self) -> List<List<Int>> {
+  if @as_plan(@steps.map(_ => 0)) is some(idle) { return [idle.counts] }
+
+  dumps = @marked.map(marked => List.filled_by(@wanted.size, item => -Int(item == marked)))
+  all = System(@steps + dumps, @wanted).solve().solutions.map(counts => copy counts[..@steps.size])
+  all
+    .filter(counts => all.count(part => is_part_of(part, counts)) == 1)
+    .sorted_by(counts => (counts.sum(), counts[..]))
+}
+
+test "a search with no limits ends, with every lean plan of any size" (seed: u64) {
+  set_time_limit(120s)
+  var rng = random.new(seed)
+  for (step_count, item_count, most) in [(4, 1, 9), (5, 2, 3), (3, 2, 9), (4, 3, 2), (5, 4, 1)] {
+    problem = draw(edit rng, step_count, item_count, most)
+    list = problem.search()
+    expect list.status == :complete
+    expect list.plans == problem.by_dumping().filter_map(counts => problem.as_plan(counts))
+  }
+}
+
+test "with nothing marked and something wanted, the plans are the solutions" (seed: u64) {
+  var rng = random.new(seed)
+  problem = Problem { ..draw(edit rng, step_count: 5, item_count: 2, most: 3), marked: [] }
+  if problem.wanted == [0, 0] { return }
+
+  expect problem.search().plans.map(plan => plan.counts)
+    == System(problem.steps, problem.wanted).solve().solutions
+}
+
+test "a higher limit on candidates keeps every plan, and each is lean" (seed: u64) {
+  set_time_limit(120s)
+  var rng = random.new(seed)
+  problem = draw(edit rng, step_count: 5, item_count: 3, most: 2)
+  full = problem.search().plans
+  var before = List<Plan>()
+  for most in 0..150 {
+    list = problem.search(Limits { max_candidates: most })
+    expect list.plans == full.filter(plan => list.plans.has(plan))
+    expect list.plans.size <= most or list.plans[0].counts.sum() == 0
+    expect before.all(plan => list.plans.has(plan))
+    if list.status == :complete {
+      expect list.plans == full
+      break
+    }
+
+    expect list.status == :reached_max_candidates
+    before = list.plans
+  }
+}
+
 type Unit = Int where 1 <= it <= 1 << 40
 
 test "a finer unit scales the leftovers and changes nothing else, even at a limit" (
