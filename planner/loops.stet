@@ -43,6 +43,8 @@ pub type Trail { checkpoints: List<Checkpoint> = [], length: Int = 0 }
 
 pub fn Trail.new() -> Trail { Trail {} }
 
+pub fn Trail.is_empty(self) -> Bool { @checkpoints.is_empty() }
+
 pub fn Trail.extend(edit self, draft: Draft) {
   count_one(edit @length)
   if (@length & (@length - 1)) == 0 {

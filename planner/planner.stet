@@ -1,8 +1,9 @@
 // A depth-first search for the lean plans. Like the search for solutions, it adds one step at a
-// time, and only one that works against what's still wrong.
+// time, and only one that works against what's still wrong. It also adds any runs that are forced.
 import /solver/known { Known }
 import /solver/vectors { TooLarge, check_contains }
 import ./draft { Draft }
+import ./forcing { with_forced_runs }
 import ./loops { Loop, Trail }
 import ./order { Order }
 
@@ -57,12 +58,21 @@ pub fn Planner.advance(edit self, order: Order) fails TooLarge {
   require not @is_finished()
 
   Branch { draft, trail, .. } = @take_branch(order)
-  if @found.find_last_part_of(draft.counts) is not none { return }
-  if @max_size is some(most) and draft.size > most {
+  forced = with_forced_runs(draft, order) else return
+  if @found.find_last_part_of(forced.counts) is not none { return }
+  if @max_size is some(most) and forced.size > most {
     @was_cut = true
-  } else if draft.is_plan(order) {
-    @found.add(draft.counts)
-  } else if @find_open_loop(draft, trail, order) is some(at) {
+  } else if forced.is_plan(order) {
+    @found.add(forced.counts)
+  } else {
+    // Forced runs needn't work against the gaps as a whole. If they were kept partway along a
+    // trail, it might never come back to a checkpoint.
+    @go_on_from(if trail.is_empty() { forced } else { draft }, trail, order)
+  }
+}
+
+fn Planner.go_on_from(edit self, take draft: Draft, take trail: Trail, order: Order) {
+  if @find_open_loop(draft, trail, order) is some(at) {
     @split(draft, at)
   } else {
     @branch_from(draft, trail, order)

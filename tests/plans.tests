@@ -1,5 +1,6 @@
 // Plans for tables whose answers were worked out by hand.
 import balance { Limits, NoSuchItem, Plan, System, TooLarge }
+import random
 
 fn plan(counts: [Int], leftovers: [Int]) -> Plan {
   Plan { counts: copy counts, leftovers: copy leftovers }
@@ -36,6 +37,52 @@ test "the first mark that isn't an item is named" {
 test "a large leftover takes no more candidates than a small one" {
   list = circuit(cable_batch: 1_000_000_000).plan_partial([2], Limits { max_candidates: 20 })
   expect list.plans == [plan([1, 1, 1, 1], [0, 0, 999_999_997, 0])] and list.status == :complete
+}
+
+// The items are crude, water, heavy oil, light oil, gas, coal and plastic.
+const refinery: List<List<Int>> = [
+  [100, 0, 0, 0, 0, 0, 0],
+  [0, 50, 0, 0, 0, 0, 0],
+  [-100, -50, 25, 45, 55, 0, 0],
+  [0, -30, -40, 30, 0, 0, 0],
+  [0, -30, 0, -30, 20, 0, 0],
+  [0, 0, 0, 0, 0, 1, 0],
+  [0, 0, 0, 0, -20, -1, 2],
+]
+
+fn plastic(amount: Int) -> System { System(refinery, [0, 0, 0, 0, 0, 0, amount]) }
+
+test "the refinery has nine plans for 100 plastic" {
+  plans = all_plans(plastic(100), [1, 2, 3, 4])
+  expect plans.size == 9
+  expect plans[0] == plan([18, 19, 18, 0, 1, 50, 50], [0, 20, 450, 780, 10, 0, 0])
+  expect plans[8] == plan([11, 26, 11, 4, 20, 50, 50], [0, 30, 115, 15, 5, 0, 0])
+  expect all_plans(plastic(100), [0, 1, 2, 3, 4, 5, 6]) == plans
+}
+
+test "with nowhere to store heavy oil, it has two" {
+  expect all_plans(plastic(100), [1, 3, 4]) == [
+    plan([16, 26, 16, 10, 6, 50, 50], [0, 20, 0, 840, 0, 0, 0]),
+    plan([24, 33, 24, 15, 0, 50, 50], [0, 0, 0, 1530, 320, 0, 0]),
+  ]
+}
+
+test "it has 80 for 1,000 plastic" {
+  plans = all_plans(plastic(1000), [1, 2, 3, 4])
+  expect plans.size == 80 and plans[0].counts == [182, 182, 182, 0, 0, 500, 500]
+}
+
+test "those take few candidates, whatever the order of the steps" (seed: u64) {
+  var rng = random.new(seed), steps = copy refinery
+  rng.shuffle(edit steps)
+  system = System(steps, plastic(1000).wanted)
+  list = system.plan_partial([1, 2, 3, 4], Limits { max_candidates: 10_000 })
+  expect list.status == :complete and list.plans.size == 80
+}
+
+test "an order that leaves no choice is planned at once, however large" {
+  most = Int.max_value()
+  expect all_plans(System([[1, 0], [-1, 1]], [0, most]), []) == [plan([most, most], [0, 0])]
 }
 
 const trades: List<List<Int>> = [[-2, 3], [-1, 1]]
