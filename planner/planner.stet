@@ -15,14 +15,24 @@ pub type Planner {
   // The plans that have been found. One may turn out to contain a later one.
   found: Known,
   branches: List<Branch>,
+  // A search that doesn't mind loops only ends because of max_size.
+  minds_loops: Bool,
   loops: List<Loop>,
   max_size: Size?,
   // Whether a draft was dropped only because it would have grown past max_size.
   pub readonly was_cut: Bool,
 }
 
-pub fn Planner.new(order: Order, max_size: Size?) -> Planner {
-  var planner = Planner { found: Known(), branches: [], loops: [], max_size, was_cut: false }
+pub fn Planner.new(order: Order, max_size: Size?, minds_loops: Bool = true) -> Planner {
+  var planner = Planner {
+    found: Known(),
+    branches: [],
+    minds_loops,
+    loops: [],
+    max_size,
+    was_cut: false,
+  }
+
   start = Draft.empty(order)
   if start.is_plan(order) {
     planner.found.add(start.counts)
@@ -72,7 +82,7 @@ pub fn Planner.advance(edit self, order: Order) fails TooLarge {
 }
 
 fn Planner.go_on_from(edit self, take draft: Draft, take trail: Trail, order: Order) {
-  if @find_open_loop(draft, trail, order) is some(at) {
+  if @minds_loops and @find_open_loop(draft, trail, order) is some(at) {
     @split(draft, at)
   } else {
     @branch_from(draft, trail, order)
@@ -132,7 +142,7 @@ fn Planner.branch_from(edit self, take draft: Draft, take trail: Trail, order: O
     return
   }
 
-  trail.extend(draft)
+  if @minds_loops { trail.extend(draft) }
   for step in steps { draft.is_frozen[step] = true }
   @branches.push(Branch { draft, steps, trail })
 }

@@ -264,7 +264,7 @@ test "tables of many steps and items give the model's solutions" (seed: u64, ite
 }
 
 // The max_candidates at which README.md promises every solution of this size.
-fn enough_for(step_count: Int, size: Int) -> Size {
+pub fn enough_for(step_count: Int, size: Int) -> Size {
   var combination_count = 1
   for k in 1..=size { combination_count = combination_count * (step_count + k) / k }
   Size(4 * size * combination_count)

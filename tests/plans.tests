@@ -121,6 +121,20 @@ test "a limit on size leaves out just the larger plans" {
   expect list.plans == [plan([0, 1], [0])] and list.status == :reached_max_size
 }
 
+test "a plan of ten million runs doesn't hide a plan of one" {
+  limits = Limits { max_candidates: 12 }
+  expect System([[1], [10_000_000]], [10_000_000]).plan_partial([0], limits).plans.first()
+    == plan([0, 1], [0])
+  expect System([[10_000_000], [1]], [10_000_000]).plan_partial([0], limits).plans.first()
+    == plan([1, 0], [0])
+}
+
+test "nor do millions of large plans" {
+  list =
+    System([[1], [1], [10_000_000]], [10_000_000]).plan_partial([0], Limits { max_candidates: 16 })
+  expect list.plans.first() == plan([0, 0, 1], [0]) and list.status == :reached_max_candidates
+}
+
 test "a loop that piles up an item for ever doesn't keep the search from ending" {
   expect all_plans(System([[1, -1, 1], [-1, 1, 0]], [1, 0, 0]), [0, 1, 2]).is_empty()
 }

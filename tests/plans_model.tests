@@ -1,7 +1,7 @@
 // Compares plans with a model that tries every combination up to a size.
 import balance { Limits, Plan, PlanList, System }
 import random
-import ./model { combinations, is_part_of, left_by }
+import ./model { combinations, enough_for, is_part_of, left_by }
 
 data Problem { steps: List<List<Int>>, wanted: List<Int>, marked: List<Int> }
 
@@ -104,6 +104,28 @@ test "a higher limit on candidates keeps every plan, and each is lean" (seed: u6
 
     expect list.status == :reached_max_candidates
     before = list.plans
+  }
+}
+
+// The steps are in very different units, so most plans take millions of runs.
+test "a limit lists every lean plan that's small enough for it" (seed: u64, items: ItemCount) {
+  set_time_limit(120s)
+  var rng = random.new(seed)
+  for (step_count, size) in [(2, 6), (3, 4), (5, 3), (12, 2)] {
+    var problem = draw(edit rng, step_count, items, most: 4)
+    for edit step in problem.steps {
+      if rng.below(2) == 0 { step = step.map(amount => amount * 10_000_000) }
+    }
+
+    runs = rng.choice(combinations(step_count, size)) else panic("there are steps")
+    problem.wanted = left_by(problem.steps, runs, items).map(amount => Int(amount))
+    small = problem.model(size)
+    max_candidates = enough_for(step_count, size)
+    for cap in [none, size - 1, size, size + 1] {
+      list = problem.search(Limits { max_size: cap.map(n => Size(n)), max_candidates })
+      expect list.plans.filter(plan => plan.counts.sum() <= size)
+        == small.filter(plan => plan.counts.sum() <= (cap else size))
+    }
   }
 }
 

@@ -1,0 +1,43 @@
+// Looks for the smallest lean plans, so that a limit on candidates can't hide them.
+//
+// It searches up to size 0, then up to size 1, and so on. A limit on size keeps it from going round
+// a loop forever, so it needn't split on loops, and no round tries the same counts twice.
+import /solver/vectors { TooLarge }
+import ./order { Order }
+import ./planner { Planner }
+
+pub type Scout {
+  planner: Planner,
+  // The size that this round goes up to, and the caller's limit on that.
+  depth: Size,
+  max_depth: Size,
+  // The lean plans that are smaller than that size.
+  smaller: List<List<Int>>,
+}
+
+pub fn Scout.new(order: Order, max_size: Size?) -> Scout {
+  Scout {
+    planner: Planner(order, max_size: 0, minds_loops: false),
+    depth: 0,
+    max_depth: max_size else Size.largest(),
+    smaller: [],
+  }
+}
+
+// Whether it has found every lean plan that's within max_size.
+pub fn Scout.is_finished(self) -> Bool { @planner.is_finished() }
+
+// A plan may be in this list twice.
+pub fn Scout.lean_plans(self) -> List<List<Int>> { @smaller + @planner.lean_plans() }
+
+// Tries the next candidate, and begins the next round if a larger plan is possible and allowed.
+pub fn Scout.advance(edit self, order: Order) fails TooLarge {
+  require not @is_finished()
+
+  @planner.advance(order)
+  if @planner.is_finished() and @planner.was_cut and @depth < @max_depth {
+    @smaller = @planner.lean_plans()
+    @depth += 1
+    @planner = Planner(order, max_size: @depth, minds_loops: false)
+  }
+}
