@@ -17,8 +17,8 @@ import ./solver/progress as search_progress { Progress, candidates_tried }
 import ./solver/search { is_within }
 import ./solver/steering
 import ./solver/vectors {
-  contains, contains_any, count_one, difference, dot, fits, gross_dot, has_no_repeats, runs_a_step,
-  take_out_all,
+  check_contains, contains, contains_any, count_one, difference, dot, fits, gross_dot,
+  has_no_repeats, runs_a_step, take_out_all,
 }
 
 pub type Limits = search_progress.Limits

@@ -44,6 +44,30 @@ pub fn System.plan_partial(self, marked: [Int], limits: Limits) -> PlanList
   PlanList { system: self, marked: copy marked, plans, limits, status: found.status }
 }
 
+// A lean plan, and the runs that were dropped to get it.
+pub data Trimmed { plan: Plan, dropped: List<Int> }
+
+pub type TrimError = not_a_plan | no_plan_inside
+
+TrimError is Shown {
+  fn text(self) -> Text {
+    match self {
+      :not_a_plan => "the counts have to be one for each step, not negative, and meet the order"
+      :no_plan_inside =>
+        "this partial list has no plan inside the counts, but a complete list would"
+    }
+  }
+}
+
+// Returns the first listed plan that's inside the caller's own, and the rest of the caller's runs.
+pub fn PlanList.trim(self, counts: [Int]) -> Trimmed fails TrimError | TooLarge {
+  if not @system.order(@marked).is_met_by(counts) { fail TrimError.not_a_plan }
+
+  plan = @plans.first_where(listed => check_contains(counts, listed.counts))
+    else fail TrimError.no_plan_inside
+  Trimmed { plan, dropped: List.filled_by(counts.size, step => counts[step] - plan.counts[step]) }
+}
+
 fn System.order(self, marked: [Int]) -> Order {
   items = Set.of(marked)
   Order(@equations(@wanted), List.filled_by(@wanted.size, item => items.has(item)), @steps.size)

@@ -1,5 +1,5 @@
 // Plans for tables whose answers were worked out by hand.
-import balance { Limits, NoSuchItem, Plan, System, TooLarge }
+import balance { Limits, NoSuchItem, Plan, System, TooLarge, TrimError, Trimmed }
 import random
 
 fn plan(counts: [Int], leftovers: [Int]) -> Plan {
@@ -171,4 +171,39 @@ test "a leftover that doesn't fit in an Int is refused" {
   expect all_plans(System([[1, most]], [1, 0]), [1]) == [plan([1], [0, most])]
   expect System([[1, most]], [2, 0]).plan([1]) fails TooLarge {}
   expect System([[1]], [Int.min_value()]).plan([0]) fails TooLarge {}
+}
+
+fn trimmed(plan: Plan, dropped: [Int]) -> Trimmed { Trimmed { plan, dropped: copy dropped } }
+
+test "a plan is trimmed to the first listed one inside it" {
+  list = System([[3], [5], [-2]], [4]).plan([0])
+  expect list.trim([6, 0, 7]) == trimmed(plan([2, 0, 0], [2]), [4, 0, 7])
+  expect list.trim([2, 1, 3]) == trimmed(plan([0, 1, 0], [1]), [2, 0, 3])
+  expect list.trim([0, 1, 0]) == trimmed(plan([0, 1, 0], [1]), [0, 0, 0])
+}
+
+test "runs that can only be dropped together are trimmed" {
+  expect System(detour, [2, 0]).plan([0]).trim([3, 3, 0])
+    == trimmed(plan([2, 2, 0], [0, 0]), [1, 1, 0])
+}
+
+test "only a plan can be trimmed" {
+  counts = each<List<Int>>([1, 0, 0], [0, 2, -1], [0, 1], [0, 1, 0, 0], [2, 0, 2])
+  expect System([[3], [5], [-2]], [4]).plan([0]).trim(counts) fails TrimError.not_a_plan
+  expect System(detour, [2, 0]).plan([0]).trim([0, 1, 3]) fails TrimError.not_a_plan
+  expect "{TrimError.not_a_plan}".contains("meet the order")
+}
+
+test "a partial list with no plan inside says so" {
+  list = System([[1], [10_000_000]], [10_000_000]).plan_partial([0], Limits { max_size: 5 })
+  expect list.trim([10_000_000, 0]) fails TrimError.no_plan_inside
+  expect list.trim([9_999_999, 0]) fails TrimError.not_a_plan
+  expect "{TrimError.no_plan_inside}".contains("partial list has no plan inside")
+}
+
+test "the largest counts are trimmed, unless what they leave needs more than 128 bits" {
+  most = Int.max_value()
+  list = System([[most], [most], [most]], [1]).plan([0])
+  expect list.trim([most, 0, 0]) == trimmed(plan([1, 0, 0], [most - 1]), [most - 1, 0, 0])
+  expect list.trim([most, most, most]) fails TooLarge {}
 }

@@ -1,5 +1,5 @@
 // Compares plans with a model that tries every combination up to a size.
-import balance { Limits, Plan, PlanList, System }
+import balance { Limits, Plan, PlanList, System, TrimError }
 import random
 import ./model { combinations, enough_for, is_part_of, left_by }
 
@@ -126,6 +126,23 @@ test "a limit lists every lean plan that's small enough for it" (seed: u64, item
       expect list.plans.filter(plan => plan.counts.sum() <= size)
         == small.filter(plan => plan.counts.sum() <= (cap else size))
     }
+  }
+}
+
+test "a complete list trims every plan, and refuses all other counts" (seed: u64) {
+  var rng = random.new(seed)
+  problem = draw(edit rng, step_count: 4, item_count: 2, most: 3)
+  list = problem.search()
+  for _ in 0..50 {
+    counts = List.filled_by(4, _ => rng.below(6))
+    if problem.as_plan(counts) is none {
+      expect list.trim(counts) fails TrimError.not_a_plan
+      continue
+    }
+
+    trimmed = list.trim(counts)
+    expect list.plans.first_where(plan => is_part_of(plan.counts, counts)) == trimmed.plan
+    expect List.filled_by(4, step => trimmed.plan.counts[step] + trimmed.dropped[step]) == counts
   }
 }
 
