@@ -5,6 +5,8 @@ import ./order { Order }
 // What a plan may leave over of one item.
 pub data Range { least: i128, most: i128? }
 
+pub fn Range.is_below(self, amount: i128) -> Bool { @most is some(most) and most < amount }
+
 // How far a surplus has to rise to be in the range. It's negative if the surplus has to fall.
 pub fn Range.gap(self, surplus: i128) -> i128 fails TooLarge {
   if surplus < @least { return checked_difference(@least, surplus) }

@@ -19,7 +19,7 @@ pub data Loop { counts: List<Int>, gains: List<i128> }
 pub fn Loop.is_open(self, draft: Draft) -> Bool {
   if not check_contains(draft.counts, @counts) { return false }
   for item, gain in @gains {
-    if draft.ranges[item].most is some(most) and most < gain { return false }
+    if draft.ranges[item].is_below(gain) { return false }
   }
 
   true
@@ -52,30 +52,24 @@ pub fn Trail.extend(edit self, draft: Draft) {
   }
 }
 
-// The runs since the latest checkpoint that the draft is no better off than, if there is one.
+// The runs since the latest checkpoint that the draft has gone round a loop from, if there is one.
 pub fn Trail.find_loop(self, draft: Draft, order: Order) -> Loop? fails TooLarge {
   for checkpoint in reverse @checkpoints {
-    if checkpoint.has_same_gaps(draft) or checkpoint.is_as_good(draft, order) {
-      return checkpoint.loop_to(draft)
-    }
+    if checkpoint.has_looped(draft, order) { return checkpoint.loop_to(draft) }
   }
 
   none
 }
 
-fn Checkpoint.has_same_gaps(self, draft: Draft) -> Bool fails TooLarge {
-  for item, range in draft.ranges {
-    if range.gap(@surpluses[item]) != range.gap(draft.surpluses[item]) { return false }
-  }
-
-  true
-}
-
-// Whether the runs since the checkpoint have gained nothing that a plan could need.
-fn Checkpoint.is_as_good(self, draft: Draft, order: Order) -> Bool fails TooLarge {
+// Whether the runs since the checkpoint are an open loop that only piles up what wasn't lacking.
+// That's so whenever the gaps are the same again.
+fn Checkpoint.has_looped(self, draft: Draft, order: Order) -> Bool fails TooLarge {
   for item, range in draft.ranges {
     gain = checked_difference(draft.surpluses[item], @surpluses[item])
-    if gain > range.least or (gain != 0 and not order.is_marked[item]) { return false }
+    if gain != 0 and not order.is_marked[item] { return false }
+    if gain > range.least and (@surpluses[item] < range.least or range.is_below(gain)) {
+      return false
+    }
   }
 
   true

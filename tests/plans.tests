@@ -144,6 +144,12 @@ test "a loop that gains nothing, or eats a large stock, doesn't either" {
   expect all_plans(System([[1, -1, -1], [-1, 1, 0]], [1, 0, -1 << 60]), [0, 1, 2]).is_empty()
 }
 
+test "nor does one that piles up a billion of something that's used one at a time" {
+  system = System([[1, -1, 1_000_000_000, 0], [-1, 1, 0, 0], [0, 0, -1, 1]], [1, 0, 0, 0])
+  list = system.plan_partial([0, 1, 2, 3], Limits { max_candidates: 200 })
+  expect list.plans.is_empty() and list.status == :complete
+}
+
 test "a lean plan goes round a loop as often as it needs what that piles up" {
   system = System([[1, -1, 1], [-1, 1, 0], [1, 0, -100]], [1, 0, 0])
   expect all_plans(system, [0, 1, 2]) == [plan([100, 100, 1], [0, 0, 0])]
