@@ -9,7 +9,7 @@ must only panic explicitly
 
 part plans, solver/system_proof
 
-import ./planner/limits { find_lean_plans }
+import ./planner/limits { drafts_tried, find_lean_plans }
 import ./planner/order { Order }
 import ./solver/equations { Equation, all_hold, check_all, have_steps }
 import ./solver/headroom { are_modest }

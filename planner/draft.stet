@@ -1,5 +1,11 @@
 // Counts that are being grown into a plan, and what has been decided about the plans ahead of them.
-import /solver/vectors { TooLarge, checked_difference, checked_sum }
+
+part draft_proof
+
+import /solver/vectors {
+  TooLarge, checked_difference, checked_sum, contains, dot, dot_after_growing, dot_after_runs,
+  dot_of_sum,
+}
 import ./order { Order }
 
 // What a plan may leave over of one item.
@@ -9,6 +15,8 @@ pub fn Range.is_below(self, amount: i128) -> Bool { @most is some(most) and most
 
 // How far a surplus has to rise to be in the range. It's negative if the surplus has to fall.
 pub fn Range.gap(self, surplus: i128) -> i128 fails TooLarge {
+  claim if succeeds { result == @exact_gap(surplus) }
+
   if surplus < @least { return checked_difference(@least, surplus) }
   if @most is some(most) and surplus > most { checked_difference(most, surplus) } else { 0 }
 }
@@ -25,6 +33,9 @@ pub data Draft {
 
 // The draft that runs no step, and so leads to every plan.
 pub fn Draft.empty(order: Order) -> Draft {
+  claim result.is_accurate(order) and result.counts.all(count => count == 0)
+  claim every counts: List<Int> { not order.is_plan(counts) or result.leads_to(counts, order) }
+
   Draft {
     counts: List.filled(order.step_count, 0),
     size: 0,
@@ -37,6 +48,9 @@ pub fn Draft.empty(order: Order) -> Draft {
 }
 
 pub fn Draft.is_plan(self, order: Order) -> Bool {
+  proved require @is_accurate(order)
+  claim result == order.is_plan(@counts)
+
   for item, surplus in @surpluses {
     if surplus < 0 or (surplus > 0 and not order.is_marked[item]) { return false }
   }
@@ -45,34 +59,86 @@ pub fn Draft.is_plan(self, order: Order) -> Bool {
 }
 
 pub fn Draft.add(edit self, step: Size, runs: Int, order: Order) fails TooLarge {
+  proved require @is_accurate(order) and step < order.step_count and runs > 0
+  claim if succeeds { @is_accurate(order) and @is_grown_from(old self) }
+  claim if succeeds {
+    @counts == (old @counts).with_item_at(step, old @counts[step] + runs)
+  }
+
   @counts[step] = @counts[step].checked_add(runs) else fail TooLarge {}
   @size = checked_sum(@size, runs)
   for item, equation in order.equations {
+    invariant @surpluses.size == order.equations.size
+    invariant every at, each in order.equations {
+      @surpluses[at] == each.surplus(if at < item { @counts } else { old @counts })
+    }
+
+    proof dot_after_runs(equation.amounts, old @counts, @counts, step, runs)
     @surpluses[item] = checked_sum(@surpluses[item], i128(runs) * equation.amounts[step])
   }
 }
 
-// The steps that aren't frozen and work against the gaps, with the strongest first. Every plan
-// ahead adds one of them. A surplus that's in its range has no gap, so it steers nothing.
-pub fn Draft.helpful_steps(self, order: Order) -> List<Size> fails TooLarge {
+// Freezes the steps that work against the gaps, and returns those that weren't frozen yet, with the
+// strongest first. A surplus that's in its range has no gap, so it steers nothing.
+pub fn Draft.freeze_helpful_steps(edit self, order: Order) -> List<Size> fails TooLarge {
+  proved require @is_accurate(order) and not order.is_plan(@counts)
+  claim if succeeds { @is_frozen_from(old self, result) }
+
+  // Every plan ahead adds one of them.
+  claim if succeeds {
+    every counts: List<Int> {
+      if (old self).leads_to(counts, order) {
+        any step in result { counts[step] > @counts[step] }
+      }
+    }
+  }
+
   pulls = @pulls(order)
   var steps = List<Size>()
   for step, pull in pulls {
-    if pull > 0 and not @is_frozen[step] { steps.push(step) }
+    invariant @is_frozen_from(old self, steps)
+    invariant every done in 0..step { pulls[done] <= 0 or @is_frozen[done] }
+
+    if pull > 0 and not @is_frozen[step] {
+      @is_frozen[step] = true
+      steps.push(step)
+    }
   }
 
   steps.sort_with((a, b) => pulls[a] > pulls[b])
+  prove every counts: List<Int> {
+    if (old self).leads_to(counts, order) {
+      any step in steps { counts[step] > @counts[step] }
+    }
+  } by {
+    some_missing_step_pulls(old self, order, counts)
+  }
+
   steps
 }
 
 // For each step, the dot product of what it makes with the gaps.
 fn Draft.pulls(self, order: Order) -> List<i128> fails TooLarge {
+  proved require @is_accurate(order)
+  claim if succeeds {
+    result.size == order.step_count
+      and every step, pull in result { pull == @pull_on(step, order, order.equations.size) }
+  }
+
   var pulls = List.filled(order.step_count, i128(0))
   for item, equation in order.equations {
+    invariant pulls.size == order.step_count
+    invariant every step, pull in pulls { pull == @pull_on(step, order, item) }
+
     gap = @ranges[item].gap(@surpluses[item])
     if gap == 0 { continue }
 
     for step, amount in equation.amounts {
+      invariant pulls.size == order.step_count
+      invariant every at, pull in pulls {
+        pull == @pull_on(at, order, if at < step { item + 1 } else { item })
+      }
+
       pulls[step] = checked_sum(pulls[step], gap.checked_mul(amount) else fail TooLarge {})
     }
   }

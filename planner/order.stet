@@ -2,7 +2,9 @@
 // every other.
 import /solver/equations { Equation, have_steps }
 import /solver/units { reduce, reduce_at_least }
-import /solver/vectors { TooLarge, checked_difference, checked_dot, contains, gross_dot }
+import /solver/vectors {
+  TooLarge, a_part_is_smaller, checked_difference, checked_dot, contains, fits, gross_dot,
+}
 
 pub type Order {
   pub readonly equations: List<Equation>,
@@ -34,6 +36,22 @@ pub spec fn Order.is_lean(self, counts: [Int]) -> Bool {
   }
 }
 
+// Dropping runs from a plan for as long as that leaves a plan ends with a lean one.
+pub proof fn Order.has_lean_plan_inside(self, plan: [Int]) {
+  require fits(plan), @is_plan(plan)
+  claim any part: List<Int> { @is_lean(part) and contains(plan, part) }
+  decreases plan.sum()
+
+  prove every part: List<Int> {
+    if @is_plan(part) and contains(plan, part) and part != plan {
+      any lean: List<Int> { @is_lean(lean) and contains(plan, lean) }
+    }
+  } by {
+    a_part_is_smaller(plan, part)
+    @has_lean_plan_inside(part)
+  }
+}
+
 pub fn Order.is_met_by(self, counts: [Int]) -> Bool fails TooLarge {
   claim if succeeds { result == @is_plan(counts) }
   claim if fails {
@@ -49,13 +67,15 @@ pub fn Order.is_met_by(self, counts: [Int]) -> Bool fails TooLarge {
   true
 }
 
+pub spec fn Order.has_leftovers(self, counts: [Int], leftovers: [Int]) -> Bool {
+  leftovers.size == @equations.size
+    and every item, equation in @equations { leftovers[item] == equation.surplus(counts) }
+}
+
 // For each item, what the counts leave minus what's wanted.
 pub fn Order.leftovers(self, counts: [Int]) -> List<Int> fails TooLarge {
   proved require counts.size == @step_count
-  claim if succeeds {
-    result.size == @equations.size
-      and every item, equation in @equations { result[item] == equation.surplus(counts) }
-  }
+  claim if succeeds { @has_leftovers(counts, result) }
 
   @equations.map(equation => {
     surplus = checked_difference(checked_dot(equation.amounts, counts), equation.wanted)
@@ -67,6 +87,7 @@ pub fn Order.leftovers(self, counts: [Int]) -> List<Int> fails TooLarge {
 pub fn Order.in_lowest_terms(self) -> Order {
   claim result.step_count == @step_count
   claim every counts: List<Int> { result.is_plan(counts) == @is_plan(counts) }
+  claim every counts: List<Int> { result.is_lean(counts) == @is_lean(counts) }
 
   equations = List.filled_by(@equations.size, item => {
     if @is_marked[item] { reduce_at_least(@equations[item]) } else { reduce(@equations[item]) }

@@ -1,7 +1,13 @@
 // A depth-first search for the lean plans. Like the search for solutions, it adds one step at a
 // time, and only one that works against what's still wrong. It also adds any runs that are forced.
+
+part planner_proof
+
 import /solver/known { Known }
-import /solver/vectors { TooLarge, check_contains }
+import /solver/search { is_within }
+import /solver/vectors {
+  TooLarge, a_part_is_smaller, check_contains, contains, fits, has_no_repeats,
+}
 import ./draft { Draft }
 import ./forcing { with_forced_runs }
 import ./loops { Loop, Trail }
@@ -16,14 +22,17 @@ pub type Planner {
   found: Known,
   branches: List<Branch>,
   // A search that doesn't mind loops only ends because of max_size.
-  minds_loops: Bool,
+  pub readonly minds_loops: Bool,
   loops: List<Loop>,
-  max_size: Size?,
+  pub readonly max_size: Size?,
   // Whether a draft was dropped only because it would have grown past max_size.
   pub readonly was_cut: Bool,
 }
 
 pub fn Planner.new(order: Order, max_size: Size?, minds_loops: Bool = true) -> Planner {
+  claim result.is_sound(order) and result.max_size == max_size and result.minds_loops == minds_loops
+  claim not result.was_cut
+
   var planner = Planner {
     found: Known(),
     branches: [],
@@ -45,35 +54,72 @@ pub fn Planner.new(order: Order, max_size: Size?, minds_loops: Bool = true) -> P
 
 pub fn Planner.is_finished(self) -> Bool { @branches.is_empty() }
 
-// The plans that are known to be lean, as no other that has been found, or may yet be, is inside.
-pub fn Planner.lean_plans(self) -> List<List<Int>> {
+// The plans that are known to be lean. Until the search ends, that may not be all that are.
+pub fn Planner.lean_plans(self, order: ProofOnly<Order>) -> List<List<Int>> {
+  proved require @is_sound(order)
+  claim every plan in result { order.is_lean(plan) and is_within(plan, @max_size) }
+  claim has_no_repeats(result)
+  claim if @is_finished() {
+    every plan: List<Int> {
+      if order.is_lean(plan) and (not @was_cut or is_within(plan, @max_size)) { result.has(plan) }
+    }
+  }
+
   var lean = List<List<Int>>()
   for at, plan in @found.solutions {
-    if @found.find_last_part_of(plan) == at
-        and not @branches.any(branch => branch.may_lead_inside(plan)) {
-      lean.push(plan)
+    invariant every each in lean { order.is_lean(each) and @found.solutions[..at].has(each) }
+    invariant has_no_repeats(lean)
+    invariant if @is_finished() {
+      every each in @found.solutions[..at] { not order.is_lean(each) or lean.has(each) }
     }
+
+    if @is_known_to_be_lean(at, order) { lean.push(plan) }
   }
 
   lean
 }
 
-fn Branch.may_lead_inside(self, plan: [Int]) -> Bool {
+// Whether no other plan that has been found, or may yet be, is inside the one at this position.
+fn Planner.is_known_to_be_lean(self, at: Size, order: ProofOnly<Order>) -> Bool {
+  proved require @is_sound(order) and at < @found.solutions.size
+  claim if result { order.is_lean(@found.solutions[at]) }
+  claim if @is_finished() and order.is_lean(@found.solutions[at]) { result }
+
+  plan = @found.solutions[at]
+  if @found.find_last_part_of(plan) != at { return false }
+  for branch in @branches {
+    if branch.may_lead_inside(plan, order) { return false }
+  }
+
+  proof last_plan_left_is_lean(self, order, plan)
+  true
+}
+
+fn Branch.may_lead_inside(self, plan: [Int], order: ProofOnly<Order>) -> Bool {
+  proved require @is_valid(order) and plan.size == order.step_count
+  claim result or @leads_to_nothing_inside(plan, order)
+
   check_contains(plan, @draft.counts)
     and (@steps.is_empty() or @steps.any(step => plan[step] > @draft.counts[step]))
 }
 
 // Tries the next candidate.
 pub fn Planner.advance(edit self, order: Order) fails TooLarge {
-  require not @is_finished()
+  proved require @is_sound(order) and not @is_finished()
+  claim if succeeds { @is_sound(order) and @has_settings_of(old self) }
 
   Branch { draft, trail, .. } = @take_branch(order)
   forced = with_forced_runs(draft, order) else return
-  if @found.find_last_part_of(forced.counts) is not none { return }
-  if @max_size is some(most) and forced.size > most {
+  spec before = self
+  if @found.find_last_part_of(forced.counts) is some(at) {
+    proof after_pruning(self, order, forced, at)
+  } else if @max_size is some(most) and forced.size > most {
     @was_cut = true
+    proof after_cutting(before, self, order, forced)
   } else if forced.is_plan(order) {
+    spec plan = forced
     @found.add(forced.counts)
+    proof after_recording(before, self, order, plan)
   } else {
     // Forced runs needn't work against the gaps as a whole. If they were kept partway along a
     // trail, it might never come back to a checkpoint.
@@ -82,8 +128,12 @@ pub fn Planner.advance(edit self, order: Order) fails TooLarge {
 }
 
 fn Planner.go_on_from(edit self, take draft: Draft, take trail: Trail, order: Order) {
+  proved require @is_valid(order) and draft.is_accurate(order) and not order.is_plan(draft.counts)
+  proved require trail.is_behind(draft.counts, order)
+  claim if succeeds { @has_taken_over(old draft, old self, order) }
+
   if @minds_loops and @find_open_loop(draft, trail, order) is some(at) {
-    @split(draft, at)
+    @split(draft, at, proof_only(order))
   } else {
     @branch_from(draft, trail, order)
   }
@@ -91,6 +141,17 @@ fn Planner.go_on_from(edit self, take draft: Draft, take trail: Trail, order: Or
 
 // Grows the top branch by its last step, and leaves its other steps on the stack.
 fn Planner.take_branch(edit self, order: Order) -> Branch fails TooLarge {
+  proved require @is_valid(order) and not @is_finished()
+  claim if succeeds { @is_valid(order) and @has_settings_of(old self) }
+  claim if succeeds { result.is_valid(order) and result.steps.is_empty() }
+  claim if succeeds {
+    every plan: List<Int> {
+      if (old self).accounts_for(plan, order) {
+        @accounts_for(plan, order) or result.draft.leads_to(plan, order)
+      }
+    }
+  }
+
   var branch = @branches.pop() else never
   step = branch.steps.pop() else return branch
   branch.draft.is_frozen[step] = false
@@ -107,8 +168,22 @@ fn Planner.take_branch(edit self, order: Order) -> Branch fails TooLarge {
 // Returns the position of the known loop that the draft needs for the fewest items, or else that of
 // a new one which it has just gone round.
 fn Planner.find_open_loop(edit self, draft: Draft, trail: Trail, order: Order) -> Size? {
+  proved require @is_valid(order) and draft.is_accurate(order)
+  proved require trail.is_behind(draft.counts, order)
+  claim if succeeds {
+    @is_valid(order) and identical(self, Planner { ..old self, loops: @loops })
+  }
+
+  claim if succeeds and result is some(at) {
+    at < @loops.size and contains(draft.counts, @loops[at].counts)
+  }
+
   var open = List<(Size, Size)>()
   for at, known in @loops {
+    invariant every each in open {
+      each.1 < @loops.size and contains(draft.counts, @loops[each.1].counts)
+    }
+
     if known.is_open(draft) { open.push((known.needed_for(draft).size, at)) }
   }
 
@@ -119,8 +194,13 @@ fn Planner.find_open_loop(edit self, draft: Draft, trail: Trail, order: Order) -
 
 // Puts a draft back on the stack with a ceiling on the first item that it may need a loop for. If
 // there are others, it also goes back with a floor on that item, so that they get their turn.
-fn Planner.split(edit self, take draft: Draft, loop_at: Size) {
+fn Planner.split(edit self, take draft: Draft, loop_at: Size, order: ProofOnly<Order>) {
+  proved require @is_valid(order) and draft.is_accurate(order)
+  proved require loop_at < @loops.size and contains(draft.counts, @loops[loop_at].counts)
+  claim @has_taken_over(old draft, old self, order)
+
   items = @loops[loop_at].needed_for(draft)
+  proof lean_plans_need_an_item(@loops[loop_at], draft, items, order)
   item = items.first() else return
   gain = @loops[loop_at].gains[item]
   if items.size > 1 {
@@ -135,14 +215,18 @@ fn Planner.split(edit self, take draft: Draft, loop_at: Size) {
 
 // Puts a draft on the stack, unless no step helps it or it's already as large as allowed.
 fn Planner.branch_from(edit self, take draft: Draft, take trail: Trail, order: Order) {
-  steps = draft.helpful_steps(order)
+  proved require @is_valid(order) and draft.is_accurate(order) and not order.is_plan(draft.counts)
+  proved require trail.is_behind(draft.counts, order)
+  claim if succeeds { @has_taken_over(old draft, old self, order) }
+
+  steps = draft.freeze_helpful_steps(order)
   if steps.is_empty() { return }
   if @max_size is some(most) and draft.size >= most {
     @was_cut = true
+    proof plans_ahead_are_larger(old draft, order)
     return
   }
 
   if @minds_loops { trail.extend(draft) }
-  for step in steps { draft.is_frozen[step] = true }
   @branches.push(Branch { draft, steps, trail })
 }

@@ -7,17 +7,21 @@ fn finished(order: Order, max_size: Size? = none) -> Planner {
 }
 
 test "a plan may overshoot a marked item, and holds no other plan" {
-  planner = finished(order_of([[3, 5, -2, 4]], marked: [0]))
-  expect planner.lean_plans().sorted() == [[0, 1, 0], [2, 0, 0]] and not planner.was_cut
+  order = order_of([[3, 5, -2, 4]], marked: [0])
+  planner = finished(order)
+  expect planner.lean_plans(proof_only(order)).sorted() == [[0, 1, 0], [2, 0, 0]]
+    and not planner.was_cut
 }
 
 test "a search that needs exactly max_size isn't cut" {
   order = order_of([[2, 5]], marked: [0])
-  expect finished(order, 3).lean_plans() == [[3]] and not finished(order, 3).was_cut
-  expect finished(order, 2).lean_plans().is_empty() and finished(order, 2).was_cut
+  expect finished(order, 3).lean_plans(proof_only(order)) == [[3]]
+    and not finished(order, 3).was_cut
+  expect finished(order, 2).lean_plans(proof_only(order)).is_empty() and finished(order, 2).was_cut
 }
 
 test "if running no step is a plan, there's nothing to try" {
-  planner = Planner(order_of([[1, -1, -5]], marked: [0]), 0)
-  expect planner.is_finished() and planner.lean_plans() == [[0, 0]]
+  order = order_of([[1, -1, -5]], marked: [0])
+  planner = Planner(order, 0)
+  expect planner.is_finished() and planner.lean_plans(proof_only(order)) == [[0, 0]]
 }

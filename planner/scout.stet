@@ -10,12 +10,22 @@ pub type Scout {
   planner: Planner,
   // The size that this round goes up to, and the caller's limit on that.
   depth: Size,
-  max_depth: Size,
+  pub readonly max_depth: Size,
   // The lean plans that are smaller than that size.
   smaller: List<List<Int>>,
 }
 
+pub spec fn Scout.is_sound(self, order: Order) -> Bool {
+  @planner.is_sound(order)
+    and not @planner.minds_loops
+    and @planner.max_size == @depth
+    and @depth <= @max_depth
+    and every plan in @smaller { order.is_lean(plan) and plan.sum() <= @depth }
+}
+
 pub fn Scout.new(order: Order, max_size: Size?) -> Scout {
+  claim result.is_sound(order) and result.max_depth == (max_size else Size.largest())
+
   Scout {
     planner: Planner(order, max_size: 0, minds_loops: false),
     depth: 0,
@@ -28,15 +38,21 @@ pub fn Scout.new(order: Order, max_size: Size?) -> Scout {
 pub fn Scout.is_finished(self) -> Bool { @planner.is_finished() }
 
 // A plan may be in this list twice.
-pub fn Scout.lean_plans(self) -> List<List<Int>> { @smaller + @planner.lean_plans() }
+pub fn Scout.lean_plans(self, order: ProofOnly<Order>) -> List<List<Int>> {
+  proved require @is_sound(order)
+  claim every plan in result { order.is_lean(plan) and plan.sum() <= @max_depth }
+
+  @smaller + @planner.lean_plans(order)
+}
 
 // Tries the next candidate, and begins the next round if a larger plan is possible and allowed.
 pub fn Scout.advance(edit self, order: Order) fails TooLarge {
-  require not @is_finished()
+  proved require @is_sound(order) and not @is_finished()
+  claim if succeeds { @is_sound(order) and @max_depth == old @max_depth }
 
   @planner.advance(order)
   if @planner.is_finished() and @planner.was_cut and @depth < @max_depth {
-    @smaller = @planner.lean_plans()
+    @smaller = @planner.lean_plans(proof_only(order))
     @depth += 1
     @planner = Planner(order, max_size: @depth, minds_loops: false)
   }

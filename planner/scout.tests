@@ -13,7 +13,7 @@ test "a scout finds the smaller plans first, and keeps them from round to round"
   order = order_of([[1, 2, 5, 9]], marked: [0])
   var before = Set<List<Int>>()
   for turns in 0..300 {
-    found = Set.of(scout_after(turns, order).lean_plans())
+    found = Set.of(scout_after(turns, order).lean_plans(proof_only(order)))
     expect found.has_all(before)
     expect found.has([0, 0, 2]) or found.is_empty()
     before = found
@@ -23,8 +23,9 @@ test "a scout finds the smaller plans first, and keeps them from round to round"
 }
 
 test "a scout goes no further than max_size" {
+  order = order_of([[3, 5, -2, 4]], marked: [0])
   for (max_size, plan_count) in [(0, 0), (1, 1), (2, 2)] {
-    scout = scout_after(100, order_of([[3, 5, -2, 4]], marked: [0]), Size(max_size))
-    expect scout.is_finished() and Set.of(scout.lean_plans()).size == plan_count
+    scout = scout_after(100, order, Size(max_size))
+    expect scout.is_finished() and Set.of(scout.lean_plans(proof_only(order))).size == plan_count
   }
 }

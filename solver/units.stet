@@ -37,10 +37,13 @@ pub fn reduce_at_least(equation: Equation) -> Equation {
   }
 
   factor = common_factor(equation.amounts)
-  Equation {
+  reduced = Equation {
     amounts: equation.amounts.map(amount => amount / factor),
     wanted: equation.wanted.ceil_div(factor),
   }
+
+  proof after_rounding_up(reduced, factor, equation)
+  reduced
 }
 
 // The greatest common divisor, or 1 if the numbers are all zero.
@@ -82,6 +85,17 @@ proof fn after_dividing(reduced: Equation, factor: Int, equation: Equation) {
 
   prove every counts: List<Int> {
     equation.surplus(counts) == factor * reduced.surplus(counts)
+  } by {
+    dot_of_sum(equation.amounts, reduced.amounts, factor - 1, reduced.amounts, counts)
+  }
+}
+
+proof fn after_rounding_up(reduced: Equation, factor: Int, equation: Equation) {
+  require factor > 0, reduced.amounts.size == equation.amounts.size
+  require factor * (reduced.wanted - 1) < equation.wanted <= factor * reduced.wanted
+  require every step, amount in equation.amounts { amount == factor * reduced.amounts[step] }
+  claim every counts: List<Int> {
+    (reduced.surplus(counts) >= 0) == (equation.surplus(counts) >= 0)
   } by {
     dot_of_sum(equation.amounts, reduced.amounts, factor - 1, reduced.amounts, counts)
   }

@@ -69,6 +69,35 @@ pub proof fn dot_after_adding(a: [Int], before: [Int], after: [Int], at: Int) {
   )
 }
 
+pub proof fn dot_after_runs(a: [Int], before: [Int], after: [Int], at: Int, runs: Int) {
+  require 0 <= at < a.size, before.size == a.size
+  require after == before.with_item_at(at, before[at] + runs)
+  claim dot(a, after) == dot(a, before) + runs * a[at]
+
+  sum_differs_at(
+    range_list(0, a.size),
+    at,
+    i => (a.get(i) else 0) * (after.get(i) else 0),
+    i => (a.get(i) else 0) * (before.get(i) else 0),
+  )
+}
+
+// Going from part to whole only raises a dot product through the positive numbers whose counts
+// rise, and only lowers it through the negative ones.
+pub proof fn dot_after_growing(a: [Int], part: [Int], whole: [Int]) {
+  require a.size == part.size, contains(whole, part)
+  claim dot(a, whole) <= dot(a, part) or any at in 0..a.size { a[at] > 0 and whole[at] > part[at] }
+  claim dot(a, whole) >= dot(a, part) or any at in 0..a.size { a[at] < 0 and whole[at] > part[at] }
+
+  if every at in 0..a.size { a[at] <= 0 or whole[at] == part[at] } {
+    prove every n in 0..=a.size { dot_of_first(a, whole, n) <= dot_of_first(a, part, n) }
+  }
+
+  if every at in 0..a.size { a[at] >= 0 or whole[at] == part[at] } {
+    prove every n in 0..=a.size { dot_of_first(a, whole, n) >= dot_of_first(a, part, n) }
+  }
+}
+
 // Whether total is a + times * b.
 pub spec fn is_sum(total: [Int], a: [Int], times: Int, b: [Int]) -> Bool {
   total.size == a.size
