@@ -27,9 +27,11 @@ pub type PlanList {
   claim has_no_repeats(counts_of(@plans)) and is_smallest_first(counts_of(@plans))
   claim every plan in @plans { is_within(plan.counts, @limits.max_size) }
 
-  // As far as the status says, every lean plan is listed.
+  // Every lean plan is listed as far as the status says, and so is each that's small enough for
+  // max_candidates.
   claim every counts: List<Int> {
-    if @system.is_lean(counts, @marked) and @status.reaches(counts, @limits) {
+    if @system.is_lean(counts, @marked)
+        and (@status.reaches(counts, @limits) or @limits.promise(counts)) {
       counts_of(@plans).has(counts)
     }
   }

@@ -33,7 +33,7 @@ pub data Draft {
 
 // The draft that runs no step, and so leads to every plan.
 pub fn Draft.empty(order: Order) -> Draft {
-  claim result.is_accurate(order) and result.counts.all(count => count == 0)
+  claim result.is_accurate(order) and result.size == 0 and result.free_count() == order.step_count
   claim every counts: List<Int> { not order.is_plan(counts) or result.leads_to(counts, order) }
 
   Draft {

@@ -22,7 +22,9 @@ pub fn find_lean_plans(order: Order, limits: Limits) -> Findings fails TooLarge 
 
   claim if succeeds {
     every plan: List<Int> {
-      if order.is_lean(plan) and result.status.reaches(plan, limits) { result.plans.has(plan) }
+      if order.is_lean(plan) and (result.status.reaches(plan, limits) or limits.promise(plan)) {
+        result.plans.has(plan)
+      }
     }
   }
 
@@ -33,12 +35,14 @@ pub fn find_lean_plans(order: Order, limits: Limits) -> Findings fails TooLarge 
   }
 
   var planner = Planner(order, limits.max_size)
+  spec start = planner
   if limits.max_candidates is some(most) {
     var scout = Scout(order, limits.max_size)
     for turn in 0..most {
       invariant planner.is_sound(order) and planner.max_size == limits.max_size
       invariant scout.is_sound(order) and scout.max_depth == (limits.max_size else Size.largest())
-      invariant drafts_tried() == turn
+      invariant drafts_tried() == turn and scout.has_had(turn / 2, order)
+      invariant planner.is_finished() or not start.is_finished()
 
       if planner.is_finished() { break }
       if turn % 2 == 1 and not scout.is_finished() {
@@ -49,6 +53,12 @@ pub fn find_lean_plans(order: Order, limits: Limits) -> Findings fails TooLarge 
     }
 
     if not planner.is_finished() {
+      prove every plan: List<Int> {
+        if order.is_lean(plan) and limits.promise(plan) { scout.has_passed(plan) }
+      } by {
+        scout.passes_small_counts(order, most, plan)
+      }
+
       plans =
         Set.of(scout.lean_plans(proof_only(order)) + planner.lean_plans(proof_only(order))).keys()
       return Findings { plans, status: :reached_max_candidates }

@@ -1,8 +1,9 @@
 // A depth-first search for the lean plans. Like the search for solutions, it adds one step at a
 // time, and only one that works against what's still wrong. It also adds any runs that are forced.
 
-part planner_proof
+part planner_effort, planner_proof
 
+import /solver/effort { combination_count, more_room_makes_more, more_steps_make_more }
 import /solver/known { Known }
 import /solver/search { is_within }
 import /solver/vectors {
@@ -32,6 +33,8 @@ pub type Planner {
 pub fn Planner.new(order: Order, max_size: Size?, minds_loops: Bool = true) -> Planner {
   claim result.is_sound(order) and result.max_size == max_size and result.minds_loops == minds_loops
   claim not result.was_cut
+  claim result.is_finished() or every plan: List<Int> { not order.is_plan(plan) or plan.sum() > 0 }
+  claim result.work_left() <= combination_count(order.step_count, max_size else 0)
 
   var planner = Planner {
     found: Known(),
@@ -46,6 +49,7 @@ pub fn Planner.new(order: Order, max_size: Size?, minds_loops: Bool = true) -> P
   if start.is_plan(order) {
     planner.found.add(start.counts)
   } else {
+    proof plans_ahead_are_larger(start, order)
     planner.branches.push(Branch { draft: start })
   }
 
@@ -107,9 +111,11 @@ fn Branch.may_lead_inside(self, plan: [Int], order: ProofOnly<Order>) -> Bool {
 pub fn Planner.advance(edit self, order: Order) fails TooLarge {
   proved require @is_sound(order) and not @is_finished()
   claim if succeeds { @is_sound(order) and @has_settings_of(old self) }
+  claim if succeeds and @is_bounded() { @work_left() < (old self).work_left() }
 
   Branch { draft, trail, .. } = @take_branch(order)
   forced = with_forced_runs(draft, order) else return
+  proof growing_shortens_reach(draft, forced, @max_size)
   spec before = self
   if @found.find_last_part_of(forced.counts) is some(at) {
     proof after_pruning(self, order, forced, at)
@@ -131,6 +137,9 @@ fn Planner.go_on_from(edit self, take draft: Draft, take trail: Trail, order: Or
   proved require @is_valid(order) and draft.is_accurate(order) and not order.is_plan(draft.counts)
   proved require trail.is_behind(draft.counts, order)
   claim if succeeds { @has_taken_over(old draft, old self, order) }
+  claim if succeeds and @is_bounded() {
+    @work_left() < (old self).work_left() + reach(old draft, @max_size)
+  }
 
   if @minds_loops and @find_open_loop(draft, trail, order) is some(at) {
     @split(draft, at, proof_only(order))
@@ -145,6 +154,10 @@ fn Planner.take_branch(edit self, order: Order) -> Branch fails TooLarge {
   claim if succeeds { @is_valid(order) and @has_settings_of(old self) }
   claim if succeeds { result.is_valid(order) and result.steps.is_empty() }
   claim if succeeds {
+    @work_left() + reach(result.draft, @max_size) <= (old self).work_left()
+  }
+
+  claim if succeeds {
     every plan: List<Int> {
       if (old self).accounts_for(plan, order) {
         @accounts_for(plan, order) or result.draft.leads_to(plan, order)
@@ -153,8 +166,10 @@ fn Planner.take_branch(edit self, order: Order) -> Branch fails TooLarge {
   }
 
   var branch = @branches.pop() else never
+  spec top = branch
   step = branch.steps.pop() else return branch
   branch.draft.is_frozen[step] = false
+  proof taking_shares_work(top, branch.draft, @max_size)
   if not branch.steps.is_empty() {
     draft = branch.draft
     @branches.push(branch)
@@ -218,6 +233,9 @@ fn Planner.branch_from(edit self, take draft: Draft, take trail: Trail, order: O
   proved require @is_valid(order) and draft.is_accurate(order) and not order.is_plan(draft.counts)
   proved require trail.is_behind(draft.counts, order)
   claim if succeeds { @has_taken_over(old draft, old self, order) }
+  claim if succeeds and @is_bounded() {
+    @work_left() < (old self).work_left() + reach(old draft, @max_size)
+  }
 
   steps = draft.freeze_helpful_steps(order)
   if steps.is_empty() { return }
@@ -225,6 +243,10 @@ fn Planner.branch_from(edit self, take draft: Draft, take trail: Trail, order: O
     @was_cut = true
     proof plans_ahead_are_larger(old draft, order)
     return
+  }
+
+  proof if @max_size is some(most) {
+    turns_share_out_reach(steps.size, draft.free_count(), most - draft.size)
   }
 
   if @minds_loops { trail.extend(draft) }

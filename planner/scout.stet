@@ -2,6 +2,10 @@
 //
 // It searches up to size 0, then up to size 1, and so on. A limit on size keeps it from going round
 // a loop forever, so it needn't split on loops, and no round tries the same counts twice.
+
+part scout_proof
+
+import /solver/effort { combination_count, more_room_makes_more }
 import /solver/vectors { TooLarge }
 import ./order { Order }
 import ./planner { Planner }
@@ -15,16 +19,9 @@ pub type Scout {
   smaller: List<List<Int>>,
 }
 
-pub spec fn Scout.is_sound(self, order: Order) -> Bool {
-  @planner.is_sound(order)
-    and not @planner.minds_loops
-    and @planner.max_size == @depth
-    and @depth <= @max_depth
-    and every plan in @smaller { order.is_lean(plan) and plan.sum() <= @depth }
-}
-
 pub fn Scout.new(order: Order, max_size: Size?) -> Scout {
   claim result.is_sound(order) and result.max_depth == (max_size else Size.largest())
+  claim result.most_tried(order) >= 0
 
   Scout {
     planner: Planner(order, max_size: 0, minds_loops: false),
@@ -41,6 +38,9 @@ pub fn Scout.is_finished(self) -> Bool { @planner.is_finished() }
 pub fn Scout.lean_plans(self, order: ProofOnly<Order>) -> List<List<Int>> {
   proved require @is_sound(order)
   claim every plan in result { order.is_lean(plan) and plan.sum() <= @max_depth }
+  claim every plan: List<Int> {
+    not (order.is_lean(plan) and @has_passed(plan)) or result.has(plan)
+  }
 
   @smaller + @planner.lean_plans(order)
 }
@@ -49,10 +49,13 @@ pub fn Scout.lean_plans(self, order: ProofOnly<Order>) -> List<List<Int>> {
 pub fn Scout.advance(edit self, order: Order) fails TooLarge {
   proved require @is_sound(order) and not @is_finished()
   claim if succeeds { @is_sound(order) and @max_depth == old @max_depth }
+  claim if succeeds { @most_tried(order) > (old self).most_tried(order) }
+  claim Planner.advance.calls.size == 1
 
   @planner.advance(order)
   if @planner.is_finished() and @planner.was_cut and @depth < @max_depth {
     @smaller = @planner.lean_plans(proof_only(order))
+    proof more_rounds_take_more(order.step_count, @depth, @depth + 1)
     @depth += 1
     @planner = Planner(order, max_size: @depth, minds_loops: false)
   }

@@ -19,6 +19,14 @@ pub proof fn more_steps_make_more(fewer: Int, more: Int, size: Int) {
   if fewer < more { more_steps_make_more(fewer, more - 1, size) }
 }
 
+pub proof fn more_room_makes_more(step_count: Int, smaller: Int, larger: Int) {
+  require smaller <= larger
+  claim combination_count(step_count, smaller) <= combination_count(step_count, larger)
+  decreases larger - smaller
+
+  if smaller < larger { more_room_makes_more(step_count, smaller, larger - 1) }
+}
+
 // How many of the first few steps wouldn't be frozen, if the helpful ones before end were.
 spec fn free_among(candidate: Candidate, end: Int, steps: Int) -> Int {
   claim 0 <= result <= max(steps, 0)
