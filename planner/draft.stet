@@ -97,6 +97,7 @@ pub fn Draft.freeze_helpful_steps(edit self, order: Order) -> List<Size> fails T
   var steps = List<Size>()
   for step, pull in pulls {
     invariant @is_frozen_from(old self, steps)
+    invariant every each in steps { pulls[each] > 0 }
     invariant every done in 0..step { pulls[done] <= 0 or @is_frozen[done] }
 
     if pull > 0 and not @is_frozen[step] {
@@ -105,7 +106,7 @@ pub fn Draft.freeze_helpful_steps(edit self, order: Order) -> List<Size> fails T
     }
   }
 
-  steps.sort_with((a, b) => pulls[a] > pulls[b])
+  steps = strongest_first(steps, pulls)
   prove every counts: List<Int> {
     if (old self).leads_to(counts, order) {
       any step in steps { counts[step] > @counts[step] }
@@ -115,6 +116,13 @@ pub fn Draft.freeze_helpful_steps(edit self, order: Order) -> List<Size> fails T
   }
 
   steps
+}
+
+fn strongest_first(steps: [Size], pulls: [i128]) -> List<Size> {
+  proved require every step in steps { step < pulls.size and pulls[step] > 0 }
+  claim result.size == steps.size and every step: Size { result.has(step) == steps.has(step) }
+
+  steps.map(step => (-pulls[step], step)).sorted().map(pair => pair.1)
 }
 
 // For each step, the dot product of what it makes with the gaps.
