@@ -1,5 +1,5 @@
 // Checks that a table with a small answer needs little memory, however long and thin it is.
-import balance { Basis, Limits, System }
+import balance { Basis, Limits, PlanList, System }
 import random
 import tasks
 
@@ -20,6 +20,25 @@ test "a few steps with many items take little memory" {
   made = List.filled_by(5000, item => item % 7 + 1)
   system = System([made, made.map(amount => -2 * amount)])
   expect solve_in_megabytes(8, system, Limits {}).solutions == [[2, 1]]
+}
+
+fn plan_in_megabytes(megabytes: Size, system: System, limits: Limits) -> PlanList {
+  tasks.isolated(limits: tasks.Limits { memory: megabytes << 20 }, () => {
+    system.plan_partial(List.filled_by(system.wanted.size, item => item), limits)
+  })
+}
+
+test "plans for a table with many steps take little memory" {
+  market = System([[1000]] + List.filled(5000, [1]), wanted: [1000])
+  expect plan_in_megabytes(8, market, Limits { max_candidates: 10 }).status
+    == :reached_max_candidates
+}
+
+test "plans with many marked items take little memory" {
+  made = List.filled_by(5000, item => item % 7 + 1)
+  system = System([made, made.map(amount => 2 * amount)], wanted: made.map(amount => 3 * amount))
+  expect plan_in_megabytes(8, system, Limits {}).plans.map(plan => plan.counts)
+    == [[0, 2], [1, 1], [3, 0]]
 }
 
 const amount_count = 4096

@@ -1,5 +1,5 @@
 // Compares plans with a model that tries every combination up to a size.
-import balance { Limits, Plan, PlanList, System, TrimError }
+import balance { Limits, Plan, PlanList, System, TooLarge, TrimError }
 import random
 import ./model { combinations, enough_for, is_part_of, left_by }
 
@@ -127,6 +127,41 @@ test "a limit lists every lean plan that's small enough for it" (seed: u64, item
         == small.filter(plan => plan.counts.sum() <= (cap else size))
     }
   }
+}
+
+// Forced runs multiply these amounts together, which mustn't overflow the search.
+test "ordinary amounts of very different sizes aren't refused" (seed: u64, items: ItemCount) {
+  var rng = random.new(seed)
+  for _ in 0..20 {
+    var problem = draw(edit rng, step_count: 4, item_count: items, most: 2)
+    for edit step in problem.steps {
+      step = step.map(amount => amount * if rng.below(3) == 0 { rng.below(50_000_000) } else { 1 })
+    }
+
+    expect problem.search(Limits { max_size: 6 }).plans == problem.model(6)
+  }
+}
+
+type Shift = Int where 0 <= it < 64
+
+test "a table of any numbers gives true plans, or is refused as too large" (
+  rows: [[Int; 3]; 4],
+  wanted: [Int; 3],
+  is_marked: [Bool; 3],
+  shift: Shift,
+) {
+  problem = Problem {
+    steps: rows.map(row => row.map(amount => amount >> shift)),
+    wanted: wanted.map(amount => amount >> shift),
+    marked: List.filled_by(3, item => item).filter(item => is_marked[item]),
+  }
+
+  list = problem.search(Limits { max_candidates: 200 }) catch TooLarge(_) {
+    expect shift < 40
+    return
+  }
+
+  for plan in list.plans { expect problem.as_plan(plan.counts) == plan }
 }
 
 test "a complete list trims every plan, and refuses all other counts" (seed: u64) {
