@@ -1,7 +1,7 @@
 # Notes
 
 ## Open questions about the spec
-None.
+1. Should `TooLarge` be reworded? It says "the numbers are too large to work with in 128 bits", and a leftover gets it at 64 bits, since leftovers are Ints like amounts and counts. The ticket asked for the usual error, so the words are unchanged.
 
 ## Rules that must always hold
 1. Every solution that I get balances exactly, and has no negative count.
@@ -37,3 +37,7 @@ None.
 - If running no step is already a plan, it's listed, though it's never listed as a solution. So with nothing wanted, it's the only lean plan.
 - A leftover is an Int. If a plan that would be listed has a larger one, the whole call fails with `TooLarge`. Counts that are given to be trimmed may leave more than that.
 - A search for plans gives every second candidate to a scout too, if `max_candidates` is set. A higher `max_candidates` never loses a plan.
+- At `max_candidates`, a plan that has been found is held back while a smaller one might still be found inside it. So one more candidate may add many plans to the list.
+- Runs that are forced count as one candidate, however many they are. So a plan may be listed that's far larger than `max_candidates`.
+- Only the main search can finish a list of plans. If its scout's numbers don't fit in 128 bits, the call fails with `TooLarge`.
+- A plan with a count that doesn't fit in an Int isn't refused at once. The search goes toward it one run at a time, until a limit stops it.

@@ -1,5 +1,5 @@
 # balance
-Finds the smallest whole-number combinations of steps that balance, such as a reaction's coefficients, a barter cycle or a production loop. Every other solution is a sum of them, and the package can break one down into those pieces. In mathematical terms, it finds the minimal nonnegative solutions of `Ax = b` and the Hilbert basis of `Ax = 0`.
+Finds the smallest whole-number combinations of steps that balance, such as a reaction's coefficients, a barter cycle or a production loop. Every other solution is a sum of them, and the package can break one down into those pieces. In mathematical terms, it finds the minimal nonnegative solutions of `Ax = b` and the Hilbert basis of `Ax = 0`. It can also plan for at least what's wanted, and show what's left over (see Plans).
 
 Add it to a Stet project with `stet add PATH_TO_THIS_FOLDER local/balance`.
 
@@ -38,10 +38,41 @@ demo/main.stet is a longer example.
 
 Amounts and counts can be any Int, and each item can be counted in any unit, since its common factor is divided out before the search. A call fails with `TooLarge` if a sum of products doesn't fit in 128 bits.
 
+## Plans
+A real order seldom comes out exactly. So mark the items that may be left over, by their positions from 0. A *plan* then leaves at least the wanted amount of each marked item, and exactly that of every other. A negative wanted amount of a marked item is a stock, which a plan may use up. A plan is *lean* if no other plan is inside it, which means no higher in any count.
+
+```stet
+import local/balance { System }
+
+fn main() {
+  // The items are iron, copper, cable and circuit. Cable comes in pairs, and a circuit takes three.
+  steps: List<List<Int>> = [[1, 0, 0, 0], [0, 1, 0, 0], [0, -1, 2, 0], [-1, 0, -3, 1]]
+  list = System(steps, wanted: [0, 0, 0, 1]).plan(marked: [2])
+  for plan in list.plans {
+    Console.print("{plan.counts} leaves {plan.leftovers}")  // [1, 2, 2, 1] leaves [0, 0, 1, 0]
+  }
+
+  trimmed = list.trim([1, 5, 5, 1])
+  Console.print("{trimmed.plan.counts} and {trimmed.dropped}")  // [1, 2, 2, 1] and [0, 3, 3, 0]
+}
+```
+
+| Call | What it does |
+|-|-|
+| `system.plan(marked)` | Returns the complete `PlanList`. The order of the marks and their repeats don't matter. It fails with `NoSuchItem`, whose `position` is the first mark that isn't an item. |
+| `system.plan_partial(marked, limits)` | Stops at the same limits as `solve_partial`. Leftovers add nothing to a plan's size. |
+| `list.plans` | The lean plans, smallest first. Each has its `counts`, and its `leftovers`, which for every item are what it leaves minus what's wanted. If running no step is a plan, it's the only one, and the list is complete under any limits. |
+| `list.status` | `:complete` if the list has every lean plan, `:reached_max_size` if it has all up to that size, or `:reached_max_candidates` if any may be missing but the small ones (see below). |
+| `list.trim(counts)` | Returns the first listed `plan` that's inside the counts, and the runs that can be `dropped`. It fails with `:not_a_plan`, or with `:no_plan_inside` if the list is partial and has none. |
+
+These calls fail with `TooLarge` too, and so does a search if a listed plan's leftover wouldn't fit in an Int.
+
 ## What a limit on candidates still lists
 When something is wanted, `max_candidates` can't hide the small solutions. In a table of n steps, every indivisible solution of size s is listed once the limit is at least 4 × s × C(n + s, s), unless s is over `max_size`. C(n + s, s) is the number of combinations of size s or less. For 20 steps and a solution of size 2, that's 1,848 candidates. It holds however many cycles the table has, however large they are, and whatever the order of the steps.
 
 For that, up to half of the candidates go to a scout, which looks for the wanted result one size at a time. So such a search may need up to twice as many to finish. If nothing is wanted, there's no scout and no such promise. A higher limit never lists fewer solutions or fewer cycles.
+
+The same goes for lean plans, which have a scout of their own. A higher `max_candidates` lists every plan that a lower one did.
 
 ## How long it takes
 The search is Contejean and Devie's, which adds one step at a time. Its time grows with the size of the solutions, and can grow exponentially with the number of steps, so set `max_candidates` for a table that you haven't tried. That isn't a limit on time, since a candidate takes longer as more solutions are found. test/large.stet runs these, on one core:
@@ -56,6 +87,17 @@ The search is Contejean and Devie's, which adds one step at a time. Its time gro
 
 A search holds a few copies of the table and of what it has found, and a list of counts for each candidate on the way to the one that it's trying. A table with thousands of steps also fills a cache of up to 512 MB, or 768 MB with the scout.
 
+The search for plans steers only by what's lacking or isn't allowed to be left, so a large leftover takes no longer than a small one. Where just one step can supply an item, it adds all those runs as one candidate. It always ends, but can grow exponentially too, and exact items with large amounts still take about as many candidates as their plans and loops have runs. It has no cache, but holds the loops that it has met, and a few lists of counts and of leftovers for each candidate on its way. test/plans.stet runs these:
+
+| Table | Lean plans | Time |
+|-|-:|-:|
+| A circuit, with cable in batches of a billion | 1 | under 1 ms |
+| A refinery of 7 steps, for 100 plastic | 9 | under 1 ms |
+| The same, for 1,000 | 80 | 1 ms |
+| A billion from a chain of 1,000 steps | 1 | 25 ms |
+| A barter ring of 300 traders | 0 | 0.2 s |
+| At least 499 cents, in four coins | 19,016 | 1.1 s |
+
 ## What's proved
 For every table, whenever a call returns:
 - Every listed solution and cycle balances exactly, and has no negative count.
@@ -68,13 +110,24 @@ For every table, whenever a call returns:
 - Both lists are in order of size, and then of their counts. Nothing listed is over `max_size`.
 - A search tries at most `max_candidates` in all, counting the scout's, and has tried exactly that many if its status is `:reached_max_candidates`.
 
+And of plans, for every table and any marks, whenever a call returns:
+- Every listed plan meets the order, with no negative count, and its leftovers are exactly what it leaves minus what's wanted.
+- Each is lean, even in a partial list. None is listed twice, and they're in order of size, and then of their counts.
+- A `:complete` list has every lean plan, and one that `:reached_max_size` has all up to that size. `plan` only returns a complete one.
+- Every lean plan that's small enough for `max_candidates` by the bound above, and within `max_size`, is listed.
+- Nothing listed is over `max_size`. A search tries at most `max_candidates` in all, and exactly that many if its status is `:reached_max_candidates`.
+- `trim` returns the first listed plan that's inside the counts. It and the dropped runs add up exactly to the counts, and no dropped count is negative.
+- With a complete list, `trim` refuses no plan, except as `TooLarge`.
+
 A call only refuses for these reasons:
 - `System` refuses just the tables whose lists differ in size. It names the first uneven step, and blames `wanted` only if there's none.
 - `solve` and `solve_partial` never refuse a table if the squares of each step's amounts add up to at most 2^63, and those of `wanted` to at most 2^124. That covers any number of steps with up to 900 items and amounts of up to 100 million.
-- `balances` and `break_down` give `TooLarge` only if all that the counts make and consume of some item comes to 2^127 or more.
+- `balances`, `break_down` and `trim` give `TooLarge` only if all that the counts make and consume of some item comes to 2^127 or more.
 - `:not_a_solution` means that the counts don't balance, and `:missing_piece` that they do, but the list is partial.
+- `plan_partial` gives `NoSuchItem` just when a mark isn't an item, and names the first such. Its only other refusal is `TooLarge`, and when it gives that is only tested.
+- `:not_a_plan` means that the counts aren't a plan, and `:no_plan_inside` that they are, but no listed plan is inside them.
 
-No call panics, unless a search tries about 2^63 candidates, which would take centuries. That counter is the one check left at run time that isn't proved to pass. Running out of memory isn't covered.
+No call panics, unless a search tries about 2^63 candidates, which would take centuries. Counting those is the one check left at run time that isn't proved to pass. Running out of memory isn't covered.
 
 ## What's only tested
 - That the search ends (Contejean and Devie prove this on paper), and how much time and memory it takes.
@@ -84,6 +137,9 @@ No call panics, unless a search tries about 2^63 candidates, which would take ce
 - That the scout at most doubles the candidates that a search needs, and doesn't change the status that it finishes with.
 - What a list holds at `max_candidates`, beyond the small solutions, and that a higher limit never lists fewer. A table of several items is searched in two forms. That they get equal turns, and that what they've found is passed on, is only tested.
 - Which breakdown is given when there are several, and which solutions a partial list breaks down beyond what its status promises.
+- That the search for plans ends (planner/loops.stet says why it does), and how much time and memory it takes.
+- That a search for plans doesn't refuse ordinary numbers. The tests mix amounts of up to 100 million with small ones, and get no refusal.
+- That an item's units don't change the search for plans, that a higher `max_candidates` loses no plan, and that a list is called complete when running no step is a plan. That dividing the units out keeps the same plans is proved.
 - The wording of errors.
 
-The tests also compare the package with published counts, and with a model that tries every small combination, on tables of up to 40 steps and 6 items.
+The tests also compare the package with published counts, and with a model that tries every small combination, on tables of up to 40 steps and 6 items. Plans are compared with such a model too, and with the solutions of the same table when it has a step to dump each marked item.

@@ -1,4 +1,4 @@
-// Balances a reaction, plans some barter, and breaks a large plan into its pieces.
+// Balances a reaction, works out some barter, and plans an order that leaves something over.
 import balance { Limits, System }
 
 // Writes counts as "2 H2 + 1 O2", leaving out the steps that aren't run.
@@ -58,7 +58,25 @@ fn barter() {
   }
 }
 
+// Cable comes in pairs and a circuit takes three, so one circuit can't be made exactly.
+fn make_a_circuit() {
+  items = ["iron", "copper", "cable", "circuit"]
+  names = ["mine-iron", "mine-copper", "draw-cable", "assemble"]
+  factory = System([[1, 0, 0, 0], [0, 1, 0, 0], [0, -1, 2, 0], [-1, 0, -3, 1]], [0, 0, 0, 1])
+
+  list = factory.plan(marked: [2, 3])
+  Console.print("Ways to make a circuit:")
+  for plan in list.plans {
+    Console.print("  {describe(names, plan.counts)}, leaving {describe(items, plan.leftovers)}")
+  }
+
+  mine = [2, 3, 3, 2]
+  Console.print("{describe(names, mine)} can drop:")
+  Console.print("  {describe(names, list.trim(mine).dropped)}")
+}
+
 fn main() {
   burn_octane()
   barter()
+  make_a_circuit()
 }
