@@ -39,5 +39,5 @@
 - A search for plans gives every second candidate to a scout too, if `max_candidates` is set. A higher `max_candidates` never loses a plan.
 - At `max_candidates`, a plan that has been found is held back while a smaller one might still be found inside it. So one more candidate may add many plans to the list.
 - Runs that are forced count as one candidate, however many they are. So a plan may be listed that's far larger than `max_candidates`.
-- Only the main search can finish a list of plans. If its scout's numbers don't fit in 128 bits, the call fails with `TooLarge`.
+- A table of several items is searched for plans in two styles by turns, and both count toward `max_candidates`. The first to finish decides the status, and the scout never does. If the numbers of any of the three don't fit in 128 bits, the call fails with `TooLarge`.
 - A plan with a count that doesn't fit in an Int isn't refused at once. The search goes toward it one run at a time, until a limit stops it.

@@ -93,10 +93,10 @@ The search for plans steers only by what's lacking or isn't allowed to be left, 
 |-|-:|-:|
 | A circuit, with cable in batches of a billion | 1 | under 1 ms |
 | A refinery of 7 steps, for 100 plastic | 9 | under 1 ms |
-| The same, for 1,000 | 80 | 1 ms |
+| The same, for 1,000 | 80 | 3 ms |
 | A billion from a chain of 1,000 steps | 1 | 25 ms |
-| A barter ring of 300 traders | 0 | 0.2 s |
-| At least 499 cents, in four coins | 19,016 | 1.1 s |
+| A barter ring of 300 traders | 0 | 0.4 s |
+| At least 499 cents, in four coins | 19,016 | 1.2 s |
 
 ## What's proved
 For every table, whenever a call returns:
@@ -138,6 +138,7 @@ No call panics, unless a search tries about 2^63 candidates, which would take ce
 - What a list holds at `max_candidates`, beyond the small solutions, and that a higher limit never lists fewer. A table of several items is searched in two forms. That they get equal turns, and that what they've found is passed on, is only tested.
 - Which breakdown is given when there are several, and which solutions a partial list breaks down beyond what its status promises.
 - That the search for plans ends (planner/loops.stet says why it does), and how much time and memory it takes.
+- What a list of plans holds at `max_candidates`, beyond the small ones.
 - That a search for plans doesn't refuse ordinary numbers. The tests mix amounts of up to 100 million with small ones, and get no refusal.
 - That an item's units don't change the search for plans, that a higher `max_candidates` loses no plan, and that a list is called complete when running no step is a plan. That dividing the units out keeps the same plans is proved.
 - The wording of errors.

@@ -1,7 +1,7 @@
-// Runs a planner within the caller's limits.
+// Runs the planners within the caller's limits.
 import /solver/progress { Limits, Status }
 import /solver/search { is_within }
-import /solver/vectors { TooLarge, has_no_repeats }
+import /solver/vectors { TooLarge, count_one, has_no_repeats }
 import ./order { Order }
 import ./planner { Planner }
 import ./scout { Scout }
@@ -12,8 +12,9 @@ pub data Findings { plans: List<List<Int>>, status: Status }
 // scout's.
 pub spec fn drafts_tried() -> Int { Planner.advance.calls.size }
 
-// If there's a limit on candidates, every second one goes to a scout. The planner tries what it
-// would have without that, so it finishes within twice as many.
+// Leaping speeds a chain of production up enormously. But in a dense table it can open other items'
+// gaps so wide that the search spreads out for hours. So both styles take turns, until one of them
+// finishes. If there's a limit on candidates, every second one goes to a scout.
 pub fn find_lean_plans(order: Order, limits: Limits) -> Findings fails TooLarge {
   claim if succeeds { has_no_repeats(result.plans) }
   claim if succeeds {
@@ -34,47 +35,76 @@ pub fn find_lean_plans(order: Order, limits: Limits) -> Findings fails TooLarge 
     limits.max_candidates is some(most) and drafts_tried() == most
   }
 
-  var planner = Planner(order, limits.max_size)
-  spec start = planner
-  if limits.max_candidates is some(most) {
-    var scout = Scout(order, limits.max_size)
-    for turn in 0..most {
-      invariant planner.is_sound(order) and planner.max_size == limits.max_size
-      invariant scout.is_sound(order) and scout.max_depth == (limits.max_size else Size.largest())
-      invariant drafts_tried() == turn and scout.has_had(turn / 2, order)
-      invariant planner.is_finished() or not start.is_finished()
-
-      if planner.is_finished() { break }
-      if turn % 2 == 1 and not scout.is_finished() {
-        scout.advance(order)
-      } else {
-        planner.advance(order)
-      }
+  var planners: List<Planner> = [Planner(order, limits.max_size, :leaping)]
+  if order.equations.size > 1 { planners.push(Planner(order, limits.max_size, :stepping)) }
+  spec first = planners[0]
+  var scout = Scout(order, limits.max_size), tried = 0, turn = 0
+  loop {
+    invariant turn < planners.size and tried == drafts_tried()
+    invariant tried == 0 or not first.is_finished()
+    invariant tried > 0 or identical(planners[0], first)
+    invariant every planner in planners {
+      planner.is_sound(order) and planner.max_size == limits.max_size
     }
 
-    if not planner.is_finished() {
+    invariant scout.is_sound(order) and scout.max_depth == (limits.max_size else Size.largest())
+    invariant if limits.max_candidates is some(most) {
+      tried <= most and scout.has_had(tried / 2, order)
+    }
+
+    if planners.first_where(planner => planner.is_finished()) is some(winner) {
+      proof winner.only_a_limit_cuts(order)
+      status: Status = if winner.was_cut { :reached_max_size } else { :complete }
+      return Findings { plans: winner.lean_plans(proof_only(order)), status }
+    }
+
+    if limits.max_candidates is some(most) and tried >= most {
       prove every plan: List<Int> {
         if order.is_lean(plan) and limits.promise(plan) { scout.has_passed(plan) }
       } by {
         scout.passes_small_counts(order, most, plan)
       }
 
-      plans =
-        Set.of(scout.lean_plans(proof_only(order)) + planner.lean_plans(proof_only(order))).keys()
+      plans = all_found(scout, planners, proof_only(order))
       return Findings { plans, status: :reached_max_candidates }
     }
+
+    count_one(edit tried)
+    if tried % 2 == 0 and limits.max_candidates is not none and not scout.is_finished() {
+      scout.advance(order)
+    } else {
+      planners[turn].advance(order)
+      turn = if turn + 1 < planners.size { turn + 1 } else { 0 }
+    }
+  }
+}
+
+// The lean plans that the scout and the planners know of between them.
+fn all_found(scout: Scout, planners: [Planner], order: ProofOnly<Order>) -> List<List<Int>> {
+  proved require scout.is_sound(order) and every planner in planners { planner.is_sound(order) }
+  claim has_no_repeats(result)
+  claim every plan in result { is_fit_to_list(plan, scout, planners, order) }
+  claim every plan: List<Int> {
+    not (order.is_lean(plan) and scout.has_passed(plan)) or result.has(plan)
   }
 
-  while not planner.is_finished() {
-    invariant planner.is_sound(order) and planner.max_size == limits.max_size
-    invariant if limits.max_candidates is some(most) {
-      planner.is_finished() and drafts_tried() <= most
+  var found = Set.of(scout.lean_plans(order))
+  for planner in planners {
+    invariant every plan: List<Int> {
+      not found.has(plan) or is_fit_to_list(plan, scout, planners, order)
     }
 
-    planner.advance(order)
+    invariant every plan: List<Int> {
+      not (order.is_lean(plan) and scout.has_passed(plan)) or found.has(plan)
+    }
+
+    found.extend(planner.lean_plans(order))
   }
 
-  proof planner.only_a_limit_cuts(order)
-  status: Status = if planner.was_cut { :reached_max_size } else { :complete }
-  Findings { plans: planner.lean_plans(proof_only(order)), status }
+  found.keys()
+}
+
+spec fn is_fit_to_list(plan: [Int], scout: Scout, planners: [Planner], order: Order) -> Bool {
+  order.is_lean(plan)
+    and (plan.sum() <= scout.max_depth or any each in planners { is_within(plan, each.max_size) })
 }

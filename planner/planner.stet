@@ -1,5 +1,6 @@
 // A depth-first search for the lean plans. Like the search for solutions, it adds one step at a
-// time, and only one that works against what's still wrong. It also adds any runs that are forced.
+// time, and only one that works against what's still wrong. It may also add the runs that are
+// forced.
 
 part planner_effort, planner_proof
 
@@ -18,32 +19,33 @@ import ./order { Order }
 // turn, so no counts are tried twice. With no steps, the draft is waiting to be tried as it is.
 type Branch { draft: Draft, steps: List<Size> = [], trail: Trail = Trail() }
 
+// Every planner looks ahead through a draft's forced runs, to see whether it's worth growing.
+pub type Style =
+  // It goes on from after those runs.
+  | leaping
+  // It goes on from before them, so it only ever adds a step that works against the gaps.
+  | stepping
+  // It leaps, and pays no heed to loops, so it only ends because of max_size.
+  | scouting
+
 pub type Planner {
   // The plans that have been found. One may turn out to contain a later one.
   found: Known,
   branches: List<Branch>,
-  // A search that doesn't mind loops only ends because of max_size.
-  pub readonly minds_loops: Bool,
+  pub readonly style: Style,
   loops: List<Loop>,
   pub readonly max_size: Size?,
   // Whether a draft was dropped only because it would have grown past max_size.
   pub readonly was_cut: Bool,
 }
 
-pub fn Planner.new(order: Order, max_size: Size?, minds_loops: Bool = true) -> Planner {
-  claim result.is_sound(order) and result.max_size == max_size and result.minds_loops == minds_loops
+pub fn Planner.new(order: Order, max_size: Size?, style: Style) -> Planner {
+  claim result.is_sound(order) and result.max_size == max_size and result.style == style
   claim not result.was_cut
   claim result.is_finished() or every plan: List<Int> { not order.is_plan(plan) or plan.sum() > 0 }
   claim result.work_left() <= combination_count(order.step_count, max_size else 0)
 
-  var planner = Planner {
-    found: Known(),
-    branches: [],
-    minds_loops,
-    loops: [],
-    max_size,
-    was_cut: false,
-  }
+  var planner = Planner { found: Known(), branches: [], style, loops: [], max_size, was_cut: false }
 
   start = Draft.empty(order)
   if start.is_plan(order) {
@@ -129,7 +131,8 @@ pub fn Planner.advance(edit self, order: Order) fails TooLarge {
   } else {
     // Forced runs needn't work against the gaps as a whole. If they were kept partway along a
     // trail, it might never come back to a checkpoint.
-    @go_on_from(if trail.is_empty() { forced } else { draft }, trail, order)
+    leaps = @style != :stepping and trail.is_empty()
+    @go_on_from(if leaps { forced } else { draft }, trail, order)
   }
 }
 
@@ -141,7 +144,7 @@ fn Planner.go_on_from(edit self, take draft: Draft, take trail: Trail, order: Or
     @work_left() < (old self).work_left() + reach(old draft, @max_size)
   }
 
-  if @minds_loops and @find_open_loop(draft, trail, order) is some(at) {
+  if @style != :scouting and @find_open_loop(draft, trail, order) is some(at) {
     @split(draft, at, proof_only(order))
   } else {
     @branch_from(draft, trail, order)
@@ -249,6 +252,6 @@ fn Planner.branch_from(edit self, take draft: Draft, take trail: Trail, order: O
     turns_share_out_reach(steps.size, draft.free_count(), most - draft.size)
   }
 
-  if @minds_loops { trail.extend(draft) }
+  if @style != :scouting { trail.extend(draft) }
   @branches.push(Branch { draft, steps, trail })
 }

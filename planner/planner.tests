@@ -1,7 +1,7 @@
 import ./order { order_of }
 
 fn finished(order: Order, max_size: Size? = none) -> Planner {
-  var planner = Planner(order, max_size)
+  var planner = Planner(order, max_size, each(Style.all))
   while not planner.is_finished() { planner.advance(order) }
   planner
 }
@@ -22,6 +22,24 @@ test "a search that needs exactly max_size isn't cut" {
 
 test "if running no step is a plan, there's nothing to try" {
   order = order_of([[1, -1, -5]], marked: [0])
-  planner = Planner(order, 0)
+  planner = Planner(order, 0, each(Style.all))
   expect planner.is_finished() and planner.lean_plans(proof_only(order)) == [[0, 0]]
+}
+
+fn all_plans(order: Order, style: Style) -> List<List<Int>> {
+  var planner = Planner(order, none, style)
+  while not planner.is_finished() { planner.advance(order) }
+  planner.lean_plans(proof_only(order)).sorted()
+}
+
+type Amount = Int where -3 <= it <= 3
+
+// A race usually has the same winner on small tables, so this runs the two styles separately.
+test "leaping and stepping both end, with the same plans" (
+  rows: [[Amount; 5]; 3],
+  is_marked: [Bool; 3],
+) {
+  marked = List.filled_by(3, item => item).filter(item => is_marked[item])
+  order = order_of(rows.map(row => row.map(amount => Int(amount))), marked)
+  expect all_plans(order, :leaping) == all_plans(order, :stepping)
 }

@@ -1,4 +1,4 @@
-// Why a planner that has a max_size, and doesn't mind loops, tries no more candidates than there
+// Why a scouting planner that has a max_size tries no more candidates than there
 // are combinations of that size or less. Nothing here is compiled.
 //
 // Each branch stands for the combinations that lie ahead of it, and trying a candidate uses at
@@ -55,7 +55,7 @@ pub spec fn Planner.work_left(self) -> Int {
   work_in(@branches, @max_size)
 }
 
-pub spec fn Planner.is_bounded(self) -> Bool { @max_size is not none and not @minds_loops }
+pub spec fn Planner.is_bounded(self) -> Bool { @max_size is not none and @style == :scouting }
 
 // The draft that's taken from a branch has one more step free, at most, and so has what's left.
 proof fn taking_shares_work(top: Branch, thawed: Draft, max_size: Int?) {

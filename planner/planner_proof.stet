@@ -55,7 +55,7 @@ pub spec fn Planner.is_sound(self, order: Order) -> Bool {
 }
 
 pub spec fn Planner.has_settings_of(self, other: Planner) -> Bool {
-  @max_size == other.max_size and @minds_loops == other.minds_loops
+  @max_size == other.max_size and @style == other.style
 }
 
 // Whether it accounts for all the lean plans that it did before, and those ahead of the draft.

@@ -24,7 +24,7 @@ pub fn Scout.new(order: Order, max_size: Size?) -> Scout {
   claim result.most_tried(order) >= 0
 
   Scout {
-    planner: Planner(order, max_size: 0, minds_loops: false),
+    planner: Planner(order, max_size: 0, style: :scouting),
     depth: 0,
     max_depth: max_size else Size.largest(),
     smaller: [],
@@ -57,6 +57,6 @@ pub fn Scout.advance(edit self, order: Order) fails TooLarge {
     @smaller = @planner.lean_plans(proof_only(order))
     proof more_rounds_take_more(order.step_count, @depth, @depth + 1)
     @depth += 1
-    @planner = Planner(order, max_size: @depth, minds_loops: false)
+    @planner = Planner(order, max_size: @depth, style: :scouting)
   }
 }

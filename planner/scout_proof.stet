@@ -6,7 +6,7 @@ part of scout
 
 pub spec fn Scout.is_sound(self, order: Order) -> Bool {
   @planner.is_sound(order)
-    and not @planner.minds_loops
+    and @planner.style == :scouting
     and @planner.max_size == @depth
     and @depth <= @max_depth
     and not (@planner.is_finished() and @planner.was_cut and @depth < @max_depth)

@@ -85,6 +85,28 @@ test "an order that leaves no choice is planned at once, however large" {
   expect all_plans(System([[1, 0], [-1, 1]], [0, most]), []) == [plan([most, most], [0, 0])]
 }
 
+// Each of these takes millions of candidates if the search always goes on from forced runs.
+test "forced runs that open wide gaps don't slow the search" {
+  limits = Limits { max_candidates: 50_000 }
+  close_to_opposite =
+    System([[18, -19, 8], [-1, 20, -12], [15, -16, 18], [20, -20, 20]], [37, 16, 30])
+  list = close_to_opposite.plan_partial([0, 1, 2], limits)
+  expect list.status == :complete and list.plans.size == 6
+
+  steps: List<List<Int>> = [
+    [0, 2, -2, 1, 3],
+    [2, 3, 0, 0, -1],
+    [0, 2, -3, 3, 0],
+    [-1, -3, 0, -2, 3],
+    [0, 0, 1, -1, 0],
+    [3, 2, -3, 1, 1],
+    [3, 0, 2, 0, 0],
+  ]
+
+  none_at_all = System(steps, [-8, -3, 4, 7, -5]).plan_partial([1, 3, 4], limits)
+  expect none_at_all.status == :complete and none_at_all.plans.is_empty()
+}
+
 const trades: List<List<Int>> = [[-2, 3], [-1, 1]]
 
 test "a negative wanted amount of a marked item is a stock" {
