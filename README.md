@@ -87,7 +87,7 @@ The search is Contejean and Devie's, which adds one step at a time. Its time gro
 
 A search holds a few copies of the table and of what it has found, and a list of counts for each candidate on the way to the one that it's trying. A table with thousands of steps also fills a cache of up to 512 MB, or 768 MB with the scout.
 
-The search for plans steers only by what's lacking or isn't allowed to be left, so a large leftover takes no longer than a small one. Where just one step can supply an item, it adds all those runs as one candidate. It always ends, but can grow exponentially too, and exact items with large amounts still take about as many candidates as their plans and loops have runs. It has no cache, but holds the loops that it has met, and a few lists of counts and of leftovers for each candidate on its way. test/plans.stet runs these:
+The search for plans steers only by what's lacking or isn't allowed to be left, so the size of a leftover seldom matters, unless a loop piles it up. Where just one step can supply an item, it adds all those runs as one candidate. It always ends, but can grow exponentially too, and exact items with large amounts still take about as many candidates as their plans and loops have runs. It has no cache, but holds the loops that it has met, and a few lists of counts and of leftovers for each candidate on its way. test/plans.stet runs these:
 
 | Table | Lean plans | Time |
 |-|-:|-:|
@@ -113,7 +113,7 @@ For every table, whenever a call returns:
 And of plans, for every table and any marks, whenever a call returns:
 - Every listed plan meets the order, with no negative count, and its leftovers are exactly what it leaves minus what's wanted.
 - Each is lean, even in a partial list. None is listed twice, and they're in order of size, and then of their counts.
-- A `:complete` list has every lean plan, and one that `:reached_max_size` has all up to that size. `plan` only returns a complete one.
+- A `:complete` list has every lean plan, and one that `:reached_max_size` has all up to that size. `plan` only returns a complete one, and so does `plan_partial` if running no step is a plan.
 - Every lean plan that's small enough for `max_candidates` by the bound above, and within `max_size`, is listed.
 - Nothing listed is over `max_size`. A search tries at most `max_candidates` in all, and exactly that many if its status is `:reached_max_candidates`.
 - `trim` returns the first listed plan that's inside the counts. It and the dropped runs add up exactly to the counts, and no dropped count is negative.
@@ -140,7 +140,7 @@ No call panics, unless a search tries about 2^63 candidates, which would take ce
 - That the search for plans ends (planner/loops.stet says why it does), and how much time and memory it takes.
 - What a list of plans holds at `max_candidates`, beyond the small ones.
 - That a search for plans doesn't refuse ordinary numbers. The tests mix amounts of up to 100 million with small ones, and get no refusal.
-- That an item's units don't change the search for plans, that a higher `max_candidates` loses no plan, and that a list is called complete when running no step is a plan. That dividing the units out keeps the same plans is proved.
+- That an item's units don't change the search for plans, and that a higher `max_candidates` loses no plan. That dividing the units out keeps the same plans is proved.
 - The wording of errors.
 
 The tests also compare the package with published counts, and with a model that tries every small combination, on tables of up to 40 steps and 6 items. Plans are compared with such a model too, and with the solutions of the same table when it has a step to dump each marked item.

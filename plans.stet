@@ -58,6 +58,11 @@ pub fn System.plan_partial(self, marked: [Int], limits: Limits) -> PlanList
 
   claim if succeeds and result.status == :reached_max_size { limits.max_size is not none }
 
+  // If running no step is a plan, no limit keeps the list from being complete.
+  claim every counts: List<Int> {
+    if succeeds and @is_plan(counts, marked) and counts.sum() == 0 { result.status == :complete }
+  }
+
   // It refuses just the marks that aren't items, and names the first.
   claim if marked.first_where(item => item < 0 or item >= @wanted.size) is some(first) {
     fails NoSuchItem(error) and error.position == first

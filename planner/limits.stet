@@ -29,6 +29,7 @@ pub fn find_lean_plans(order: Order, limits: Limits) -> Findings fails TooLarge 
     }
   }
 
+  claim if order.is_met_already() { succeeds and result.status == :complete }
   claim if succeeds and result.status == :reached_max_size { limits.max_size is not none }
   claim if limits.max_candidates is some(most) { drafts_tried() <= most }
   claim if succeeds and result.status == :reached_max_candidates {
@@ -37,12 +38,12 @@ pub fn find_lean_plans(order: Order, limits: Limits) -> Findings fails TooLarge 
 
   var planners: List<Planner> = [Planner(order, limits.max_size, :leaping)]
   if order.equations.size > 1 { planners.push(Planner(order, limits.max_size, :stepping)) }
-  spec first = planners[0]
   var scout = Scout(order, limits.max_size), tried = 0, turn = 0
   loop {
     invariant turn < planners.size and tried == drafts_tried()
-    invariant tried == 0 or not first.is_finished()
-    invariant tried > 0 or identical(planners[0], first)
+    invariant tried == 0 or not order.is_met_already()
+    invariant tried > 0
+      or (planners[0].is_finished() == order.is_met_already() and not planners[0].was_cut)
     invariant every planner in planners {
       planner.is_sound(order) and planner.max_size == limits.max_size
     }

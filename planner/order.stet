@@ -36,6 +36,11 @@ pub spec fn Order.is_lean(self, counts: [Int]) -> Bool {
   }
 }
 
+// Whether running no step is a plan.
+pub spec fn Order.is_met_already(self) -> Bool {
+  any counts: List<Int> { @is_plan(counts) and counts.sum() <= 0 }
+}
+
 // Dropping runs from a plan for as long as that leaves a plan ends with a lean one.
 pub proof fn Order.has_lean_plan_inside(self, plan: [Int]) {
   require fits(plan), @is_plan(plan)
@@ -85,7 +90,7 @@ pub fn Order.leftovers(self, counts: [Int]) -> List<Int> fails TooLarge {
 
 // The same order in each item's coarsest unit, so that the caller's units don't change the search.
 pub fn Order.in_lowest_terms(self) -> Order {
-  claim result.step_count == @step_count
+  claim result.step_count == @step_count and result.is_met_already() == @is_met_already()
   claim every counts: List<Int> { result.is_plan(counts) == @is_plan(counts) }
   claim every counts: List<Int> { result.is_lean(counts) == @is_lean(counts) }
 

@@ -42,7 +42,7 @@ pub type Planner {
 pub fn Planner.new(order: Order, max_size: Size?, style: Style) -> Planner {
   claim result.is_sound(order) and result.max_size == max_size and result.style == style
   claim not result.was_cut
-  claim result.is_finished() or every plan: List<Int> { not order.is_plan(plan) or plan.sum() > 0 }
+  claim result.is_finished() == order.is_met_already()
   claim result.work_left() <= combination_count(order.step_count, max_size else 0)
 
   var planner = Planner { found: Known(), branches: [], style, loops: [], max_size, was_cut: false }
