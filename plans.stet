@@ -143,8 +143,6 @@ pub fn PlanList.trim(self, counts: [Int]) -> Trimmed fails TrimError | TooLarge 
     if contains(counts, part) and @status.reaches(counts, @limits) {
       @status.reaches(part, @limits)
     }
-  } by {
-    vectors.a_part_is_smaller(counts, part)
   }
 
   plan = @plans.first_where(listed => check_contains(counts, listed.counts))

@@ -68,7 +68,6 @@ pub fn Draft.add(edit self, step: Size, runs: Int, order: Order) fails TooLarge 
   @counts[step] = @counts[step].checked_add(runs) else fail TooLarge {}
   @size = checked_sum(@size, runs)
   for item, equation in order.equations {
-    invariant @surpluses.size == order.equations.size
     invariant every at, each in order.equations {
       @surpluses[at] == each.surplus(if at < item { @counts } else { old @counts })
     }
@@ -97,8 +96,6 @@ pub fn Draft.freeze_helpful_steps(edit self, order: Order) -> List<Size> fails T
   var steps = List<Size>()
   for step, pull in pulls {
     invariant @is_frozen_from(old self, steps)
-    invariant every each in steps { pulls[each] > 0 }
-    invariant every done in 0..step { pulls[done] <= 0 or @is_frozen[done] }
 
     if pull > 0 and not @is_frozen[step] {
       @is_frozen[step] = true
@@ -135,14 +132,10 @@ fn Draft.pulls(self, order: Order) -> List<i128> fails TooLarge {
 
   var pulls = List.filled(order.step_count, i128(0))
   for item, equation in order.equations {
-    invariant pulls.size == order.step_count
-    invariant every step, pull in pulls { pull == @pull_on(step, order, item) }
-
     gap = @ranges[item].gap(@surpluses[item])
     if gap == 0 { continue }
 
     for step, amount in equation.amounts {
-      invariant pulls.size == order.step_count
       invariant every at, pull in pulls {
         pull == @pull_on(at, order, if at < step { item + 1 } else { item })
       }

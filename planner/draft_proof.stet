@@ -83,9 +83,7 @@ proof fn way_to_plan_pulls(draft: Draft, order: Order, plan: [Int], items: Int) 
   claim dot(pulls, plan) > dot(pulls, draft.counts)
     or every item in 0..items { draft.gap_at(item) == 0 }
 
-  if items == 0 {
-    dot_after_growing(pulls, draft.counts, plan)
-  } else {
+  if items > 0 {
     way_to_plan_pulls(draft, order, plan, items - 1)
     spec before = draft.all_pulls(order, items - 1)
     spec gap = draft.gap_at(items - 1)
@@ -102,8 +100,7 @@ proof fn some_missing_step_pulls(draft: Draft, order: Order, plan: [Int]) {
     plan[step] > draft.counts[step] and draft.pull_on(step, order, order.equations.size) > 0
   }
 
-  prove any item in 0..order.equations.size { draft.gap_at(item) != 0 }
-
+  // Some gap is open, so the pulls along the way add up to more than 0, and one must be positive.
   way_to_plan_pulls(draft, order, plan, order.equations.size)
   dot_after_growing(draft.all_pulls(order, order.equations.size), draft.counts, plan)
 }

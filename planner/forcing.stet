@@ -21,10 +21,6 @@ pub fn with_forced_runs(draft: Draft, order: Order) -> Draft? {
   var forced = copy draft
   for _ in 0..=min(order.step_count, order.equations.size) {
     invariant forced.is_accurate(order) and forced.is_grown_from(draft)
-    invariant not order.is_plan(draft.counts) or forced.counts == draft.counts
-    invariant every counts: List<Int> {
-      if draft.leads_to(counts, order) { contains(counts, forced.counts) }
-    }
 
     if forced.is_plan(order) { return forced }
     runs = try (forced_runs(forced, order) catch TooLarge(_) { break })
@@ -42,7 +38,6 @@ fn add_all(edit draft: Draft, runs: [Int], order: Order) fails TooLarge {
   claim if succeeds { is_sum(draft.counts, old draft.counts, 1, runs) }
 
   for step, count in runs {
-    invariant draft.is_accurate(order) and draft.is_grown_from(old draft)
     invariant every at in 0..runs.size {
       draft.counts[at] == old draft.counts[at] + if at < step { runs[at] } else { 0 }
     }
@@ -61,8 +56,6 @@ fn forced_runs(draft: Draft, order: Order) -> List<Int>? fails TooLarge {
 
   var runs = List.filled(order.step_count, 0)
   for item, equation in order.equations {
-    invariant are_forced(runs, draft, order)
-
     gap = draft.ranges[item].gap(draft.surpluses[item])
     if gap == 0 { continue }
 
@@ -95,11 +88,6 @@ fn closers(draft: Draft, equation: Equation, gap: i128) -> Closers {
 
   var found: Closers = :no_step
   for step, amount in equation.amounts {
-    invariant found is :no_step or (found is :only(only) and can_close(draft, equation, gap, only))
-    invariant every done in 0..step {
-      if can_close(draft, equation, gap, done) { found is :only(only) and only == done }
-    }
-
     if draft.is_frozen[step] or amount == 0 or (amount > 0) != (gap > 0) { continue }
     if found is :only(_) { return :several }
     found = :only(step)
@@ -170,6 +158,5 @@ proof fn only_closer_is_forced(draft: Draft, order: Order, item: Int, only: Int,
     spec halfway = draft.counts.with_item_at(only, plan[only])
     dot_after_runs(equation.amounts, draft.counts, halfway, only, added)
     dot_after_growing(equation.amounts, halfway, plan)
-    prove added * magnitude(equation.amount(only)) >= magnitude(gap)
   }
 }

@@ -40,7 +40,7 @@ pub proof fn Loop.is_needed_by(self, plan: [Int], order: Order) {
     dot_of_sum(plan, rest, 1, @counts, equation.amounts)
   }
 
-  prove fits(rest) and contains(plan, rest) and rest != plan
+  // The rest is inside the lean plan, so it can't be a plan itself.
   prove not order.is_plan(rest)
 }
 

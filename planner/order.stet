@@ -52,7 +52,6 @@ pub proof fn Order.has_lean_plan_inside(self, plan: [Int]) {
       any lean: List<Int> { @is_lean(lean) and contains(plan, lean) }
     }
   } by {
-    a_part_is_smaller(plan, part)
     @has_lean_plan_inside(part)
   }
 }

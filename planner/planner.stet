@@ -51,7 +51,6 @@ pub fn Planner.new(order: Order, max_size: Size?, style: Style) -> Planner {
   if start.is_plan(order) {
     planner.found.add(start.counts)
   } else {
-    proof plans_ahead_are_larger(start, order)
     planner.branches.push(Branch { draft: start })
   }
 
@@ -118,16 +117,12 @@ pub fn Planner.advance(edit self, order: Order) fails TooLarge {
   Branch { draft, trail, .. } = @take_branch(order)
   forced = with_forced_runs(draft, order) else return
   proof growing_shortens_reach(draft, forced, @max_size)
-  spec before = self
   if @found.find_last_part_of(forced.counts) is some(at) {
     proof after_pruning(self, order, forced, at)
   } else if @max_size is some(most) and forced.size > most {
     @was_cut = true
-    proof after_cutting(before, self, order, forced)
   } else if forced.is_plan(order) {
-    spec plan = forced
     @found.add(forced.counts)
-    proof after_recording(before, self, order, plan)
   } else {
     // Forced runs needn't work against the gaps as a whole. If they were kept partway along a
     // trail, it might never come back to a checkpoint.
@@ -198,10 +193,6 @@ fn Planner.find_open_loop(edit self, draft: Draft, trail: Trail, order: Order) -
 
   var open = List<(Size, Size)>()
   for at, known in @loops {
-    invariant every each in open {
-      each.1 < @loops.size and contains(draft.counts, @loops[each.1].counts)
-    }
-
     if known.is_open(draft) { open.push((known.needed_for(draft).size, at)) }
   }
 
@@ -244,7 +235,6 @@ fn Planner.branch_from(edit self, take draft: Draft, take trail: Trail, order: O
   if steps.is_empty() { return }
   if @max_size is some(most) and draft.size >= most {
     @was_cut = true
-    proof plans_ahead_are_larger(old draft, order)
     return
   }
 

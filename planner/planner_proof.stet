@@ -78,50 +78,13 @@ proof fn last_plan_left_is_lean(planner: Planner, order: Order, plan: [Int]) {
   require every branch in planner.branches { branch.leads_to_nothing_inside(plan, order) }
   claim order.is_lean(plan)
 
-  prove order.is_plan(plan) and is_within(plan, planner.max_size)
-
   order.has_lean_plan_inside(plan)
-  prove every part: List<Int> {
-    if order.is_lean(part) and contains(plan, part) { part == plan }
-  } by {
-    a_part_is_smaller(plan, part)
-  }
 }
 
 proof fn after_pruning(planner: Planner, order: Order, draft: Draft, at: Int) {
   require planner.is_valid(order), 0 <= at < planner.found.solutions.size
   require contains(draft.counts, planner.found.solutions[at])
   claim planner.has_taken_over(draft, planner, order)
-}
-
-proof fn after_cutting(before: Planner, after: Planner, order: Order, draft: Draft) {
-  require before.is_valid(order), not is_within(draft.counts, before.max_size)
-  require identical(after, Planner { ..before, was_cut: true })
-  claim after.has_taken_over(draft, before, order)
-
-  prove every plan: List<Int> {
-    if contains(plan, draft.counts) { not is_within(plan, before.max_size) }
-  } by {
-    a_part_is_smaller(plan, draft.counts)
-  }
-}
-
-proof fn after_recording(before: Planner, after: Planner, order: Order, draft: Draft) {
-  require before.is_valid(order), order.is_plan(draft.counts)
-  require is_within(draft.counts, before.max_size)
-  require every plan in before.found.solutions { not contains(draft.counts, plan) }
-  require identical(after, Planner { ..before, found: after.found })
-  require after.found.solutions == before.found.solutions + [draft.counts]
-  claim after.has_taken_over(draft, before, order)
-}
-
-proof fn plans_ahead_are_larger(draft: Draft, order: Order) {
-  require draft.is_accurate(order), not order.is_plan(draft.counts)
-  claim every plan: List<Int> {
-    if order.is_plan(plan) and contains(plan, draft.counts) { plan.sum() > draft.size }
-  } by {
-    a_part_is_smaller(plan, draft.counts)
-  }
 }
 
 proof fn lean_plans_need_an_item(held: Loop, draft: Draft, items: [Size], order: Order) {

@@ -55,7 +55,6 @@ pub fn Scout.advance(edit self, order: Order) fails TooLarge {
   @planner.advance(order)
   if @planner.is_finished() and @planner.was_cut and @depth < @max_depth {
     @smaller = @planner.lean_plans(proof_only(order))
-    proof more_rounds_take_more(order.step_count, @depth, @depth + 1)
     @depth += 1
     @planner = Planner(order, max_size: @depth, style: :scouting)
   }

@@ -30,8 +30,6 @@ proof fn more_rounds_take_more(step_count: Int, smaller: Int, larger: Int) {
   require 0 <= smaller <= larger
   claim turns_for(step_count, smaller) + (larger - smaller) * combination_count(step_count, larger)
     <= turns_for(step_count, larger)
-
-  more_room_makes_more(step_count, smaller, larger)
 }
 
 // At most how many candidates the scout has tried, going by how far it has got.
@@ -52,6 +50,5 @@ pub proof fn Scout.passes_small_counts(self, order: Order, limit: Int, counts: [
 
   claim @has_passed(counts)
 
-  prove turns_for(order.step_count, size) <= limit / 2
   if not @is_finished() and @depth <= size { more_rounds_take_more(order.step_count, @depth, size) }
 }

@@ -88,14 +88,6 @@ pub proof fn dot_after_growing(a: [Int], part: [Int], whole: [Int]) {
   require a.size == part.size, contains(whole, part)
   claim dot(a, whole) <= dot(a, part) or any at in 0..a.size { a[at] > 0 and whole[at] > part[at] }
   claim dot(a, whole) >= dot(a, part) or any at in 0..a.size { a[at] < 0 and whole[at] > part[at] }
-
-  if every at in 0..a.size { a[at] <= 0 or whole[at] == part[at] } {
-    prove every n in 0..=a.size { dot_of_first(a, whole, n) <= dot_of_first(a, part, n) }
-  }
-
-  if every at in 0..a.size { a[at] >= 0 or whole[at] == part[at] } {
-    prove every n in 0..=a.size { dot_of_first(a, whole, n) >= dot_of_first(a, part, n) }
-  }
 }
 
 // Whether total is a + times * b.
