@@ -67,7 +67,7 @@ pub type Known {
   sketches: List<Sketch> = [],
 }
   claim @sketches.size == @solutions.size
-  claim every position, solution in @solutions { is_sketch_of(@sketches[position], solution) }
+    and every position, solution in @solutions { is_sketch_of(@sketches[position], solution) }
 
   claim every position, solution in @solutions {
     every step, count in solution { count <= 0 or is_filed(@by_count, step, count, position) }
