@@ -139,7 +139,7 @@ No call panics, unless a search tries about 2^63 candidates, which would take ce
 - Which breakdown is given when there are several, and which solutions a partial list breaks down beyond what its status promises.
 - That the search for plans ends (planner/loops.stet says why it does), and how much time and memory it takes.
 - What a list of plans holds at `max_candidates`, beyond the small ones.
-- That a search for plans doesn't refuse ordinary numbers. The tests mix amounts of up to 100 million with small ones, and get no refusal.
+- That a search for plans doesn't refuse ordinary numbers. The tests mix amounts of up to 100 million with small ones, in small tables with a `max_size`, and get no refusal.
 - That an item's units don't change the search for plans, and that a higher `max_candidates` loses no plan. That dividing the units out keeps the same plans is proved.
 - The wording of errors.
 
