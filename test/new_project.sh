@@ -13,22 +13,29 @@ cd "$work/project"
 name=$(sed -n 's/.*`stet add PATH_TO_THIS_FOLDER \([^`]*\)`.*/\1/p' "$package/README.md")
 stet add "$package" "$name"
 
-# Each Stet block of README.md is a whole program.
+# Each Stet block of README.md is a whole program. A comment after a print gives the lines that it
+# prints, with ", and then " between them.
 awk -v work="$work" '
-  /^```/ { file = ($0 ~ /^```stet/) ? work "/example_" (++count) ".stet" : ""; next }
-  file { print > file }
+  /^```stet/ { example = work "/example_" (++count); printf "" >(example ".said"); next }
+  /^```/ { example = "" }
+  example { print >(example ".stet") }
+  example && sub(/.*Console\.print\(.*  \/\/ /, "") {
+    gsub(/, and then /, "\n")
+    print >(example ".said")
+  }
 ' "$package/README.md"
 
-# Builds an example as the project's program, and compares what it prints with standard input.
-check_example() {
-  echo "README.md's $(basename "$1" .stet)"
-  cp "$1" src/main.stet
-  stet build </dev/null
-  tmp/main </dev/null >"$work/printed"
-  diff -u - "$work/printed"
-}
+for source in "$work"/example_*.stet; do
+  example=${source%.stet}
+  echo "README.md's $(basename "$example")"
+  cp "$source" src/main.stet
+  stet build
+  tmp/main >"$example.printed"
+  diff -u "$example.said" "$example.printed"
+done
 
-check_example "$work/example_1.stet" <<'END'
+# These hold even if the README's comments are changed.
+diff -u - "$work/example_1.printed" <<'END'
 [[2, 1, 2]]
 [[2, 0, 1], [1, 1, 2], [0, 2, 3]]
 [[2, 0, 3], [1, 1, 4], [0, 2, 5]]
@@ -36,7 +43,21 @@ check_example "$work/example_1.stet" <<'END'
 2 x [2, 0, 3]
 END
 
-check_example "$work/example_2.stet" <<'END'
+diff -u - "$work/example_2.printed" <<'END'
 [1, 2, 2, 1] leaves [0, 0, 1, 0]
 [1, 2, 2, 1] and [0, 3, 3, 0]
 END
+
+# The demo and everything in tests/ only use what's public, so they have to work from here too.
+copy_into() {
+  folder=$1
+  shift
+  mkdir -p "$folder"
+  for file in "$@"; do
+    sed "s|^import balance|import $name|" "$file" >"$folder/$(basename "$file")"
+  done
+}
+
+copy_into src "$package"/demo/*
+copy_into tests "$package"/tests/*
+stet test
