@@ -19,6 +19,7 @@
 13. A list of plans keeps to my limits, and is called complete only when it has every lean plan.
 14. Without limits, a search for plans always ends, also when steps feed each other in a loop and there's no plan.
 15. A trimmed plan comes from the list, and it and the dropped runs add up exactly to what I gave. A complete list trims every plan.
+16. A separate project can add the package as README.md says, and use everything that it shows. Each example there prints what it says it does. The package's own checks fail whenever that isn't so.
 
 ## Other rules
 - Solutions and cycles are two lists, and each is free of containment within itself. For `x - y = 1`, the cycle (1, 1) contains the solution (1, 0), and both are listed.

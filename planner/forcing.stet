@@ -1,8 +1,10 @@
 // Adds the runs that a draft has no choice about, all at once. If only one step can close an item's
 // gap, every plan ahead runs it often enough for that. In a chain of production most steps are
 // forced like this, and trying them one run at a time would multiply the candidates by each count.
-import /solver/equations { Equation }
-import /solver/vectors { TooLarge, contains, dot_after_growing, dot_after_runs, is_sum, magnitude }
+import ../solver/equations { Equation }
+import ../solver/vectors {
+  TooLarge, contains, dot_after_growing, dot_after_runs, is_sum, magnitude,
+}
 import ./draft { Draft }
 import ./order { Order }
 

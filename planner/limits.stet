@@ -1,7 +1,7 @@
 // Runs the planners within the caller's limits.
-import /solver/progress { Limits, Status }
-import /solver/search { is_within }
-import /solver/vectors { TooLarge, count_one, has_no_repeats }
+import ../solver/progress { Limits, Status }
+import ../solver/search { is_within }
+import ../solver/vectors { TooLarge, count_one, has_no_repeats }
 import ./order { Order }
 import ./planner { Planner }
 import ./scout { Scout }

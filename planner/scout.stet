@@ -5,8 +5,8 @@
 
 part scout_proof
 
-import /solver/effort { combination_count, more_room_makes_more }
-import /solver/vectors { TooLarge }
+import ../solver/effort { combination_count, more_room_makes_more }
+import ../solver/vectors { TooLarge }
 import ./order { Order }
 import ./planner { Planner }
 
