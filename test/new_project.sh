@@ -61,3 +61,6 @@ copy_into() {
 copy_into src "$package"/demo/*
 copy_into tests "$package"/tests/*
 stet test
+
+# A project's proofs redo those of the package that they rest on, and proofs/ isn't added with it.
+stet prove --thorough
