@@ -142,6 +142,6 @@ No call panics, unless a search tries about 2^63 candidates, which would take ce
 - That a search for plans doesn't refuse ordinary numbers. The tests mix amounts of up to 100 million with small ones, in small tables with a `max_size`, and get no refusal.
 - That an item's units don't change the search for plans, and that a higher `max_candidates` loses no plan. That dividing the units out keeps the same plans is proved.
 - The wording of errors.
-- That another project can use the package. test/new_project.sh adds it to a new one by the command above. There it compares what each example on this page prints with its comments, and runs the demo and the tests in tests/.
+- That another project can use the package. test/new_project.sh adds it to a new one by the command above. There it compares what each example on this page prints with its comments, runs the demo and the tests in tests/, and has that project pass `stet prove --thorough`.
 
 The tests also compare the package with published counts, and with a model that tries every small combination, on tables of up to 40 steps and 6 items. Plans are compared with such a model too, and with the solutions of the same table when it has a step to dump each marked item.

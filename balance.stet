@@ -290,6 +290,12 @@ fn smallest_first(take solutions: List<List<Int>>) -> List<List<Int>> {
   claim if has_no_repeats(old solutions) { has_no_repeats(result) }
 
   solutions.sort_by(counts => (counts.sum(count => i128(count)), counts[..]))
+
+  // Without this step the search is so long that it fails in a project that adds the package.
+  prove solutions.sorted((a, b) => {
+    (a.sum(count => i128(count)), a[..]) < (b.sum(count => i128(count)), b[..])
+  })
+
   solutions
 }
 
