@@ -1,7 +1,7 @@
 # Notes
 
 ## Open questions about the spec
-1. Should `TooLarge` be reworded? It says "the numbers are too large to work with in 128 bits", and a leftover gets it at 64 bits, since leftovers are Ints like amounts and counts. The ticket asked for the usual error, so the words are unchanged.
+None.
 
 ## Rules that must always hold
 1. Every solution that I get balances exactly, and has no negative count.
@@ -36,6 +36,7 @@
 - A breakdown takes out each cycle as often as it fits, in the list's order. It needn't have the fewest pieces.
 - If nothing is wanted, counts of all zeros balance, and break down into no pieces.
 - If running no step is already a plan, it's listed, though it's never listed as a solution. So with nothing wanted, it's the only lean plan.
+- `TooLarge` is one error for both limits, 128 bits for a sum of products and 64 for a leftover. Its text is always "the numbers are too large to work with", and README.md gives both limits.
 - A leftover is an Int. If a plan that would be listed has a larger one, the whole call fails with `TooLarge`. Counts that are given to be trimmed may leave more than that.
 - A search for plans gives every second candidate to a scout too, if `max_candidates` is set. A higher `max_candidates` never loses a plan.
 - At `max_candidates`, a plan that has been found is held back while a smaller one might still be found inside it. So one more candidate may add many plans to the list.
