@@ -65,7 +65,7 @@ fn main() {
 | `list.status` | `:complete` if the list has every lean plan, `:reached_max_size` if it has all up to that size, or `:reached_max_candidates` if any may be missing but the small ones (see below). |
 | `list.trim(counts)` | Returns the first listed `plan` that's inside the counts, and the runs that can be `dropped`. It fails with `:not_a_plan`, or with `:no_plan_inside` if the list is partial and has none. |
 
-These calls fail with `TooLarge` too, and so does a search if a listed plan's leftover wouldn't fit in an Int.
+These calls fail with `TooLarge` too, and so does a search if a listed plan's leftover wouldn't fit in an Int, which has 64 bits.
 
 ## What a limit on candidates still lists
 When something is wanted, `max_candidates` can't hide the small solutions. In a table of n steps, every indivisible solution of size s is listed once the limit is at least 4 × s × C(n + s, s), unless s is over `max_size`. C(n + s, s) is the number of combinations of size s or less. For 20 steps and a solution of size 2, that's 1,848 candidates. It holds however many cycles the table has, however large they are, and whatever the order of the steps.

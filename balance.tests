@@ -305,5 +305,5 @@ test "a refusal says what was wrong" {
   expect "{ShapeError.uneven_step(2)}" == "step 2 doesn't list as many items as step 0"
   expect "{ShapeError.uneven_wanted}".contains("wanted result")
   expect "{BreakdownError.not_a_solution}".contains("balanced")
-  expect "{TooLarge {}}".contains("too large")
+  expect "{TooLarge {}}" == "the numbers are too large to work with"
 }

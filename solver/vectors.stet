@@ -1,10 +1,10 @@
 // Arithmetic on lists of whole numbers.
 
-// A number that the work needed didn't fit in 128 bits.
+// A number that the work needed didn't fit in 128 bits, or a leftover didn't fit in an Int.
 pub data TooLarge {}
 
 TooLarge is Shown {
-  fn text(self) -> Text { "the numbers are too large to work with in 128 bits" }
+  fn text(self) -> Text { "the numbers are too large to work with" }
 }
 
 // The dot product, with no limit on its size.

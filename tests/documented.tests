@@ -1,7 +1,8 @@
 // Uses each call, field and error that README.md names. test/new_project.sh runs these from another
 // project too, which can only reach what the package makes public.
 import balance {
-  Basis, BreakdownError, Limits, NoSuchItem, PlanList, ShapeError, Status, System, TrimError,
+  Basis, BreakdownError, Limits, NoSuchItem, PlanList, ShapeError, Status, System, TooLarge,
+  TrimError,
 }
 
 fn two_items() -> System { System([[2, 0], [1, 1], [0, 3]], wanted: [3, 4]) }
@@ -54,4 +55,27 @@ test "a partial list says which limit it reached, and what it lacks" {
 test "a caller can tell why a table's shape is refused" {
   expect System([[1, 2], [3]]) fails ShapeError.uneven_step(1)
   expect System([[1, 2]], wanted: [3]) fails ShapeError.uneven_wanted
+}
+
+const most = Int.max_value()
+
+test "a leftover that needs more than 64 bits is too large" {
+  list = System([[1, most]], wanted: [1, 0]).plan(marked: [0, 1])
+  expect list.plans.map(plan => (plan.counts, plan.leftovers)) == [([1], [0, most])]
+
+  var text = ""
+  _ = System([[1, most]], wanted: [2, 0]).plan(marked: [0, 1]) catch TooLarge(error) {
+    text = "{error}"
+  }
+
+  expect text == "the numbers are too large to work with"
+}
+
+test "a sum that needs more than 128 bits is refused in the same words" {
+  var text = ""
+  _ = System([[most], [most], [most]]).balances([most, most, most]) catch TooLarge(error) {
+    text = "{error}"
+  }
+
+  expect text == "the numbers are too large to work with"
 }
