@@ -100,7 +100,9 @@ proof fn some_missing_step_pulls(draft: Draft, order: Order, plan: [Int]) {
     plan[step] > draft.counts[step] and draft.pull_on(step, order, order.equations.size) > 0
   }
 
-  // Some gap is open, so the pulls along the way add up to more than 0, and one must be positive.
+  // Some gap is open, so the pulls along the way add up to more than 0.
   way_to_plan_pulls(draft, order, plan, order.equations.size)
+
+  // So one of them must be positive.
   dot_after_growing(draft.all_pulls(order, order.equations.size), draft.counts, plan)
 }

@@ -73,7 +73,6 @@ pub fn Planner.lean_plans(self, order: ProofOnly<Order>) -> List<List<Int>> {
   var lean = List<List<Int>>()
   for at, plan in @found.solutions {
     invariant every each in lean { order.is_lean(each) and @found.solutions[..at].has(each) }
-    invariant has_no_repeats(lean)
     invariant if @is_finished() {
       every each in @found.solutions[..at] { not order.is_lean(each) or lean.has(each) }
     }

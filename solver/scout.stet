@@ -82,7 +82,6 @@ fn Scout.find_work(edit self) {
     invariant @is_set_up() and identical(@task(), (old self).task())
 
     proof @search.misses_nothing()
-    proof more_rounds_take_more(@task().step_count, @depth, @depth + 1)
     @depth += 1
     @search.deepen(@start, @depth)
   }
