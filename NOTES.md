@@ -1,7 +1,7 @@
 # Notes
 
 ## Open questions about the spec
-None.
+- Should an item's units decide between plans that cost the same? Waste is the plain sum of the leftovers, as asked, and those are in your own units. So of two such plans that leave [1, 0] and [0, 2] you get the first, but with the first item in grams and not kilos, they leave [1000, 0] and [0, 2], and you get the second. The list and the cheapest cost never change. Rule 9 is taken to be about what a search finds, as in your words for it, "changes neither the plans nor the search for them". If it covers this choice too, each leftover has to be divided by its item's common factor before they're added, and the plan that you get won't always have the least plain sum.
 
 ## Rules that must always hold
 1. Every solution that I get balances exactly, and has no negative count.
@@ -20,6 +20,8 @@ None.
 14. Without limits, a search for plans always ends, also when steps feed each other in a loop and there's no plan.
 15. A trimmed plan comes from the list, and it and the dropped runs add up exactly to what I gave. A complete list trims every plan.
 16. A separate project can add the package as README.md says, and use everything that it shows. Each example there prints what it says it does. The package's own checks fail whenever that isn't so.
+17. The cheapest plan that I get is from the list, its cost is exact, and no listed plan costs less.
+18. If the list is complete, no plan that meets my order costs less than that one, whether it's lean or not.
 
 ## Other rules
 - Solutions and cycles are two lists, and each is free of containment within itself. For `x - y = 1`, the cycle (1, 1) contains the solution (1, 0), and both are listed.
@@ -36,10 +38,11 @@ None.
 - A breakdown takes out each cycle as often as it fits, in the list's order. It needn't have the fewest pieces.
 - If nothing is wanted, counts of all zeros balance, and break down into no pieces.
 - If running no step is already a plan, it's listed, though it's never listed as a solution. So with nothing wanted, it's the only lean plan.
-- `TooLarge` is one error for both limits, 128 bits for a sum of products and 64 for a leftover. Its text is always "the numbers are too large to work with", and README.md gives both limits.
+- `TooLarge` is one error for both limits, 128 bits for a sum of products and 64 for a leftover or the cheapest plan's cost. Its text is always "the numbers are too large to work with", and README.md gives both limits.
 - A leftover is an Int. If a plan that would be listed has a larger one, the whole call fails with `TooLarge`. Counts that are given to be trimmed may leave more than that.
 - A search for plans gives every second candidate to a scout too, if `max_candidates` is set. A higher `max_candidates` never loses a plan.
 - At `max_candidates`, a plan that has been found is held back while a smaller one might still be found inside it. So one more candidate may add many plans to the list.
 - Runs that are forced count as one candidate, however many they are. So a plan may be listed that's far larger than `max_candidates`.
 - A table of several items is searched for plans in two styles by turns, and both count toward `max_candidates`. The first to finish decides the status, and the scout never does. If the numbers of any of the three don't fit in 128 bits, the call fails with `TooLarge`.
 - A plan with a count that doesn't fit in an Int isn't refused at once. The search goes toward it one run at a time, until a limit stops it.
+- A tie in cost is settled among the listed plans only. A plan that isn't lean may cost the same and waste less, if a free step uses up leftovers.
