@@ -7,7 +7,7 @@ pub module
 
 must only panic explicitly
 
-part plans, solver/system_proof
+part plans, costs, solver/system_proof
 
 import ./planner/limits { drafts_tried, find_lean_plans }
 import ./planner/order { Order }
@@ -17,7 +17,7 @@ import ./solver/progress as search_progress { Progress, candidates_tried }
 import ./solver/search { is_within }
 import ./solver/steering
 import ./solver/vectors {
-  check_contains, contains, contains_any, count_one, difference, dot, fits, gross_dot,
+  check_contains, checked_dot, contains, contains_any, count_one, difference, dot, fits, gross_dot,
   has_no_repeats, runs_a_step, take_out_all,
 }
 

@@ -50,7 +50,7 @@ const refinery: List<List<Int>> = [
   [0, 0, 0, 0, -20, -1, 2],
 ]
 
-fn plastic(amount: Int) -> System { System(refinery, [0, 0, 0, 0, 0, 0, amount]) }
+pub fn plastic(amount: Int) -> System { System(refinery, [0, 0, 0, 0, 0, 0, amount]) }
 
 test "the refinery has nine plans for 100 plastic" {
   plans = all_plans(plastic(100), [1, 2, 3, 4])
