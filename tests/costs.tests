@@ -106,3 +106,11 @@ test "waste that adds up to more than an Int still settles a tie" {
   list = System([[1, most, most, most - 1], [1, most, most, most]], [1, 0, 0, 0]).plan([1, 2, 3])
   expect list.cheapest([1, 1]) == priced([1, 0], [0, most, most, most - 1], 1)
 }
+
+// The free plan is [2 * most, 2, 0].
+test "a list isn't complete while a cheaper plan has a count that doesn't fit" {
+  system = System([[1, 0], [-most, 1], [0, 2]], [0, 2])
+  list = system.plan_partial([0, 1], Limits { max_candidates: 10_000 })
+  expect list.status == :reached_max_candidates
+  expect list.cheapest([0, 0, 5]) == priced([0, 0, 1], [0, 0], 5)
+}

@@ -1,5 +1,5 @@
 // Compares plans with a model that tries every combination up to a size.
-import balance { Limits, Plan, PlanList, System, TooLarge, TrimError }
+import balance { Limits, Plan, PlanList, Priced, System, TooLarge, TrimError }
 import random
 import ./model { combinations, enough_for, is_part_of, left_by }
 
@@ -206,4 +206,49 @@ test "a finer unit scales the leftovers and changes nothing else, even at a limi
 
 fn in_units(amounts: [Int], units: [Unit]) -> List<Int> {
   List.filled_by(amounts.size, item => amounts[item] * units[item])
+}
+
+fn cost_of(counts: [Int], costs: [Int]) -> i128 {
+  var total = i128(0)
+  for step, count in counts { total += i128(count) * costs[step] }
+  total
+}
+
+// Costs of 0 to 2 make ties common, and the large ones put some plans, or all, past 64 bits.
+fn draw_costs(edit rng: random.Rng, step_count: Int) -> List<Int> {
+  unit = rng.choice([1, 1, Int.max_value() / 7, Int.max_value() / 2]) else panic("there are units")
+  List.filled_by(step_count, _ => unit * rng.below(3))
+}
+
+test "the cheapest plan is first by cost, waste and position" (seed: u64, items: ItemCount) {
+  var rng = random.new(seed)
+  problem = draw(edit rng, step_count: 5, item_count: items, most: 4)
+  list = problem.search(Limits { max_size: 8 })
+  for _ in 0..20 {
+    costs = draw_costs(edit rng, 5)
+    ranks = List.filled_by(list.plans.size, at => {
+      (cost_of(list.plans[at].counts, costs), list.plans[at].leftovers.sum(), at)
+    })
+
+    match ranks.sorted().first() {
+      none => expect list.cheapest(costs) is none
+      some((cost, _, _)) if cost > Int.max_value() => expect list.cheapest(costs) fails TooLarge {}
+      some((cost, _, at)) => {
+        expect list.cheapest(costs) == Priced { plan: list.plans[at], cost: Int(cost) }
+      }
+    }
+  }
+}
+
+test "no plan, lean or not, costs less than a complete list's cheapest" (seed: u64) {
+  var rng = random.new(seed)
+  problem = draw(edit rng, step_count: 4, item_count: 2, most: 3)
+  costs = List.filled_by(4, _ => rng.below(10))
+  best = problem.search().cheapest(costs)
+  for size in 0..=8 {
+    for counts in combinations(4, size) {
+      if problem.as_plan(counts) is none { continue }
+      expect best is some(priced) and priced.cost <= cost_of(counts, costs)
+    }
+  }
 }
