@@ -19,16 +19,67 @@ CostError is Shown {
 // whose leftovers add up to the least, and then to the first. This doesn't search, so if the list
 // is partial, a cheaper plan may exist.
 pub fn PlanList.cheapest(self, costs: [Int]) -> Priced? fails CostError | TooLarge {
+  spec are_valid = costs.size == @system.steps.size and every cost in costs { cost >= 0 }
+
+  claim never panics
+  claim if succeeds { (result is none) == @plans.is_empty() }
+  claim if succeeds and result is some(chosen) {
+    chosen.cost == dot(costs, chosen.plan.counts)
+      and any at, plan in @plans { plan == chosen.plan and is_first_best(@plans, at, costs) }
+  }
+
+  // With a complete list, no plan at all is cheaper, even one that isn't lean.
+  claim every counts: List<Int> {
+    if succeeds and @system.is_plan(counts, @marked) and @status.reaches(counts, @limits) {
+      result is some(chosen) and chosen.cost <= dot(costs, counts)
+    }
+  }
+
+  // It refuses just for these reasons, in this order.
+  claim (fails CostError.not_one_per_step) == (costs.size != @system.steps.size)
+  claim if costs.size == @system.steps.size and costs.find_where(cost => cost < 0) is some(first) {
+    fails CostError.negative_cost(step) and step == first
+  }
+
+  claim if are_valid {
+    if not @plans.is_empty()
+        and every plan in @plans { dot(costs, plan.counts) > Int.max_value() } {
+      fails TooLarge
+    } else {
+      succeeds
+    }
+  }
+
   if costs.size != @system.steps.size { fail CostError.not_one_per_step }
   if costs.find_where(cost => cost < 0) is some(step) { fail CostError.negative_cost(step) }
+
+  prove every counts: List<Int> {
+    if @system.is_plan(counts, @marked) and @status.reaches(counts, @limits) {
+      any plan in @plans { dot(costs, plan.counts) <= dot(costs, counts) }
+    }
+  } by {
+    no_plan_beats_the_list(self, costs, counts)
+  }
+
   if @plans.is_empty() { return none }
 
   var best: Priced? = none
-  for plan in @plans {
+  spec var best_at = 0
+  for at, plan in @plans {
+    invariant if best is some(chosen) {
+      0 <= best_at < at
+        and chosen.plan == @plans[best_at]
+        and chosen.cost == dot(costs, chosen.plan.counts)
+        and is_first_best(@plans[..at], best_at, costs)
+    } else {
+      every done in @plans[..at] { dot(costs, done.counts) > Int.max_value() }
+    }
+
     // A plan whose cost doesn't fit is dearer than any whose cost does.
     cost = plan.checked_cost(costs) else continue
     if best is some(rival) and (rival.cost, rival.plan.waste()) <= (cost, plan.waste()) { continue }
     best = Priced { plan, cost }
+    spec best_at = at
   }
 
   if best is none { fail TooLarge {} }
@@ -37,10 +88,64 @@ pub fn PlanList.cheapest(self, costs: [Int]) -> Priced? fails CostError | TooLar
 
 // The plan's cost, or none if that doesn't fit in an Int.
 fn Plan.checked_cost(self, costs: [Int]) -> Int? {
-  require costs.size == @counts.size
+  proved require costs.size == @counts.size
+  proved require (every cost in costs { cost >= 0 }) and every count in @counts { count >= 0 }
+  claim if result is some(cost) {
+    cost == dot(costs, @counts)
+  } else {
+    dot(costs, @counts) > Int.max_value()
+  }
 
   total = checked_dot(costs, @counts) catch TooLarge(_) { return none }
   Int.of(total)
 }
 
-fn Plan.waste(self) -> i128 { @leftovers.sum(leftover => i128(leftover)) }
+fn Plan.waste(self) -> i128 {
+  claim result == @leftovers.sum()
+
+  @leftovers.sum(leftover => i128(leftover))
+}
+
+// Whether no other plan costs less than this one, or as much with less waste, and none before it is
+// as good.
+pub spec fn is_first_best(plans: [Plan], at: Int, costs: [Int]) -> Bool {
+  0 <= at < plans.size and every other_at, other in plans {
+    (cost, other_cost) = (dot(costs, plans[at].counts), dot(costs, other.counts))
+    (waste, other_waste) = (plans[at].leftovers.sum(), other.leftovers.sum())
+    cost < other_cost
+      or (cost == other_cost and (waste < other_waste or (waste == other_waste and at <= other_at)))
+  }
+}
+
+// Every plan has a lean one inside it, and dropping runs never adds to the cost.
+proof fn no_plan_beats_the_list(list: PlanList, costs: [Int], counts: [Int]) {
+  require costs.size == list.system.steps.size, every cost in costs { cost >= 0 }
+  require fits(counts), list.system.is_plan(counts, list.marked)
+  require list.status.reaches(counts, list.limits)
+  claim any plan in list.plans { dot(costs, plan.counts) <= dot(costs, counts) }
+
+  has_lean_plan_inside(list.system, list.marked, counts)
+  prove every part: List<Int> {
+    if contains(counts, part) {
+      list.status.reaches(part, list.limits) and dot(costs, part) <= dot(costs, counts)
+    }
+  } by {
+    vectors.dot_after_growing(costs, part, counts)
+  }
+}
+
+// Order has the same lemma, but a proof can't assume that building an Order succeeds.
+proof fn has_lean_plan_inside(system: System, marked: [Int], counts: [Int]) {
+  require fits(counts), system.is_plan(counts, marked)
+  claim any part: List<Int> { system.is_lean(part, marked) and contains(counts, part) }
+  decreases counts.sum()
+
+  prove every part: List<Int> {
+    if system.is_plan(part, marked) and contains(counts, part) and part != counts {
+      any lean: List<Int> { system.is_lean(lean, marked) and contains(counts, lean) }
+    }
+  } by {
+    vectors.a_part_is_smaller(counts, part)
+    has_lean_plan_inside(system, marked, part)
+  }
+}
