@@ -1,5 +1,5 @@
 # balance
-Finds the smallest whole-number combinations of steps that balance, such as a reaction's coefficients, a barter cycle or a production loop. Every other solution is a sum of them, and the package can break one down into those pieces. In mathematical terms, it finds the minimal nonnegative solutions of `Ax = b` and the Hilbert basis of `Ax = 0`. It can also plan for at least what's wanted, and show what's left over (see Plans).
+Finds the smallest whole-number combinations of steps that balance, such as a reaction's coefficients, a barter cycle or a production loop. Every other solution is a sum of them, and the package can break one down into those pieces. In mathematical terms, it finds the minimal nonnegative solutions of `Ax = b` and the Hilbert basis of `Ax = 0`. It can also plan for at least what's wanted, show what's left over, and pick the cheapest plan (see Plans).
 
 Add it to a Stet project with `stet add PATH_TO_THIS_FOLDER local/balance`.
 
@@ -67,6 +67,34 @@ fn main() {
 
 These calls fail with `TooLarge` too, and so does a search if a listed plan's leftover wouldn't fit in an Int, which has 64 bits.
 
+### The cheapest plan
+Give a list the cost of one run of each step, and it picks the plan to run. The costs are in the table's order, and may be 0. A plan's cost is each count times its step's cost, added up. This doesn't search again, so you can try many sets of costs on one list.
+
+```stet
+import local/balance { System }
+
+fn main() {
+  // A roll is cut into 2 wide pieces, or 1 wide and 1 narrow, or 3 narrow.
+  list = System([[2, 0], [1, 1], [0, 3]], wanted: [3, 4]).plan(marked: [0, 1])
+  if list.status != :complete { Console.print("there may be a cheaper plan") }
+
+  if list.cheapest(costs: [5, 1, 4]) is some(best) {
+    Console.print("{best.plan.counts} costs {best.cost}")  // [0, 4, 0] costs 4
+    Console.print("it leaves {best.plan.leftovers}")  // it leaves [1, 0]
+  } else {
+    Console.print("the list has no plan")
+  }
+}
+```
+
+| Call | What it does |
+|-|-|
+| `list.cheapest(costs)` | Returns the listed `plan` that costs least, and its `cost`, or none if the list has no plans. It fails with `:not_one_per_step` if there isn't exactly one cost for each step, or else with `:negative_cost(step)`, which holds the position of the first negative one. Those are a `CostError`, and an empty list gives them too. It fails with `TooLarge` just when the cheapest plan's cost doesn't fit in an Int. |
+
+Of listed plans that cost the same, you get the one that wastes least, which means that its leftovers add up to the least. They're added in your own units, so an item that's counted in a finer unit weighs more. If that ties too, you get the first in the list.
+
+If the list is complete, no plan that meets the order costs less, lean or not. **A partial list answers from the plans that it has, so a cheaper plan may exist,** and there may be a plan even if you get none. Check `list.status` if you set limits.
+
 ## What a limit on candidates still lists
 When something is wanted, `max_candidates` can't hide the small solutions. In a table of n steps, every indivisible solution of size s is listed once the limit is at least 4 × s × C(n + s, s), unless s is over `max_size`. C(n + s, s) is the number of combinations of size s or less. For 20 steps and a solution of size 2, that's 1,848 candidates. It holds however many cycles the table has, however large they are, and whatever the order of the steps.
 
@@ -118,6 +146,8 @@ And of plans, for every table and any marks, whenever a call returns:
 - Nothing listed is over `max_size`. A search tries at most `max_candidates` in all, and exactly that many if its status is `:reached_max_candidates`.
 - `trim` returns the first listed plan that's inside the counts. It and the dropped runs add up exactly to the counts, and no dropped count is negative.
 - With a complete list, `trim` refuses no plan, except as `TooLarge`.
+- `cheapest` returns a listed plan and its exact cost, and none only if the list is empty. No listed plan costs less, none that costs the same wastes less, and none before it ties in both.
+- With a complete list, no plan whose counts are Ints costs less than that one, lean or not. With one that `:reached_max_size`, none up to that size does.
 
 A call only refuses for these reasons:
 - `System` refuses just the tables whose lists differ in size. It names the first uneven step, and blames `wanted` only if there's none.
@@ -126,6 +156,7 @@ A call only refuses for these reasons:
 - `:not_a_solution` means that the counts don't balance, and `:missing_piece` that they do, but the list is partial.
 - `plan_partial` gives `NoSuchItem` just when a mark isn't an item, and names the first such. Its only other refusal is `TooLarge`, and when it gives that is only tested.
 - `:not_a_plan` means that the counts aren't a plan, and `:no_plan_inside` that they are, but no listed plan is inside them.
+- `cheapest` refuses just the costs that aren't one for each step, or else those with a negative one, and names the first such. Otherwise it gives `TooLarge` just when the list has plans, and none has a cost that fits in an Int.
 
 No call panics, unless a search tries about 2^63 candidates, which would take centuries. Counting those is the one check left at run time that isn't proved to pass. Running out of memory isn't covered.
 
@@ -144,4 +175,4 @@ No call panics, unless a search tries about 2^63 candidates, which would take ce
 - The wording of errors.
 - That another project can use the package. test/new_project.sh adds it to a new one by the command above. There it compares what each example on this page prints with its comments, runs the demo and the tests in tests/, and has that project pass `stet prove --thorough`.
 
-The tests also compare the package with published counts, and with a model that tries every small combination, on tables of up to 40 steps and 6 items. Plans are compared with such a model too, and with the solutions of the same table when it has a step to dump each marked item.
+The tests also compare the package with published counts, and with a model that tries every small combination, on tables of up to 40 steps and 6 items. Plans are compared with such a model too, and with the solutions of the same table when it has a step to dump each marked item. The cheapest plan is compared with a ranking of the whole list, and with every small plan, lean or not.

@@ -48,6 +48,11 @@ diff -u - "$work/example_2.printed" <<'END'
 [1, 2, 2, 1] and [0, 3, 3, 0]
 END
 
+diff -u - "$work/example_3.printed" <<'END'
+[0, 4, 0] costs 4
+it leaves [1, 0]
+END
+
 # The demo and everything in tests/ only use what's public, so they have to work from here too.
 copy_into() {
   folder=$1

@@ -1,8 +1,8 @@
 // Uses each call, field and error that README.md names. test/new_project.sh runs these from another
 // project too, which can only reach what the package makes public.
 import balance {
-  Basis, BreakdownError, Limits, NoSuchItem, PlanList, ShapeError, Status, System, TooLarge,
-  TrimError,
+  Basis, BreakdownError, CostError, Limits, NoSuchItem, PlanList, ShapeError, Status, System,
+  TooLarge, TrimError,
 }
 
 fn two_items() -> System { System([[2, 0], [1, 1], [0, 3]], wanted: [3, 4]) }
@@ -23,6 +23,24 @@ test "its plans trim a larger one, and refuse what's no plan" {
   trimmed = list.trim([2, 0, 5])
   expect trimmed.plan.counts == [2, 0, 2] and trimmed.dropped == [0, 0, 3]
   expect list.trim([1, 1, 0]) fails TrimError.not_a_plan
+}
+
+test "its cheapest plan has counts, leftovers and a cost" {
+  best = two_items().plan(marked: [0, 1]).cheapest(costs: [1, 5, 1]) else panic("there are plans")
+  expect best.plan.counts == [2, 0, 2] and best.plan.leftovers == [1, 2] and best.cost == 4
+}
+
+test "a caller can tell why costs are refused, and read the position of a negative one" {
+  list = two_items().plan(marked: [0, 1])
+  expect list.cheapest([1, 5]) fails CostError.not_one_per_step
+
+  var position: Int? = none
+  _ = list.cheapest([1, 0, -1]) catch :negative_cost(step) {
+    position = step
+    none
+  }
+
+  expect position == 2
 }
 
 test "a caller can read the position of a mark that isn't an item" {
