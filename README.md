@@ -126,6 +126,8 @@ The search for plans steers only by what's lacking or isn't allowed to be left, 
 | A barter ring of 300 traders | 0 | 0.4 s |
 | At least 499 cents, in four coins | 19,016 | 1.2 s |
 
+`cheapest` goes through the list once. For those 19,016 plans, it takes 0.2 ms.
+
 ## What's proved
 For every table, whenever a call returns:
 - Every listed solution and cycle balances exactly, and has no negative count.

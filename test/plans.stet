@@ -47,6 +47,32 @@ fn count_lean_payments(amount: Int) -> Int {
   total
 }
 
+// The least that it costs to pay at least this much, worked out one cent at a time.
+fn least_cost(amount: Size, coins: [Int], costs: [Int]) -> Int {
+  var least: List<Int> = [0]
+  for cents in 1..=amount {
+    choices = List.filled_by(coins.size, coin => costs[coin] + least[max(cents - coins[coin], 0)])
+    least.push(choices.min() else panic("there are coins"))
+  }
+
+  least[amount]
+}
+
+// Searching again for each set of costs would take many minutes.
+fn check_costs(amount: Size, coins: [Int], rounds: Int) {
+  list = System(coins.map(coin => [coin]), wanted: [amount]).plan([0])
+  var rng = random.new(1)
+  start = Clock.monotonic()
+  for _ in 0..rounds {
+    costs = coins.map(coin => rng.below(4 * coin))
+    if list.cheapest(costs)?.cost != least_cost(amount, coins, costs) { fail WrongAnswer {} }
+  }
+
+  time = Clock.monotonic() - start
+  Console.print("{rounds} sets of costs for {list.plans.size} plans in {time}")
+  if time > 30s { fail WrongAnswer {} }
+}
+
 // Each step makes one item from the one before it, two at a time.
 fn chain(length: Size, wanted: Int) -> System {
   steps = List.filled_by(length, step => {
@@ -95,6 +121,8 @@ fn main() {
   check("at least 499 cents", coins, [0], count_lean_payments(499))
   check("a billion from a chain of 1,000 steps", chain(1000, 1_000_000_001), first_items(1000), 1)
   check("a ring of 300 traders", barter_ring(300), first_items(300), 0)
+
+  check_costs(499, coins: [1, 5, 10, 25], rounds: 1000)
 
   check_memory(step_count: 3, item_count: 100_000)
   check_memory(step_count: 100, item_count: 2000)
