@@ -129,8 +129,6 @@ proof fn no_plan_beats_the_list(list: PlanList, costs: [Int], counts: [Int]) {
     if contains(counts, part) {
       list.status.reaches(part, list.limits) and dot(costs, part) <= dot(costs, counts)
     }
-  } by {
-    vectors.dot_after_growing(costs, part, counts)
   }
 }
 
@@ -145,7 +143,6 @@ proof fn has_lean_plan_inside(system: System, marked: [Int], counts: [Int]) {
       any lean: List<Int> { system.is_lean(lean, marked) and contains(counts, lean) }
     }
   } by {
-    vectors.a_part_is_smaller(counts, part)
     has_lean_plan_inside(system, marked, part)
   }
 }
