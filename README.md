@@ -129,36 +129,38 @@ The search for plans steers only by what's lacking or isn't allowed to be left, 
 `cheapest` goes through the list once. For those 19,016 plans, it takes 0.2 ms.
 
 ## What's proved
-For every table, whenever a call returns:
+These rules hold whenever a call returns an answer. They don't promise that a search ends, or that a search for plans won't fail with `TooLarge`. Where a rule says that nothing is missing or cheaper, that's proved for combinations whose counts each fit in an Int.
+
+Of solutions, for every table:
 - Every listed solution and cycle balances exactly, and has no negative count.
 - Each is indivisible, even in a partial list: no solution contains any other solution, and no cycle any other cycle. None is listed twice.
 - A `:complete` list has every indivisible solution and cycle, and one that `:reached_max_size` has all up to that size. `solve` only returns a complete one.
-- If something is wanted, every indivisible solution that's small enough for `max_candidates` by the bound above, and within `max_size`, is listed.
+- If something is wanted, `max_candidates` hides no small solution. Every indivisible one of size s is listed once the limit is 4 × s × C(n + s, s), unless s is over `max_size`.
 - The pieces of a breakdown come from the lists, and add up exactly to the original.
 - With a complete list, `break_down` refuses no solution, except as `TooLarge`.
 - `balances` is true exactly when the counts leave what's wanted, with none negative.
 - Both lists are in order of size, and then of their counts. Nothing listed is over `max_size`.
 - A search tries at most `max_candidates` in all, counting the scout's, and has tried exactly that many if its status is `:reached_max_candidates`.
 
-And of plans, for every table and any marks, whenever a call returns:
+Of plans, for every table and any marks:
 - Every listed plan meets the order, with no negative count, and its leftovers are exactly what it leaves minus what's wanted.
 - Each is lean, even in a partial list. None is listed twice, and they're in order of size, and then of their counts.
 - A `:complete` list has every lean plan, and one that `:reached_max_size` has all up to that size. `plan` only returns a complete one, and so does `plan_partial` if running no step is a plan.
-- Every lean plan that's small enough for `max_candidates` by the bound above, and within `max_size`, is listed.
+- `max_candidates` hides no small lean plan, by the same bound as for solutions.
 - Nothing listed is over `max_size`. A search tries at most `max_candidates` in all, and exactly that many if its status is `:reached_max_candidates`.
 - `trim` returns the first listed plan that's inside the counts. It and the dropped runs add up exactly to the counts, and no dropped count is negative.
 - With a complete list, `trim` refuses no plan, except as `TooLarge`.
-- `cheapest` returns a listed plan and its exact cost, and none only if the list is empty. No listed plan costs less, none that costs the same wastes less, and none before it ties in both.
-- With a complete list, no plan whose counts are Ints costs less than that one, lean or not. With one that `:reached_max_size`, none up to that size does.
+- `cheapest` returns the listed plan that costs least, and its exact cost. A tie goes to the plan that wastes least, and then to the first. It gives no plan only if the list is empty.
+- With a complete list, no plan that meets the order costs less, lean or not. With a list that `:reached_max_size`, no plan up to that size does.
 
 A call only refuses for these reasons:
 - `System` refuses just the tables whose lists differ in size. It names the first uneven step, and blames `wanted` only if there's none.
 - `solve` and `solve_partial` never refuse a table if the squares of each step's amounts add up to at most 2^63, and those of `wanted` to at most 2^124. That covers any number of steps with up to 900 items and amounts of up to 100 million.
 - `balances`, `break_down` and `trim` give `TooLarge` only if all that the counts make and consume of some item comes to 2^127 or more.
 - `:not_a_solution` means that the counts don't balance, and `:missing_piece` that they do, but the list is partial.
-- `plan_partial` gives `NoSuchItem` just when a mark isn't an item, and names the first such. Its only other refusal is `TooLarge`, and when it gives that is only tested.
+- `plan_partial` gives `NoSuchItem` just when a mark isn't an item, and names the first such. Its only other refusal is `TooLarge`.
 - `:not_a_plan` means that the counts aren't a plan, and `:no_plan_inside` that they are, but no listed plan is inside them.
-- `cheapest` refuses just the costs that aren't one for each step, or else those with a negative one, and names the first such. Otherwise it gives `TooLarge` just when the list has plans, and none has a cost that fits in an Int.
+- `cheapest` refuses costs that aren't one for each step. Otherwise it refuses a negative cost, and names the first. With good costs, it only fails if the cheapest plan's cost doesn't fit in an Int, and then with `TooLarge`.
 
 No call panics, unless a search tries about 2^63 candidates, which would take centuries. Counting those is the one check left at run time that isn't proved to pass. Running out of memory isn't covered.
 
@@ -170,9 +172,9 @@ No call panics, unless a search tries about 2^63 candidates, which would take ce
 - That the scout at most doubles the candidates that a search needs, and doesn't change the status that it finishes with.
 - What a list holds at `max_candidates`, beyond the small solutions, and that a higher limit never lists fewer. A table of several items is searched in two forms. That they get equal turns, and that what they've found is passed on, is only tested.
 - Which breakdown is given when there are several, and which solutions a partial list breaks down beyond what its status promises.
-- That the search for plans ends (planner/loops.stet says why it does), and how much time and memory it takes.
+- That the search for plans ends (planner/loops.stet says why it does), and how much time and memory it takes. If a lean plan needs more runs of a step than an Int holds, expect it to go on until a limit stops it.
 - What a list of plans holds at `max_candidates`, beyond the small ones.
-- That a search for plans doesn't refuse ordinary numbers. The tests mix amounts of up to 100 million with small ones, in small tables with a `max_size`, and get no refusal.
+- That a search for plans doesn't refuse ordinary numbers. The tests mix amounts of up to 100 million with small ones, in small tables with a `max_size`, and get no refusal. Without one, such amounts can multiply along a chain of steps into a leftover that doesn't fit. One such plan fails the whole search, even if the others are small.
 - That an item's units don't change the search for plans, and that a higher `max_candidates` loses no plan. That dividing the units out keeps the same plans is proved.
 - The wording of errors.
 - That another project can use the package. test/new_project.sh adds it to a new one by the command above. There it compares what each example on this page prints with its comments, runs the demo and the tests in tests/, and has that project pass `stet prove --thorough`.
