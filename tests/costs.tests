@@ -39,10 +39,20 @@ test "if waste ties too, the first in the list wins" {
   expect System([[1], [1]], [2]).plan([0]).cheapest([4, 4]) == priced([0, 2], [0], 8)
 }
 
-test "waste is added up over all items, in the caller's units" {
+test "counting an item in grams and not kilos gives the same plan" {
   expect System([[2, 1], [1, 3]], [1, 1]).plan([0, 1]).cheapest([1, 1]) == priced([1, 0], [1, 0], 1)
   expect System([[2000, 1], [1000, 3]], [1000, 1]).plan([0, 1]).cheapest([1, 1])
-    == priced([0, 1], [0, 2], 1)
+    == priced([1, 0], [1000, 0], 1)
+}
+
+test "waste is rounded down, and an item that no step touches adds none" {
+  expect System([[2000, 1, 0], [1000, 3, 0]], [999, 1, -5]).plan([0, 1, 2]).cheapest([1, 1])
+    == priced([1, 0], [1001, 0, 5], 1)
+}
+
+test "a kilo of one item ties with one of another, so the first in the list wins" {
+  expect System([[1000, 2], [2000, 1]], [1000, 1]).plan([0, 1]).cheapest([1, 1])
+    == priced([0, 1], [1000, 0], 1)
 }
 
 test "a partial list answers from the plans that it has" {
