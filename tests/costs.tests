@@ -4,7 +4,7 @@ import ./plans { plastic }
 
 const most = Int.max_value()
 
-fn priced(counts: [Int], leftovers: [Int], cost: Int) -> Priced {
+pub fn priced(counts: [Int], leftovers: [Int], cost: Int) -> Priced {
   Priced { plan: Plan { counts: copy counts, leftovers: copy leftovers }, cost }
 }
 

@@ -1,6 +1,7 @@
 // Compares plans with a model that tries every combination up to a size.
 import balance { Limits, Plan, PlanList, Priced, System, TooLarge, TrimError }
 import random
+import ./costs { priced }
 import ./model { combinations, enough_for, is_part_of, left_by }
 
 data Problem { steps: List<List<Int>>, wanted: List<Int>, marked: List<Int> }
@@ -189,18 +190,21 @@ test "a finer unit scales the leftovers and changes nothing else, even at a limi
 ) {
   var rng = random.new(seed)
   plain = draw(edit rng, step_count: 5, item_count: 3, most: 3)
-  scaled = Problem {
-    steps: plain.steps.map(step => in_units(step, units)),
-    wanted: in_units(plain.wanted, units),
-    marked: plain.marked,
-  }
-
+  scaled = plain.in_units(units)
   for max_candidates in [1, 3, 10, 30, 100, 1000] {
     limits = Limits { max_candidates }
     (coarse, fine) = (plain.search(limits), scaled.search(limits))
     expect fine.status == coarse.status
     expect fine.plans
       == coarse.plans.map(plan => Plan { ..plan, leftovers: in_units(plan.leftovers, units) })
+  }
+}
+
+fn Problem.in_units(self, units: [Unit]) -> Problem {
+  Problem {
+    steps: @steps.map(step => in_units(step, units)),
+    wanted: in_units(@wanted, units),
+    marked: @marked,
   }
 }
 
@@ -240,6 +244,21 @@ test "the cheapest plan is first by cost, waste and position" (seed: u64, items:
   }
 }
 
+test "no choice of units changes which plan is the cheapest" (seed: u64, units: [Unit; 3]) {
+  var rng = random.new(seed)
+  for _ in 0..5 {
+    plain = draw(edit rng, step_count: 5, item_count: 3, most: 4)
+    limits = Limits { max_size: 8 }
+    (coarse, fine) = (plain.search(limits), plain.in_units(units).search(limits))
+    for dearest in 0..3 {
+      costs = List.filled_by(5, _ => rng.between(0, dearest))
+      expect fine.cheapest(costs) == coarse.cheapest(costs).map(best => {
+        priced(best.plan.counts, in_units(best.plan.leftovers, units), best.cost)
+      })
+    }
+  }
+}
+
 test "no plan, lean or not, costs less than a complete list's cheapest" (seed: u64) {
   var rng = random.new(seed)
   problem = draw(edit rng, step_count: 4, item_count: 2, most: 3)
@@ -248,7 +267,7 @@ test "no plan, lean or not, costs less than a complete list's cheapest" (seed: u
   for size in 0..=8 {
     for counts in combinations(4, size) {
       if problem.as_plan(counts) is none { continue }
-      expect best is some(priced) and priced.cost <= cost_of(counts, costs)
+      expect best is some(chosen) and chosen.cost <= cost_of(counts, costs)
     }
   }
 }
