@@ -1,7 +1,7 @@
 # Notes
 
 ## Open questions about the spec
-- Should an item's units decide between plans that cost the same? Waste is the plain sum of the leftovers, as asked, and those are in your own units. So of two such plans that leave [1, 0] and [0, 2] you get the first, but with the first item in grams and not kilos, they leave [1000, 0] and [0, 2], and you get the second. The list and the cheapest cost never change. Rule 9 is taken to be about what a search finds, as in your words for it, "changes neither the plans nor the search for them". If it covers this choice too, each leftover has to be divided by its item's common factor before they're added, and the plan that you get won't always have the least plain sum.
+None.
 
 ## Rules that must always hold
 1. Every solution that I get balances exactly, and has no negative count.
@@ -12,7 +12,7 @@
 6. A search keeps to the limits that I set.
 7. No input makes a call panic.
 8. A long, thin table doesn't take memory for each pair of its steps or items, beyond a cache of fixed size.
-9. The units that I count an item in change neither the answer nor the search for it. They only scale that item's leftovers.
+9. The units that I count an item in change neither the answer, nor the search for it, nor which plan is the cheapest. They only scale that item's leftovers.
 10. A limit on candidates never hides a solution for my wanted result, or a lean plan, that's small enough for that limit. In a table of n steps, one of size s is listed at 4 × s × C(n + s, s) candidates, unless s is over `max_size`.
 11. Every plan that I get meets my order, and its leftovers are exactly what would be left.
 12. Every plan that I get is lean, even in a partial list: no runs can be dropped from it, singly or together.

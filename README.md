@@ -91,7 +91,7 @@ fn main() {
 |-|-|
 | `list.cheapest(costs)` | Returns the listed `plan` that costs least, and its `cost`, or none if the list has no plans. It fails with `:not_one_per_step` if there isn't exactly one cost for each step, or else with `:negative_cost(step)`, which holds the position of the first negative one. Those are a `CostError`, and an empty list gives them too. It fails with `TooLarge` just when the cheapest plan's cost doesn't fit in an Int. |
 
-Of listed plans that cost the same, you get the one that wastes least, which means that its leftovers add up to the least. They're added in your own units, so an item that's counted in a finer unit weighs more. If that ties too, you get the first in the list.
+Of listed plans that cost the same, you get the one that wastes least. To compare waste, each leftover is divided by the greatest common factor of that item's amounts in the steps and rounded down, and those are added up. An item that no step makes or consumes counts for nothing. If waste ties too, you get the first in the list. So the units that you count in never change the choice, and the leftovers that you get are still in your units.
 
 If the list is complete, no plan that meets the order costs less, lean or not. **A partial list answers from the plans that it has, so a cheaper plan may exist,** and there may be a plan even if you get none. Check `list.status` if you set limits.
 
@@ -150,7 +150,7 @@ Of plans, for every table and any marks:
 - Nothing listed is over `max_size`. A search tries at most `max_candidates` in all, and exactly that many if its status is `:reached_max_candidates`.
 - `trim` returns the first listed plan that's inside the counts. It and the dropped runs add up exactly to the counts, and no dropped count is negative.
 - With a complete list, `trim` refuses no plan, except as `TooLarge`.
-- `cheapest` returns the listed plan that costs least, and its exact cost. A tie goes to the plan that wastes least, and then to the first. It gives no plan only if the list is empty.
+- `cheapest` returns the listed plan that costs least, and its exact cost. A tie goes to the plan that wastes least, measured by each item's greatest common factor as above, and then to the first. It gives no plan only if the list is empty.
 - With a complete list, no plan that meets the order costs less, lean or not. With a list that `:reached_max_size`, no plan up to that size does.
 
 A call only refuses for these reasons:
@@ -175,7 +175,7 @@ No call panics, unless a search tries about 2^63 candidates, which would take ce
 - That the search for plans ends (planner/loops.stet says why it does), and how much time and memory it takes. If a lean plan needs more runs of a step than an Int holds, expect it to go on until a limit stops it.
 - What a list of plans holds at `max_candidates`, beyond the small ones.
 - That a search for plans doesn't refuse ordinary numbers. The tests mix amounts of up to 100 million with small ones, in small tables with a `max_size`, and get no refusal. Without one, such amounts can multiply along a chain of steps into a leftover that doesn't fit. One such plan fails the whole search, even if the others are small.
-- That an item's units don't change the search for plans, and that a higher `max_candidates` loses no plan. That dividing the units out keeps the same plans is proved.
+- That an item's units change neither the search for plans nor which is the cheapest, and that a higher `max_candidates` loses no plan. That dividing the units out keeps the same plans is proved.
 - The wording of errors.
 - That another project can use the package. test/new_project.sh adds it to a new one by the command above. There it compares what each example on this page prints with its comments, runs the demo and the tests in tests/, and has that project pass `stet prove --thorough`.
 

@@ -16,6 +16,7 @@ import ./solver/headroom { are_modest }
 import ./solver/progress as search_progress { Progress, candidates_tried }
 import ./solver/search { is_within }
 import ./solver/steering
+import ./solver/units { greatest_factor, is_greatest_factor }
 import ./solver/vectors {
   check_contains, checked_dot, contains, contains_any, count_one, difference, dot, fits, gross_dot,
   has_no_repeats, runs_a_step, take_out_all,

@@ -16,7 +16,7 @@ CostError is Shown {
 }
 
 // Returns the listed plan that costs least, or none if the list is empty. A tie goes to the plan
-// whose leftovers add up to the least, and then to the first. This doesn't search, so if the list
+// that wastes least, and then to the first. This doesn't search, so if the list
 // is partial, a cheaper plan may exist.
 pub fn PlanList.cheapest(self, costs: [Int]) -> Priced? fails CostError | TooLarge {
   spec are_valid = costs.size == @system.steps.size and every cost in costs { cost >= 0 }
@@ -24,8 +24,9 @@ pub fn PlanList.cheapest(self, costs: [Int]) -> Priced? fails CostError | TooLar
   claim never panics
   claim if succeeds { (result is none) == @plans.is_empty() }
   claim if succeeds and result is some(chosen) {
-    chosen.cost == dot(costs, chosen.plan.counts)
-      and any at, plan in @plans { plan == chosen.plan and is_first_best(@plans, at, costs) }
+    chosen.cost == dot(costs, chosen.plan.counts) and any at, plan in @plans {
+      plan == chosen.plan and is_first_best(@plans, at, costs, @factors)
+    }
   }
 
   // With a complete list, no plan at all is cheaper, even one that isn't lean.
@@ -70,14 +71,18 @@ pub fn PlanList.cheapest(self, costs: [Int]) -> Priced? fails CostError | TooLar
       0 <= best_at < at
         and chosen.plan == @plans[best_at]
         and chosen.cost == dot(costs, chosen.plan.counts)
-        and is_first_best(@plans[..at], best_at, costs)
+        and is_first_best(@plans[..at], best_at, costs, @factors)
     } else {
       every done in @plans[..at] { dot(costs, done.counts) > Int.max_value() }
     }
 
     // A plan whose cost doesn't fit is dearer than any whose cost does.
     cost = plan.checked_cost(costs) else continue
-    if best is some(rival) and (rival.cost, rival.plan.waste()) <= (cost, plan.waste()) { continue }
+    if best is some(rival) {
+      if rival.cost < cost { continue }
+      if rival.cost == cost and rival.plan.waste(@factors) <= plan.waste(@factors) { continue }
+    }
+
     best = Priced { plan, cost }
     spec best_at = at
   }
@@ -100,18 +105,36 @@ fn Plan.checked_cost(self, costs: [Int]) -> Int? {
   Int.of(total)
 }
 
-fn Plan.waste(self) -> i128 {
-  claim result == @leftovers.sum()
+fn Plan.waste(self, factors: [i128]) -> i128 {
+  proved require factors.size == @leftovers.size
+  claim result == @exact_waste(factors)
 
-  @leftovers.sum(leftover => i128(leftover))
+  var total: i128 = 0
+  for item, factor in factors {
+    invariant total == @exact_waste(factors[..item])
+    invariant -item * (1 << 63) <= total <= item * (1 << 63)
+
+    if factor > 0 { total += i128(@leftovers[item]).floor_div(factor) }
+  }
+
+  total
+}
+
+// Each leftover divided by its item's factor and rounded down, added up. An item that no step makes
+// or consumes has a factor of 0, and counts for nothing.
+pub spec fn Plan.exact_waste(self, factors: [i128]) -> Int {
+  range_list(0, factors.size).sum(item => {
+    factor = factors.get(item) else 0
+    if factor > 0 { (@leftovers.get(item) else 0).floor_div(factor) } else { 0 }
+  })
 }
 
 // Whether no other plan costs less than this one, or as much with less waste, and none before it is
 // as good.
-pub spec fn is_first_best(plans: [Plan], at: Int, costs: [Int]) -> Bool {
+pub spec fn is_first_best(plans: [Plan], at: Int, costs: [Int], factors: [i128]) -> Bool {
   0 <= at < plans.size and every other_at, other in plans {
     (cost, other_cost) = (dot(costs, plans[at].counts), dot(costs, other.counts))
-    (waste, other_waste) = (plans[at].leftovers.sum(), other.leftovers.sum())
+    (waste, other_waste) = (plans[at].exact_waste(factors), other.exact_waste(factors))
     cost < other_cost
       or (cost == other_cost and (waste < other_waste or (waste == other_waste and at <= other_at)))
   }

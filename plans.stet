@@ -20,7 +20,12 @@ pub type PlanList {
   pub readonly plans: List<Plan>,
   pub readonly limits: Limits,
   pub readonly status: Status,
+  // The greatest common factor of each item's amounts, which is the unit that its waste is counted
+  // in.
+  factors: List<i128>,
 }
+  claim @system.has_factors(@factors)
+
   // All that's listed meets the order, is lean, has its exact leftovers and is listed once.
   claim every plan in @plans { @system.is_lean(plan.counts, @marked) }
   claim every plan in @plans { @system.has_leftovers(plan.counts, plan.leftovers) }
@@ -35,6 +40,8 @@ pub type PlanList {
       counts_of(@plans).has(counts)
     }
   }
+
+PlanList is Equal
 
 // Lists every lean plan. A plan leaves at least the wanted amount of each marked item, and exactly
 // that of every other. The search always ends, but can take a very long time for a large table.
@@ -83,7 +90,8 @@ pub fn System.plan_partial(self, marked: [Int], limits: Limits) -> PlanList
   order = @order(marked)
   found = find_lean_plans(order.in_lowest_terms(), limits)
   plans = with_leftovers(smallest_first(found.plans), order)
-  PlanList { system: self, marked: copy marked, plans, limits, status: found.status }
+  factors = order.equations.map(equation => greatest_factor(equation.amounts))
+  PlanList { system: self, marked: copy marked, plans, limits, status: found.status, factors }
 }
 
 fn with_leftovers(all_counts: [List<Int>], order: Order) -> List<Plan> fails TooLarge {
@@ -184,6 +192,12 @@ pub spec fn System.is_lean(self, counts: [Int], marked: [Int]) -> Bool {
 pub spec fn System.has_leftovers(self, counts: [Int], leftovers: [Int]) -> Bool {
   leftovers.size == @wanted.size
     and every item, amount in @wanted { leftovers[item] == @net_amount(counts, item) - amount }
+}
+
+spec fn System.has_factors(self, factors: [i128]) -> Bool {
+  factors.size == @wanted.size and every item, factor in factors {
+    is_greatest_factor(factor, @steps.map(step => step.get(item) else 0))
+  }
 }
 
 pub spec fn counts_of(plans: [Plan]) -> List<List<Int>> { plans.map(plan => plan.counts) }

@@ -46,19 +46,42 @@ pub fn reduce_at_least(equation: Equation) -> Equation {
   reduced
 }
 
-// The greatest common divisor, or 1 if the numbers are all zero.
+// The greatest common factor that fits in an Int, or 1 if the numbers are all zero.
 fn common_factor(numbers: [Int]) -> Int {
   claim result > 0 and every number in numbers { number % result == 0 }
 
-  var factor = 0
-  for at, number in numbers {
-    invariant factor >= 0 and every done in numbers[..at] { divides(factor, done) }
+  Int.of(max(greatest_factor(numbers), 1)) else (1 << 62)
+}
 
-    // The least Int has no positive counterpart, so half of it stands in.
-    factor = factor.gcd(if number == Int.min_value() { number / 2 } else { number })
+// It's 0 if the numbers are all zero, and 2^63 if the only other one is the least Int.
+pub fn greatest_factor(numbers: [Int]) -> i128 {
+  claim is_greatest_factor(result, numbers)
+  claim result <= 1 << 63
+
+  var factor = 0, has_least = false
+  for at, number in numbers {
+    invariant factor >= 0 and has_least == numbers[..at].has(Int.min_value())
+    invariant every done in numbers[..at] { done == Int.min_value() or divides(factor, done) }
+    invariant every other: Int {
+      if other > 0 and every done in numbers[..at] { divides(other, done) } {
+        divides(other, factor)
+      }
+    }
+
+    if number == Int.min_value() { has_least = true } else { factor = factor.gcd(number) }
   }
 
-  max(factor, 1)
+  // gcd refuses the least Int, but its remainder has the same factors in common.
+  if not has_least { return factor }
+  if factor == 0 { 1 << 63 } else { factor.gcd(Int.min_value() % factor) }
+}
+
+// Whether the factor divides each number and no larger one does, or it and they are all zero.
+pub spec fn is_greatest_factor(factor: Int, numbers: [Int]) -> Bool {
+  if every number in numbers { number == 0 } { return factor == 0 }
+  factor > 0 and (every number in numbers { divides(factor, number) }) and every other: Int {
+    other <= factor or any number in numbers { not divides(other, number) }
+  }
 }
 
 spec fn divides(factor: Int, number: Int) -> Bool {

@@ -16,6 +16,7 @@ test "a table has one solution, and four lean plans" {
   expect list.status == :complete
   expect list.plans.map(plan => plan.counts) == [[1, 1, 1], [0, 3, 1], [0, 4, 0], [2, 0, 2]]
   expect list.plans.map(plan => plan.leftovers) == [[0, 0], [0, 2], [1, 0], [1, 2]]
+  expect list == two_items().plan(marked: [0, 1]) and list != two_items().plan(marked: [0])
 }
 
 test "its plans trim a larger one, and refuse what's no plan" {

@@ -218,6 +218,21 @@ fn cost_of(counts: [Int], costs: [Int]) -> i128 {
   total
 }
 
+// Tries each unit up to the item's largest amount, and keeps the last that divides them all.
+fn Problem.waste(self, plan: Plan) -> Int {
+  var total = 0
+  for item, leftover in plan.leftovers {
+    var wasted = 0
+    for unit in 1..=(@steps.map(step => step[item].abs()).max() else 0) {
+      if @steps.all(step => step[item] % unit == 0) { wasted = leftover / unit }
+    }
+
+    total += wasted
+  }
+
+  total
+}
+
 // Costs of 0 to 2 make ties common, and the large ones put some plans, or all, past 64 bits.
 fn draw_costs(edit rng: random.Rng, step_count: Int) -> List<Int> {
   unit = rng.choice([1, 1, Int.max_value() / 7, Int.max_value() / 2]) else panic("there are units")
@@ -226,12 +241,20 @@ fn draw_costs(edit rng: random.Rng, step_count: Int) -> List<Int> {
 
 test "the cheapest plan is first by cost, waste and position" (seed: u64, items: ItemCount) {
   var rng = random.new(seed)
-  problem = draw(edit rng, step_count: 5, item_count: items, most: 4)
+  var problem = draw(edit rng, step_count: 5, item_count: items, most: 4)
+  if rng.below(2) == 0 {
+    // What's wanted needn't be a multiple of an item's factor, and no step need touch the item.
+    factors = problem.wanted.map(_ => rng.below(4))
+    for edit step in problem.steps {
+      for item, factor in factors { step[item] *= factor }
+    }
+  }
+
   list = problem.search(Limits { max_size: 8 })
   for _ in 0..20 {
     costs = draw_costs(edit rng, 5)
     ranks = List.filled_by(list.plans.size, at => {
-      (cost_of(list.plans[at].counts, costs), list.plans[at].leftovers.sum(), at)
+      (cost_of(list.plans[at].counts, costs), problem.waste(list.plans[at]), at)
     })
 
     match ranks.sorted().first() {
