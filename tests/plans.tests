@@ -2,7 +2,7 @@
 import balance { Limits, NoSuchItem, Plan, System, TooLarge, TrimError, Trimmed }
 import random
 
-fn plan(counts: [Int], leftovers: [Int]) -> Plan {
+pub fn plan(counts: [Int], leftovers: [Int]) -> Plan {
   Plan { counts: copy counts, leftovers: copy leftovers }
 }
 
