@@ -4,14 +4,14 @@ import random
 import ./costs { priced }
 import ./model { combinations, enough_for, is_part_of, left_by }
 
-data Problem { steps: List<List<Int>>, wanted: List<Int>, marked: List<Int> }
+pub data Problem { steps: List<List<Int>>, wanted: List<Int>, marked: List<Int> }
 
 fn Problem.search(self, limits: Limits = Limits {}) -> PlanList {
   System(@steps, @wanted).plan_partial(@marked, limits)
 }
 
 // The counts with their leftovers, or none if they aren't a plan.
-fn Problem.as_plan(self, counts: [Int]) -> Plan? {
+pub fn Problem.as_plan(self, counts: [Int]) -> Plan? {
   var leftovers = List<Int>()
   for item, left in left_by(@steps, counts, @wanted.size) {
     if left != @wanted[item] and not (@marked.has(item) and left > @wanted[item]) { return none }

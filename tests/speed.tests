@@ -1,7 +1,10 @@
 // Small tables with large orders, which have to be answered within 10 seconds.
 import balance { Plan, System }
+import random
 import tasks
+import ./model { combinations, is_part_of }
 import ./plans { plan }
+import ./plans_model { Problem }
 
 // The test fails if the search takes longer.
 fn plans_in_time(system: System, marked: [Int]) -> List<Plan> {
@@ -47,4 +50,80 @@ test "a little more buys a few parts from the others" {
 
 test "a little less has no plan" {
   expect plans_in_time(System(suppliers, [-999, 500]), [0, 1]).is_empty()
+}
+
+fn positions(count: Int) -> List<Int> { List.filled_by(count, at => at) }
+
+fn picked(numbers: [Int], order: [Int]) -> List<Int> { order.map(at => numbers[at]) }
+
+fn shuffled_positions(edit rng: random.Rng, count: Int) -> List<Int> {
+  var order = positions(count)
+  rng.shuffle(edit order)
+  order
+}
+
+// Searches with the steps in a drawn order, and most items marked. The guesses have to include
+// every lean plan.
+fn expect_lean_guesses(edit rng: random.Rng, system: System, guesses: [List<Int>]) {
+  order = shuffled_positions(edit rng, system.steps.size)
+  problem = Problem {
+    steps: order.map(step => system.steps[step]),
+    wanted: system.wanted,
+    marked: positions(system.wanted.size).filter(_ => rng.below(3) > 0),
+  }
+
+  var lean = List<Plan>()
+  for counts in guesses
+      .map(guess => picked(guess, order))
+      .sorted_by(each => (each.sum(), each[..])) {
+    if problem.as_plan(counts) is some(found)
+        and not lean.any(part => is_part_of(part.counts, counts)) {
+      lean.push(found)
+    }
+  }
+
+  expect plans_in_time(System(problem.steps, problem.wanted), problem.marked) == lean
+}
+
+test "any recycling that loses is planned in time" (seed: u64) {
+  var rng = random.new(seed)
+  (iron, cable, batch) = (rng.between(1, 3), rng.between(1, 5), rng.between(1, 4))
+  (scrapped, order) = (rng.between(2, 5), rng.between(1000, 5000))
+  (iron_back, cable_back) = (rng.below(scrapped * iron), rng.below(scrapped * cable))
+  steps: List<List<Int>> = [
+    [1, 0, 0, 0],
+    [0, 1, 0, 0],
+    [0, -1, batch, 0],
+    [-iron, 0, -cable, 1],
+    [iron_back, 0, cable_back, -scrapped],
+  ]
+
+  // Recycling, or making spare circuits, can only help to use up a batch of cable.
+  var guesses = List<List<Int>>()
+  for recycled in 0..=batch {
+    for spare in 0..=batch {
+      made = order + recycled * scrapped + spare
+      batches = (made * cable - recycled * cable_back).ceil_div(batch)
+      guesses.push([made * iron - recycled * iron_back, batches, batches, made, recycled])
+    }
+  }
+
+  expect_lean_guesses(edit rng, System(steps, [0, 0, 0, order]), guesses)
+}
+
+test "any tight budget is planned in time" (seed: u64) {
+  var rng = random.new(seed)
+  prices = rng.sample(positions(12), 5).map(at => at + 2).sorted()
+  (order, spare) = (rng.between(200, 2000), rng.between(-2, 6))
+
+  // Each dearer part, and each part beyond the order, takes at least 1 of the spare money.
+  var guesses = List<List<Int>>()
+  for dearer in 0..=spare {
+    for counts in combinations(4, dearer) {
+      for beyond in 0..=spare - dearer { guesses.push([order + beyond - dearer] + counts) }
+    }
+  }
+
+  system = System(prices.map(price => [-price, 1]), [-prices[0] * order - spare, order])
+  expect_lean_guesses(edit rng, system, guesses)
 }
