@@ -44,5 +44,6 @@ None.
 - At `max_candidates`, a plan that has been found is held back while a smaller one might still be found inside it. So one more candidate may add many plans to the list.
 - Runs that are forced count as one candidate, however many they are. So a plan may be listed that's far larger than `max_candidates`.
 - A table of several items is searched for plans in two styles by turns, and both count toward `max_candidates`. The first to finish decides the status, and the scout never does. If the numbers of any of the three don't fit in 128 bits, the call fails with `TooLarge`.
+- Such a table is also searched in a slower style that weighs the items together. It gets one candidate in every 32 + 2 × steps × items, and may be the first to finish. A list at `max_candidates` takes no plans from it, and if its numbers don't fit, the search goes on without it.
 - A plan with a count that doesn't fit in an Int isn't refused at once. The search goes toward it one run at a time, until a limit stops it.
 - A tie in cost is settled among the listed plans only. A plan that isn't lean may cost the same and waste less, if a free step uses up leftovers.

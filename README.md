@@ -115,13 +115,15 @@ The search is Contejean and Devie's, which adds one step at a time. Its time gro
 
 A search holds a few copies of the table and of what it has found, and a list of counts for each candidate on the way to the one that it's trying. A table with thousands of steps also fills a cache of up to 512 MB, or 768 MB with the scout.
 
-The search for plans steers only by what's lacking or isn't allowed to be left, so the size of a leftover seldom matters, unless a loop piles it up. Where just one step can supply an item, it adds all those runs as one candidate. It always ends, but can grow exponentially too, and exact items with large amounts still take about as many candidates as their plans and loops have runs. It has no cache, but holds the loops that it has met, and a few lists of counts and of leftovers for each candidate on its way. test/plans.stet runs these:
+The search for plans steers only by what's lacking or isn't allowed to be left, so the size of a leftover seldom matters, unless a loop piles it up. Where just one step can supply an item, it adds all those runs as one candidate. Now and then it also weighs the items together, by linear programming, which shows that a recycling step only loses or that a stock can't be stretched. It always ends, but can grow exponentially too, and exact items with large amounts still take about as many candidates as their plans and loops have runs. It has no cache, but holds the loops that it has met, and a few lists of counts and of leftovers for each candidate on its way. test/plans.stet runs these:
 
 | Table | Lean plans | Time |
 |-|-:|-:|
 | A circuit, with cable in batches of a billion | 1 | under 1 ms |
 | A refinery of 7 steps, for 100 plastic | 9 | under 1 ms |
 | The same, for 1,000 | 80 | 3 ms |
+| 2,000 circuits, with a step that recycles them | 1 | under 1 ms |
+| 500 parts from five suppliers, on a tight budget | 18 | under 1 ms |
 | A billion from a chain of 1,000 steps | 1 | 25 ms |
 | A barter ring of 300 traders | 0 | 0.4 s |
 | At least 499 cents, in four coins | 19,016 | 1.2 s |

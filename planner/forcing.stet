@@ -1,9 +1,8 @@
 // Adds the runs that a draft has no choice about, all at once. If only one step can close an item's
 // gap, every plan ahead runs it often enough for that. In a chain of production most steps are
 // forced like this, and trying them one run at a time would multiply the candidates by each count.
-import ../solver/equations { Equation }
 import ../solver/vectors {
-  TooLarge, contains, dot_after_growing, dot_after_runs, is_sum, magnitude,
+  TooLarge, contains, dot, dot_after_growing, dot_after_runs, is_sum, magnitude,
 }
 import ./draft { Draft }
 import ./order { Order }
@@ -33,7 +32,7 @@ pub fn with_forced_runs(draft: Draft, order: Order) -> Draft? {
   copy draft
 }
 
-fn add_all(edit draft: Draft, runs: [Int], order: Order) fails TooLarge {
+pub fn add_all(edit draft: Draft, runs: [Int], order: Order) fails TooLarge {
   proved require draft.is_accurate(order) and runs.size == order.step_count
   proved require every count in runs { count >= 0 }
   claim if succeeds { draft.is_accurate(order) and draft.is_grown_from(old draft) }
@@ -58,38 +57,60 @@ fn forced_runs(draft: Draft, order: Order) -> List<Int>? fails TooLarge {
 
   var runs = List.filled(order.step_count, 0)
   for item, equation in order.equations {
-    gap = draft.ranges[item].gap(draft.surpluses[item])
-    if gap == 0 { continue }
+    invariant are_forced(runs, draft, order)
 
-    match closers(draft, equation, gap) {
-      :no_step => {
-        proof no_closer_leaves_no_plan(draft, order, item)
-        return none
-      }
-      :only(step) => {
-        needed = runs_to_close(gap, equation.amounts[step])
-        proof only_closer_is_forced(draft, order, item, step, needed)
-        runs[step] = max(runs[step], needed)
-      }
-      :several => {}
+    gap = draft.ranges[item].gap(draft.surpluses[item])
+    if gap != 0 and not force(edit runs, equation.amounts, gap, draft, proof_only(order)) {
+      return none
     }
   }
 
   runs
 }
 
+// If just one step can close the gap, raises its runs to what that takes. Returns false if none
+// can.
+pub fn force(
+  edit runs: List<Int>,
+  amounts: [Int],
+  gap: i128,
+  draft: Draft,
+  order: ProofOnly<Order>,
+) -> Bool fails TooLarge {
+  proved require has_to_close(draft, amounts, gap, order) and are_forced(runs, draft, order)
+  claim if succeeds { are_forced(runs, draft, order) }
+  claim if succeeds and not result {
+    every counts: List<Int> { not draft.leads_to(counts, order) }
+  }
+
+  match closers(draft, amounts, gap) {
+    :no_step => {
+      proof no_closer_leaves_no_plan(draft, order, amounts, gap)
+      return false
+    }
+    :only(step) => {
+      needed = runs_to_close(gap, amounts[step])
+      proof only_closer_is_forced(draft, order, amounts, gap, step, needed)
+      runs[step] = max(runs[step], needed)
+    }
+    :several => {}
+  }
+
+  true
+}
+
 // Which of the steps that aren't frozen move an item the way that its gap asks.
 type Closers = no_step | only(Size) | several
 
-fn closers(draft: Draft, equation: Equation, gap: i128) -> Closers {
-  proved require draft.is_frozen.size == equation.amounts.size and gap != 0
-  claim if result is :only(step) { can_close(draft, equation, gap, step) }
-  claim result is :several or every step in 0..equation.amounts.size {
-    if can_close(draft, equation, gap, step) { result is :only(only) and only == step }
+fn closers(draft: Draft, amounts: [Int], gap: i128) -> Closers {
+  proved require draft.is_frozen.size == amounts.size and gap != 0
+  claim if result is :only(step) { can_close(draft, amounts, gap, step) }
+  claim result is :several or every step in 0..amounts.size {
+    if can_close(draft, amounts, gap, step) { result is :only(only) and only == step }
   }
 
   var found: Closers = :no_step
-  for step, amount in equation.amounts {
+  for step, amount in amounts {
     if draft.is_frozen[step] or amount == 0 or (amount > 0) != (gap > 0) { continue }
     if found is :only(_) { return :several }
     found = :only(step)
@@ -110,7 +131,7 @@ fn runs_to_close(gap: i128, amount: Int) -> Int fails TooLarge {
 }
 
 // Whether every plan ahead of the draft adds at least these runs.
-spec fn are_forced(runs: [Int], draft: Draft, order: Order) -> Bool {
+pub spec fn are_forced(runs: [Int], draft: Draft, order: Order) -> Bool {
   runs.size == draft.counts.size
     and (every count in runs { count >= 0 })
     and every plan: List<Int> {
@@ -120,45 +141,57 @@ spec fn are_forced(runs: [Int], draft: Draft, order: Order) -> Bool {
     }
 }
 
-spec fn can_close(draft: Draft, equation: Equation, gap: Int, step: Int) -> Bool {
-  amount = equation.amount(step)
+// Whether every plan ahead of the draft moves the total of these amounts by the gap, or further.
+pub spec fn has_to_close(draft: Draft, amounts: [Int], gap: Int, order: Order) -> Bool {
+  draft.is_accurate(order)
+    and amounts.size == order.step_count
+    and gap != 0
+    and every plan: List<Int> {
+      moved = dot(amounts, plan) - dot(amounts, draft.counts)
+      if draft.leads_to(plan, order) {
+        if gap > 0 { moved >= gap } else { moved <= gap }
+      }
+    }
+}
+
+spec fn can_close(draft: Draft, amounts: [Int], gap: Int, step: Int) -> Bool {
+  amount = amounts.get(step) else 0
   draft.is_frozen.get(step) == false and ((gap > 0 and amount > 0) or (gap < 0 and amount < 0))
 }
 
-proof fn no_closer_leaves_no_plan(draft: Draft, order: Order, item: Int) {
-  require draft.is_accurate(order), 0 <= item < order.equations.size
-
-  spec equation = order.equations[item]
-  spec gap = draft.gap_at(item)
-
-  require gap != 0, every step in 0..order.step_count { not can_close(draft, equation, gap, step) }
+proof fn no_closer_leaves_no_plan(draft: Draft, order: Order, amounts: [Int], gap: Int) {
+  require has_to_close(draft, amounts, gap, order)
+  require every step in 0..order.step_count { not can_close(draft, amounts, gap, step) }
 
   claim every plan: List<Int> {
     if draft.leads_to(plan, order) { false }
   } by {
-    dot_after_growing(equation.amounts, draft.counts, plan)
+    dot_after_growing(amounts, draft.counts, plan)
   }
 }
 
-proof fn only_closer_is_forced(draft: Draft, order: Order, item: Int, only: Int, runs: Int) {
-  require draft.is_accurate(order), 0 <= item < order.equations.size
-
-  spec equation = order.equations[item]
-  spec gap = draft.gap_at(item)
-
-  require can_close(draft, equation, gap, only)
+proof fn only_closer_is_forced(
+  draft: Draft,
+  order: Order,
+  amounts: [Int],
+  gap: Int,
+  only: Int,
+  runs: Int,
+) {
+  require has_to_close(draft, amounts, gap, order)
+  require can_close(draft, amounts, gap, only)
   require every step in 0..order.step_count {
-    step == only or not can_close(draft, equation, gap, step)
+    step == only or not can_close(draft, amounts, gap, step)
   }
 
-  require (runs - 1) * magnitude(equation.amount(only)) < magnitude(gap)
+  require (runs - 1) * magnitude(amounts[only]) < magnitude(gap)
 
   claim every plan: List<Int> {
     if draft.leads_to(plan, order) { plan[only] >= draft.counts[only] + runs }
   } by {
     spec added = plan[only] - draft.counts[only]
     spec halfway = draft.counts.with_item_at(only, plan[only])
-    dot_after_runs(equation.amounts, draft.counts, halfway, only, added)
-    dot_after_growing(equation.amounts, halfway, plan)
+    dot_after_runs(amounts, draft.counts, halfway, only, added)
+    dot_after_growing(amounts, halfway, plan)
   }
 }

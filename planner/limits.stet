@@ -14,7 +14,8 @@ pub spec fn drafts_tried() -> Int { Planner.advance.calls.size }
 
 // Leaping speeds a chain of production up enormously. But in a dense table it can open other items'
 // gaps so wide that the search spreads out for hours. So both styles take turns, until one of them
-// finishes. If there's a limit on candidates, every second one goes to a scout.
+// finishes. A bounding planner has a turn now and then, and may finish first too. If there's a
+// limit on candidates, every second one goes to a scout.
 pub fn find_lean_plans(order: Order, limits: Limits) -> Findings fails TooLarge {
   claim if succeeds { has_no_repeats(result.plans) }
   claim if succeeds {
@@ -37,7 +38,13 @@ pub fn find_lean_plans(order: Order, limits: Limits) -> Findings fails TooLarge 
   }
 
   var planners: List<Planner> = [Planner(order, limits.max_size, :leaping)]
-  if order.equations.size > 1 { planners.push(Planner(order, limits.max_size, :stepping)) }
+  var bounder: Planner? = none
+  if order.equations.size > 1 {
+    planners.push(Planner(order, limits.max_size, :stepping))
+    bounder = Planner(order, limits.max_size, :bounding)
+  }
+
+  period = bounding_period(order)
   var scout = Scout(order, limits.max_size), tried = 0, turn = 0
   loop {
     invariant turn < planners.size and tried == drafts_tried()
@@ -48,12 +55,16 @@ pub fn find_lean_plans(order: Order, limits: Limits) -> Findings fails TooLarge 
       planner.is_sound(order) and planner.max_size == limits.max_size
     }
 
+    invariant if bounder is some(planner) {
+      planner.is_sound(order) and planner.max_size == limits.max_size
+    }
+
     invariant scout.is_sound(order) and scout.max_depth == (limits.max_size else Size.largest())
     invariant if limits.max_candidates is some(most) {
       tried <= most and scout.has_had(tried / 2, order)
     }
 
-    if planners.first_where(planner => planner.is_finished()) is some(winner) {
+    if first_finished(planners, bounder) is some(winner) {
       proof winner.only_a_limit_cuts(order)
       status: Status = if winner.was_cut { :reached_max_size } else { :complete }
       return Findings { plans: winner.lean_plans(proof_only(order)), status }
@@ -73,11 +84,28 @@ pub fn find_lean_plans(order: Order, limits: Limits) -> Findings fails TooLarge 
     count_one(edit tried)
     if tried % 2 == 0 and limits.max_candidates is not none and not scout.is_finished() {
       scout.advance(order)
+    } else if tried % period == period - 1 and edit bounder is some(planner) {
+      // Its leaps may overflow where the others' don't. A partial list takes no plans from it, so
+      // dropping it loses none.
+      planner.advance(order) catch TooLarge(_) { bounder = none }
     } else {
       planners[turn].advance(order)
       turn = if turn + 1 < planners.size { turn + 1 } else { 0 }
     }
   }
+}
+
+// The bounding planner gets one candidate in this many, so that it takes little of the time on a
+// table where it's no help. The number is even, which keeps its turns apart from the scout's.
+fn bounding_period(order: Order) -> i128 {
+  claim result >= 2 and result % 2 == 0
+
+  2 * (16 + i128(order.step_count) * order.equations.size)
+}
+
+fn first_finished(planners: [Planner], bounder: Planner?) -> read Planner? {
+  if planners.first_where(planner => planner.is_finished()) is some(winner) { return winner }
+  if bounder is some(planner) and planner.is_finished() { planner } else { none }
 }
 
 // The lean plans that the scout and the planners know of between them.

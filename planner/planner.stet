@@ -10,6 +10,7 @@ import ../solver/search { is_within }
 import ../solver/vectors {
   TooLarge, a_part_is_smaller, check_contains, contains, fits, has_no_repeats,
 }
+import ./bounds { with_bounding_runs }
 import ./draft { Draft }
 import ./forcing { with_forced_runs }
 import ./loops { Loop, Trail }
@@ -25,6 +26,8 @@ pub type Style =
   | leaping
   // It goes on from before them, so it only ever adds a step that works against the gaps.
   | stepping
+  // It leaps, and also looks at several items together, which makes each candidate far slower.
+  | bounding
   // It leaps, and pays no heed to loops, so it only ends because of max_size.
   | scouting
 
@@ -114,7 +117,13 @@ pub fn Planner.advance(edit self, order: Order) fails TooLarge {
   claim if succeeds and @is_bounded() { @work_left() < (old self).work_left() }
 
   Branch { draft, trail, .. } = @take_branch(order)
-  forced = with_forced_runs(draft, order) else return
+  ahead = if @style == :bounding {
+    with_bounding_runs(draft, order)
+  } else {
+    with_forced_runs(draft, order)
+  }
+
+  forced = ahead else return
   proof growing_shortens_reach(draft, forced, @max_size)
   if @found.find_last_part_of(forced.counts) is some(at) {
     proof after_pruning(self, order, forced, at)

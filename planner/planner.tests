@@ -34,12 +34,13 @@ fn all_plans(order: Order, style: Style) -> List<List<Int>> {
 
 type Amount = Int where -3 <= it <= 3
 
-// A race usually has the same winner on small tables, so this runs the two styles separately.
-test "leaping and stepping both end, with the same plans" (
+// A race usually has the same winner on small tables, so this runs the styles separately.
+test "leaping, stepping and bounding all end, with the same plans" (
   rows: [[Amount; 5]; 3],
   is_marked: [Bool; 3],
 ) {
   marked = List.filled_by(3, item => item).filter(item => is_marked[item])
   order = order_of(rows.map(row => row.map(amount => Int(amount))), marked)
   expect all_plans(order, :leaping) == all_plans(order, :stepping)
+  expect all_plans(order, :leaping) == all_plans(order, :bounding)
 }

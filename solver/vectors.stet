@@ -147,6 +147,12 @@ pub fn checked_difference(a: i128, b: i128) -> i128 fails TooLarge {
   a.checked_sub(b) else fail TooLarge {}
 }
 
+pub fn checked_product(a: i128, b: i128) -> i128 fails TooLarge {
+  claim if succeeds { result == a * b }
+
+  a.checked_mul(b) else fail TooLarge {}
+}
+
 // Everything that's counted goes up by one for each candidate at most, so it would take centuries
 // to overflow. It's the only place where the package can panic.
 pub inline fn count_one(edit count: Int) { count += 1 }

@@ -117,6 +117,15 @@ fn main() {
   )
   check("a circuit, with cable by the billion", circuit, [2], 1, time_limit: 1s)
 
+  recycling = System(
+    [[1, 0, 0, 0], [0, 1, 0, 0], [0, -1, 2, 0], [-1, 0, -3, 1], [1, 0, 3, -4]],
+    wanted: [0, 0, 0, 2000],
+  )
+  check("2,000 circuits, with recycling", recycling, first_items(4), 1, time_limit: 1s)
+
+  budget = System([[-2, 1], [-3, 1], [-4, 1], [-5, 1], [-6, 1]], wanted: [-1005, 500])
+  check("500 parts on a tight budget", budget, [0, 1], 18, time_limit: 1s)
+
   coins = System([[1], [5], [10], [25]], wanted: [499])
   check("at least 499 cents", coins, [0], count_lean_payments(499))
   check("a billion from a chain of 1,000 steps", chain(1000, 1_000_000_001), first_items(1000), 1)
