@@ -52,6 +52,27 @@ test "a little less has no plan" {
   expect plans_in_time(System(suppliers, [-999, 500]), [0, 1]).is_empty()
 }
 
+fn solutions_in_time(system: System) -> List<List<Int>> {
+  basis = tasks.isolated(limits: tasks.Limits { cpu: :total(10s) }, () => system.solve())
+  expect basis.status == :complete and basis.cycles.is_empty()
+  basis.solutions
+}
+
+// Each step makes some of its own item, and each but the first consumes some of the one before.
+pub fn line(length: Int, made: Int = 1, consumed: Int = 1) -> List<List<Int>> {
+  List.filled_by(length, step => {
+    List.filled_by(length, item => made * Int(item == step) - consumed * Int(item == step - 1))
+  })
+}
+
+pub fn last_item(length: Int, amount: Int) -> List<Int> { List.filled(length - 1, 0) + [amount] }
+
+test "a plain production line is solved in either order" {
+  length = each(20, 30)
+  steps = each(line(length), line(length).reversed())
+  expect solutions_in_time(System(steps, last_item(length, 1000))) == [List.filled(length, 1000)]
+}
+
 fn positions(count: Int) -> List<Int> { List.filled_by(count, at => at) }
 
 fn picked(numbers: [Int], order: [Int]) -> List<Int> { order.map(at => numbers[at]) }
