@@ -2,7 +2,7 @@
 import balance { Plan, System }
 import random
 import tasks
-import ./model { combinations, is_part_of }
+import ./model { combinations, is_part_of, left_by }
 import ./plans { plan }
 import ./plans_model { Problem }
 
@@ -147,4 +147,33 @@ test "any tight budget is planned in time" (seed: u64) {
 
   system = System(prices.map(price => [-price, 1]), [-prices[0] * order - spare, order])
   expect_lean_guesses(edit rng, system, guesses)
+}
+
+// Each step makes its own item from the one before it, and now and then from an earlier one too.
+pub fn draw_production(edit rng: random.Rng, length: Int, most: Int) -> List<List<Int>> {
+  List.filled_by(length, step => List.filled_by(length, item => {
+    is_used = item == step - 1 or (item < step and rng.below(length) == 0)
+    if item == step { rng.between(1, 3) } else if is_used { -rng.between(1, most) } else { 0 }
+  }))
+}
+
+test "any production with no choice and no loop is solved in time" (seed: u64) {
+  var rng = random.new(seed)
+  length = rng.between(16, 30)
+  steps = draw_production(edit rng, length, most: 3)
+  counts = List.filled_by(length, _ => rng.below(2000))
+  var wanted = left_by(steps, counts, length).map(amount => Int(amount))
+
+  (step_order, item_order) =
+    (shuffled_positions(edit rng, length), shuffled_positions(edit rng, length))
+  shuffled = step_order.map(step => picked(steps[step], item_order))
+  expect solutions_in_time(System(shuffled, picked(wanted, item_order)))
+    == [picked(counts, step_order)]
+  expect solutions_in_time(System(shuffled)).is_empty()
+
+  // The later steps would run as before, so one more of an item takes part of a batch.
+  item = rng.below(length)
+  if steps[item][item] == 1 { return }
+  wanted[item] += 1
+  expect solutions_in_time(System(shuffled, picked(wanted, item_order))).is_empty()
 }
