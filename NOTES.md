@@ -34,6 +34,7 @@ None.
 - If the scout's numbers don't fit in 128 bits, the search goes on without it. Should it then reach `max_candidates`, the call fails with `TooLarge`, since a list could break rule 10.
 - A table of several items is searched in two forms by turns, and both count toward `max_candidates`. At that limit, the cycles come from the one that has found more, so a higher limit may list other cycles, though never fewer. The solutions for a wanted result are all that either form or the scout has found.
 - The second form is left out if the amounts, without their common factors, come to more than about 7 × 10^13. Such a table may take far longer.
+- A table leaves no choice if, time after time, some item has just one step whose count isn't known. Working those counts out is part of setting up, so a table of that kind with no solution is complete under any limits.
 - `max_candidates` doesn't limit setting up, which takes time in proportion to the table's size, times the number of steps or of items, whichever is less.
 - A breakdown takes out each cycle as often as it fits, in the list's order. It needn't have the fewest pieces.
 - If nothing is wanted, counts of all zeros balance, and break down into no pieces.

@@ -103,13 +103,14 @@ For that, up to half of the candidates go to a scout, which looks for the wanted
 The same goes for lean plans, which have a scout of their own. A higher `max_candidates` lists every plan that a lower one did.
 
 ## How long it takes
-The search is Contejean and Devie's, which adds one step at a time. Its time grows with the size of the solutions, and can grow exponentially with the number of steps, so set `max_candidates` for a table that you haven't tried. That isn't a limit on time, since a candidate takes longer as more solutions are found. test/large.stet runs these, on one core:
+The search is Contejean and Devie's, which adds one step at a time. Its time grows with the size of the solutions, and can grow exponentially with the number of steps, so set `max_candidates` for a table that you haven't tried. That isn't a limit on time, since a candidate takes longer as more solutions are found. A table that leaves no choice, such as production with one step for each item and no loop, isn't searched. Its counts are worked out one from another, unless its solution has more runs than `max_candidates`. test/large.stet runs these, on one core:
 
 | Table | Solutions | Time |
 |-|-:|-:|
 | A reaction of 9 compounds and 1,028 molecules | 1 | 0.1 s |
 | Magic squares of side 4 | 20 | 0.1 s |
 | A barter ring of 300 traders | 1 | 0.15 s |
+| A production line of 30 steps, for 1,000 | 1 | under 1 ms |
 | Equal sums of numbers up to 13 | 37,813 | 0.5 s |
 | Change for 500 cents, in four coins | 19,006 | 1.4 s |
 

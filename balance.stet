@@ -16,6 +16,7 @@ import ./solver/headroom { are_modest }
 import ./solver/progress as search_progress { Progress, candidates_tried }
 import ./solver/search { is_within }
 import ./solver/steering
+import ./solver/substitution { solve_by_substitution }
 import ./solver/units { greatest_factor, is_greatest_factor }
 import ./solver/vectors {
   check_contains, checked_dot, contains, contains_any, count_one, difference, dot, fits, gross_dot,
@@ -140,6 +141,8 @@ pub fn System.solve_partial(self, limits: Limits) -> Basis fails TooLarge {
     limits.max_candidates is some(most) and candidates_tried() == most
   }
 
+  if @solve_without_search(limits) is some(basis) { return basis }
+
   var progress = Progress { limits }
   nothing = List.filled(@wanted.size, 0)
   if @wanted != nothing {
@@ -242,6 +245,32 @@ pub fn Basis.break_down(self, counts: [Int]) -> List<Piece> fails BreakdownError
   proof if @status.reaches(counts, @limits) { what_is_left_is_listed(self, counts, rest) }
   if not @solutions.has(rest) { fail BreakdownError.missing_piece }
   [Piece { counts: rest, times: 1 }] + pieces
+}
+
+// Returns none unless the table leaves no choice. A search would take a candidate for each run of
+// the solution, so it's also none if max_candidates doesn't allow that many.
+fn System.solve_without_search(self, limits: Limits) -> Basis? {
+  claim if result is some(basis) {
+    basis.system == self
+      and basis.limits == limits
+      and basis.status != :reached_max_candidates
+      and (basis.status == :complete or limits.max_size is not none)
+  }
+
+  nothing = List.filled(@wanted.size, 0)
+  if solve_by_substitution(@equations(nothing), @steps.size) != [] { return none }
+
+  var solutions = try solve_by_substitution(@equations(@wanted), @steps.size)
+  var status: Status = :complete
+  if solutions.first()?.sum(count => i128(count)) is some(size) {
+    if limits.max_candidates is some(most) and size > most { return none }
+    if limits.max_size is some(most) and size > most {
+      solutions.clear()
+      status = :reached_max_size
+    }
+  }
+
+  Basis { system: self, solutions, cycles: [], limits, status }
 }
 
 fn System.find(self, net: [Int], cycles: [List<Int>], edit progress: Progress) -> List<List<Int>> {

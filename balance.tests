@@ -75,7 +75,11 @@ test "amounts whose squares add up to more than 128 bits are refused" {
 
 test "a search whose imbalance outgrows 128 bits partway is refused" {
   most = Int.max_value()
-  expect System([[1, 0, 1 << 62], [0, -1, 1]], wanted: [most, most, 0]).solve() fails TooLarge {}
+  steps: List<List<Int>> = [[1, 0, 1 << 62], [0, -1, 1]]
+  expect System(steps + [steps[1]], wanted: [most, most, 0]).solve() fails TooLarge {}
+
+  // With no choice of steps, there's no search, and so no imbalance.
+  expect System(steps, wanted: [most, most, 0]).solve().solutions.is_empty()
 }
 
 test "every way to make a wanted amount is found" {
@@ -112,21 +116,33 @@ test "a limit on candidates stops a search that would take years" {
 }
 
 test "a search that needs exactly its limits is complete" {
-  system = System([[1]], wanted: [3])
+  system = System([[1], [4]], wanted: [3])
 
-  // One candidate shows that there's no cycle, and three more reach the solution. The scout has the
-  // three in between.
-  expect system.solve_partial(Limits { max_size: 3, max_candidates: 7 }).status == :complete
+  // Two candidates show that there's no cycle, and six more reach the solution, since each step is
+  // tried three times. The scout has the seven in between.
+  expect system.solve_partial(Limits { max_size: 3, max_candidates: 15 }).status == :complete
   expect system.solve_partial(Limits { max_size: 2 }).status == :reached_max_size
-  expect system.solve_partial(Limits { max_candidates: 6 }).status == :reached_max_candidates
+  expect system.solve_partial(Limits { max_candidates: 14 }).status == :reached_max_candidates
+}
+
+test "a table that leaves no choice needs limits that allow each run of its solution" {
+  system = System([[1, 0], [-1, 1]], wanted: [0, 3])
+  enough = system.solve_partial(Limits { max_size: 6, max_candidates: 6 })
+  expect enough.solutions == [[3, 3]] and enough.status == :complete
+
+  too_small = system.solve_partial(Limits { max_size: 5 })
+  expect too_small.solutions.is_empty() and too_small.status == :reached_max_size
+
+  too_few = system.solve_partial(Limits { max_candidates: 5 })
+  expect too_few.solutions.is_empty() and too_few.status == :reached_max_candidates
 }
 
 test "max_candidates is shared by the two searches that a table of several items gets" {
-  // One turn shows that there's no cycle. Then they take turns, and the first one's third is the
-  // solution. The scout has the five turns in between, and would need six.
-  system = System([[1, 2]], wanted: [3, 6])
-  expect system.solve_partial(Limits { max_candidates: 11 }).solutions == [[3]]
-  expect system.solve_partial(Limits { max_candidates: 10 }).solutions.is_empty()
+  // They take turns. The first one's second shows that there's no cycle, and then its third is the
+  // solution. The scout has the seven turns in between, and would need eight.
+  system = System([[4, 8], [1, 2]], wanted: [3, 6])
+  expect system.solve_partial(Limits { max_candidates: 15 }).solutions == [[0, 3]]
+  expect system.solve_partial(Limits { max_candidates: 14 }).solutions.is_empty()
 }
 
 test "a list that has every solution isn't complete while a candidate remains" {

@@ -75,6 +75,15 @@ fn barter_ring(traders: Size) -> System {
   }))
 }
 
+// Each step turns one of the item before into one of its own.
+fn production_line(length: Size, wanted: Int) -> System {
+  steps = List.filled_by(length, step => {
+    List.filled_by(length, item => Int(item == step) - Int(item == step - 1))
+  })
+
+  System(steps, wanted: List.filled(length - 1, 0) + [wanted])
+}
+
 // The ways for two sums of numbers up to the largest to be equal, such as 1 + 1 + 3 = 5.
 fn equal_sums(largest: Size) -> System {
   System(List.filled_by(2 * largest, step => {
@@ -133,6 +142,8 @@ fn main() {
 
   check("oxidizing ferrocyanide", System(ferrocyanide), 1)
   check("a ring of 300 traders", barter_ring(300), 1)
+  check("a line of 30 steps", production_line(30, 1000), 1)
+  check("a line of 1,000 steps", production_line(1000, 1_000_000_000), 1)
   check("one buyer and 1,000 sellers", System([[-1]] + List.filled(1000, [1])), 1000)
   check("a solution of 20 million steps", System([[10_000_001], [-10_000_000]]), 1)
 }

@@ -1,0 +1,161 @@
+// Solves equations that leave no choice, without a search.
+//
+// If an equation has just one step whose count isn't known, it gives that count. In production with
+// no choice and no loop, that settles every step in turn, from the last one back. A search would
+// try every order in which their runs could be added.
+import big { Integer }
+import ./equations { Equation, all_hold, have_steps, is_solution }
+
+// Returns the only solution, or an empty list if there's none. It returns none if some step can't
+// be settled this way, or if the solution has a count that doesn't fit in an Int.
+pub fn solve_by_substitution(equations: [Equation], step_count: Size) -> List<List<Int>>? {
+  proved require have_steps(equations, step_count)
+  claim if result is some(found) {
+    found.size <= 1
+      and (every counts in found { is_solution(equations, step_count, counts) })
+      and every counts: List<Int> {
+        if is_solution(equations, step_count, counts) { found.has(counts) }
+      }
+  }
+
+  // The counts may have any size, since they can outgrow an Int before one shows that there's no
+  // solution. Those that aren't known yet are 0.
+  var counts = List.filled(step_count, Integer.from_int(0))
+  var is_known = List.filled(step_count, false)
+  while is_known.has(false) {
+    invariant counts.size == is_known.size == step_count
+    invariant are_settled(values(counts), is_known, equations)
+
+    (item, step) = try next_to_settle(equations, is_known)
+    proof only_unknown_makes_up_shortfall(values(counts), is_known, equations, item, step)
+    equation = equations[item]
+    counts[step] = runs_to_make(shortfall(equation, counts), equation.amounts[step]) else return []
+    is_known[step] = true
+  }
+
+  prove every other: List<Int> {
+    if is_solution(equations, step_count, other) { other == values(counts) }
+  }
+
+  if equations.any(equation => not shortfall(equation, counts).is_zero()) { return [] }
+
+  var solution = List<Int>()
+  for count in counts { solution.push(try count.to_int()) }
+  prove solution == values(counts) and all_hold(equations, solution)
+  prove is_solution(equations, step_count, solution) == solution.any(count => count != 0)
+  prove every other: List<Int> {
+    not is_solution(equations, step_count, other) or other == solution
+  }
+
+  if solution.all(count => count == 0) { [] } else { [solution] }
+}
+
+// The first equation that has just one step whose count isn't known, and that step.
+fn next_to_settle(equations: [Equation], is_known: [Bool]) -> (Size, Size)? {
+  proved require have_steps(equations, is_known.size)
+  claim if result is some((item, step)) {
+    item < equations.size and is_only_unknown(step, equations[item], is_known)
+  }
+
+  for item, equation in equations {
+    if only_unknown(equation, is_known) is some(step) { return (item, step) }
+  }
+
+  none
+}
+
+fn only_unknown(equation: Equation, is_known: [Bool]) -> Size? {
+  proved require equation.amounts.size == is_known.size
+  claim if result is some(step) { is_only_unknown(step, equation, is_known) }
+
+  var found: Size? = none
+  for step, amount in equation.amounts {
+    invariant (found else -1) < step and every other in 0..step {
+      (equation.amount(other) != 0 and not is_known[other]) == (found == other)
+    }
+
+    if amount == 0 or is_known[step] { continue }
+    if found is not none { return none }
+    found = step
+  }
+
+  found
+}
+
+// How much more of the item is wanted than these counts leave.
+fn shortfall(equation: Equation, counts: [Integer]) -> Integer {
+  proved require equation.amounts.size == counts.size
+  claim result.value() == -equation.surplus(values(counts))
+
+  var rest = Integer.from_int(equation.wanted)
+  for step, amount in equation.amounts {
+    invariant rest.value()
+      == equation.wanted - range_list(0, step).sum(at => {
+        (equation.amounts.get(at) else 0) * (values(counts).get(at) else 0)
+      })
+
+    if amount != 0 { rest = rest.sub(counts[step].mul_int(amount)) }
+  }
+
+  rest
+}
+
+// How many runs make exactly the total, if any number does.
+fn runs_to_make(total: Integer, amount: Int) -> Integer? {
+  proved require amount != 0
+  claim if result is some(runs) {
+    runs.value() >= 0 and runs.value() * amount == total.value()
+  } else {
+    every runs: Int { runs < 0 or runs * amount != total.value() }
+  }
+
+  if not total.is_zero() and total.negative != (amount < 0) { return none }
+
+  // The faster kinds of division are recursive, so they can't be proved not to panic.
+  division = total.magnitude.long_div_rem(Integer.from_int(amount).magnitude) else never
+  if division.remainder.is_zero() { division.quotient.to_integer() } else { none }
+}
+
+spec fn values(counts: [Integer]) -> List<Int> { counts.map(count => count.value()) }
+
+spec fn is_only_unknown(step: Int, equation: Equation, is_known: [Bool]) -> Bool {
+  is_known.get(step) == false and every other in 0..is_known.size {
+    (equation.amount(other) != 0 and not is_known[other]) == (other == step)
+  }
+}
+
+// Whether every solution has the counts that are known, and the others are still 0.
+spec fn are_settled(counts: [Int], is_known: [Bool], equations: [Equation]) -> Bool {
+  counts.size == is_known.size
+    and (every step, count in counts { count >= 0 and (is_known[step] or count == 0) })
+    and every solution: List<Int> {
+      if is_solution(equations, counts.size, solution) {
+        every step, count in counts { not is_known[step] or solution[step] == count }
+      }
+    }
+}
+
+proof fn only_unknown_makes_up_shortfall(
+  counts: [Int],
+  is_known: [Bool],
+  equations: [Equation],
+  item: Int,
+  step: Int,
+) {
+  require have_steps(equations, counts.size), are_settled(counts, is_known, equations)
+  require 0 <= item < equations.size, is_only_unknown(step, equations[item], is_known)
+
+  spec equation = equations[item]
+  claim every solution: List<Int> {
+    if is_solution(equations, counts.size, solution) {
+      solution[step] * equation.amounts[step] == -equation.surplus(counts)
+    }
+  } by {
+    sum_differs_at(
+      range_list(0, counts.size),
+      step,
+      at => (equation.amounts.get(at) else 0) * (solution.get(at) else 0),
+      at => (equation.amounts.get(at) else 0) * (counts.get(at) else 0),
+    )
+  }
+}

@@ -1,0 +1,29 @@
+// Each row has an item's amounts, and then what's wanted of it.
+fn solved(rows: [List<Int>]) -> List<List<Int>>? {
+  step_count = rows[0].size - 1
+  equations = rows.map(row => Equation { amounts: copy row[..step_count], wanted: row[step_count] })
+  solve_by_substitution(equations, step_count)
+}
+
+test "each count gives the next" {
+  expect solved([[2, -3, 0, 0], [0, 4, -8, 0], [0, 0, 1, 7]]) == [[21, 14, 7]]
+}
+
+test "part of a run, a negative count or an item that's left over rules a solution out" {
+  expect solved([[2, -3, 0], [0, 1, 7]]) == []
+  expect solved([[1, 1, 5], [0, 1, 7]]) == []
+  expect solved([[1, -1, 0], [0, 1, 7], [1, 0, 8]]) == []
+}
+
+test "running no step isn't a solution" { expect solved([[1, -1, 0], [0, 1, 0]]) == [] }
+
+test "a choice or a loop is left to the search" {
+  expect solved([[1, 1, -1, 0], [0, 0, 1, 7]]) is none
+  expect solved([[1, -1, 0], [-1, 2, 7]]) is none
+}
+
+test "so is a solution that doesn't fit, but not a lack of one" {
+  most = Int.max_value()
+  expect solved([[1, -most, 0], [0, 1, 2]]) is none
+  expect solved([[2, -most, 0, 0], [0, 1, -most, 0], [0, 0, 1, most]]) == []
+}
