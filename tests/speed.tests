@@ -7,7 +7,7 @@ import ./plans { plan }
 import ./plans_model { Problem }
 
 // The test fails if the search takes longer.
-fn plans_in_time(system: System, marked: [Int]) -> List<Plan> {
+pub fn plans_in_time(system: System, marked: [Int]) -> List<Plan> {
   list = tasks.isolated(limits: tasks.Limits { cpu: :total(10s) }, () => system.plan(marked))
   expect list.status == :complete
   list.plans
@@ -73,7 +73,7 @@ test "a plain production line is solved in either order" {
   expect solutions_in_time(System(steps, last_item(length, 1000))) == [List.filled(length, 1000)]
 }
 
-fn positions(count: Int) -> List<Int> { List.filled_by(count, at => at) }
+pub fn positions(count: Int) -> List<Int> { List.filled_by(count, at => at) }
 
 fn picked(numbers: [Int], order: [Int]) -> List<Int> { order.map(at => numbers[at]) }
 
