@@ -75,9 +75,9 @@ test "a plain production line is solved in either order" {
 
 pub fn positions(count: Int) -> List<Int> { List.filled_by(count, at => at) }
 
-fn picked(numbers: [Int], order: [Int]) -> List<Int> { order.map(at => numbers[at]) }
+pub fn picked(numbers: [Int], order: [Int]) -> List<Int> { order.map(at => numbers[at]) }
 
-fn shuffled_positions(edit rng: random.Rng, count: Int) -> List<Int> {
+pub fn shuffled_positions(edit rng: random.Rng, count: Int) -> List<Int> {
   var order = positions(count)
   rng.shuffle(edit order)
   order

@@ -1,7 +1,11 @@
 // Orders whose plans have counts that don't fit in an Int.
 import balance { Limits, Plan, System, TooLarge }
+import big { Integer }
+import random
 import ./plans { plan }
-import ./speed { last_item, line, plans_in_time, positions }
+import ./speed {
+  draw_production, last_item, line, picked, plans_in_time, positions, shuffled_positions,
+}
 
 const steep: List<List<Int>> = [[1, 0, 0], [-100_000_000, 1, 0], [0, -100_000_000, 1]]
 
@@ -40,4 +44,52 @@ test "a search with a limit still gets its partial list" {
   brief = System(steep + [[0, 0, 10_000]], [0, 0, 10_000])
     .plan_partial([0, 1, 2], Limits { max_candidates: 1000 })
   expect brief.plans == [plan([0, 0, 0, 1], [0, 0, 0])] and brief.status == :reached_max_candidates
+}
+
+// The fewest runs that meet an order for the last item, worked out from the last step back, and
+// whether they leave nothing over.
+fn fewest_runs(steps: [List<Int>], order: Int) -> (List<Integer>, Bool) {
+  var needed = last_item(steps.size, order).map(amount => Integer.from_int(amount))
+  var counts = List<Integer>(), is_exact = true
+  for step in reverse 0..steps.size {
+    batch = Integer.from_int(steps[step][step])
+    batches = needed[step].neg().div_rem_floor(batch) else panic("each step makes its item")
+    runs = batches.quotient.neg()
+    is_exact = is_exact and batches.remainder.is_zero()
+    for item in 0..step {
+      needed[item] = needed[item].sub(runs.mul_int(steps[step][item]))
+    }
+
+    counts.insert(0, runs)
+  }
+
+  (counts, is_exact)
+}
+
+// The counts come to anything from a few bits to several hundred.
+test "production with no choice and no loop is planned, or refused just if a count is too large" (
+  seed: u64,
+) {
+  var rng = random.new(seed)
+  (length, order) = (rng.between(2, 20), rng.between(1, 10_000))
+  var steps = draw_production(edit rng, length, most: 1 << rng.between(1, 27))
+  (counts, is_exact) = fewest_runs(steps, order)
+
+  // The first step may also use up a stock, which only lasts for a trillion runs.
+  (is_marked, has_stock) = (rng.below(2) == 0, rng.below(3) == 0)
+  for step, edit amounts in steps { amounts.push(-Int(has_stock and step == 0)) }
+  stock = 1_000_000_000_000
+  runs_out = has_stock and counts[0].compare(Integer.from_int(stock)) > 0
+
+  step_order = shuffled_positions(edit rng, length)
+  system = System(step_order.map(step => steps[step]), last_item(length, order) + [-stock])
+  marked = if is_marked { positions(length + 1) } else { [length] }
+  fitting = counts.filter_map(count => count.to_int())
+  if runs_out or not (is_marked or is_exact) {
+    expect plans_in_time(system, marked).is_empty()
+  } else if fitting.size < length {
+    expect plans_in_time(system, marked) fails TooLarge {}
+  } else {
+    expect plans_in_time(system, marked).map(lean => lean.counts) == [picked(fitting, step_order)]
+  }
 }
