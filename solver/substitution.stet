@@ -5,18 +5,14 @@
 // try every order in which their runs could be added.
 import big { Integer }
 import ./equations { Equation, all_hold, have_steps, is_solution }
+import ./huge { as_ints, divide, exact_division, shortfall, values }
+import ./vectors { magnitude }
 
 // Returns the only solution, or an empty list if there's none. It returns none if some step can't
 // be settled this way, or if the solution has a count that doesn't fit in an Int.
 pub fn solve_by_substitution(equations: [Equation], step_count: Size) -> List<List<Int>>? {
   proved require have_steps(equations, step_count)
-  claim if result is some(found) {
-    found.size <= 1
-      and (every counts in found { is_solution(equations, step_count, counts) })
-      and every counts: List<Int> {
-        if is_solution(equations, step_count, counts) { found.has(counts) }
-      }
-  }
+  claim if result is some(found) { are_all_solutions(found, equations, step_count) }
 
   // The counts may have any size, since they can outgrow an Int before one shows that there's no
   // solution. Those that aren't known yet are 0.
@@ -29,20 +25,31 @@ pub fn solve_by_substitution(equations: [Equation], step_count: Size) -> List<Li
     (item, step) = try next_to_settle(equations, is_known)
     proof only_unknown_makes_up_shortfall(values(counts), is_known, equations, item, step)
     equation = equations[item]
-    counts[step] = runs_to_make(shortfall(equation, counts), equation.amounts[step]) else return []
-    is_known[step] = true
-  }
+    amount = equation.amounts[step]
+    total = shortfall(equation, counts)
+    runs = divide(if amount > 0 { total } else { total.neg() }, Integer.from_int(amount).abs())
+    prove every solution: List<Int> {
+      if is_solution(equations, step_count, solution) {
+        runs.quotient.value() == solution[step] and runs.remainder.value() == 0
+      }
+    } by {
+      exact_division(
+        solution[step],
+        magnitude(amount),
+        runs.quotient.value(),
+        runs.remainder.value(),
+      )
+    }
 
-  prove every other: List<Int> {
-    if is_solution(equations, step_count, other) { other == values(counts) }
+    if runs.quotient.negative or not runs.remainder.is_zero() { return [] }
+    counts[step] = runs.quotient
+    is_known[step] = true
   }
 
   if equations.any(equation => not shortfall(equation, counts).is_zero()) { return [] }
 
-  var solution = List<Int>()
-  for count in counts { solution.push(try count.to_int()) }
-  prove solution == values(counts) and all_hold(equations, solution)
-  prove is_solution(equations, step_count, solution) == solution.any(count => count != 0)
+  solution = try as_ints(counts)
+  prove all_hold(equations, solution)
   prove every other: List<Int> {
     not is_solution(equations, step_count, other) or other == solution
   }
@@ -82,41 +89,11 @@ fn only_unknown(equation: Equation, is_known: [Bool]) -> Size? {
   found
 }
 
-// How much more of the item is wanted than these counts leave.
-fn shortfall(equation: Equation, counts: [Integer]) -> Integer {
-  proved require equation.amounts.size == counts.size
-  claim result.value() == -equation.surplus(values(counts))
-
-  var rest = Integer.from_int(equation.wanted)
-  for step, amount in equation.amounts {
-    invariant rest.value()
-      == equation.wanted - range_list(0, step).sum(at => {
-        (equation.amounts.get(at) else 0) * (values(counts).get(at) else 0)
-      })
-
-    if amount != 0 { rest = rest.sub(counts[step].mul_int(amount)) }
+pub spec fn are_all_solutions(found: [List<Int>], equations: [Equation], step_count: Int) -> Bool {
+  found.size <= 1 and every counts: List<Int> {
+    is_solution(equations, step_count, counts) == (found.size == 1 and found[0] == counts)
   }
-
-  rest
 }
-
-// How many runs make exactly the total, if any number does.
-fn runs_to_make(total: Integer, amount: Int) -> Integer? {
-  proved require amount != 0
-  claim if result is some(runs) {
-    runs.value() >= 0 and runs.value() * amount == total.value()
-  } else {
-    every runs: Int { runs < 0 or runs * amount != total.value() }
-  }
-
-  if not total.is_zero() and total.negative != (amount < 0) { return none }
-
-  // The faster kinds of division are recursive, so they can't be proved not to panic.
-  division = total.magnitude.long_div_rem(Integer.from_int(amount).magnitude) else never
-  if division.remainder.is_zero() { division.quotient.to_integer() } else { none }
-}
-
-spec fn values(counts: [Integer]) -> List<Int> { counts.map(count => count.value()) }
 
 spec fn is_only_unknown(step: Int, equation: Equation, is_known: [Bool]) -> Bool {
   is_known.get(step) == false and every other in 0..is_known.size {

@@ -84,7 +84,7 @@ pub spec fn is_greatest_factor(factor: Int, numbers: [Int]) -> Bool {
   }
 }
 
-spec fn divides(factor: Int, number: Int) -> Bool {
+pub spec fn divides(factor: Int, number: Int) -> Bool {
   if factor == 0 { number == 0 } else { number % factor == 0 }
 }
 

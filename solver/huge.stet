@@ -1,0 +1,113 @@
+// Arithmetic on whole numbers of any size.
+//
+// The library's mul, div_rem and gcd are recursive, so a call that used them couldn't be proved not
+// to panic. These take the square of the numbers' length instead.
+import big { Division, Integer }
+import ./equations { Equation }
+import ./units { divides }
+
+pub spec fn values(numbers: [Integer]) -> List<Int> { numbers.map(number => number.value()) }
+
+// Returns none if any of them doesn't fit.
+pub fn as_ints(numbers: [Integer]) -> List<Int>? {
+  claim if result is some(ints) {
+    ints == values(numbers)
+  } else {
+    any number in numbers { not Int.min_value() <= number.value() <= Int.max_value() }
+  }
+
+  var ints = List<Int>()
+  for number in numbers { ints.push(try number.to_int()) }
+  ints
+}
+
+// How much more of the item is wanted than these counts leave.
+pub fn shortfall(equation: Equation, counts: [Integer]) -> Integer {
+  proved require equation.amounts.size == counts.size
+  claim result.value() == -equation.surplus(values(counts))
+
+  var rest = Integer.from_int(equation.wanted)
+  for step, amount in equation.amounts {
+    invariant rest.value()
+      == equation.wanted - range_list(0, step).sum(at => {
+        (equation.amounts.get(at) else 0) * (values(counts).get(at) else 0)
+      })
+
+    if amount != 0 { rest = rest.sub(counts[step].mul_int(amount)) }
+  }
+
+  rest
+}
+
+// Rounds down, so the remainder is never negative.
+pub fn divide(number: Integer, divisor: Integer) -> Division {
+  proved require divisor.value() > 0
+  claim number.value() == result.quotient.value() * divisor.value() + result.remainder.value()
+  claim 0 <= result.remainder.value() < divisor.value()
+
+  division = number.magnitude.long_div_rem(divisor.magnitude) else never
+  (quotient, remainder) = (division.quotient.to_integer(), division.remainder.to_integer())
+  if not number.negative { return Division { quotient, remainder } }
+  if remainder.is_zero() { return Division { quotient: quotient.neg(), remainder } }
+  Division { quotient: quotient.neg().sub_int(1), remainder: divisor.sub(remainder) }
+}
+
+pub fn product(a: Integer, b: Integer) -> Integer {
+  claim result.value() == a.value() * b.value()
+
+  base = 1 << 62
+  var total = Integer.from_int(0), scaled = copy a, rest = copy b
+  loop {
+    invariant total.value() + scaled.value() * rest.value() == a.value() * b.value()
+
+    if rest.to_int() is some(last) { return total.add(scaled.mul_int(last)) }
+    digits = divide(rest, Integer.from_int(base))
+    total = total.add(scaled.mul_int(digits.remainder.to_int() else never))
+    scaled = scaled.mul_int(base)
+    rest = digits.quotient
+  }
+}
+
+// A common factor of two numbers, and a multiple of the first that differs from it by a multiple of
+// the second. Only the greatest has one.
+pub data Bezout { factor: Integer, multiplier: Integer }
+
+pub fn gcd(a: Integer, b: Integer) -> Bezout {
+  proved require a.value() >= 0 and b.value() >= 0
+  claim result.factor.value() >= 0
+  claim divides(result.factor.value(), a.value()) and divides(result.factor.value(), b.value())
+  claim divides(b.value(), result.multiplier.value() * a.value() - result.factor.value())
+
+  var this = Bezout { factor: a, multiplier: Integer.from_int(1) }
+  var next = Bezout { factor: b, multiplier: Integer.from_int(0) }
+
+  // How many times b is in this factor and the next, and how often those are in a, and in b.
+  spec var of_b = (0, 1), in_a = (1, 0), in_b = (0, 1)
+  while not next.factor.is_zero() {
+    invariant this.factor.value() >= 0 and next.factor.value() >= 0
+    invariant this.factor.value() == this.multiplier.value() * a.value() + of_b.0 * b.value()
+    invariant next.factor.value() == next.multiplier.value() * a.value() + of_b.1 * b.value()
+    invariant a.value() == in_a.0 * this.factor.value() + in_a.1 * next.factor.value()
+    invariant b.value() == in_b.0 * this.factor.value() + in_b.1 * next.factor.value()
+
+    Division { quotient, remainder } = divide(this.factor, next.factor)
+    multiplier = this.multiplier.sub(product(next.multiplier, quotient))
+    this = replace(edit next, Bezout { factor: remainder, multiplier })
+
+    spec of_b = (of_b.1, of_b.0 - quotient.value() * of_b.1)
+    spec in_a = (in_a.0 * quotient.value() + in_a.1, in_a.0)
+    spec in_b = (in_b.0 * quotient.value() + in_b.1, in_b.0)
+  }
+
+  proof divides_multiple(this.factor.value(), in_a.0)
+  proof divides_multiple(this.factor.value(), in_b.0)
+  proof divides_multiple(b.value(), -of_b.0)
+  this
+}
+
+pub proof fn divides_multiple(factor: Int, times: Int) { claim divides(factor, times * factor) }
+
+pub proof fn exact_division(times: Int, divisor: Int, quotient: Int, remainder: Int) {
+  require 0 <= remainder < divisor, times * divisor == quotient * divisor + remainder
+  claim quotient == times and remainder == 0
+}
