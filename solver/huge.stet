@@ -8,6 +8,12 @@ import ./units { divides }
 
 pub spec fn values(numbers: [Integer]) -> List<Int> { numbers.map(number => number.value()) }
 
+pub fn is_negative(number: Integer) -> Bool {
+  claim result == (number.value() < 0)
+
+  number.compare(Integer.from_int(0)) < 0
+}
+
 // Returns none if any of them doesn't fit.
 pub fn as_ints(numbers: [Integer]) -> List<Int>? {
   claim if result is some(ints) {

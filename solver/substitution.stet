@@ -5,7 +5,7 @@
 // try every order in which their runs could be added.
 import big { Integer }
 import ./equations { Equation, all_hold, have_steps, is_solution }
-import ./huge { as_ints, divide, exact_division, shortfall, values }
+import ./huge { as_ints, divide, exact_division, is_negative, shortfall, values }
 import ./vectors { magnitude }
 
 // Returns the only solution, or an empty list if there's none. It returns none if some step can't
@@ -41,7 +41,7 @@ pub fn solve_by_substitution(equations: [Equation], step_count: Size) -> List<Li
       )
     }
 
-    if runs.quotient.negative or not runs.remainder.is_zero() { return [] }
+    if is_negative(runs.quotient) or not runs.remainder.is_zero() { return [] }
     counts[step] = runs.quotient
     is_known[step] = true
   }
