@@ -51,6 +51,22 @@ pub fn solve_congruence(amount: Integer, gap: Integer, modulus: Integer) -> Prog
   if is_negative(first) { none } else { Progression { first, stride } }
 }
 
+// The greatest common factor, which is 0 if the numbers all are.
+pub fn factor_of_all(numbers: [Integer]) -> Integer {
+  claim divides_all(result.value(), numbers, 0, numbers.size)
+
+  var factor = Integer.from_int(0)
+  for at, number in numbers {
+    invariant divides_all(factor.value(), numbers, 0, at)
+
+    proof divides_multiple(number.value(), 1)
+    proof divides_multiple(-number.value(), -1)
+    factor = common_factor(factor, number.abs(), proof_only(numbers))
+  }
+
+  factor
+}
+
 // For each number, the greatest common factor of all the others.
 pub fn factors_of_others(numbers: [Integer]) -> List<Integer> {
   proved require every number in numbers { number.value() >= 0 }
@@ -106,7 +122,7 @@ fn common_factor(a: Integer, b: Integer, numbers: ProofOnly<List<Integer>>) -> I
   factor
 }
 
-spec fn divides_all(factor: Int, numbers: [Integer], from: Int, to: Int) -> Bool {
+pub spec fn divides_all(factor: Int, numbers: [Integer], from: Int, to: Int) -> Bool {
   factor >= 0
     and every at, number in numbers { not from <= at < to or divides(factor, number.value()) }
 }
@@ -131,7 +147,7 @@ pub proof fn divides_sum(factor: Int, a: Int, b: Int) {
   divides_multiple(factor, times_in(a, factor) + times_in(b, factor))
 }
 
-proof fn is_times_in(number: Int, factor: Int, quotient: Int) {
+pub proof fn is_times_in(number: Int, factor: Int, quotient: Int) {
   require factor > 0, 0 <= number - quotient * factor < factor
   claim if divides(factor, number) {
     quotient == times_in(number, factor) and number == quotient * factor
