@@ -112,7 +112,7 @@ pub proof fn dot_of_sum(total: [Int], a: [Int], times: Int, b: [Int], other: [In
   }
 }
 
-spec fn dot_of_first(a: [Int], b: [Int], n: Int) -> Int {
+pub spec fn dot_of_first(a: [Int], b: [Int], n: Int) -> Int {
   claim result == range_list(0, n).sum(i => (a.get(i) else 0) * (b.get(i) else 0))
 
   if n <= 0 {
