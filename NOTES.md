@@ -1,14 +1,15 @@
 # Notes
 
 ## Open questions about the spec
-None.
+- Should `solve` refuse a solution whose counts don't fit in an Int, as `plan` does? Rule 5 reads that way, but README.md promises, with a proof, that `solve` never refuses amounts of up to 100 million. So on a line of 20 steps that each consume ten, it runs on until a limit stops it.
+- Is it enough that a too-large count is refused within 10 seconds in all but two kinds of table with one maker for each item and no loop? One has an unmarked by-product or stock, which can hide a subset sum, so no method is known that's always quick. The other has hundreds of unmarked items in a row whose batches have to come out even. README.md names both.
 
 ## Rules that must always hold
 1. Every solution that I get balances exactly, and has no negative count.
 2. Every solution that I get is indivisible: it contains no other, and isn't listed twice, even when the search hasn't found the cycles yet.
 3. A list is called complete only when no candidates remain, and then every solution can be built from it.
 4. The pieces of a breakdown come from the list, and add up exactly to what I gave.
-5. A number that's too large, a leftover included, gets me an error, and never a wrong answer. Ordinary numbers never get that error.
+5. A number that's too large, a leftover or a lean plan's count included, gets me an error, and never a wrong answer. Ordinary numbers never get that error.
 6. A search keeps to the limits that I set.
 7. No input makes a call panic.
 8. A long, thin table doesn't take memory for each pair of its steps or items, beyond a cache of fixed size.
@@ -39,12 +40,12 @@ None.
 - A breakdown takes out each cycle as often as it fits, in the list's order. It needn't have the fewest pieces.
 - If nothing is wanted, counts of all zeros balance, and break down into no pieces.
 - If running no step is already a plan, it's listed, though it's never listed as a solution. So with nothing wanted, it's the only lean plan.
-- `TooLarge` is one error for both limits, 128 bits for a sum of products and 64 for a leftover or the cheapest plan's cost. Its text is always "the numbers are too large to work with", and README.md gives both limits.
+- `TooLarge` is one error for both limits, 128 bits for a sum of products and 64 for a plan's count, a leftover or the cheapest plan's cost. Its text is always "the numbers are too large to work with", and README.md gives both limits.
 - A leftover is an Int. If a plan that would be listed has a larger one, the whole call fails with `TooLarge`. Counts that are given to be trimmed may leave more than that.
 - A search for plans gives every second candidate to a scout too, if `max_candidates` is set. A higher `max_candidates` never loses a plan.
 - At `max_candidates`, a plan that has been found is held back while a smaller one might still be found inside it. So one more candidate may add many plans to the list.
 - Runs that are forced count as one candidate, however many they are. So a plan may be listed that's far larger than `max_candidates`.
 - A table of several items is searched for plans in two styles by turns, and both count toward `max_candidates`. The first to finish decides the status, and the scout never does. If the numbers of any of the three don't fit in 128 bits, the call fails with `TooLarge`.
 - Such a table is also searched in a slower style that weighs the items together. It gets one candidate in every 32 + 2 × steps × items, and may be the first to finish. A list at `max_candidates` takes no plans from it, and if its numbers don't fit, the search goes on without it.
-- A plan with a count that doesn't fit in an Int isn't refused at once. The search goes toward it one run at a time, until a limit stops it.
+- Any limit, however high, turns off the refusal of a count that's too large, and the search in numbers of any size that finds it. So an order that's answered at once with no limits may get a partial list with one.
 - A tie in cost is settled among the listed plans only. A plan that isn't lean may cost the same and waste less, if a free step uses up leftovers.

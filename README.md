@@ -67,6 +67,16 @@ fn main() {
 
 These calls fail with `TooLarge` too, and so does a search if a listed plan's leftover wouldn't fit in an Int, which has 64 bits.
 
+### A count that's too large
+With no limits set, a search fails with `TooLarge` once it finds a lean plan with a count that doesn't fit in an Int. An order that has no plan gets an empty list, and not that error. If each item has just one step that makes it, and no steps form a loop, the refusal takes milliseconds for 20 steps, and seconds for 1,000.
+
+Such a search may still run on:
+- If an item has several steps that make it, or steps form a loop. It's often refused all the same.
+- If a by-product or a stock isn't marked, and so has to be used up exactly. There may be billions of ways to try.
+- If the batches of hundreds of unmarked items in a row all have to come out even.
+
+A search with a limit never fails for a count. It returns its partial list, which isn't called complete. `solve` doesn't refuse a solution for its counts either, and goes on until a limit stops it.
+
 ### The cheapest plan
 Give a list the cost of one run of each step, and it picks the plan to run. The costs are in the table's order, and may be 0. A plan's cost is each count times its step's cost, added up. This doesn't search again, so you can try many sets of costs on one list.
 
@@ -116,7 +126,7 @@ The search is Contejean and Devie's, which adds one step at a time. Its time gro
 
 A search holds a few copies of the table and of what it has found, and a list of counts for each candidate on the way to the one that it's trying. A table with thousands of steps also fills a cache of up to 512 MB, or 768 MB with the scout.
 
-The search for plans steers only by what's lacking or isn't allowed to be left, so the size of a leftover seldom matters, unless a loop piles it up. Where just one step can supply an item, it adds all those runs as one candidate. Now and then it also weighs the items together, by linear programming, which shows that a recycling step only loses or that a stock can't be stretched. It always ends, but can grow exponentially too, and exact items with large amounts still take about as many candidates as their plans and loops have runs. It has no cache, but holds the loops that it has met, and a few lists of counts and of leftovers for each candidate on its way. test/plans.stet runs these:
+The search for plans steers only by what's lacking or isn't allowed to be left, so the size of a leftover seldom matters, unless a loop piles it up. Where just one step can supply an item, it adds all those runs as one candidate. Now and then it also weighs the items together, by linear programming, which shows that a recycling step only loses or that a stock can't be stretched. With no limits, a second search in numbers of any size runs beside it. It always ends, though see above for a count that's too large. It can grow exponentially too, and exact items with large amounts may still take about as many candidates as their plans and loops have runs. It has no cache, but holds a few copies of the table, the loops that it has met, and a few lists of counts and of leftovers for each candidate on its way. test/plans.stet runs these:
 
 | Table | Lean plans | Time |
 |-|-:|-:|
@@ -132,7 +142,7 @@ The search for plans steers only by what's lacking or isn't allowed to be left, 
 `cheapest` goes through the list once. For those 19,016 plans, it takes 0.2 ms.
 
 ## What's proved
-These rules hold whenever a call returns an answer. They don't promise that a search ends, or that a search for plans won't fail with `TooLarge`. Where a rule says that nothing is missing or cheaper, that's proved for combinations whose counts each fit in an Int.
+These rules hold whenever a call returns an answer. They don't promise that a search ends, or that a search for plans won't fail with `TooLarge`. Where a rule says that nothing is missing or cheaper, that's proved for combinations whose counts each fit in an Int. The proofs take the claims of Stet's own libraries as given.
 
 Of solutions, for every table:
 - Every listed solution and cycle balances exactly, and has no negative count.
@@ -175,7 +185,9 @@ No call panics, unless a search tries about 2^63 candidates, which would take ce
 - That the scout at most doubles the candidates that a search needs, and doesn't change the status that it finishes with.
 - What a list holds at `max_candidates`, beyond the small solutions, and that a higher limit never lists fewer. A table of several items is searched in two forms. That they get equal turns, and that what they've found is passed on, is only tested.
 - Which breakdown is given when there are several, and which solutions a partial list breaks down beyond what its status promises.
-- That the search for plans ends (planner/loops.stet says why it does), and how much time and memory it takes. If a lean plan needs more runs of a step than an Int holds, expect it to go on until a limit stops it.
+- That the search for plans ends (planner/loops.stet says why it does), and how much time and memory it takes.
+- That a lean plan with a count that doesn't fit is refused, and not left out, and that nothing else is refused for its counts. The tests compare drawn production with counts that are worked out in big integers.
+- That tables with a recycling step, with a tight budget, or with no choice and no loop are answered within 10 seconds, whatever the order of the steps. That the shortcuts for them lose nothing is proved, as above.
 - What a list of plans holds at `max_candidates`, beyond the small ones.
 - That a search for plans doesn't refuse ordinary numbers. The tests mix amounts of up to 100 million with small ones, in small tables with a `max_size`, and get no refusal. Without one, such amounts can multiply along a chain of steps into a leftover that doesn't fit. One such plan fails the whole search, even if the others are small.
 - That an item's units change neither the search for plans nor which is the cheapest, and that a higher `max_candidates` loses no plan. That dividing the units out keeps the same plans is proved.

@@ -45,6 +45,7 @@ PlanList is Equal
 
 // Lists every lean plan. A plan leaves at least the wanted amount of each marked item, and exactly
 // that of every other. The search always ends, but can take a very long time for a large table.
+// It fails with TooLarge if it finds a lean plan whose counts or leftovers don't fit in an Int.
 pub fn System.plan(self, marked: [Int]) -> PlanList fails NoSuchItem | TooLarge {
   claim never panics except [count_one]
   claim if succeeds {

@@ -5,6 +5,7 @@ import ../solver/vectors { TooLarge, count_one, has_no_repeats }
 import ./order { Order }
 import ./planner { Planner }
 import ./scout { Scout }
+import ./survey { Survey }
 
 pub data Findings { plans: List<List<Int>>, status: Status }
 
@@ -15,7 +16,8 @@ pub spec fn drafts_tried() -> Int { Planner.advance.calls.size }
 // Leaping speeds a chain of production up enormously. But in a dense table it can open other items'
 // gaps so wide that the search spreads out for hours. So both styles take turns, until one of them
 // finishes. A bounding planner has a turn now and then, and may finish first too. If there's a
-// limit on candidates, every second one goes to a scout.
+// limit on candidates, every second one goes to a scout. With no limits, a survey runs beside them
+// all. It may finish first, or find a lean plan that's too large, which they would never reach.
 pub fn find_lean_plans(order: Order, limits: Limits) -> Findings fails TooLarge {
   claim if succeeds { has_no_repeats(result.plans) }
   claim if succeeds {
@@ -45,6 +47,10 @@ pub fn find_lean_plans(order: Order, limits: Limits) -> Findings fails TooLarge 
   }
 
   period = bounding_period(order)
+
+  // Setting up a survey takes a while, most of all for many steps, so a short search goes without.
+  survey_start = 32 + order.step_count / (order.equations.size + 1)
+  var survey: Survey? = none
   var scout = Scout(order, limits.max_size), tried = 0, turn = 0
   loop {
     invariant turn < planners.size and tried == drafts_tried()
@@ -59,6 +65,7 @@ pub fn find_lean_plans(order: Order, limits: Limits) -> Findings fails TooLarge 
       planner.is_sound(order) and planner.max_size == limits.max_size
     }
 
+    invariant if survey is some(running) { running.is_sound(order) and limits == Limits {} }
     invariant scout.is_sound(order) and scout.max_depth == (limits.max_size else Size.largest())
     invariant if limits.max_candidates is some(most) {
       tried <= most and scout.has_had(tried / 2, order)
@@ -79,6 +86,14 @@ pub fn find_lean_plans(order: Order, limits: Limits) -> Findings fails TooLarge 
 
       plans = all_found(scout, planners, proof_only(order))
       return Findings { plans, status: :reached_max_candidates }
+    }
+
+    if tried == survey_start and limits == Limits {} { survey = Survey(order) }
+    if edit survey is some(running) {
+      running.take_turn(order)
+      if running.is_finished() {
+        return Findings { plans: running.lean_plans(proof_only(order)), status: :complete }
+      }
     }
 
     count_one(edit tried)

@@ -26,7 +26,7 @@ test "if running no step is a plan, there's nothing to try" {
   expect planner.is_finished() and planner.lean_plans(proof_only(order)) == [[0, 0]]
 }
 
-fn all_plans(order: Order, style: Style) -> List<List<Int>> {
+pub fn all_plans(order: Order, style: Style) -> List<List<Int>> {
   var planner = Planner(order, none, style)
   while not planner.is_finished() { planner.advance(order) }
   planner.lean_plans(proof_only(order)).sorted()

@@ -7,7 +7,7 @@ import ../solver/congruences {
   Progression, comes_out_even, divides_in_turn, divides_sum, factors_of_others, is_in_progression,
   solve_congruence, times_in,
 }
-import ../solver/huge { divide, divides_multiple, is_negative, product, values }
+import ../solver/huge { divide, divides_multiple, is_negative, length, product, values }
 import ../solver/rules { Rule, negating_keeps_factor }
 import ../solver/units { divides }
 import ../solver/vectors {
@@ -30,6 +30,16 @@ pub fn Region.all(step_count: Size) -> Region {
     least: List.filled(step_count, Integer.from_int(0)),
     strides: List.filled(step_count, Integer.from_int(1)),
   }
+}
+
+// About how many times longer its numbers take to work with than small ones.
+pub fn Region.effort(self) -> F64 {
+  var most = 1.0
+  for step, count in @least {
+    most = max(most, length(count) / 8.0 + length(@strides[step]).powi(2))
+  }
+
+  most
 }
 
 // The counts in which the step runs more than its least, and the others run just theirs.
@@ -120,18 +130,23 @@ pub fn Region.narrow(edit self, rule: Rule) -> Narrowing {
   proved require rule.amounts.size == @least.size
   claim @is_narrowed_from(old self, rule, result)
 
-  if not rule.allows_more {
+  // A shortage that one step has to make up often comes out even as it is, with no need for
+  // strides.
+  gap = rule.gap(@least)
+  closers = @closers(rule)
+  is_forced = closers?.size == 1 and rule.modulus.is_zero()
+  if not rule.allows_more and (is_negative(gap) or not is_forced) {
     evened = @even_out(rule)
     if evened is not :unchanged { return evened }
   }
 
-  steps = @closers(rule) else return :unchanged
+  steps = closers else return :unchanged
   proof some_closer_is_raised(self, rule, steps)
   step = steps.first() else return :no_plan
-  if steps.size > 1 or not rule.modulus.is_zero() { return :unchanged }
+  if not is_forced { return :unchanged }
 
   closing = product(@strides[step], rule.amounts[step].abs())
-  needed = divide(rule.gap(@least).abs().sub_int(1), closing).quotient.add_int(1)
+  needed = divide(gap.abs().sub_int(1), closing).quotient.add_int(1)
   proof only_closer_is_forced(self, rule, step, needed.value())
   @restrict(step, Progression { first: needed, stride: Integer.from_int(1) })
   :narrowed(step)

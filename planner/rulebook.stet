@@ -3,6 +3,7 @@
 // The steps are taken out of those one at a time, suppliers first. Each leaves a rule about itself
 // and the later steps. So if their counts meet their rules, it has a count that meets its own, and
 // counts can be chosen from the last step back without a dead end.
+import math
 import ../solver/rules { Rule, all_are_met, eliminate }
 import ./order { Order }
 
@@ -11,6 +12,8 @@ pub type Rulebook {
   pub readonly rules: List<Rule>,
   // Each step's place in the order that they're taken out.
   pub readonly turns: List<Size>,
+  // Whether no item has two steps that make it, and no steps form a loop.
+  pub readonly is_plain: Bool,
   // The steps that are still to be taken out, next one last, and the rules that are left for them.
   steps: List<Size>,
   pub readonly remaining: List<Rule>,
@@ -42,10 +45,37 @@ pub fn Rulebook.new(order: Order) -> Rulebook {
   for turn, step in steps { turns[step] = turn }
 
   remaining = rules.filter(rule => not rule.allows_more)
-  Rulebook { rules, turns, steps: steps.reversed(), remaining }
+  is_plain = order.equations.all(equation => is_made_plainly(equation.amounts, turns))
+  Rulebook { rules, turns, is_plain, steps: steps.reversed(), remaining }
+}
+
+// Whether one step at most makes an item, and comes before all those that consume it.
+fn is_made_plainly(amounts: [Int], turns: [Size]) -> Bool {
+  proved require amounts.size == turns.size
+
+  maker = amounts.find_where(amount => amount > 0) else return true
+  for step, amount in amounts {
+    if step != maker and (amount > 0 or (amount < 0 and turns[step] < turns[maker])) {
+      return false
+    }
+  }
+
+  true
 }
 
 pub fn Rulebook.is_finished(self) -> Bool { @remaining.is_empty() }
+
+// About how much arithmetic it will take to advance.
+pub fn Rulebook.effort(self, order: ProofOnly<Order>) -> F64 {
+  proved require @is_for(order)
+
+  step = @steps.last() else return 1.0
+  math.sum(@remaining.filter_map(rule => if rule.amounts[step].is_zero() {
+    none
+  } else {
+    rule.effort()
+  }))
+}
 
 // Takes the next step out. With none left, a rule that still wants something can never be met.
 pub fn Rulebook.advance(edit self, order: Order) {

@@ -14,6 +14,9 @@ pub fn is_negative(number: Integer) -> Bool {
   number.compare(Integer.from_int(0)) < 0
 }
 
+// How many words of 64 bits it takes.
+pub fn length(number: Integer) -> F64 { F64(number.magnitude.limbs.size) }
+
 // Returns none if any of them doesn't fit.
 pub fn as_ints(numbers: [Integer]) -> List<Int>? {
   claim if result is some(ints) {

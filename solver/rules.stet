@@ -5,7 +5,7 @@ part rules_proof
 import big { Integer }
 import ./congruences { divides_in_turn, divides_sum, factor_of_all, is_times_in, times_in }
 import ./equations { Equation }
-import ./huge { divide, divides_multiple, gcd, is_negative, product, values }
+import ./huge { divide, divides_multiple, gcd, is_negative, length, product, values }
 import ./units { divides }
 import ./vectors { dot, dot_of_sum, is_sum }
 
@@ -58,6 +58,13 @@ pub fn Rule.gap(self, counts: [Integer]) -> Integer {
   proof negating_keeps_factor(@modulus.value(), @surplus(values(counts)))
   proof negating_keeps_factor(@modulus.value(), rest.value() - gap.value())
   gap
+}
+
+// About how much arithmetic it takes to work with the rule, counting 1 for a small amount.
+pub fn Rule.effort(self) -> F64 {
+  var total = 1.0 + F64(@amounts.size) / 16.0
+  for amount in @amounts { total += length(amount).powi(2) }
+  total
 }
 
 fn remainder(number: Integer, modulus: Integer) -> Integer {

@@ -1,7 +1,7 @@
 // Arithmetic on lists of whole numbers.
 
-// A number that the work needed didn't fit in 128 bits, or a leftover or a cost didn't fit in an
-// Int.
+// A number that the work needed didn't fit in 128 bits, or a plan's count, leftover or cost
+// didn't fit in an Int.
 pub data TooLarge {}
 
 TooLarge is Shown {

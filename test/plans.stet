@@ -1,5 +1,5 @@
 // Runs large searches for plans through the built package, within limits on time and memory.
-import balance { Limits, PlanList, System }
+import balance { Limits, PlanList, System, TooLarge }
 import random
 import tasks
 
@@ -91,6 +91,24 @@ fn barter_ring(traders: Size) -> System {
   System(steps, wanted: [1] + List.filled(traders - 1, 0))
 }
 
+// Each step consumes ten of the item before it, so the first would have to run 10^(length - 1)
+// times.
+fn check_too_large(length: Size, marked: [Int]) {
+  steps = List.filled_by(length, step => {
+    List.filled_by(length, item => Int(item == step) - 10 * Int(item == step - 1))
+  })
+
+  start = Clock.monotonic()
+  _ = System(steps, wanted: List.filled(length - 1, 0) + [1]).plan(marked) catch TooLarge(_) {
+    time = Clock.monotonic() - start
+    Console.print("a chain of {length} steps that each consume ten: refused in {time}")
+    if time > 60s { fail WrongAnswer {} }
+    return
+  }
+
+  fail WrongAnswer {}
+}
+
 // Tries every step of a long, thin table. Only the first is a plan by itself.
 fn check_memory(step_count: Size, item_count: Size) {
   var rng = random.new(1)
@@ -131,6 +149,8 @@ fn main() {
   check("a billion from a chain of 1,000 steps", chain(1000, 1_000_000_001), first_items(1000), 1)
   check("a ring of 300 traders", barter_ring(300), first_items(300), 0)
 
+  check_too_large(1000, marked: first_items(1000))
+  check_too_large(300, marked: [])
   check_costs(499, coins: [1, 5, 10, 25], rounds: 1000)
 
   check_memory(step_count: 3, item_count: 100_000)

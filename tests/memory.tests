@@ -41,6 +41,15 @@ test "plans with many marked items take little memory" {
     == [[0, 2], [1, 1], [3, 0]]
 }
 
+test "so do long searches with no limits, which weigh the items and use numbers of any size" {
+  made = List.filled_by(2000, item => item % 7 + 1)
+  tall = System([made, made.map(amount => 2 * amount)], wanted: made.map(amount => 99 * amount))
+  expect plan_in_megabytes(8, tall, Limits {}).plans.size == 51
+
+  wide = System([[1, -1]] + List.filled(2000, [2, -3]), wanted: [1, 0])
+  expect tasks.isolated(limits: tasks.Limits { memory: 8 << 20 }, () => wide.plan([])).plans == []
+}
+
 const amount_count = 4096
 
 // From 2 steps of 2,048 items to 4,096 steps of 1. The amounts are large enough that few balance.

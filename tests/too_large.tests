@@ -30,6 +30,30 @@ test "so is a line of 20 steps that each consume ten" {
   expect plans_in_time(system, positions(20)) fails TooLarge {}
 }
 
+test "so is a line whose counts only get that large since its batches have to come out even" {
+  // The last step has to run a multiple of 3^(length - 1) times, and the first of 10^(length - 1).
+  short = plans_in_time(System(line(19, made: 3, consumed: 10), last_item(19, 1)), [18])
+  expect short.size == 1 and short[0].counts[0] == 10.pow(18) and short[0].counts[18] == 3.pow(18)
+
+  long = System(line(20, made: 3, consumed: 10), last_item(20, 1))
+  expect plans_in_time(long, [19]) fails TooLarge {}
+}
+
+test "so is the one count that's too large for a single step" {
+  expect plans_in_time(System([[-1]], [Int.min_value()]), []) fails TooLarge {}
+}
+
+test "a plan that fits doesn't make a list complete without one that doesn't" {
+  expect plans_in_time(System(steep + [[0, 0, 10_000]], [0, 0, 10_000]), [
+    0, 1, 2,
+  ]) fails TooLarge {}
+}
+
+test "items that can never come out even together have no plan, however large the counts" {
+  steps: List<List<Int>> = [[0, 4, 0], [3, -51_092_393, 0], [-87_528_689, -21_859_269, 4]]
+  expect plans_in_time(System(steps, [2, 0, each(5225, 1_000_000)]), [2]).is_empty()
+}
+
 test "an order with no plan still gets an empty list" {
   expect plans_in_time(System(steep[1..], [0, 0, 10_000]), [0, 1, 2]).is_empty()
 

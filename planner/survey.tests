@@ -1,0 +1,40 @@
+import ./order { order_of }
+import ./planner { all_plans }
+
+// The lean plans, or none if the survey doesn't finish soon.
+fn surveyed(order: Order) -> List<List<Int>>? {
+  var survey = Survey(order)
+  for _ in 0..2000 {
+    if survey.is_finished() { return survey.lean_plans(proof_only(order)).sorted() }
+    survey.advance(order)
+  }
+
+  none
+}
+
+test "a plan that's too large is refused, even after one that fits" {
+  most = Int.max_value()
+  expect surveyed(order_of([[1, -most, 0, 0], [0, 1, 2, 2]], marked: [0, 1])) fails TooLarge {}
+  expect surveyed(order_of([[1, -most, 0, 0], [0, 2, 2, 2]], marked: [0, 1]))
+    == [[0, 0, 1], [most, 1, 0]]
+}
+
+test "one that's too large, but isn't lean, is no reason to refuse" {
+  // The second step makes the last item too, but only out of what the last step makes with it.
+  most = Int.max_value()
+  rows: List<List<Int>> = [
+    [1, -most, -most, 0, 0],
+    [0, -1, 1, 0, 0],
+    [0, 0, -1, 1, 0],
+    [0, 1, 0, 1, 1],
+  ]
+  expect surveyed(order_of(rows, marked: [0, 1, 2, 3])) == [[0, 0, 0, 1]]
+}
+
+type Amount = Int where -3 <= it <= 3
+
+test "if it finishes, it has the planners' plans" (rows: [[Amount; 5]; 3], is_marked: [Bool; 3]) {
+  marked = List.filled_by(3, item => item).filter(item => is_marked[item])
+  order = order_of(rows.map(row => row.map(amount => Int(amount))), marked)
+  if surveyed(order) is some(plans) { expect plans == all_plans(order, :leaping) }
+}
