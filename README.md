@@ -75,7 +75,7 @@ Such a search may still run on:
 - If a by-product or a stock isn't marked, and so has to be used up exactly. There may be billions of ways to try.
 - If the batches of hundreds of unmarked items in a row all have to come out even.
 
-A search with a limit never fails for a count. It returns its partial list, which isn't called complete. `solve` doesn't refuse a solution for its counts either, and goes on until a limit stops it.
+A search with a limit doesn't look for such a plan. It returns its partial list, which isn't called complete. `solve` doesn't refuse a solution for its counts either, and goes on until a limit stops it.
 
 ### The cheapest plan
 Give a list the cost of one run of each step, and it picks the plan to run. The costs are in the table's order, and may be 0. A plan's cost is each count times its step's cost, added up. This doesn't search again, so you can try many sets of costs on one list.

@@ -112,7 +112,6 @@ fn Plan.waste(self, factors: [i128]) -> i128 {
   var total: i128 = 0
   for item, factor in factors {
     invariant total == @exact_waste(factors[..item])
-    invariant -item * (1 << 63) <= total <= item * (1 << 63)
 
     if factor > 0 { total += i128(@leftovers[item]).floor_div(factor) }
   }

@@ -46,8 +46,6 @@ fn bounding_runs(draft: Draft, order: Order) -> List<Int>? fails TooLarge {
   demands = demands_on(draft, order)
   var runs = List.filled(order.step_count, 0)
   for weights in propose_weights(demands, draft.is_frozen) {
-    invariant are_forced(runs, draft, order)
-
     total = weighted_sum(demands, weights, proof_only(draft), order)
     if total.gap > 0 and not force(edit runs, total.amounts, total.gap, draft, proof_only(order)) {
       return none

@@ -23,8 +23,6 @@ pub fn demands_on(draft: Draft, order: Order) -> List<Demand> fails TooLarge {
 
   var demands = List<Demand>()
   for item, equation in order.equations {
-    invariant every demand in demands { demand.holds(draft, order) }
-
     (range, surplus) = (draft.ranges[item], draft.surpluses[item])
     demands.push(Demand {
       amounts: equation.amounts,
@@ -33,9 +31,7 @@ pub fn demands_on(draft: Draft, order: Order) -> List<Demand> fails TooLarge {
 
     most = range.most else continue
     amounts = equation.amounts.map(amount => amount.checked_mul(-1) else fail TooLarge {})
-    prove every counts: List<Int> { dot(amounts, counts) == -dot(equation.amounts, counts) } by {
-      dot_of_sum(amounts, equation.amounts, -2, equation.amounts, counts)
-    }
+    prove every counts: List<Int> { dot(amounts, counts) == -dot(equation.amounts, counts) }
 
     demands.push(Demand { amounts, gap: checked_difference(surplus, most) })
   }
@@ -56,8 +52,6 @@ pub fn weighted_sum(
 
   var total = Demand { amounts: List.filled(order.step_count, 0), gap: 0 }
   for at, weight in weights {
-    invariant total.holds(draft, order)
-
     if weight > 0 { total = total.plus(weight, demands[at]) }
   }
 

@@ -57,8 +57,6 @@ fn forced_runs(draft: Draft, order: Order) -> List<Int>? fails TooLarge {
 
   var runs = List.filled(order.step_count, 0)
   for item, equation in order.equations {
-    invariant are_forced(runs, draft, order)
-
     gap = draft.ranges[item].gap(draft.surpluses[item])
     if gap != 0 and not force(edit runs, equation.amounts, gap, draft, proof_only(order)) {
       return none

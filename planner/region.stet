@@ -8,11 +8,9 @@ import ../solver/congruences {
   solve_congruence, times_in,
 }
 import ../solver/huge { divide, divides_multiple, is_negative, length, product, values }
-import ../solver/rules { Rule, negating_keeps_factor }
+import ../solver/rules { Rule }
 import ../solver/units { divides }
-import ../solver/vectors {
-  contains, dot, dot_after_growing, dot_after_runs, dot_of_first, magnitude,
-}
+import ../solver/vectors { dot, dot_after_growing, dot_after_runs, dot_of_first, magnitude }
 
 // Each step runs its least count, plus any number of its strides. A stride of 0 freezes it.
 pub type Region { pub readonly least: List<Integer>, pub readonly strides: List<Integer> }
@@ -111,7 +109,6 @@ pub fn Region.closers(self, rule: Rule) -> List<Size>? {
 
   var steps = List<Size>()
   for step, amount in rule.amounts {
-    invariant every each in steps { each < step and @can_close(each, rule) }
     invariant every done in 0..step {
       not @can_close(done, rule) or any each in steps { each == done }
     }

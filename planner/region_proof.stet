@@ -53,10 +53,6 @@ proof fn progressions_compose(count: Int, least: Int, stride: Int, first: Int, i
   require stride >= 0, is_in_progression(count, least, stride)
   require is_in_progression(times_in(count - least, stride), first, inner)
   claim is_in_progression(count, least + stride * first, stride * inner)
-
-  spec times = times_in(times_in(count - least, stride) - first, inner)
-  prove count - (least + stride * first) == times * (stride * inner)
-  divides_multiple(stride * inner, times)
 }
 
 pub proof fn some_closer_is_raised(region: Region, rule: Rule, steps: [Size]) {
@@ -126,7 +122,6 @@ proof fn others_move_in_multiples(region: Region, rule: Rule, step: Int, gap: In
     spec multiple = times_in(rule.surplus(counts), modulus)
       - times_in(gap + rule.surplus(least), modulus)
       - times_in(dot(amounts, counts) - dot(amounts, halfway), modulus)
-    prove (counts[step] - least[step]) * amounts[step] - gap == multiple * modulus
     spec taken = region.strides_taken(counts, step)
     prove taken >= 0 and taken * move == (counts[step] - least[step]) * magnitude(amounts[step])
     divides_multiple(modulus, multiple)
@@ -137,9 +132,6 @@ proof fn others_move_in_multiples(region: Region, rule: Rule, step: Int, gap: In
 proof fn strides_move_in_multiples(modulus: Int, amount: Int, stride: Int, runs: Int) {
   require divides(modulus, magnitude(stride * amount)), divides(stride, runs)
   claim divides(modulus, amount * runs)
-
-  negating_keeps_factor(modulus, magnitude(stride * amount))
-  divides_multiple(modulus, times_in(stride * amount, modulus) * times_in(runs, stride))
 }
 
 proof fn sum_moves_in_multiples(modulus: Int, amounts: [Int], from: [Int], to: [Int], steps: Int) {

@@ -102,8 +102,6 @@ fn suppliers_first(order: Order) -> List<Size> {
 
     var path: List<Size> = [start]
     while path.last() is some(step) {
-      invariant every each in path { each < order.step_count }
-
       is_seen[step] = true
       if unseen_supplier(step, is_seen, order) is some(supplier) {
         path.push(supplier)

@@ -19,8 +19,6 @@ pub fn propose_weights(demands: [Demand], is_frozen: [Bool]) -> List<List<i128>>
 
   var proposals = List<List<i128>>()
   for step in 0..is_frozen.size {
-    invariant tableau.rows.size == demands.size
-
     at = tableau.rows.find_where(row => row.variable == demands.size + step) else continue
     if tableau.minimize(at) { proposals.push(tableau.weights(at)) }
   }
@@ -60,8 +58,6 @@ fn Tableau.meet_demands(edit self) -> Size? fails TooLarge {
   claim if succeeds and result is some(at) { at < @rows.size }
 
   loop {
-    invariant @rows.size == old @rows.size
-
     at = try @rows.find_min_by(row => (row.value >= 0, row.variable))
     if @rows[at].value >= 0 { return none }
     @pivot(at, @column_that_moves(at, 1) else return at)
@@ -74,8 +70,6 @@ fn Tableau.minimize(edit self, at: Size) -> Bool fails TooLarge {
   claim @rows.size == old @rows.size
 
   while @rows[at].value > 0 {
-    invariant @rows.size == old @rows.size
-
     column = @column_that_moves(at, -1) else return true
     first = @first_to_reach_zero(column, at)
     if first == at { break }

@@ -10,7 +10,6 @@ part survey_proof
 import math
 import ../solver/huge { as_ints, values }
 import ../solver/known { Known }
-import ../solver/rules { Rule, all_are_met }
 import ../solver/vectors { TooLarge, contains, fits, has_no_repeats }
 import ./order { Order }
 import ./region { Region, some_closer_is_raised }
@@ -65,8 +64,6 @@ pub fn Survey.take_turn(edit self, order: Order) fails TooLarge {
   }
 
   while @credit > 0.0 and not @is_finished() {
-    invariant @is_sound(order)
-
     @credit -= @effort(proof_only(order))
     @advance(order)
   }

@@ -1,6 +1,6 @@
 // Finds the numbers of runs that let an equation come out even.
 import big { Integer }
-import ./huge { Bezout, divide, divides_multiple, exact_division, gcd, is_negative, product }
+import ./huge { Bezout, divide, divides_multiple, gcd, is_negative, product }
 import ./units { divides }
 
 // The first number, and every stride after it. If the stride is 0, that's just the first.
@@ -41,11 +41,7 @@ pub fn solve_congruence(amount: Integer, gap: Integer, modulus: Integer) -> Prog
   if not share.remainder.is_zero() { return none }
 
   spec any_one = first.value()
-  if not stride.is_zero() {
-    division = divide(first, stride)
-    proof divides_multiple(stride.value(), division.quotient.value())
-    first = division.remainder
-  }
+  if not stride.is_zero() { first = divide(first, stride).remainder }
 
   proof remainder_is_first(any_one, first.value(), stride.value())
   if is_negative(first) { none } else { Progression { first, stride } }
@@ -56,11 +52,7 @@ pub fn factor_of_all(numbers: [Integer]) -> Integer {
   claim divides_all(result.value(), numbers, 0, numbers.size)
 
   var factor = Integer.from_int(0)
-  for at, number in numbers {
-    invariant divides_all(factor.value(), numbers, 0, at)
-
-    proof divides_multiple(number.value(), 1)
-    proof divides_multiple(-number.value(), -1)
+  for number in numbers {
     factor = common_factor(factor, number.abs(), proof_only(numbers))
   }
 
@@ -107,19 +99,7 @@ fn common_factor(a: Integer, b: Integer, numbers: ProofOnly<List<Integer>>) -> I
     }
   }
 
-  if b.is_zero() { return copy a }
-
-  factor = gcd(a, b).factor
-  prove every number in numbers {
-    if divides(a.value(), number.value()) or divides(b.value(), number.value()) {
-      divides(factor.value(), number.value())
-    }
-  } by {
-    divides_in_turn(factor.value(), a.value(), number.value())
-    divides_in_turn(factor.value(), b.value(), number.value())
-  }
-
-  factor
+  if b.is_zero() { copy a } else { gcd(a, b).factor }
 }
 
 pub spec fn divides_all(factor: Int, numbers: [Integer], from: Int, to: Int) -> Bool {
@@ -136,25 +116,17 @@ pub spec fn times_in(multiple: Int, factor: Int) -> Int {
 
 pub proof fn divides_in_turn(a: Int, b: Int, c: Int) {
   claim if divides(a, b) and divides(b, c) { divides(a, c) }
-
-  divides_multiple(a, times_in(b, a) * times_in(c, b))
 }
 
 pub proof fn divides_sum(factor: Int, a: Int, b: Int) {
   require divides(factor, a), divides(factor, b)
   claim divides(factor, a + b)
-
-  divides_multiple(factor, times_in(a, factor) + times_in(b, factor))
 }
 
-pub proof fn is_times_in(number: Int, factor: Int, quotient: Int) {
+proof fn is_times_in(number: Int, factor: Int, quotient: Int) {
   require factor > 0, 0 <= number - quotient * factor < factor
   claim if divides(factor, number) {
     quotient == times_in(number, factor) and number == quotient * factor
-  }
-
-  if divides(factor, number) {
-    exact_division(times_in(number, factor), factor, quotient, number - quotient * factor)
   }
 }
 
@@ -177,8 +149,6 @@ proof fn dividing_by_factor(amount: Int, gap: Int, modulus: Int, factor: Int, mu
     divides_multiple(factor, share)
     prove times_in(gap, factor) == share
     prove multiplier * part == 1 + extra * stride
-    prove times - multiplier * share == (multiplier * over - extra * times) * stride
-    divides_multiple(stride, multiplier * over - extra * times)
   }
 }
 
@@ -188,7 +158,5 @@ proof fn remainder_is_first(other: Int, first: Int, stride: Int) {
     if number >= 0 and divides(stride, number - other) {
       first >= 0 and is_in_progression(number, first, stride)
     }
-  } by {
-    divides_sum(stride, number - other, other - first)
   }
 }

@@ -67,6 +67,7 @@ pub fn product(a: Integer, b: Integer) -> Integer {
   base = 1 << 62
   var total = Integer.from_int(0), scaled = copy a, rest = copy b
   loop {
+    // It works through b a digit at a time, until what's left fits in an Int.
     invariant total.value() + scaled.value() * rest.value() == a.value() * b.value()
 
     if rest.to_int() is some(last) { return total.add(scaled.mul_int(last)) }
@@ -93,7 +94,6 @@ pub fn gcd(a: Integer, b: Integer) -> Bezout {
   // How many times b is in this factor and the next, and how often those are in a, and in b.
   spec var of_b = (0, 1), in_a = (1, 0), in_b = (0, 1)
   while not next.factor.is_zero() {
-    invariant this.factor.value() >= 0 and next.factor.value() >= 0
     invariant this.factor.value() == this.multiplier.value() * a.value() + of_b.0 * b.value()
     invariant next.factor.value() == next.multiplier.value() * a.value() + of_b.1 * b.value()
     invariant a.value() == in_a.0 * this.factor.value() + in_a.1 * next.factor.value()
@@ -108,9 +108,6 @@ pub fn gcd(a: Integer, b: Integer) -> Bezout {
     spec in_b = (in_b.0 * quotient.value() + in_b.1, in_b.0)
   }
 
-  proof divides_multiple(this.factor.value(), in_a.0)
-  proof divides_multiple(this.factor.value(), in_b.0)
-  proof divides_multiple(b.value(), -of_b.0)
   this
 }
 

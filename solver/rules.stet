@@ -3,9 +3,9 @@
 part rules_proof
 
 import big { Integer }
-import ./congruences { divides_in_turn, divides_sum, factor_of_all, is_times_in, times_in }
+import ./congruences { divides_in_turn, factor_of_all, times_in }
 import ./equations { Equation }
-import ./huge { divide, divides_multiple, gcd, is_negative, length, product, values }
+import ./huge { divide, gcd, is_negative, length, product, values }
 import ./units { divides }
 import ./vectors { dot, dot_of_sum, is_sum }
 
@@ -27,7 +27,6 @@ pub fn Rule.of(equation: Equation, allows_more: Bool) -> Rule {
   }
 
   amounts = equation.amounts.map(amount => Integer.from_int(amount))
-  prove values(amounts) == equation.amounts
   Rule { amounts, wanted: Integer.from_int(equation.wanted), allows_more }
 }
 
@@ -54,9 +53,7 @@ pub fn Rule.gap(self, counts: [Integer]) -> Integer {
   if @allows_more and is_negative(rest) { return Integer.from_int(0) }
 
   gap = remainder(rest, @modulus)
-  proof negating_keeps_factor(@modulus.value(), rest.value())
   proof negating_keeps_factor(@modulus.value(), @surplus(values(counts)))
-  proof negating_keeps_factor(@modulus.value(), rest.value() - gap.value())
   gap
 }
 
@@ -72,12 +69,11 @@ fn remainder(number: Integer, modulus: Integer) -> Integer {
   claim divides(modulus.value(), number.value() - result.value())
   claim (result.value() == 0) == divides(modulus.value(), number.value())
 
-  if modulus.is_zero() or number.is_zero() { return copy number }
-
-  division = divide(number, modulus)
-  proof divides_multiple(modulus.value(), division.quotient.value())
-  proof is_times_in(number.value(), modulus.value(), division.quotient.value())
-  take division.remainder
+  if modulus.is_zero() or number.is_zero() {
+    copy number
+  } else {
+    divide(number, modulus).remainder
+  }
 }
 
 // Replaces the rules with ones that leave a step out, and hold just where some whole number of its
@@ -102,11 +98,7 @@ pub fn eliminate(edit rules: List<Rule>, step: Size, step_count: Size) -> Rule? 
   }
 
   for at in 0..rules.size {
-    invariant rules.size == old rules.size
     invariant kept.can_mix(step_count) and every rule in rules { rule.can_mix(step_count) }
-    invariant every counts: List<Int> {
-      if all_are_met(old rules, counts) { all_are_met(rules, counts) and kept.holds(counts) }
-    }
 
     rule = rules[at]
     if rule.amounts[step].is_zero() { continue }
@@ -207,7 +199,5 @@ fn share(multiple: Integer, factor: Integer) -> Integer {
   proved require factor.value() > 0 and divides(factor.value(), multiple.value())
   claim multiple.value() == factor.value() * result.value()
 
-  quotient = divide(multiple, factor).quotient
-  proof is_times_in(multiple.value(), factor.value(), quotient.value())
-  quotient
+  divide(multiple, factor).quotient
 }

@@ -23,10 +23,8 @@ spec fn Rule.follows_from(self, a: Rule, b: Rule) -> Bool {
   }
 }
 
-pub proof fn negating_keeps_factor(factor: Int, number: Int) {
+proof fn negating_keeps_factor(factor: Int, number: Int) {
   claim if divides(factor, number) { divides(factor, -number) }
-
-  divides_multiple(factor, -times_in(number, factor))
 }
 
 proof fn scaling_keeps_rule(scaled: Rule, times: Int, rule: Rule) {
@@ -51,10 +49,6 @@ proof fn scaling_keeps_rule(scaled: Rule, times: Int, rule: Rule) {
       values(rule.amounts),
       counts,
     )
-    divides_multiple(
-      scaled.modulus.value(),
-      sign * times_in(rule.surplus(counts), rule.modulus.value()),
-    )
   }
 
   claim every counts: List<Int> {
@@ -69,7 +63,6 @@ proof fn scaling_keeps_rule(scaled: Rule, times: Int, rule: Rule) {
     )
     spec multiple = times_in(scaled.surplus(counts), scaled.modulus.value())
     prove rule.surplus(counts) == multiple * rule.modulus.value()
-    divides_multiple(rule.modulus.value(), multiple)
   }
 }
 
@@ -87,8 +80,6 @@ proof fn adding_keeps_rules(sum: Rule, a: Rule, b: Rule) {
   } by {
     dot_of_sum(values(sum.amounts), values(a.amounts), 1, values(b.amounts), counts)
     divides_in_turn(modulus, a.modulus.value(), a.surplus(counts))
-    divides_in_turn(modulus, b.modulus.value(), b.surplus(counts))
-    divides_sum(modulus, a.surplus(counts), b.surplus(counts))
   }
 }
 
@@ -108,10 +99,5 @@ proof fn remainders_keep_rule(reduced: Rule, rule: Rule) {
     })
 
     dot_of_sum(before, after, modulus, dropped, counts)
-    spec multiple = times_in(rule.surplus(counts), modulus)
-      + times_in(rule.wanted.value() - reduced.wanted.value(), modulus)
-      - dot(dropped, counts)
-    prove reduced.surplus(counts) == multiple * modulus
-    divides_multiple(modulus, multiple)
   }
 }

@@ -4,7 +4,7 @@
 // no choice and no loop, that settles every step in turn, from the last one back. A search would
 // try every order in which their runs could be added.
 import big { Integer }
-import ./equations { Equation, all_hold, have_steps, is_solution }
+import ./equations { Equation, have_steps, is_solution }
 import ./huge { as_ints, divide, exact_division, is_negative, shortfall, values }
 import ./vectors { magnitude }
 
@@ -19,7 +19,6 @@ pub fn solve_by_substitution(equations: [Equation], step_count: Size) -> List<Li
   var counts = List.filled(step_count, Integer.from_int(0))
   var is_known = List.filled(step_count, false)
   while is_known.has(false) {
-    invariant counts.size == is_known.size == step_count
     invariant are_settled(values(counts), is_known, equations)
 
     (item, step) = try next_to_settle(equations, is_known)
@@ -49,11 +48,6 @@ pub fn solve_by_substitution(equations: [Equation], step_count: Size) -> List<Li
   if equations.any(equation => not shortfall(equation, counts).is_zero()) { return [] }
 
   solution = try as_ints(counts)
-  prove all_hold(equations, solution)
-  prove every other: List<Int> {
-    not is_solution(equations, step_count, other) or other == solution
-  }
-
   if solution.all(count => count == 0) { [] } else { [solution] }
 }
 

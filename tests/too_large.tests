@@ -1,5 +1,5 @@
 // Orders whose plans have counts that don't fit in an Int.
-import balance { Limits, Plan, System, TooLarge }
+import balance { Limits, System, TooLarge }
 import big { Integer }
 import random
 import ./plans { plan }
