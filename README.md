@@ -126,7 +126,7 @@ The search is Contejean and Devie's, which adds one step at a time. Its time gro
 
 A search holds a few copies of the table and of what it has found, and a list of counts for each candidate on the way to the one that it's trying. A table with thousands of steps also fills a cache of up to 512 MB, or 768 MB with the scout.
 
-The search for plans steers only by what's lacking or isn't allowed to be left, so the size of a leftover seldom matters, unless a loop piles it up. Where just one step can supply an item, it adds all those runs as one candidate. Now and then it also weighs the items together, by linear programming, which shows that a recycling step only loses or that a stock can't be stretched. With no limits, a second search in numbers of any size runs beside it. It always ends, though see above for a count that's too large. It can grow exponentially too, and exact items with large amounts may still take about as many candidates as their plans and loops have runs. It has no cache, but holds a few copies of the table, the loops that it has met, and a few lists of counts and of leftovers for each candidate on its way. test/plans.stet runs these:
+The search for plans steers only by what's lacking or isn't allowed to be left, so the size of a leftover seldom matters, unless a loop piles it up. Where just one step can supply an item, it adds all those runs as one candidate. Now and then it also weighs the items together, by linear programming, which shows that a recycling step only loses or that a stock can't be stretched. With no limits, it's helped by a second search in numbers of any size. The search for plans always ends, though see above for a count that's too large. It can grow exponentially too, and exact items with large amounts may still take about as many candidates as their plans and loops have runs. It has no cache, but holds a few copies of the table, the loops that it has met, and a few lists of counts and of leftovers for each candidate on its way. test/plans.stet runs these:
 
 | Table | Lean plans | Time |
 |-|-:|-:|
@@ -187,7 +187,7 @@ No call panics, unless a search tries about 2^63 candidates, which would take ce
 - Which breakdown is given when there are several, and which solutions a partial list breaks down beyond what its status promises.
 - That the search for plans ends (planner/loops.stet says why it does), and how much time and memory it takes.
 - That a lean plan with a count that doesn't fit is refused, and not left out, and that nothing else is refused for its counts. The tests compare drawn production with counts that are worked out in big integers.
-- That tables with a recycling step, with a tight budget, or with no choice and no loop are answered within 10 seconds, whatever the order of the steps. That the shortcuts for them lose nothing is proved, as above.
+- That small tables with a recycling step that loses, with a tight budget, or with no choice and no loop are answered within 10 seconds, whatever the order of the steps. A list of tens of thousands of plans may take longer. That the shortcuts for them lose nothing is proved, as above.
 - What a list of plans holds at `max_candidates`, beyond the small ones.
 - That a search for plans doesn't refuse ordinary numbers. The tests mix amounts of up to 100 million with small ones, in small tables with a `max_size`, and get no refusal. Without one, such amounts can multiply along a chain of steps into a leftover that doesn't fit. One such plan fails the whole search, even if the others are small.
 - That an item's units change neither the search for plans nor which is the cheapest, and that a higher `max_candidates` loses no plan. That dividing the units out keeps the same plans is proved.

@@ -39,6 +39,21 @@ test "so is a line whose counts only get that large since its batches have to co
   expect plans_in_time(long, [19]) fails TooLarge {}
 }
 
+test "so are batches that have to come out even for two steps at once" {
+  steps: List<List<Int>> = [
+    [1009, 0, 0, 0],
+    [-871_001, 1013, 0, 0],
+    [-70, -837_001, 1019, 0],
+    [0, -577, -629_001, 1],
+  ]
+
+  // The last step has to run a multiple of all three batches, and the first step 440 million times
+  // as often.
+  expect plans_in_time(System(steps, [0, 0, 0, 1]), [3]).map(lean => lean.counts[3])
+    == [1009 * 1013 * 1019]
+  expect plans_in_time(System(steps, [0, 0, 0, 20_900_000_000]), [3]) fails TooLarge {}
+}
+
 test "so is the one count that's too large for a single step" {
   expect plans_in_time(System([[-1]], [Int.min_value()]), []) fails TooLarge {}
 }
