@@ -75,7 +75,7 @@ Such a search may still run on:
 - If a by-product or a stock isn't marked, and so has to be used up exactly. There may be billions of ways to try.
 - If the batches of hundreds of unmarked items in a row all have to come out even.
 
-A search with a limit doesn't look for such a plan. It returns its partial list, which isn't called complete. `solve` doesn't refuse a solution for its counts either, and goes on until a limit stops it.
+A search with a limit doesn't look for such a plan. It returns its partial list, which isn't called complete. So an order that's answered at once with no limits may get a partial list with one, however high. `solve` doesn't refuse a solution for its counts either, and goes on until a limit stops it.
 
 ### The cheapest plan
 Give a list the cost of one run of each step, and it picks the plan to run. The costs are in the table's order, and may be 0. A plan's cost is each count times its step's cost, added up. This doesn't search again, so you can try many sets of costs on one list.
@@ -101,7 +101,7 @@ fn main() {
 |-|-|
 | `list.cheapest(costs)` | Returns the listed `plan` that costs least, and its `cost`, or none if the list has no plans. It fails with `:not_one_per_step` if there isn't exactly one cost for each step, or else with `:negative_cost(step)`, which holds the position of the first negative one. Those are a `CostError`, and an empty list gives them too. It fails with `TooLarge` just when the cheapest plan's cost doesn't fit in an Int. |
 
-Of listed plans that cost the same, you get the one that wastes least. To compare waste, each leftover is divided by the greatest common factor of that item's amounts in the steps and rounded down, and those are added up. An item that no step makes or consumes counts for nothing. If waste ties too, you get the first in the list. So the units that you count in never change the choice, and the leftovers that you get are still in your units.
+Of listed plans that cost the same, you get the one that wastes least. To compare waste, each leftover is divided by the greatest common factor of that item's amounts in the steps and rounded down, and those are added up. An item that no step makes or consumes counts for nothing. If waste ties too, you get the first in the list. A plan that isn't lean is never picked, even if it costs the same and wastes less. So the units that you count in never change the choice, and the leftovers that you get are still in your units.
 
 If the list is complete, no plan that meets the order costs less, lean or not. **A partial list answers from the plans that it has, so a cheaper plan may exist,** and there may be a plan even if you get none. Check `list.status` if you set limits.
 
@@ -113,7 +113,7 @@ For that, up to half of the candidates go to a scout, which looks for the wanted
 The same goes for lean plans, which have a scout of their own. A higher `max_candidates` lists every plan that a lower one did.
 
 ## How long it takes
-The search is Contejean and Devie's, which adds one step at a time. Its time grows with the size of the solutions, and can grow exponentially with the number of steps, so set `max_candidates` for a table that you haven't tried. That isn't a limit on time, since a candidate takes longer as more solutions are found. A table that leaves no choice, such as production with one step for each item and no loop, isn't searched. Its counts are worked out one from another, unless its solution has more runs than `max_candidates`. test/large.stet runs these, on one core:
+The search is Contejean and Devie's, which adds one step at a time. Its time grows with the size of the solutions, and can grow exponentially with the number of steps, so set `max_candidates` for a table that you haven't tried. That isn't a limit on time, since a candidate takes longer as more solutions are found. For a deadline, use `tasks.isolated`, which gives you no partial list. A table that leaves no choice, such as production with one step for each item and no loop, isn't searched. Its counts are worked out one from another, unless its solution has more runs than `max_candidates`. test/large.stet runs these, on one core:
 
 | Table | Solutions | Time |
 |-|-:|-:|
