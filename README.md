@@ -141,6 +141,13 @@ The search for plans steers only by what's lacking or isn't allowed to be left, 
 
 `cheapest` goes through the list once. For those 19,016 plans, it takes 0.2 ms.
 
+Some small tables are slow:
+- `solve` takes over 20 seconds on six unrelated items in packs of 3 and 5, which `plan` with no marks answers at once.
+- A reaction of nine compounds can take 15 seconds or more.
+- Amounts past about 7 × 10^13, once their common factors are out, can make `solve` over a hundred times slower.
+- The time to list plans can grow with the square of the list's length. It takes 2 seconds for 25,001 plans, and 8 for 50,001.
+- A million candidates can take minutes even if nothing is found, or gigabytes if much is.
+
 ## What's proved
 These rules hold whenever a call returns an answer. They don't promise that a search ends, or that a search for plans won't fail with `TooLarge`. Where a rule says that nothing is missing or cheaper, that's proved for combinations whose counts each fit in an Int. The proofs take the claims of Stet's own libraries as given.
 
