@@ -1,3 +1,5 @@
+import ./tests/helpers/tables { barter_ring }
+
 // Hydrogen and oxygen go in, and water comes out. The items are H and O.
 const water: List<List<Int>> = [[2, 0], [0, 2], [-2, -1]]
 
@@ -309,10 +311,7 @@ test "equations that floats can't tell apart both have to hold" {
 
 test "a long barter ring takes only a few candidates for each pair of traders" {
   traders = 40
-  ring = System(List.filled_by(traders, trader => {
-    List.filled_by(traders, good => Int(good == (trader + 1) % traders) - Int(good == trader))
-  }))
-
+  ring = System(barter_ring(traders))
   basis = ring.solve_partial(Limits { max_candidates: 4 * traders * traders })
   expect basis.status == :complete and basis.solutions == [List.filled(traders, 1)]
 }

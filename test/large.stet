@@ -1,6 +1,7 @@
 // Runs large tables through the built package, and compares the answers with published ones or with
 // counts that were worked out another way.
 import balance { Basis, Limits, Status, System }
+import ../tests/helpers/tables { barter_ring, last_item, production_line }
 
 data WrongAnswer {}
 
@@ -68,22 +69,6 @@ fn count_ways_to_pay(amount: Size, coins: [Size]) -> Int {
   ways[amount]
 }
 
-// Each trader swaps one good for the next, and the last gets the first good back.
-fn barter_ring(traders: Size) -> System {
-  System(List.filled_by(traders, trader => {
-    List.filled_by(traders, good => Int(good == (trader + 1) % traders) - Int(good == trader))
-  }))
-}
-
-// Each step turns one of the item before into one of its own.
-fn production_line(length: Size, wanted: Int) -> System {
-  steps = List.filled_by(length, step => {
-    List.filled_by(length, item => Int(item == step) - Int(item == step - 1))
-  })
-
-  System(steps, wanted: List.filled(length - 1, 0) + [wanted])
-}
-
 // The ways for two sums of numbers up to the largest to be equal, such as 1 + 1 + 3 = 5.
 fn equal_sums(largest: Size) -> System {
   System(List.filled_by(2 * largest, step => {
@@ -141,9 +126,9 @@ fn main() {
   if sums.status != :reached_max_candidates or small_count != 1 + 3 + 33 { fail WrongAnswer {} }
 
   check("oxidizing ferrocyanide", System(ferrocyanide), 1)
-  check("a ring of 300 traders", barter_ring(300), 1)
-  check("a line of 30 steps", production_line(30, 1000), 1)
-  check("a line of 1,000 steps", production_line(1000, 1_000_000_000), 1)
+  check("a ring of 300 traders", System(barter_ring(300)), 1)
+  check("a line of 30 steps", System(production_line(30), last_item(30, 1000)), 1)
+  check("a line of 1,000 steps", System(production_line(1000), last_item(1000, 1_000_000_000)), 1)
   check("one buyer and 1,000 sellers", System([[-1]] + List.filled(1000, [1])), 1000)
   check("a solution of 20 million steps", System([[10_000_001], [-10_000_000]]), 1)
 }

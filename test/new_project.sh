@@ -64,7 +64,8 @@ copy_into() {
 }
 
 copy_into src "$package"/demo/*
-copy_into tests "$package"/tests/*
+copy_into tests "$package"/tests/*.tests
+copy_into tests/helpers "$package"/tests/helpers/*
 stet test
 
 # A project's proofs redo those of the package that they rest on, and proofs/ isn't added with it.

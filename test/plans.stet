@@ -2,6 +2,10 @@
 import balance { Limits, PlanList, System, TooLarge }
 import random
 import tasks
+import ../tests/helpers/tables {
+  barter_ring, circuits, last_item, plastic, positions, production_line, recycled_circuits,
+  refinery, suppliers,
+}
 
 data WrongAnswer {}
 
@@ -12,23 +16,6 @@ fn check(name: Str, system: System, marked: [Int], plan_count: Int, time_limit: 
   Console.print("{name}: {list.plans.size} plans in {time}")
   if list.plans.size != plan_count or time > time_limit { fail WrongAnswer {} }
   if list.plans.last() is some(last) and list.trim(last.counts).plan != last { fail WrongAnswer {} }
-}
-
-fn first_items(count: Size) -> List<Int> { List.filled_by(count, item => item) }
-
-// The items are crude, water, heavy oil, light oil, gas, coal and plastic.
-fn refinery(plastic: Int) -> System {
-  steps: List<List<Int>> = [
-    [100, 0, 0, 0, 0, 0, 0],
-    [0, 50, 0, 0, 0, 0, 0],
-    [-100, -50, 25, 45, 55, 0, 0],
-    [0, -30, -40, 30, 0, 0, 0],
-    [0, -30, 0, -30, 20, 0, 0],
-    [0, 0, 0, 0, 0, 1, 0],
-    [0, 0, 0, 0, -20, -1, 2],
-  ]
-
-  System(steps, wanted: [0, 0, 0, 0, 0, 0, plastic])
 }
 
 // The ways to pay at least this much, in which every coin is needed.
@@ -73,33 +60,12 @@ fn check_costs(amount: Size, coins: [Int], rounds: Int) {
   if time > 30s { fail WrongAnswer {} }
 }
 
-// Each step makes one item from the one before it, two at a time.
-fn chain(length: Size, wanted: Int) -> System {
-  steps = List.filled_by(length, step => {
-    List.filled_by(length, item => if item == step { 2 } else { -2 * Int(item == step - 1) })
-  })
-
-  System(steps, wanted: List.filled(length - 1, 0) + [wanted])
-}
-
-// Each trader swaps one good for the next, so nobody can gain the one that's wanted.
-fn barter_ring(traders: Size) -> System {
-  steps = List.filled_by(traders, trader => {
-    List.filled_by(traders, good => Int(good == (trader + 1) % traders) - Int(good == trader))
-  })
-
-  System(steps, wanted: [1] + List.filled(traders - 1, 0))
-}
-
 // Each step consumes ten of the item before it, so the first would have to run 10^(length - 1)
 // times.
 fn check_too_large(length: Size, marked: [Int]) {
-  steps = List.filled_by(length, step => {
-    List.filled_by(length, item => Int(item == step) - 10 * Int(item == step - 1))
-  })
-
+  system = System(production_line(length, consumed: 10), last_item(length, 1))
   start = Clock.monotonic()
-  _ = System(steps, wanted: List.filled(length - 1, 0) + [1]).plan(marked) catch TooLarge(_) {
+  _ = system.plan(marked) catch TooLarge(_) {
     time = Clock.monotonic() - start
     Console.print("a chain of {length} steps that each consume ten: refused in {time}")
     if time > 60s { fail WrongAnswer {} }
@@ -116,7 +82,7 @@ fn check_memory(step_count: Size, item_count: Size) {
   others = List.filled_by(step_count - 1, _ => first.map(most => rng.below(most)))
   system = System([first] + others, wanted: first)
   list = tasks.isolated(limits: tasks.Limits { memory: 128 << 20 }, () => {
-    system.plan_partial(first_items(item_count), Limits { max_size: 1, max_candidates: 1_000_000 })
+    system.plan_partial(positions(item_count), Limits { max_size: 1, max_candidates: 1_000_000 })
   })
 
   Console.print("{step_count} steps of {item_count} items: {list.plans.size} plans")
@@ -124,32 +90,32 @@ fn check_memory(step_count: Size, item_count: Size) {
 }
 
 fn main() {
-  check("100 plastic", refinery(100), [1, 2, 3, 4], 9, time_limit: 1s)
-  check("with every item marked", refinery(100), first_items(7), 9, time_limit: 1s)
-  check("with no heavy oil left", refinery(100), [1, 3, 4], 2, time_limit: 1s)
-  check("1,000 plastic", refinery(1000), [1, 2, 3, 4], 80, time_limit: 1s)
+  small = System(refinery, plastic(100))
+  check("100 plastic", small, [1, 2, 3, 4], 9, time_limit: 1s)
+  check("with every item marked", small, positions(7), 9, time_limit: 1s)
+  check("with no heavy oil left", small, [1, 3, 4], 2, time_limit: 1s)
+  check("1,000 plastic", System(refinery, plastic(1000)), [1, 2, 3, 4], 80, time_limit: 1s)
 
-  circuit = System(
-    [[1, 0, 0, 0], [0, 1, 0, 0], [0, -1, 1_000_000_000, 0], [-1, 0, -3, 1]],
-    wanted: [0, 0, 0, 1],
-  )
+  circuit = System(circuits(cable_batch: 1_000_000_000), wanted: [0, 0, 0, 1])
   check("a circuit, with cable by the billion", circuit, [2], 1, time_limit: 1s)
 
-  recycling = System(
-    [[1, 0, 0, 0], [0, 1, 0, 0], [0, -1, 2, 0], [-1, 0, -3, 1], [1, 0, 3, -4]],
-    wanted: [0, 0, 0, 2000],
-  )
-  check("2,000 circuits, with recycling", recycling, first_items(4), 1, time_limit: 1s)
+  recycling = System(recycled_circuits(), wanted: [0, 0, 0, 2000])
+  check("2,000 circuits, with recycling", recycling, positions(4), 1, time_limit: 1s)
 
-  budget = System([[-2, 1], [-3, 1], [-4, 1], [-5, 1], [-6, 1]], wanted: [-1005, 500])
+  budget = System(suppliers, wanted: [-1005, 500])
   check("500 parts on a tight budget", budget, [0, 1], 18, time_limit: 1s)
 
   coins = System([[1], [5], [10], [25]], wanted: [499])
   check("at least 499 cents", coins, [0], count_lean_payments(499))
-  check("a billion from a chain of 1,000 steps", chain(1000, 1_000_000_001), first_items(1000), 1)
-  check("a ring of 300 traders", barter_ring(300), first_items(300), 0)
 
-  check_too_large(1000, marked: first_items(1000))
+  chain = System(production_line(1000, made: 2, consumed: 2), last_item(1000, 1_000_000_001))
+  check("a billion from a chain of 1,000 steps", chain, positions(1000), 1)
+
+  // Nobody can gain the good that's wanted.
+  ring = System(barter_ring(300), wanted: [1] + List.filled(299, 0))
+  check("a ring of 300 traders", ring, positions(300), 0)
+
+  check_too_large(1000, marked: positions(1000))
   check_too_large(300, marked: [])
   check_costs(499, coins: [1, 5, 10, 25], rounds: 1000)
 

@@ -1,6 +1,6 @@
 // The cheapest plans of tables whose answers were worked out by hand.
 import balance { CostError, Limits, Plan, PlanList, Priced, System, TooLarge }
-import ./plans { plastic }
+import ./helpers/tables { plastic, refinery }
 
 const most = Int.max_value()
 
@@ -22,7 +22,7 @@ test "one list gives the cheapest plan for each set of costs" {
 }
 
 test "the refinery cracks its oil when crude is dear, and not when it's cheap" {
-  list = plastic(100).plan([0, 1, 2, 3, 4, 5, 6])
+  list = System(refinery, plastic(100)).plan([0, 1, 2, 3, 4, 5, 6])
   expect list.cheapest([60, 1, 5, 2, 2, 3, 1])
     == priced([11, 26, 11, 4, 20, 50, 50], [0, 30, 115, 15, 5, 0, 0], 989)
   expect list.cheapest([10, 1, 5, 9, 9, 3, 1])

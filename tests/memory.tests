@@ -2,6 +2,7 @@
 import balance { Basis, Limits, PlanList, System }
 import random
 import tasks
+import ./helpers/tables { positions }
 
 // The test fails if the search takes more memory than this, or a few times as much for a moment.
 fn solve_in_megabytes(megabytes: Size, system: System, limits: Limits) -> Basis {
@@ -24,7 +25,7 @@ test "a few steps with many items take little memory" {
 
 fn plan_in_megabytes(megabytes: Size, system: System, limits: Limits) -> PlanList {
   tasks.isolated(limits: tasks.Limits { memory: megabytes << 20 }, () => {
-    system.plan_partial(List.filled_by(system.wanted.size, item => item), limits)
+    system.plan_partial(positions(system.wanted.size), limits)
   })
 }
 

@@ -1,6 +1,7 @@
 // Plans for tables whose answers were worked out by hand.
 import balance { Limits, NoSuchItem, Plan, System, TooLarge, TrimError, Trimmed }
 import random
+import ./helpers/tables { circuits, plastic, refinery }
 
 pub fn plan(counts: [Int], leftovers: [Int]) -> Plan {
   Plan { counts: copy counts, leftovers: copy leftovers }
@@ -12,10 +13,7 @@ fn all_plans(system: System, marked: [Int]) -> List<Plan> {
   list.plans
 }
 
-// The items are iron, copper, cable and circuit, and one circuit is wanted.
-fn circuit(cable_batch: Int = 2) -> System {
-  System([[1, 0, 0, 0], [0, 1, 0, 0], [0, -1, cable_batch, 0], [-1, 0, -3, 1]], [0, 0, 0, 1])
-}
+fn circuit(cable_batch: Int = 2) -> System { System(circuits(cable_batch), [0, 0, 0, 1]) }
 
 test "one circuit takes a spare cable or a spare circuit" {
   expect all_plans(circuit(), []).is_empty()
@@ -39,43 +37,30 @@ test "a large leftover takes no more candidates than a small one" {
   expect list.plans == [plan([1, 1, 1, 1], [0, 0, 999_999_997, 0])] and list.status == :complete
 }
 
-// The items are crude, water, heavy oil, light oil, gas, coal and plastic.
-const refinery: List<List<Int>> = [
-  [100, 0, 0, 0, 0, 0, 0],
-  [0, 50, 0, 0, 0, 0, 0],
-  [-100, -50, 25, 45, 55, 0, 0],
-  [0, -30, -40, 30, 0, 0, 0],
-  [0, -30, 0, -30, 20, 0, 0],
-  [0, 0, 0, 0, 0, 1, 0],
-  [0, 0, 0, 0, -20, -1, 2],
-]
-
-pub fn plastic(amount: Int) -> System { System(refinery, [0, 0, 0, 0, 0, 0, amount]) }
-
 test "the refinery has nine plans for 100 plastic" {
-  plans = all_plans(plastic(100), [1, 2, 3, 4])
+  plans = all_plans(System(refinery, plastic(100)), [1, 2, 3, 4])
   expect plans.size == 9
   expect plans[0] == plan([18, 19, 18, 0, 1, 50, 50], [0, 20, 450, 780, 10, 0, 0])
   expect plans[8] == plan([11, 26, 11, 4, 20, 50, 50], [0, 30, 115, 15, 5, 0, 0])
-  expect all_plans(plastic(100), [0, 1, 2, 3, 4, 5, 6]) == plans
+  expect all_plans(System(refinery, plastic(100)), [0, 1, 2, 3, 4, 5, 6]) == plans
 }
 
 test "with nowhere to store heavy oil, it has two" {
-  expect all_plans(plastic(100), [1, 3, 4]) == [
+  expect all_plans(System(refinery, plastic(100)), [1, 3, 4]) == [
     plan([16, 26, 16, 10, 6, 50, 50], [0, 20, 0, 840, 0, 0, 0]),
     plan([24, 33, 24, 15, 0, 50, 50], [0, 0, 0, 1530, 320, 0, 0]),
   ]
 }
 
 test "it has 80 for 1,000 plastic" {
-  plans = all_plans(plastic(1000), [1, 2, 3, 4])
+  plans = all_plans(System(refinery, plastic(1000)), [1, 2, 3, 4])
   expect plans.size == 80 and plans[0].counts == [182, 182, 182, 0, 0, 500, 500]
 }
 
 test "those take few candidates, whatever the order of the steps" (seed: u64) {
   var rng = random.new(seed), steps = copy refinery
   rng.shuffle(edit steps)
-  system = System(steps, plastic(1000).wanted)
+  system = System(steps, plastic(1000))
   list = system.plan_partial([1, 2, 3, 4], Limits { max_candidates: 10_000 })
   expect list.status == :complete and list.plans.size == 80
 }

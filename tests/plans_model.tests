@@ -2,6 +2,7 @@
 import balance { Limits, Plan, PlanList, Priced, System, TooLarge, TrimError }
 import random
 import ./costs { priced }
+import ./helpers/tables { positions }
 import ./model { combinations, enough_for, is_part_of, left_by }
 
 pub data Problem { steps: List<List<Int>>, wanted: List<Int>, marked: List<Int> }
@@ -39,7 +40,7 @@ fn Problem.model(self, largest: Int) -> List<Plan> {
 fn draw(edit rng: random.Rng, step_count: Int, item_count: Int, most: Int) -> Problem {
   steps = List.filled_by(step_count, _ => List.filled_by(item_count, _ => rng.between(-most, most)))
   wanted = List.filled_by(item_count, _ => rng.between(-2 * most, 2 * most))
-  marked = List.filled_by(item_count, item => item).filter(_ => rng.below(3) > 0)
+  marked = positions(item_count).filter(_ => rng.below(3) > 0)
   Problem { steps, wanted, marked }
 }
 
@@ -154,7 +155,7 @@ test "a table of any numbers gives true plans, or is refused as too large" (
   problem = Problem {
     steps: rows.map(row => row.map(amount => amount >> shift)),
     wanted: wanted.map(amount => amount >> shift),
-    marked: List.filled_by(3, item => item).filter(item => is_marked[item]),
+    marked: positions(3).filter(item => is_marked[item]),
   }
 
   list = problem.search(Limits { max_candidates: 200 }) catch TooLarge(_) {

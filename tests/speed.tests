@@ -2,6 +2,7 @@
 import balance { Plan, System }
 import random
 import tasks
+import ./helpers/tables { last_item, positions, production_line, recycled_circuits, suppliers }
 import ./model { combinations, is_part_of, left_by }
 import ./plans { plan }
 import ./plans_model { Problem }
@@ -13,29 +14,18 @@ pub fn plans_in_time(system: System, marked: [Int]) -> List<Plan> {
   list.plans
 }
 
-// The items are iron, copper, cable and circuit, and the last step recycles circuits.
-const recycling: List<List<Int>> = [
-  [1, 0, 0, 0],
-  [0, 1, 0, 0],
-  [0, -1, 2, 0],
-  [-1, 0, -3, 1],
-  [1, 0, 3, -4],
-]
-
 test "a recycling step that only loses doesn't slow a plan" {
-  expect plans_in_time(System(recycling, [0, 0, 0, 2000]), [0, 1, 2, 3])
+  expect plans_in_time(System(recycled_circuits(), [0, 0, 0, 2000]), [0, 1, 2, 3])
     == [plan([2000, 3000, 3000, 2000, 0], [0, 0, 0, 0])]
-  expect plans_in_time(System(recycling, [0, 0, 0, 2001]), [2])
+  expect plans_in_time(System(recycled_circuits(), [0, 0, 0, 2001]), [2])
     == [plan([2001, 3002, 3002, 2001, 0], [0, 0, 1, 0])]
 }
 
 test "a stock may still be recycled" {
-  expect plans_in_time(System(recycling, [1, 0, 3, -4]), [0, 1, 2, 3]).map(lean => lean.counts)
+  expect plans_in_time(System(recycled_circuits(), [1, 0, 3, -4]), [0, 1, 2, 3])
+      .map(lean => lean.counts)
     == [[0, 0, 0, 0, 1], [1, 2, 2, 0, 0]]
 }
-
-// The items are money and parts.
-const suppliers: List<List<Int>> = [[-2, 1], [-3, 1], [-4, 1], [-5, 1], [-6, 1]]
 
 test "a tight budget only buys from the cheapest supplier" {
   expect plans_in_time(System(suppliers, [-1000, 500]), [0, 1]) == [plan([500, 0, 0, 0, 0], [0, 0])]
@@ -58,22 +48,11 @@ fn solutions_in_time(system: System) -> List<List<Int>> {
   basis.solutions
 }
 
-// Each step makes some of its own item, and each but the first consumes some of the one before.
-pub fn line(length: Int, made: Int = 1, consumed: Int = 1) -> List<List<Int>> {
-  List.filled_by(length, step => {
-    List.filled_by(length, item => made * Int(item == step) - consumed * Int(item == step - 1))
-  })
-}
-
-pub fn last_item(length: Int, amount: Int) -> List<Int> { List.filled(length - 1, 0) + [amount] }
-
 test "a plain production line is solved in either order" {
   length = each(20, 30)
-  steps = each(line(length), line(length).reversed())
+  steps = each(production_line(length), production_line(length).reversed())
   expect solutions_in_time(System(steps, last_item(length, 1000))) == [List.filled(length, 1000)]
 }
-
-pub fn positions(count: Int) -> List<Int> { List.filled_by(count, at => at) }
 
 pub fn picked(numbers: [Int], order: [Int]) -> List<Int> { order.map(at => numbers[at]) }
 

@@ -2,10 +2,9 @@
 import balance { Limits, System, TooLarge }
 import big { Integer }
 import random
+import ./helpers/tables { last_item, positions, production_line }
 import ./plans { plan }
-import ./speed {
-  draw_production, last_item, line, picked, plans_in_time, positions, shuffled_positions,
-}
+import ./speed { draw_production, picked, plans_in_time, shuffled_positions }
 
 const steep: List<List<Int>> = [[1, 0, 0], [-100_000_000, 1, 0], [0, -100_000_000, 1]]
 
@@ -26,16 +25,16 @@ test "a larger one is refused, with or without marks" {
 }
 
 test "so is a line of 20 steps that each consume ten" {
-  system = System(line(20, consumed: 10), last_item(20, 1))
+  system = System(production_line(20, consumed: 10), last_item(20, 1))
   expect plans_in_time(system, positions(20)) fails TooLarge {}
 }
 
 test "so is a line whose counts only get that large since its batches have to come out even" {
   // The last step has to run a multiple of 3^(length - 1) times, and the first of 10^(length - 1).
-  short = plans_in_time(System(line(19, made: 3, consumed: 10), last_item(19, 1)), [18])
+  short = plans_in_time(System(production_line(19, made: 3, consumed: 10), last_item(19, 1)), [18])
   expect short.size == 1 and short[0].counts[0] == 10.pow(18) and short[0].counts[18] == 3.pow(18)
 
-  long = System(line(20, made: 3, consumed: 10), last_item(20, 1))
+  long = System(production_line(20, made: 3, consumed: 10), last_item(20, 1))
   expect plans_in_time(long, [19]) fails TooLarge {}
 }
 
