@@ -1,12 +1,9 @@
 // The cheapest plans of tables whose answers were worked out by hand.
-import balance { CostError, Limits, Plan, PlanList, Priced, System, TooLarge }
+import balance { CostError, Limits, PlanList, System, TooLarge }
+import ./helpers/answers { priced }
 import ./helpers/tables { plastic, refinery }
 
 const most = Int.max_value()
-
-pub fn priced(counts: [Int], leftovers: [Int], cost: Int) -> Priced {
-  Priced { plan: Plan { counts: copy counts, leftovers: copy leftovers }, cost }
-}
 
 // For 7, the plans are [0, 2], [1, 1] and [3, 0], which leave 3, 1 and 2.
 fn threes_and_fives(wanted: Int = 7, max_size: Size? = none) -> PlanList {

@@ -1,11 +1,8 @@
 // Plans for tables whose answers were worked out by hand.
 import balance { Limits, NoSuchItem, Plan, System, TooLarge, TrimError, Trimmed }
 import random
+import ./helpers/answers { plan }
 import ./helpers/tables { circuits, plastic, refinery }
-
-pub fn plan(counts: [Int], leftovers: [Int]) -> Plan {
-  Plan { counts: copy counts, leftovers: copy leftovers }
-}
 
 fn all_plans(system: System, marked: [Int]) -> List<Plan> {
   list = system.plan(marked)

@@ -1,25 +1,12 @@
 // Compares plans with a model that tries every combination up to a size.
 import balance { Limits, Plan, PlanList, Priced, System, TooLarge, TrimError }
 import random
-import ./costs { priced }
+import ./helpers/answers { priced }
+import ./helpers/brute_force { Problem, combinations, enough_for, is_part_of, left_by }
 import ./helpers/tables { positions }
-import ./model { combinations, enough_for, is_part_of, left_by }
-
-pub data Problem { steps: List<List<Int>>, wanted: List<Int>, marked: List<Int> }
 
 fn Problem.search(self, limits: Limits = Limits {}) -> PlanList {
   System(@steps, @wanted).plan_partial(@marked, limits)
-}
-
-// The counts with their leftovers, or none if they aren't a plan.
-pub fn Problem.as_plan(self, counts: [Int]) -> Plan? {
-  var leftovers = List<Int>()
-  for item, left in left_by(@steps, counts, @wanted.size) {
-    if left != @wanted[item] and not (@marked.has(item) and left > @wanted[item]) { return none }
-    leftovers.push(Int(left - @wanted[item]))
-  }
-
-  Plan { counts: copy counts, leftovers }
 }
 
 // The lean plans of up to this size, smallest first.

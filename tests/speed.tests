@@ -1,18 +1,11 @@
 // Small tables with large orders, which have to be answered within 10 seconds.
 import balance { Plan, System }
 import random
-import tasks
+import ./helpers/answers { plan }
+import ./helpers/brute_force { Problem, combinations, is_part_of, left_by }
+import ./helpers/drawing { draw_production, picked, shuffled_positions }
+import ./helpers/in_time { plans_in_time, solutions_in_time }
 import ./helpers/tables { last_item, positions, production_line, recycled_circuits, suppliers }
-import ./model { combinations, is_part_of, left_by }
-import ./plans { plan }
-import ./plans_model { Problem }
-
-// The test fails if the search takes longer.
-pub fn plans_in_time(system: System, marked: [Int]) -> List<Plan> {
-  list = tasks.isolated(limits: tasks.Limits { cpu: :total(10s) }, () => system.plan(marked))
-  expect list.status == :complete
-  list.plans
-}
 
 test "a recycling step that only loses doesn't slow a plan" {
   expect plans_in_time(System(recycled_circuits(), [0, 0, 0, 2000]), [0, 1, 2, 3])
@@ -42,24 +35,10 @@ test "a little less has no plan" {
   expect plans_in_time(System(suppliers, [-999, 500]), [0, 1]).is_empty()
 }
 
-fn solutions_in_time(system: System) -> List<List<Int>> {
-  basis = tasks.isolated(limits: tasks.Limits { cpu: :total(10s) }, () => system.solve())
-  expect basis.status == :complete and basis.cycles.is_empty()
-  basis.solutions
-}
-
 test "a plain production line is solved in either order" {
   length = each(20, 30)
   steps = each(production_line(length), production_line(length).reversed())
   expect solutions_in_time(System(steps, last_item(length, 1000))) == [List.filled(length, 1000)]
-}
-
-pub fn picked(numbers: [Int], order: [Int]) -> List<Int> { order.map(at => numbers[at]) }
-
-pub fn shuffled_positions(edit rng: random.Rng, count: Int) -> List<Int> {
-  var order = positions(count)
-  rng.shuffle(edit order)
-  order
 }
 
 // Searches with the steps in a drawn order, and most items marked. The guesses have to include
@@ -126,14 +105,6 @@ test "any tight budget is planned in time" (seed: u64) {
 
   system = System(prices.map(price => [-price, 1]), [-prices[0] * order - spare, order])
   expect_lean_guesses(edit rng, system, guesses)
-}
-
-// Each step makes its own item from the one before it, and now and then from an earlier one too.
-pub fn draw_production(edit rng: random.Rng, length: Int, most: Int) -> List<List<Int>> {
-  List.filled_by(length, step => List.filled_by(length, item => {
-    is_used = item == step - 1 or (item < step and rng.below(length) == 0)
-    if item == step { rng.between(1, 3) } else if is_used { -rng.between(1, most) } else { 0 }
-  }))
 }
 
 test "any production with no choice and no loop is solved in time" (seed: u64) {

@@ -2,9 +2,10 @@
 import balance { Limits, System, TooLarge }
 import big { Integer }
 import random
+import ./helpers/answers { plan }
+import ./helpers/drawing { draw_production, picked, shuffled_positions }
+import ./helpers/in_time { plans_in_time }
 import ./helpers/tables { last_item, positions, production_line }
-import ./plans { plan }
-import ./speed { draw_production, picked, plans_in_time, shuffled_positions }
 
 const steep: List<List<Int>> = [[1, 0, 0], [-100_000_000, 1, 0], [0, -100_000_000, 1]]
 

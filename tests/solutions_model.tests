@@ -1,6 +1,7 @@
-// Compares the package with a model that tries every combination up to a size.
+// Compares solutions and cycles with a model that tries every combination up to a size.
 import balance { Basis, BreakdownError, Limits, Piece, System, TooLarge }
 import random
+import ./helpers/brute_force { combinations, enough_for, is_part_of, left_by }
 
 const max_size = 9
 
@@ -10,40 +11,8 @@ type Steps = List<[Amount; 2]> where it.size <= 5
 
 fn lists(steps: Steps) -> List<List<Int>> { steps.map(step => [Int(step[0]), Int(step[1])]) }
 
-// Every list of this many counts that add up to exactly size, in order.
-pub fn combinations(step_count: Int, size: Int) -> List<List<Int>> {
-  var all = List<List<Int>>()
-  if step_count == 0 {
-    if size == 0 { all.push([]) }
-    return all
-  }
-
-  for first in 0..=size {
-    for rest in combinations(step_count - 1, size - first) { all.push([first] + rest) }
-  }
-
-  all
-}
-
-pub fn left_by(steps: [List<Int>], counts: [Int], item_count: Int) -> List<i128> {
-  var net = List.filled(item_count, i128(0))
-  for step, count in counts {
-    for item, amount in steps[step] { net[item] += i128(count) * amount }
-  }
-
-  net
-}
-
 fn leaves(steps: [List<Int>], counts: [Int], wanted: [Int]) -> Bool {
   left_by(steps, counts, wanted.size) == wanted.map(amount => i128(amount))
-}
-
-pub fn is_part_of(part: [Int], whole: [Int]) -> Bool {
-  for step, count in part {
-    if count > whole[step] { return false }
-  }
-
-  true
 }
 
 // The indivisible solutions of up to this size, smallest first.
@@ -262,15 +231,6 @@ test "tables of many steps and items give the model's solutions" (seed: u64, ite
     expect_agreement_up_to(size, plant(edit rng, step_count, items, most: 2, size))
   }
 }
-
-// The max_candidates at which README.md promises every solution of this size.
-pub fn enough_for(step_count: Int, size: Int) -> Size {
-  var combination_count = 1
-  for k in 1..=size { combination_count = combination_count * (step_count + k) / k }
-  Size(4 * size * combination_count)
-}
-
-expect enough_for(20, 2) == 1848
 
 fn expect_small_solutions(planted: Planted, largest: Size) {
   system = System(planted.steps, planted.wanted)
