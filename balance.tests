@@ -39,7 +39,7 @@ test "a reaction is balanced with the smallest whole numbers" {
   expect octane.solve().cycles == [[2, 25, 16, 18]]
 }
 
-test "the example in Contejean and Devie's paper" {
+test "the example in Contejean and Devie's paper has the paper's two cycles" {
   expect System([[-1, -1], [1, 3], [2, -2], [-3, -1]]).solve().cycles
     == [[0, 1, 1, 1], [4, 2, 1, 0]]
 }
@@ -161,7 +161,7 @@ test "a cycle that takes all the candidates doesn't hide a solution of one step"
   expect basis.break_down([1, 0]) == [Piece { counts: [1, 0], times: 1 }]
 }
 
-test "the small solutions are listed whatever the order of the steps" {
+test "a limit on candidates lists the small solutions whatever the order of the steps" {
   order = [each(0..4), each(0..4), each(0..4), each(0..4)]
   if Set.of(order).size < 4 { return }
 
@@ -316,7 +316,7 @@ test "a long barter ring takes only a few candidates for each pair of traders" {
   expect basis.status == :complete and basis.solutions == [List.filled(traders, 1)]
 }
 
-test "a refusal says what was wrong" {
+test "the errors for a table's shape, a breakdown and large numbers say what was wrong" {
   expect "{ShapeError.uneven_step(2)}" == "step 2 doesn't list as many items as step 0"
   expect "{ShapeError.uneven_wanted}".contains("wanted result")
   expect "{BreakdownError.not_a_solution}".contains("balanced")

@@ -13,14 +13,14 @@ test "a plan may overshoot a marked item, and holds no other plan" {
     and not planner.was_cut
 }
 
-test "a search that needs exactly max_size isn't cut" {
+test "a planner that needs exactly max_size isn't cut" {
   order = order_of([[2, 5]], marked: [0])
   expect finished(order, 3).lean_plans(proof_only(order)) == [[3]]
     and not finished(order, 3).was_cut
   expect finished(order, 2).lean_plans(proof_only(order)).is_empty() and finished(order, 2).was_cut
 }
 
-test "if running no step is a plan, there's nothing to try" {
+test "a planner has nothing to try if running no step is a plan" {
   order = order_of([[1, -1, -5]], marked: [0])
   planner = Planner(order, 0, each(Style.all))
   expect planner.is_finished() and planner.lean_plans(proof_only(order)) == [[0, 0]]

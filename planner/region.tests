@@ -33,7 +33,7 @@ test "an item that has to come out even gives steps their strides" {
   expect narrowed(rule([2, -4, 6], 1)) is none
 }
 
-test "raising one step freezes the others that are named" {
+test "raising one step of a region freezes the others that are named" {
   region = Region.all(3).raising(2, [0])
   expect region.closers(rule([1, 1, -1], 0)) == [1]
   expect region.closers(rule([1, 1, -1], -1)) is none

@@ -22,7 +22,7 @@ test "a table is plain unless an item has two makers, or steps form a loop" {
   expect not Rulebook(order_of([[1, -1, 0], [-1, 1, 0]], marked: [])).is_plain
 }
 
-test "the first rule is what the last step has to be a multiple of, by way of two items" {
+test "a rulebook's first rule is what the last step has to be a multiple of, by way of two items" {
   book = finished(order_of([[5, -1, -1, 0], [0, 3, -1, 0], [0, 0, 1, 7]], marked: [2]))
   expect List.filled_by(40, count => count).filter(count => is_met(book.rules[0], [0, 0, count]))
     == [0, 15, 30]

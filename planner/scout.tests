@@ -22,7 +22,7 @@ test "a scout finds the smaller plans first, and keeps them from round to round"
   expect before.has([9, 0, 0]) and scout_after(300, order).is_finished()
 }
 
-test "a scout goes no further than max_size" {
+test "a scout for plans goes no further than max_size" {
   order = order_of([[3, 5, -2, 4]], marked: [0])
   for (max_size, plan_count) in [(0, 0), (1, 1), (2, 2)] {
     scout = scout_after(100, order, Size(max_size))

@@ -9,11 +9,11 @@ test "adding three times the parts to the money leaves only the cheapest supplie
   expect propose_weights(budget(1005, 500), [false, false, false]) == [[1, 3]]
 }
 
-test "adding twice the parts shows that a budget is too small" {
+test "adding twice the parts to the money shows that a budget is too small" {
   expect propose_weights(budget(999, 500), [false, false, false]) == [[1, 2]]
 }
 
-test "nothing is proposed if every step can be done without, unless the others are frozen" {
+test "no weights are proposed if every step can be done without, unless the others are frozen" {
   expect propose_weights(budget(2000, 500), [false, false, false]).is_empty()
   expect propose_weights(budget(2000, 500), [true, false, true]) == [[0, 1]]
 }

@@ -12,14 +12,14 @@ fn surveyed(order: Order) -> List<List<Int>>? {
   none
 }
 
-test "a plan that's too large is refused, even after one that fits" {
+test "a survey refuses a plan that's too large, even after one that fits" {
   most = Int.max_value()
   expect surveyed(order_of([[1, -most, 0, 0], [0, 1, 2, 2]], marked: [0, 1])) fails TooLarge {}
   expect surveyed(order_of([[1, -most, 0, 0], [0, 2, 2, 2]], marked: [0, 1]))
     == [[0, 0, 1], [most, 1, 0]]
 }
 
-test "one that's too large, but isn't lean, is no reason to refuse" {
+test "a survey doesn't refuse for a plan that's too large but isn't lean" {
   // The second step makes the last item too, but only out of what the last step makes with it.
   most = Int.max_value()
   rows: List<List<Int>> = [
@@ -33,7 +33,10 @@ test "one that's too large, but isn't lean, is no reason to refuse" {
 
 type Amount = Int where -3 <= it <= 3
 
-test "if it finishes, it has the planners' plans" (rows: [[Amount; 5]; 3], is_marked: [Bool; 3]) {
+test "a survey that finishes has the planners' plans" (
+  rows: [[Amount; 5]; 3],
+  is_marked: [Bool; 3],
+) {
   marked = List.filled_by(3, item => item).filter(item => is_marked[item])
   order = order_of(rows.map(row => row.map(amount => Int(amount))), marked)
   if surveyed(order) is some(plans) { expect plans == all_plans(order, :leaping) }

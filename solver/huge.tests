@@ -5,7 +5,10 @@ fn drawn(digits: [Int; 4], size: u8) -> Integer {
   number
 }
 
-test "the arithmetic agrees with the library's" (digits: [[Int; 4]; 2], sizes: [u8; 2]) {
+test "products, quotients and common factors of any size agree with the library's" (
+  digits: [[Int; 4]; 2],
+  sizes: [u8; 2],
+) {
   (a, b) = (drawn(digits[0], sizes[0]), drawn(digits[1], sizes[1]))
   expect product(a, b) == a.mul(b)
   expect gcd(a.abs(), b.abs()).factor == a.magnitude.gcd(b.magnitude).to_integer()

@@ -1,7 +1,7 @@
 // These counts are on both sides of the largest that a lane holds.
 const sample_counts = [0, 1, 254, 255, 256, 1 << 40]
 
-test "counts that share a lane, or don't fit in one, are still compared exactly" {
+test "counts that share a lane of a sketch, or don't fit in one, are still compared exactly" {
   var solution = List.filled(lane_count + 2, 0), counts = List.filled(lane_count + 2, 0)
   (solution[0], counts[0]) = (1, 1)
   for step in [1, 1 + lane_count] {

@@ -7,7 +7,7 @@ const two_items: List<Equation> = [
 
 const all_rows: List<List<i128>> = [[5, 0, -2, 3], [0, 5, -1, -6], [-2, -1, 1, 0], [3, -6, 0, 9]]
 
-test "a row is right even if it has been dropped before, and only so many are kept" (
+test "a row of overlaps is right even after it was dropped, and only so many are kept" (
   asked: List<Step>,
 ) {
   var overlaps = Overlaps { ..Overlaps(two_items, 4), max_kept: 2 }

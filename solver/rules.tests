@@ -22,7 +22,9 @@ test "taking out the first two steps leaves what the last has to be a multiple o
 }
 
 // The proof only says that no counts are lost.
-test "the rules that are left can be met just when the first ones can" (rows: [[Amount; 4]; 2]) {
+test "the rules that are left after taking steps out can be met just when the first ones can" (
+  rows: [[Amount; 4]; 2],
+) {
   first = exact_rules(rows.map(row => row.map(amount => Int(amount))))
   var rules = copy first, kept = List<Rule>()
   for step in 0..2 {

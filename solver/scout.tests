@@ -9,7 +9,7 @@ test "a scout finds each solution once, smallest first, with no cycle in it" {
   expect scout.solutions() == [[2, 0, 1], [1, 1, 2], [0, 2, 3]]
 }
 
-test "a scout goes no further than max_size" {
+test "a scout for solutions goes no further than max_size" {
   for (max_size, solution_count) in [(0, 0), (2, 0), (3, 1), (4, 2)] {
     scout = scout_after(200, [3, 5, -2], wanted: 4, max_size: Size(max_size))
     expect scout.is_finished() and scout.solutions().size == solution_count

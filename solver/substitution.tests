@@ -5,7 +5,7 @@ fn solved(rows: [List<Int>]) -> List<List<Int>>? {
   solve_by_substitution(equations, step_count)
 }
 
-test "each count gives the next" {
+test "substitution works out each count of a line from the one after it" {
   expect solved([[2, -3, 0, 0], [0, 4, -8, 0], [0, 0, 1, 7]]) == [[21, 14, 7]]
 }
 
@@ -15,14 +15,16 @@ test "part of a run, a negative count or an item that's left over rules a soluti
   expect solved([[1, -1, 0], [0, 1, 7], [1, 0, 8]]) == []
 }
 
-test "running no step isn't a solution" { expect solved([[1, -1, 0], [0, 1, 0]]) == [] }
+test "substitution doesn't give running no step as a solution" {
+  expect solved([[1, -1, 0], [0, 1, 0]]) == []
+}
 
-test "a choice or a loop is left to the search" {
+test "substitution leaves a choice or a loop to the search" {
   expect solved([[1, 1, -1, 0], [0, 0, 1, 7]]) is none
   expect solved([[1, -1, 0], [-1, 2, 7]]) is none
 }
 
-test "so is a solution that doesn't fit, but not a lack of one" {
+test "substitution leaves a solution that doesn't fit to the search, but can rule one out" {
   most = Int.max_value()
   expect solved([[1, -most, 0], [0, 1, 2]]) is none
   expect solved([[2, -most, 0, 0], [0, 1, -most, 0], [0, 0, 1, most]]) == []

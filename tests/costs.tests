@@ -32,11 +32,11 @@ test "waste only decides between plans that cost the same" {
   expect threes_and_fives().cheapest([1, 10]) == priced([3, 0], [2], 3)
 }
 
-test "if waste ties too, the first in the list wins" {
+test "if cost and waste both tie, the first plan in the list is the cheapest" {
   expect System([[1], [1]], [2]).plan([0]).cheapest([4, 4]) == priced([0, 2], [0], 8)
 }
 
-test "counting an item in grams and not kilos gives the same plan" {
+test "counting an item in grams and not kilos gives the same cheapest plan" {
   expect System([[2, 1], [1, 3]], [1, 1]).plan([0, 1]).cheapest([1, 1]) == priced([1, 0], [1, 0], 1)
   expect System([[2000, 1], [1000, 3]], [1000, 1]).plan([0, 1]).cheapest([1, 1])
     == priced([1, 0], [1000, 0], 1)
@@ -47,16 +47,16 @@ test "waste is rounded down, and an item that no step touches adds none" {
     == priced([1, 0], [1001, 0, 5], 1)
 }
 
-test "a kilo of one item ties with one of another, so the first in the list wins" {
+test "wasting a kilo of one item ties with wasting one of another, so the first plan wins" {
   expect System([[1000, 2], [2000, 1]], [1000, 1]).plan([0, 1]).cheapest([1, 1])
     == priced([0, 1], [1000, 0], 1)
 }
 
-test "a partial list answers from the plans that it has" {
+test "a partial list gives the cheapest of the plans that it has" {
   expect threes_and_fives(max_size: 2).cheapest([1, 10]) == priced([1, 1], [1], 11)
 }
 
-test "a list with no plans gives none" {
+test "a list with no plans has no cheapest plan" {
   expect threes_and_fives(max_size: 1).cheapest([1, 10]) is none
   expect System([[3], [5]], [7]).plan([]).cheapest([1, 10]) is none
   expect System([], [1]).plan([0]).cheapest([]) is none
@@ -91,7 +91,7 @@ test "only the cheapest plan's cost has to fit in an Int" {
   expect text == "the numbers are too large to work with"
 }
 
-test "another plan's cost needn't even fit in 128 bits" {
+test "the cost of a plan that isn't the cheapest needn't even fit in 128 bits" {
   // The last step meets the order at once. The fourth does too, after the most runs of three more.
   steps: List<List<Int>> = [
     [1, 0, 0, 0],

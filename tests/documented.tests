@@ -7,7 +7,7 @@ import balance {
 
 fn two_items() -> System { System([[2, 0], [1, 1], [0, 3]], wanted: [3, 4]) }
 
-test "a table has one solution, and four lean plans" {
+test "the README's rolls have one solution, and four lean plans" {
   basis: Basis = two_items().solve()
   expect basis.solutions == [[1, 1, 1]] and basis.cycles.is_empty() and basis.status == :complete
   expect two_items().balances([1, 1, 1]) and not two_items().balances([0, 3, 1])
@@ -19,14 +19,14 @@ test "a table has one solution, and four lean plans" {
   expect list == two_items().plan(marked: [0, 1]) and list != two_items().plan(marked: [0])
 }
 
-test "its plans trim a larger one, and refuse what's no plan" {
+test "a caller can trim a larger plan, and tell when the counts are no plan" {
   list = two_items().plan(marked: [0, 1])
   trimmed = list.trim([2, 0, 5])
   expect trimmed.plan.counts == [2, 0, 2] and trimmed.dropped == [0, 0, 3]
   expect list.trim([1, 1, 0]) fails TrimError.not_a_plan
 }
 
-test "its cheapest plan has counts, leftovers and a cost" {
+test "a caller can read the cheapest plan's counts, leftovers and cost" {
   best = two_items().plan(marked: [0, 1]).cheapest(costs: [1, 5, 1]) else panic("there are plans")
   expect best.plan.counts == [2, 0, 2] and best.plan.leftovers == [1, 2] and best.cost == 4
 }
@@ -50,7 +50,7 @@ test "a caller can read the position of a mark that isn't an item" {
   expect position == 2
 }
 
-test "its solution breaks down, and other counts are refused" {
+test "a caller can break a solution down, and tell when the counts are no solution" {
   basis = two_items().solve()
   expect basis.break_down([1, 1, 1]).map(piece => (piece.times, piece.counts)) == [(1, [1, 1, 1])]
   expect basis.break_down([0, 3, 1]) fails BreakdownError.not_a_solution
@@ -90,7 +90,7 @@ test "a leftover that needs more than 64 bits is too large" {
   expect text == "the numbers are too large to work with"
 }
 
-test "a sum that needs more than 128 bits is refused in the same words" {
+test "a sum that needs more than 128 bits is too large" {
   var text = ""
   _ = System([[most], [most], [most]]).balances([most, most, most]) catch TooLarge(error) {
     text = "{error}"

@@ -42,7 +42,7 @@ test "plans with many marked items take little memory" {
     == [[0, 2], [1, 1], [3, 0]]
 }
 
-test "so do long searches with no limits, which weigh the items and use numbers of any size" {
+test "long searches for plans take little memory, though they use numbers of any size" {
   made = List.filled_by(2000, item => item % 7 + 1)
   tall = System([made, made.map(amount => 2 * amount)], wanted: made.map(amount => 99 * amount))
   expect plan_in_megabytes(8, tall, Limits {}).plans.size == 51

@@ -42,19 +42,19 @@ test "the refinery has nine plans for 100 plastic" {
   expect all_plans(System(refinery, plastic(100)), [0, 1, 2, 3, 4, 5, 6]) == plans
 }
 
-test "with nowhere to store heavy oil, it has two" {
+test "the refinery has two plans for 100 plastic if no heavy oil may be left" {
   expect all_plans(System(refinery, plastic(100)), [1, 3, 4]) == [
     plan([16, 26, 16, 10, 6, 50, 50], [0, 20, 0, 840, 0, 0, 0]),
     plan([24, 33, 24, 15, 0, 50, 50], [0, 0, 0, 1530, 320, 0, 0]),
   ]
 }
 
-test "it has 80 for 1,000 plastic" {
+test "the refinery has 80 plans for 1,000 plastic" {
   plans = all_plans(System(refinery, plastic(1000)), [1, 2, 3, 4])
   expect plans.size == 80 and plans[0].counts == [182, 182, 182, 0, 0, 500, 500]
 }
 
-test "those take few candidates, whatever the order of the steps" (seed: u64) {
+test "the refinery's 80 plans take few candidates, whatever the order of the steps" (seed: u64) {
   var rng = random.new(seed), steps = copy refinery
   rng.shuffle(edit steps)
   system = System(steps, plastic(1000))
@@ -125,7 +125,7 @@ test "a limit on size leaves out just the larger plans" {
   expect list.plans == [plan([0, 1], [0])] and list.status == :reached_max_size
 }
 
-test "a plan of ten million runs doesn't hide a plan of one" {
+test "a plan of ten million runs doesn't hide a plan of one run" {
   limits = Limits { max_candidates: 12 }
   expect System([[1], [10_000_000]], [10_000_000]).plan_partial([0], limits).plans.first()
     == plan([0, 1], [0])
@@ -133,7 +133,7 @@ test "a plan of ten million runs doesn't hide a plan of one" {
     == plan([1, 0], [0])
 }
 
-test "nor do millions of large plans" {
+test "millions of large plans don't hide a plan of one run" {
   list =
     System([[1], [1], [10_000_000]], [10_000_000]).plan_partial([0], Limits { max_candidates: 16 })
   expect list.plans.first() == plan([0, 0, 1], [0]) and list.status == :reached_max_candidates
@@ -143,12 +143,12 @@ test "a loop that piles up an item for ever doesn't keep the search from ending"
   expect all_plans(System([[1, -1, 1], [-1, 1, 0]], [1, 0, 0]), [0, 1, 2]).is_empty()
 }
 
-test "a loop that gains nothing, or eats a large stock, doesn't either" {
+test "a loop that gains nothing, or eats a large stock, doesn't keep the search from ending" {
   expect all_plans(System([[2], [-2]], [1]), []).is_empty()
   expect all_plans(System([[1, -1, -1], [-1, 1, 0]], [1, 0, -1 << 60]), [0, 1, 2]).is_empty()
 }
 
-test "nor does one that piles up a billion of something that's used one at a time" {
+test "a loop that piles up a billion of what's used one at a time doesn't slow the search" {
   system = System([[1, -1, 1_000_000_000, 0], [-1, 1, 0, 0], [0, 0, -1, 1]], [1, 0, 0, 0])
   list = system.plan_partial([0, 1, 2, 3], Limits { max_candidates: 200 })
   expect list.plans.is_empty() and list.status == :complete
@@ -204,7 +204,7 @@ test "only a plan can be trimmed" {
   expect "{TrimError.not_a_plan}".contains("meet the order")
 }
 
-test "a partial list with no plan inside says so" {
+test "trimming says so if a partial list has no plan inside the counts" {
   list = System([[1], [10_000_000]], [10_000_000]).plan_partial([0], Limits { max_size: 5 })
   expect list.trim([10_000_000, 0]) fails TrimError.no_plan_inside
   expect list.trim([9_999_999, 0]) fails TrimError.not_a_plan

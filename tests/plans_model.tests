@@ -119,7 +119,10 @@ test "a limit lists every lean plan that's small enough for it" (seed: u64, item
 }
 
 // Forced runs multiply these amounts together, which mustn't overflow the search.
-test "ordinary amounts of very different sizes aren't refused" (seed: u64, items: ItemCount) {
+test "a search for plans doesn't refuse ordinary amounts of very different sizes" (
+  seed: u64,
+  items: ItemCount,
+) {
   var rng = random.new(seed)
   for _ in 0..20 {
     var problem = draw(edit rng, step_count: 4, item_count: items, most: 2)

@@ -78,7 +78,11 @@ test "a limit only leaves solutions out, and the status says so" (
 }
 
 // No candidate is larger than the number that have been tried.
-test "a max_size that no candidate reaches changes nothing" (drawn: Steps, a: Wanted, b: Wanted) {
+test "a max_size that no candidate reaches changes no solution, cycle or status" (
+  drawn: Steps,
+  a: Wanted,
+  b: Wanted,
+) {
   system = System(lists(drawn), wanted: [a, b])
   for most in [3, 30, 300, 30_000] {
     free = system.solve_partial(Limits { max_candidates: most })
@@ -89,7 +93,7 @@ test "a max_size that no candidate reaches changes nothing" (drawn: Steps, a: Wa
 }
 
 // So a list at the limit can't be held back, or it would jump when the search is complete.
-test "each candidate that's allowed adds one to the lists, or none" (seed: u64) {
+test "each candidate that's allowed adds at most one solution or cycle" (seed: u64) {
   var rng = random.new(seed)
   planted = plant(edit rng, step_count: 4, item_count: rng.between(1, 2), most: 2, size: 3)
   for wanted in [planted.wanted, planted.wanted.map(_ => 0)] {
@@ -127,7 +131,7 @@ test "a higher limit keeps every solution for a wanted result, and as many cycle
 
 type Unit = Int where 1 <= it <= 1 << 60
 
-test "the units that items are counted in change nothing, even at a limit" (
+test "the units that items are counted in change no solution, even at a limit" (
   drawn: Steps,
   a: Wanted,
   b: Wanted,

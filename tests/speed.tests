@@ -14,7 +14,7 @@ test "a recycling step that only loses doesn't slow a plan" {
     == [plan([2001, 3002, 3002, 2001, 0], [0, 0, 1, 0])]
 }
 
-test "a stock may still be recycled" {
+test "a stock of circuits may be recycled, though recycling only loses" {
   expect plans_in_time(System(recycled_circuits(), [1, 0, 3, -4]), [0, 1, 2, 3])
       .map(lean => lean.counts)
     == [[0, 0, 0, 0, 1], [1, 2, 2, 0, 0]]
@@ -24,14 +24,14 @@ test "a tight budget only buys from the cheapest supplier" {
   expect plans_in_time(System(suppliers, [-1000, 500]), [0, 1]) == [plan([500, 0, 0, 0, 0], [0, 0])]
 }
 
-test "a little more buys a few parts from the others" {
+test "a budget with a little to spare buys a few parts from the dearer suppliers" {
   plans = plans_in_time(System(suppliers, [-1005, 500]), [0, 1])
   expect plans.size == 18
   expect plans[0] == plan([495, 5, 0, 0, 0], [0, 0])
     and plans[17] == plan([500, 0, 0, 0, 0], [5, 0])
 }
 
-test "a little less has no plan" {
+test "a budget that's 1 too small for the cheapest supplier has no plan" {
   expect plans_in_time(System(suppliers, [-999, 500]), [0, 1]).is_empty()
 }
 

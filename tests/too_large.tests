@@ -14,7 +14,7 @@ test "the largest order whose counts fit is planned" {
     == [plan([9_220_000_000_000_000_000, 92_200_000_000, 922], [0, 0, 0])]
 }
 
-test "a larger one is refused, with or without marks" {
+test "an order whose counts don't fit is refused, with or without marks" {
   var text = ""
   system = System(steep, [0, 0, each(923, 10_000)])
   _ = plans_in_time(system, each<List<Int>>([0, 1, 2], [])) catch TooLarge(error) {
@@ -25,12 +25,12 @@ test "a larger one is refused, with or without marks" {
   expect text == "the numbers are too large to work with"
 }
 
-test "so is a line of 20 steps that each consume ten" {
+test "a line of 20 steps that each consume ten is refused as too large" {
   system = System(production_line(20, consumed: 10), last_item(20, 1))
   expect plans_in_time(system, positions(20)) fails TooLarge {}
 }
 
-test "so is a line whose counts only get that large since its batches have to come out even" {
+test "a line is refused if its counts only outgrow an Int since its batches have to come out even" {
   // The last step has to run a multiple of 3^(length - 1) times, and the first of 10^(length - 1).
   short = plans_in_time(System(production_line(19, made: 3, consumed: 10), last_item(19, 1)), [18])
   expect short.size == 1 and short[0].counts[0] == 10.pow(18) and short[0].counts[18] == 3.pow(18)
@@ -39,7 +39,7 @@ test "so is a line whose counts only get that large since its batches have to co
   expect plans_in_time(long, [19]) fails TooLarge {}
 }
 
-test "so are batches that have to come out even for two steps at once" {
+test "counts are refused if they outgrow an Int since batches come out even for two steps at once" {
   steps: List<List<Int>> = [
     [1009, 0, 0, 0],
     [-871_001, 1013, 0, 0],
@@ -54,7 +54,7 @@ test "so are batches that have to come out even for two steps at once" {
   expect plans_in_time(System(steps, [0, 0, 0, 20_900_000_000]), [3]) fails TooLarge {}
 }
 
-test "so is the one count that's too large for a single step" {
+test "a single step that has to run 2^63 times is refused as too large" {
   expect plans_in_time(System([[-1]], [Int.min_value()]), []) fails TooLarge {}
 }
 
@@ -69,14 +69,14 @@ test "items that can never come out even together have no plan, however large th
   expect plans_in_time(System(steps, [2, 0, each(5225, 1_000_000)]), [2]).is_empty()
 }
 
-test "an order with no plan still gets an empty list" {
+test "an order with no plan gets an empty list, however large the counts on the way" {
   expect plans_in_time(System(steep[1..], [0, 0, 10_000]), [0, 1, 2]).is_empty()
 
   losing_loop = System([[-100_000_000, 1], [1, -100_000_000]], [10_000, 0])
   expect plans_in_time(losing_loop, [0, 1]).is_empty()
 }
 
-test "a search with a limit still gets its partial list" {
+test "a search with a limit gets its partial list, though a lean plan's count doesn't fit" {
   small = System(steep, [0, 0, 10_000]).plan_partial([0, 1, 2], Limits { max_size: 1000 })
   expect small.plans.is_empty() and small.status == :reached_max_size
 
