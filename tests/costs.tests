@@ -36,6 +36,12 @@ test "if cost and waste both tie, the first plan in the list is the cheapest" {
   expect System([[1], [1]], [2]).plan([0]).cheapest([4, 4]) == priced([0, 2], [0], 8)
 }
 
+test "a plan that isn't lean isn't picked, though it costs the same and wastes less" {
+  system = System([[5], [-1]], [3])
+  expect system.plan([0]).cheapest([2, 0]) == priced([1, 0], [2], 2)
+  expect system.balances([1, 2])
+}
+
 test "counting an item in grams and not kilos gives the same cheapest plan" {
   expect System([[2, 1], [1, 3]], [1, 1]).plan([0, 1]).cheapest([1, 1]) == priced([1, 0], [1, 0], 1)
   expect System([[2000, 1], [1000, 3]], [1000, 1]).plan([0, 1]).cheapest([1, 1])

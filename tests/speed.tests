@@ -1,10 +1,10 @@
 // Small tables with large orders, which have to be answered within 10 seconds.
-import balance { Plan, System }
+import balance { Limits, Plan, System }
 import random
 import ./helpers/answers { plan }
 import ./helpers/brute_force { Problem, combinations, is_part_of, left_by }
 import ./helpers/drawing { draw_production, picked, shuffled_positions }
-import ./helpers/in_time { plans_in_time, solutions_in_time }
+import ./helpers/in_time { plans_in_time, solutions_in_time, solve_partial_in_time }
 import ./helpers/tables { last_item, positions, production_line, recycled_circuits, suppliers }
 
 test "a recycling step that only loses doesn't slow a plan" {
@@ -33,6 +33,27 @@ test "a budget with a little to spare buys a few parts from the dearer suppliers
 
 test "a budget that's 1 too small for the cheapest supplier has no plan" {
   expect plans_in_time(System(suppliers, [-999, 500]), [0, 1]).is_empty()
+}
+
+test "buyers who pay less than any seller asks don't slow a plan" {
+  sellers: List<List<Int>> = List.filled_by(24, seller => [-5 - seller, 1])
+  buyers: List<List<Int>> = List.filled_by(24, buyer => [1 + buyer % 4, -1])
+  expect plans_in_time(System(sellers + buyers, [-15, 3]), [0, 1])
+    == [plan([3] + List.filled(47, 0), [0, 0])]
+}
+
+test "a line that makes its own power is planned in time" {
+  // The last item is power, and the last step burns one of the first item for ten of it.
+  steps = production_line(20).map(step => step + [-1]) + [[-1] + last_item(20, 10)]
+  expect plans_in_time(System(steps, last_item(20, 100_000) + [0]), positions(21))
+    == [plan([322_223] + List.filled(19, 100_000) + [222_223], last_item(21, 7))]
+}
+
+test "a line whose batches can't come out even is complete with no candidates" {
+  steps: List<List<Int>> = [[2, 0], [-3, 1]]
+  basis = solve_partial_in_time(System(steps, [0, 7]), Limits { max_size: 0, max_candidates: 0 })
+  expect basis.status == :complete and basis.solutions.is_empty() and basis.cycles.is_empty()
+  expect solutions_in_time(System(steps, [0, 8])) == [[12, 8]]
 }
 
 test "a plain production line is solved in either order" {

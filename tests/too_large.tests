@@ -1,10 +1,12 @@
-// Orders whose plans have counts that don't fit in an Int.
-import balance { Limits, System, TooLarge }
+// Orders whose plans or solutions have numbers that don't fit in an Int.
+import balance { Limits, Status, System, TooLarge }
 import big { Integer }
 import random
 import ./helpers/answers { plan }
 import ./helpers/drawing { draw_production, picked, shuffled_positions }
-import ./helpers/in_time { plans_in_time }
+import ./helpers/in_time {
+  plan_partial_in_time, plans_in_time, solutions_in_time, solve_partial_in_time,
+}
 import ./helpers/tables { last_item, positions, production_line }
 
 const steep: List<List<Int>> = [[1, 0, 0], [-100_000_000, 1, 0], [0, -100_000_000, 1]]
@@ -83,6 +85,31 @@ test "a search with a limit gets its partial list, though a lean plan's count do
   brief = System(steep + [[0, 0, 10_000]], [0, 0, 10_000])
     .plan_partial([0, 1, 2], Limits { max_candidates: 1000 })
   expect brief.plans == [plan([0, 0, 0, 1], [0, 0, 0])] and brief.status == :reached_max_candidates
+}
+
+test "one plan whose leftover doesn't fit refuses the list, unless max_size leaves it out" {
+  steps: List<List<Int>> = [[1, 0, 100_000_000], [-10_000, 1, 0], [0, 100_000_000, 0]]
+  system = System(steps, [0, 100_000_000, 0])
+  expect plans_in_time(system, [0, 1, 2]) fails TooLarge {}
+  expect plan_partial_in_time(system, [0, 1, 2], Limits { max_candidates: 1000 }) fails TooLarge {}
+
+  small = plan_partial_in_time(system, [0, 1, 2], Limits { max_size: 5 })
+  expect small.plans == [plan([0, 0, 1], [0, 0, 0])] and small.status == :reached_max_size
+}
+
+test "the largest order whose counts fit is solved" {
+  expect solutions_in_time(System(steep, [0, 0, 922]))
+    == [[9_220_000_000_000_000_000, 92_200_000_000, 922]]
+}
+
+test "a solution whose counts don't fit isn't refused, and its search stops at a limit" {
+  (limits, status) = each<(Limits, Status)>(
+    (Limits { max_candidates: 1000 }, :reached_max_candidates),
+    (Limits { max_size: 1000 }, :reached_max_size),
+  )
+
+  basis = solve_partial_in_time(System(steep, [0, 0, 923]), limits)
+  expect basis.status == status and basis.solutions.is_empty() and basis.cycles.is_empty()
 }
 
 // The fewest runs that meet an order for the last item, worked out from the last step back, and
