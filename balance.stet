@@ -7,18 +7,18 @@ pub module
 
 must only panic explicitly
 
-part plans, costs, solver/system_proof
+part plans, costs, balance_proof
 
 import ./planner/limits { drafts_tried, find_lean_plans }
 import ./planner/order { Order }
-import ./solver/equations { Equation, all_hold, check_all, have_steps }
+import ./common/equations { Equation, all_hold, check_all, have_steps }
 import ./solver/headroom { are_modest }
 import ./solver/progress as search_progress { Progress, candidates_tried }
 import ./solver/search { is_within }
 import ./solver/steering
 import ./solver/substitution { solve_by_substitution }
-import ./solver/units { greatest_factor, is_greatest_factor }
-import ./solver/vectors {
+import ./common/units { greatest_factor, is_greatest_factor }
+import ./common/vectors {
   check_contains, checked_dot, contains, contains_any, count_one, difference, dot, fits, gross_dot,
   has_no_repeats, runs_a_step, take_out_all,
 }

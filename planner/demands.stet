@@ -1,5 +1,5 @@
 // What the rest of a plan has to do, in a form that can be added up.
-import ../solver/vectors {
+import ../common/vectors {
   TooLarge, checked_difference, checked_product, checked_sum, dot, dot_of_sum,
 }
 import ./draft { Draft }

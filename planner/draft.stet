@@ -2,7 +2,7 @@
 
 part draft_proof
 
-import ../solver/vectors {
+import ../common/vectors {
   TooLarge, checked_difference, checked_sum, contains, dot, dot_after_growing, dot_after_runs,
   dot_of_sum,
 }

@@ -1,11 +1,11 @@
 // Runs the planners within the caller's limits.
 import ../solver/progress { Limits, Status }
 import ../solver/search { is_within }
-import ../solver/vectors { TooLarge, count_one, has_no_repeats }
+import ../common/vectors { TooLarge, count_one, has_no_repeats }
 import ./order { Order }
 import ./planner { Planner }
 import ./scout { Scout }
-import ./survey { Survey }
+import ./survey/survey { Survey }
 
 pub data Findings { plans: List<List<Int>>, status: Status }
 

@@ -1,8 +1,8 @@
 // What a plan has to leave: at least the wanted amount of each marked item, and exactly that of
 // every other.
-import ../solver/equations { Equation, have_steps }
-import ../solver/units { reduce, reduce_at_least }
-import ../solver/vectors {
+import ../common/equations { Equation, have_steps }
+import ../common/units { reduce, reduce_at_least }
+import ../common/vectors {
   TooLarge, a_part_is_smaller, checked_difference, checked_dot, contains, fits, gross_dot,
 }
 

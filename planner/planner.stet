@@ -5,9 +5,9 @@
 part planner_effort, planner_proof
 
 import ../solver/effort { combination_count, more_room_makes_more, more_steps_make_more }
-import ../solver/known { Known }
+import ../common/known { Known }
 import ../solver/search { is_within }
-import ../solver/vectors {
+import ../common/vectors {
   TooLarge, a_part_is_smaller, check_contains, contains, fits, has_no_repeats,
 }
 import ./bounds { with_bounding_runs }

@@ -6,7 +6,7 @@
 part scout_proof
 
 import ../solver/effort { combination_count, more_room_makes_more }
-import ../solver/vectors { TooLarge }
+import ../common/vectors { TooLarge }
 import ./order { Order }
 import ./planner { Planner }
 

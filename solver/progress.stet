@@ -4,13 +4,13 @@ part progress_proof
 
 import ./candidate { Candidate }
 import ./effort { combination_count }
-import ./equations { Equation, have_steps, is_indivisible, is_solution }
+import ../common/equations { Equation, have_steps, is_indivisible, is_solution }
 import ./evening { evened_out }
 import ./headroom { are_modest }
 import ./scout { Scout, turns_for }
 import ./search { Search, is_within }
-import ./units { in_lowest_terms }
-import ./vectors { TooLarge, contains_any, count_one, has_no_repeats, runs_a_step }
+import ../common/units { in_lowest_terms }
+import ../common/vectors { TooLarge, contains_any, count_one, has_no_repeats, runs_a_step }
 
 // When to give up. A limit that's left out doesn't apply.
 pub data Limits {

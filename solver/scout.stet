@@ -9,11 +9,11 @@ part scout_proof
 
 import ./candidate { Candidate }
 import ./effort { combination_count }
-import ./equations { Equation, are_equivalent, have_steps, is_indivisible, is_solution }
+import ../common/equations { Equation, are_equivalent, have_steps, is_indivisible, is_solution }
 import ./headroom { are_modest }
 import ./search { Search, Task, is_within }
-import ./units { in_lowest_terms }
-import ./vectors { contains_any }
+import ../common/units { in_lowest_terms }
+import ../common/vectors { contains_any }
 
 pub type Scout {
   search: Search,

@@ -8,12 +8,12 @@ import ./effort {
   after_freezing, combination_count, free_count, more_steps_make_more, one_less_after_helpful,
   same_if_none_helps,
 }
-import ./equations { Equation, have_steps, is_indivisible, is_solution }
+import ../common/equations { Equation, have_steps, is_indivisible, is_solution }
 import ./headroom { are_modest }
-import ./known { Known }
+import ../common/known { Known }
 import ./overlaps { Overlaps }
 import ./steering { some_missing_step_helps }
-import ./vectors { contains, contains_any, has_no_repeats, is_one_more, runs_a_step }
+import ../common/vectors { contains, contains_any, has_no_repeats, is_one_more, runs_a_step }
 
 // A candidate that's waiting to be grown by a step, and then by each helpful step before that one.
 type Branch { candidate: Candidate, step: Size }

@@ -1,7 +1,7 @@
 // The measures that the search steers by, and why steering by them misses no solution. Nothing here
 // is compiled.
-import ./equations { Equation, all_hold, have_steps }
-import ./vectors { contains, dot_after_adding }
+import ../common/equations { Equation, all_hold, have_steps }
+import ../common/vectors { contains, dot_after_adding }
 
 // The sum of the squares of each item's surplus.
 pub spec fn imbalance_of(equations: [Equation], counts: [Int]) -> Int {

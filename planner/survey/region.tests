@@ -1,4 +1,4 @@
-import ../solver/equations { Equation }
+import ../../common/equations { Equation }
 
 fn rule(amounts: [Int], wanted: Int, allows_more: Bool = false) -> Rule {
   Rule.of(Equation { amounts: copy amounts, wanted }, allows_more)

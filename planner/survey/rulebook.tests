@@ -1,5 +1,5 @@
 import big { Integer }
-import ./order { order_of }
+import ../order { order_of }
 
 fn finished(order: Order) -> Rulebook {
   var book = Rulebook(order)

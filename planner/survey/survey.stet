@@ -8,10 +8,10 @@
 part survey_proof
 
 import math
-import ../solver/huge { as_ints, values }
-import ../solver/known { Known }
-import ../solver/vectors { TooLarge, contains, fits, has_no_repeats }
-import ./order { Order }
+import ../../common/huge { as_ints, values }
+import ../../common/known { Known }
+import ../../common/vectors { TooLarge, contains, fits, has_no_repeats }
+import ../order { Order }
 import ./region { Region, some_closer_is_raised }
 import ./rulebook { Rulebook }
 

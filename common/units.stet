@@ -1,8 +1,8 @@
 // Divides each equation by its common factor, so that the units in which an item is counted don't
 // change the search. Very small units would otherwise make its numbers too large to even out.
 import ./equations { Equation, are_equivalent, have_steps }
-import ./headroom { are_modest }
-import ./steering { overlap_of }
+import ../solver/headroom { are_modest }
+import ../solver/steering { overlap_of }
 import ./vectors { dot_of_sum }
 
 pub fn in_lowest_terms(equations: [Equation], step_count: ProofOnly<Size>) -> List<Equation> {

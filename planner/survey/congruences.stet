@@ -1,7 +1,7 @@
 // Finds the numbers of runs that let an equation come out even.
 import big { Integer }
-import ./huge { Bezout, divide, divides_multiple, gcd, is_negative, product }
-import ./units { divides }
+import ../../common/huge { Bezout, divide, divides_multiple, gcd, is_negative, product }
+import ../../common/units { divides }
 
 // The first number, and every stride after it. If the stride is 0, that's just the first.
 pub data Progression { first: Integer, stride: Integer }

@@ -1,5 +1,5 @@
-import ./order { order_of }
-import ./planner { all_plans }
+import ../order { order_of }
+import ../planner { all_plans }
 
 // The lean plans, or none if the survey doesn't finish soon.
 fn surveyed(order: Order) -> List<List<Int>>? {
