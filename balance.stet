@@ -9,23 +9,25 @@ must only panic explicitly
 
 part plans, costs, balance_proof
 
-import ./planner/limits { drafts_tried, find_lean_plans }
-import ./planner/order { Order }
-import ./common/equations { Equation, all_hold, check_all, have_steps }
-import ./solver/headroom { are_modest }
-import ./solver/progress as search_progress { Progress, candidates_tried }
-import ./solver/search { is_within }
-import ./solver/steering
-import ./solver/substitution { solve_by_substitution }
+import ./common/equations { Equation, have_steps }
+import ./common/limits as search_limits { is_within }
+import ./common/overflow { count_one }
 import ./common/units { greatest_factor, is_greatest_factor }
 import ./common/vectors {
-  check_contains, checked_dot, contains, contains_any, count_one, difference, dot, fits, gross_dot,
+  check_contains, checked_dot, contains, contains_any, difference, dot, fits, gross_dot,
   has_no_repeats, runs_a_step, take_out_all,
 }
+import ./planner/order { Order }
+import ./planner/race { drafts_tried, find_lean_plans }
+import ./solver/headroom { are_modest }
+import ./solver/progress { Progress, candidates_tried }
+import ./solver/solutions { all_hold, check_all }
+import ./solver/steering
+import ./solver/substitution { solve_by_substitution }
 
-pub type Limits = search_progress.Limits
-pub type Status = search_progress.Status
-pub type TooLarge = vectors.TooLarge
+pub type Limits = search_limits.Limits
+pub type Status = search_limits.Status
+pub type TooLarge = overflow.TooLarge
 
 // A step, or the wanted result, lists a different number of items than the first step does.
 pub type ShapeError = uneven_step(Size) | uneven_wanted

@@ -1,19 +1,7 @@
-// Divides each equation by its common factor, so that the units in which an item is counted don't
-// change the search. Very small units would otherwise make its numbers too large to even out.
-import ./equations { Equation, are_equivalent, have_steps }
-import ../solver/headroom { are_modest }
-import ../solver/steering { overlap_of }
+// Divides an equation by its common factor, so that the units in which an item is counted don't
+// change a search. Very small units would otherwise make its numbers too large to even out.
+import ./equations { Equation }
 import ./vectors { dot_of_sum }
-
-pub fn in_lowest_terms(equations: [Equation], step_count: ProofOnly<Size>) -> List<Equation> {
-  proved require have_steps(equations, step_count)
-  claim have_steps(result, step_count) and are_equivalent(result, equations, step_count)
-  claim if are_modest(equations, step_count) { are_modest(result, step_count) }
-
-  reduced = equations.map(equation => reduce(equation))
-  proof smaller_equations_are_modest(reduced, equations, step_count)
-  reduced
-}
 
 pub fn reduce(equation: Equation) -> Equation {
   claim is_reduced_from(result, equation)
@@ -121,23 +109,5 @@ proof fn after_rounding_up(reduced: Equation, factor: Int, equation: Equation) {
     (reduced.surplus(counts) >= 0) == (equation.surplus(counts) >= 0)
   } by {
     dot_of_sum(equation.amounts, reduced.amounts, factor - 1, reduced.amounts, counts)
-  }
-}
-
-proof fn smaller_equations_are_modest(reduced: [Equation], equations: [Equation], step_count: Int) {
-  require reduced.size == equations.size
-  require every at, equation in equations { is_reduced_from(reduced[at], equation) }
-  claim reduced.sum(equation => equation.wanted * equation.wanted)
-    <= equations.sum(equation => equation.wanted * equation.wanted)
-  claim every step in 0..step_count {
-    overlap_of(reduced, step, step) <= overlap_of(equations, step, step)
-  }
-
-  if equations.size > 0 {
-    smaller_equations_are_modest(
-      reduced[..reduced.size - 1],
-      equations[..equations.size - 1],
-      step_count,
-    )
   }
 }

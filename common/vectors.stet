@@ -1,12 +1,5 @@
 // Arithmetic on lists of whole numbers.
-
-// A number that the work needed didn't fit in 128 bits, or a plan's count, leftover or cost
-// didn't fit in an Int.
-pub data TooLarge {}
-
-TooLarge is Shown {
-  fn text(self) -> Text { "the numbers are too large to work with" }
-}
+import ./overflow { TooLarge, checked_sum }
 
 // The dot product, with no limit on its size.
 pub spec fn dot(a: [Int], b: [Int]) -> Int {
@@ -134,28 +127,6 @@ pub fn checked_dot(a: [Int], b: [Int]) -> i128 fails TooLarge {
 
   total
 }
-
-pub fn checked_sum(a: i128, b: i128) -> i128 fails TooLarge {
-  claim if succeeds { result == a + b }
-
-  a.checked_add(b) else fail TooLarge {}
-}
-
-pub fn checked_difference(a: i128, b: i128) -> i128 fails TooLarge {
-  claim if succeeds { result == a - b }
-
-  a.checked_sub(b) else fail TooLarge {}
-}
-
-pub fn checked_product(a: i128, b: i128) -> i128 fails TooLarge {
-  claim if succeeds { result == a * b }
-
-  a.checked_mul(b) else fail TooLarge {}
-}
-
-// Everything that's counted goes up by one for each candidate at most, so it would take centuries
-// to overflow. It's the only place where the package can panic.
-pub inline fn count_one(edit count: Int) { count += 1 }
 
 // Whether whole runs every step at least as often as part does.
 pub spec fn contains(whole: [Int], part: [Int]) -> Bool {

@@ -3,7 +3,8 @@
 // A recycler makes iron, so the mine isn't the only step that can. But if iron and circuits are
 // added up, the recycler loses, and the mine is forced after all. In the same way, adding parts to
 // money shows that a budget can't be kept, long before it has been spent.
-import ../common/vectors { TooLarge, contains }
+import ../common/overflow { TooLarge }
+import ../common/vectors { contains }
 import ./demands { demands_on, weighted_sum }
 import ./draft { Draft }
 import ./forcing { add_all, are_forced, force, with_forced_runs }

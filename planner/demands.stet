@@ -1,7 +1,6 @@
 // What the rest of a plan has to do, in a form that can be added up.
-import ../common/vectors {
-  TooLarge, checked_difference, checked_product, checked_sum, dot, dot_of_sum,
-}
+import ../common/overflow { TooLarge, checked_difference, checked_product, checked_sum }
+import ../common/vectors { dot, dot_of_sum }
 import ./draft { Draft }
 import ./order { Order }
 

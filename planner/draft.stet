@@ -2,10 +2,8 @@
 
 part draft_proof
 
-import ../common/vectors {
-  TooLarge, checked_difference, checked_sum, contains, dot, dot_after_growing, dot_after_runs,
-  dot_of_sum,
-}
+import ../common/overflow { TooLarge, checked_difference, checked_sum }
+import ../common/vectors { contains, dot, dot_after_growing, dot_after_runs, dot_of_sum }
 import ./order { Order }
 
 // What a plan may leave over of one item.

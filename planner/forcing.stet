@@ -1,9 +1,8 @@
 // Adds the runs that a draft has no choice about, all at once. If only one step can close an item's
 // gap, every plan ahead runs it often enough for that. In a chain of production most steps are
 // forced like this, and trying them one run at a time would multiply the candidates by each count.
-import ../common/vectors {
-  TooLarge, contains, dot, dot_after_growing, dot_after_runs, is_sum, magnitude,
-}
+import ../common/overflow { TooLarge }
+import ../common/vectors { contains, dot, dot_after_growing, dot_after_runs, is_sum, magnitude }
 import ./draft { Draft }
 import ./order { Order }
 

@@ -8,9 +8,9 @@
 // ceilings lowered. After the last, each step that's added works against the gaps, so they stay
 // bounded (the perceptron cycling theorem), and must come back to what they were at a checkpoint.
 // The runs since then are a loop, which ends the path or lowers another ceiling.
+import ../common/overflow { TooLarge, checked_difference, count_one }
 import ../common/vectors {
-  TooLarge, check_contains, checked_difference, contains, count_one, difference, dot, dot_of_sum,
-  fits, runs_a_step,
+  check_contains, contains, difference, dot, dot_of_sum, fits, runs_a_step,
 }
 import ./draft { Draft }
 import ./order { Order }

@@ -1,10 +1,9 @@
 // What a plan has to leave: at least the wanted amount of each marked item, and exactly that of
 // every other.
 import ../common/equations { Equation, have_steps }
+import ../common/overflow { TooLarge, checked_difference }
 import ../common/units { reduce, reduce_at_least }
-import ../common/vectors {
-  TooLarge, a_part_is_smaller, checked_difference, checked_dot, contains, fits, gross_dot,
-}
+import ../common/vectors { checked_dot, contains, fits, gross_dot }
 
 pub type Order {
   pub readonly equations: List<Equation>,

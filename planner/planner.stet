@@ -4,12 +4,11 @@
 
 part planner_effort, planner_proof
 
-import ../solver/effort { combination_count, more_room_makes_more, more_steps_make_more }
+import ../common/combinations { combination_count, more_room_makes_more, more_steps_make_more }
 import ../common/known { Known }
-import ../solver/search { is_within }
-import ../common/vectors {
-  TooLarge, a_part_is_smaller, check_contains, contains, fits, has_no_repeats,
-}
+import ../common/limits { is_within }
+import ../common/overflow { TooLarge }
+import ../common/vectors { check_contains, contains, fits, has_no_repeats }
 import ./bounds { with_bounding_runs }
 import ./draft { Draft }
 import ./forcing { with_forced_runs }

@@ -5,8 +5,8 @@
 
 part scout_proof
 
-import ../solver/effort { combination_count, more_room_makes_more }
-import ../common/vectors { TooLarge }
+import ../common/combinations { combination_count }
+import ../common/overflow { TooLarge }
 import ./order { Order }
 import ./planner { Planner }
 

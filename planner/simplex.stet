@@ -2,7 +2,7 @@
 //
 // It's the simplex method, which lets a step run a fraction of a time. Nothing relies on its being
 // right, since a sum of demands holds for any weights that aren't negative.
-import ../common/vectors { TooLarge, checked_product, checked_sum }
+import ../common/overflow { TooLarge, checked_product, checked_sum }
 import ./demands { Demand }
 
 // Returns some lists that have a weight for each demand. If the demands can't all be met, there's

@@ -1,9 +1,10 @@
 // A combination that's being grown, and the numbers that say which way to grow it.
 import ../common/equations { Equation, have_steps }
+import ../common/overflow { checked_sum, count_one }
+import ../common/vectors { contains, is_one_more }
 import ./headroom { are_modest, most_imbalance, start_has_room, step_has_room }
 import ./overlaps { Overlaps }
 import ./steering { imbalance_after_adding, imbalance_of, slope_after_adding, slope_of }
-import ../common/vectors { checked_sum, contains, count_one, is_one_more }
 
 pub data Candidate {
   counts: List<Int>,

@@ -7,8 +7,9 @@
 //
 // Floats only propose the weights. The mixing is exact, and any weights keep the same solutions.
 import math
-import ../common/equations { Equation, all_hold, are_equivalent, have_steps }
+import ../common/equations { Equation, have_steps }
 import ../common/vectors { dot_of_sum }
+import ./solutions { all_hold, are_equivalent }
 
 // Rounding the weights moves an equation by less than one part in this many.
 const precision = 64.0

@@ -4,8 +4,8 @@
 // imbalance. That leaves room in 128 bits for as many steps as a count can hold, and no slope is
 // larger than the mean of the imbalance and the step's square.
 import ../common/equations { Equation, have_steps }
-import ./steering { imbalance_after_adding, imbalance_of, overlap_of, slope_after_adding, slope_of }
 import ../common/vectors { magnitude }
+import ./steering { imbalance_after_adding, imbalance_of, overlap_of, slope_after_adding, slope_of }
 
 // Whether the squares of what's wanted, and of each step's amounts, add up to little enough.
 pub spec fn are_modest(equations: [Equation], step_count: Int) -> Bool {

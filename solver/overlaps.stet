@@ -3,9 +3,9 @@
 // With many steps and few items, these rows would take far more memory than the table does. So each
 // is worked out when it's needed, and only so many are kept.
 import ../common/equations { Equation, have_steps }
+import ../common/vectors { checked_dot, dot, gross_dot, gross_is_within_squares }
 import ./headroom { are_modest }
 import ./steering { overlap_of }
-import ../common/vectors { checked_dot, dot, gross_dot, gross_is_within_squares }
 
 // How many more numbers may be kept than the table has. They take 256 MB, which holds every row for
 // up to 4,096 steps. With much less, a search for short cycles among 3,000 steps is 7 times as

@@ -1,45 +1,18 @@
-// Runs a search within the caller's limits.
+// Runs the searches for solutions within the caller's limits.
 
 part progress_proof
 
+import ../common/equations { Equation, have_steps }
+import ../common/limits { Limits, Status, is_within }
+import ../common/overflow { TooLarge, count_one }
+import ../common/vectors { contains_any, has_no_repeats, runs_a_step }
 import ./candidate { Candidate }
-import ./effort { combination_count }
-import ../common/equations { Equation, have_steps, is_indivisible, is_solution }
 import ./evening { evened_out }
 import ./headroom { are_modest }
-import ./scout { Scout, turns_for }
-import ./search { Search, is_within }
-import ../common/units { in_lowest_terms }
-import ../common/vectors { TooLarge, contains_any, count_one, has_no_repeats, runs_a_step }
-
-// When to give up. A limit that's left out doesn't apply.
-pub data Limits {
-  // No candidate is grown past this size, which is the sum of its counts.
-  max_size: Size? = none,
-  // The search stops once it has tried this many candidates.
-  max_candidates: Size? = none,
-}
-
-pub type Status =
-  // No candidates remain.
-  | complete
-  // Every solution up to max_size was found, but there may be larger ones.
-  | reached_max_size
-  // Any cycle may be missing, and any solution but the small ones for a wanted result.
-  | reached_max_candidates
-
-// Whether a solution for a wanted result is small enough that these limits can't hide it.
-pub spec fn Limits.promise(self, counts: [Int]) -> Bool {
-  size = counts.sum()
-  is_within(counts, @max_size)
-    and @max_candidates is some(most)
-    and most >= 4 * size * combination_count(counts.size, size)
-}
-
-// Whether a search that ended this way went far enough to account for these counts.
-pub spec fn Status.reaches(self, counts: [Int], limits: Limits) -> Bool {
-  self == :complete or (self == :reached_max_size and is_within(counts, limits.max_size))
-}
+import ./lowest_terms { in_lowest_terms }
+import ./scout { Scout }
+import ./search { Search }
+import ./solutions { is_indivisible, is_solution }
 
 // How far the searches for one system have got. They share their limits.
 pub data Progress {

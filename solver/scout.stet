@@ -7,13 +7,15 @@
 
 part scout_proof
 
-import ./candidate { Candidate }
-import ./effort { combination_count }
-import ../common/equations { Equation, are_equivalent, have_steps, is_indivisible, is_solution }
-import ./headroom { are_modest }
-import ./search { Search, Task, is_within }
-import ../common/units { in_lowest_terms }
+import ../common/combinations { combination_count }
+import ../common/equations { Equation, have_steps }
+import ../common/limits { is_within }
 import ../common/vectors { contains_any }
+import ./candidate { Candidate }
+import ./headroom { are_modest }
+import ./lowest_terms { in_lowest_terms }
+import ./search { Search, Task }
+import ./solutions { are_equivalent, is_indivisible, is_solution }
 
 pub type Scout {
   search: Search,

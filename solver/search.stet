@@ -3,17 +3,17 @@
 
 part search_effort, search_proof
 
-import ./candidate { Candidate }
-import ./effort {
-  after_freezing, combination_count, free_count, more_steps_make_more, one_less_after_helpful,
-  same_if_none_helps,
-}
-import ../common/equations { Equation, have_steps, is_indivisible, is_solution }
-import ./headroom { are_modest }
+import ../common/combinations { combination_count, more_steps_make_more }
+import ../common/equations { Equation, have_steps }
 import ../common/known { Known }
-import ./overlaps { Overlaps }
-import ./steering { some_missing_step_helps }
+import ../common/limits { is_within }
 import ../common/vectors { contains, contains_any, has_no_repeats, is_one_more, runs_a_step }
+import ./candidate { Candidate }
+import ./free_steps { after_freezing, free_count, one_less_after_helpful, same_if_none_helps }
+import ./headroom { are_modest }
+import ./overlaps { Overlaps }
+import ./solutions { is_indivisible, is_solution }
+import ./steering { some_missing_step_helps }
 
 // A candidate that's waiting to be grown by a step, and then by each helpful step before that one.
 type Branch { candidate: Candidate, step: Size }
@@ -100,10 +100,6 @@ pub fn Search.solutions(self) -> [List<Int>] {
   }
 
   @known.solutions[@cycle_count..]
-}
-
-pub spec fn is_within(counts: [Int], max_size: Int?) -> Bool {
-  if max_size is some(most) { counts.sum() <= most } else { true }
 }
 
 // Tries the next candidate.

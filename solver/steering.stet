@@ -1,7 +1,8 @@
 // The measures that the search steers by, and why steering by them misses no solution. Nothing here
 // is compiled.
-import ../common/equations { Equation, all_hold, have_steps }
+import ../common/equations { Equation, have_steps }
 import ../common/vectors { contains, dot_after_adding }
+import ./solutions { all_hold }
 
 // The sum of the squares of each item's surplus.
 pub spec fn imbalance_of(equations: [Equation], counts: [Int]) -> Int {

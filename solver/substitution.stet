@@ -4,9 +4,10 @@
 // no choice and no loop, that settles every step in turn, from the last one back. A search would
 // try every order in which their runs could be added.
 import big { Integer }
-import ../common/equations { Equation, have_steps, is_solution }
+import ../common/equations { Equation, have_steps }
 import ../common/huge { as_ints, divide, exact_division, is_negative, shortfall, values }
 import ../common/vectors { magnitude }
+import ./solutions { is_solution }
 
 // Returns the only solution, or an empty list if there's none. It returns none if some step can't
 // be settled this way, or if the solution has a count that doesn't fit in an Int.

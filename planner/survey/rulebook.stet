@@ -4,8 +4,8 @@
 // and the later steps. So if their counts meet their rules, it has a count that meets its own, and
 // counts can be chosen from the last step back without a dead end.
 import math
-import ./rules { Rule, all_are_met, eliminate }
 import ../order { Order }
+import ./rules { Rule, all_are_met, eliminate }
 
 pub type Rulebook {
   // Those of the steps that were taken out last come first, and the items' own come last.

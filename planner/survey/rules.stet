@@ -3,11 +3,11 @@
 part rules_proof
 
 import big { Integer }
-import ./congruences { divides_in_turn, factor_of_all, times_in }
 import ../../common/equations { Equation }
 import ../../common/huge { divide, gcd, is_negative, length, product, values }
 import ../../common/units { divides }
 import ../../common/vectors { dot, dot_of_sum, is_sum }
+import ./congruences { divides_in_turn, factor_of_all, times_in }
 
 // Unless the counts may leave more than is wanted, they have to differ from it by a multiple of the
 // modulus. If that's 0, they have to leave it exactly.

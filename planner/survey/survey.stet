@@ -10,7 +10,8 @@ part survey_proof
 import math
 import ../../common/huge { as_ints, values }
 import ../../common/known { Known }
-import ../../common/vectors { TooLarge, contains, fits, has_no_repeats }
+import ../../common/overflow { TooLarge }
+import ../../common/vectors { contains, fits, has_no_repeats }
 import ../order { Order }
 import ./region { Region, some_closer_is_raised }
 import ./rulebook { Rulebook }

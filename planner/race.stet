@@ -1,7 +1,7 @@
 // Runs the planners within the caller's limits.
-import ../solver/progress { Limits, Status }
-import ../solver/search { is_within }
-import ../common/vectors { TooLarge, count_one, has_no_repeats }
+import ../common/limits { Limits, Status, is_within }
+import ../common/overflow { TooLarge, count_one }
+import ../common/vectors { has_no_repeats }
 import ./order { Order }
 import ./planner { Planner }
 import ./scout { Scout }
