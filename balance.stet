@@ -10,9 +10,9 @@ must only panic explicitly
 part plans, costs, balance_proof
 
 import ./common/equations { Equation, have_steps }
+import ./common/factors { greatest_factor, is_greatest_factor }
 import ./common/limits as search_limits { is_within }
 import ./common/overflow { count_one }
-import ./common/units { greatest_factor, is_greatest_factor }
 import ./common/vectors {
   check_contains, checked_dot, contains, contains_any, difference, dot, fits, gross_dot,
   has_no_repeats, runs_a_step, take_out_all,

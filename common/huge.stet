@@ -1,10 +1,10 @@
 // Arithmetic on whole numbers of any size.
 //
 // The library's mul, div_rem and gcd are recursive, so a call that used them couldn't be proved not
-// to panic. These take the square of the numbers' length instead.
+// to panic. These, and extended_gcd in factors.stet, take time in proportion to the square of the
+// numbers' length instead.
 import big { Division, Integer }
 import ./equations { Equation }
-import ./units { divides }
 
 pub spec fn values(numbers: [Integer]) -> List<Int> { numbers.map(number => number.value()) }
 
@@ -77,41 +77,6 @@ pub fn product(a: Integer, b: Integer) -> Integer {
     rest = digits.quotient
   }
 }
-
-// A common factor of two numbers, and a multiple of the first that differs from it by a multiple of
-// the second. Only the greatest has one.
-pub data Bezout { factor: Integer, multiplier: Integer }
-
-pub fn gcd(a: Integer, b: Integer) -> Bezout {
-  proved require a.value() >= 0 and b.value() >= 0
-  claim result.factor.value() >= 0
-  claim divides(result.factor.value(), a.value()) and divides(result.factor.value(), b.value())
-  claim divides(b.value(), result.multiplier.value() * a.value() - result.factor.value())
-
-  var this = Bezout { factor: a, multiplier: Integer.from_int(1) }
-  var next = Bezout { factor: b, multiplier: Integer.from_int(0) }
-
-  // How many times b is in this factor and the next, and how often those are in a, and in b.
-  spec var of_b = (0, 1), in_a = (1, 0), in_b = (0, 1)
-  while not next.factor.is_zero() {
-    invariant this.factor.value() == this.multiplier.value() * a.value() + of_b.0 * b.value()
-    invariant next.factor.value() == next.multiplier.value() * a.value() + of_b.1 * b.value()
-    invariant a.value() == in_a.0 * this.factor.value() + in_a.1 * next.factor.value()
-    invariant b.value() == in_b.0 * this.factor.value() + in_b.1 * next.factor.value()
-
-    Division { quotient, remainder } = divide(this.factor, next.factor)
-    multiplier = this.multiplier.sub(product(next.multiplier, quotient))
-    this = replace(edit next, Bezout { factor: remainder, multiplier })
-
-    spec of_b = (of_b.1, of_b.0 - quotient.value() * of_b.1)
-    spec in_a = (in_a.0 * quotient.value() + in_a.1, in_a.0)
-    spec in_b = (in_b.0 * quotient.value() + in_b.1, in_b.0)
-  }
-
-  this
-}
-
-pub proof fn divides_multiple(factor: Int, times: Int) { claim divides(factor, times * factor) }
 
 pub proof fn exact_division(times: Int, divisor: Int, quotient: Int, remainder: Int) {
   require 0 <= remainder < divisor, times * divisor == quotient * divisor + remainder

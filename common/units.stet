@@ -1,12 +1,13 @@
 // Divides an equation by its common factor, so that the units in which an item is counted don't
 // change a search. Very small units would otherwise make its numbers too large to even out.
 import ./equations { Equation }
+import ./factors { greatest_factor }
 import ./vectors { dot_of_sum }
 
 pub fn reduce(equation: Equation) -> Equation {
   claim is_reduced_from(result, equation)
 
-  factor = common_factor(equation.amounts + [equation.wanted])
+  factor = coarsest_unit(equation.amounts + [equation.wanted])
   reduced = Equation {
     amounts: equation.amounts.map(amount => amount / factor),
     wanted: equation.wanted / factor,
@@ -24,7 +25,7 @@ pub fn reduce_at_least(equation: Equation) -> Equation {
     (result.surplus(counts) >= 0) == (equation.surplus(counts) >= 0)
   }
 
-  factor = common_factor(equation.amounts)
+  factor = coarsest_unit(equation.amounts)
   reduced = Equation {
     amounts: equation.amounts.map(amount => amount / factor),
     wanted: equation.wanted.ceil_div(factor),
@@ -34,46 +35,12 @@ pub fn reduce_at_least(equation: Equation) -> Equation {
   reduced
 }
 
-// The greatest common factor that fits in an Int, or 1 if the numbers are all zero.
-fn common_factor(numbers: [Int]) -> Int {
+// What to divide the numbers by. That's their greatest common factor, but 1 if they're all zero,
+// and half of it if it doesn't fit in an Int.
+fn coarsest_unit(numbers: [Int]) -> Int {
   claim result > 0 and every number in numbers { number % result == 0 }
 
   Int.of(max(greatest_factor(numbers), 1)) else (1 << 62)
-}
-
-// It's 0 if the numbers are all zero, and 2^63 if the only other one is the least Int.
-pub fn greatest_factor(numbers: [Int]) -> i128 {
-  claim is_greatest_factor(result, numbers)
-  claim result <= 1 << 63
-
-  var factor = 0, has_least = false
-  for at, number in numbers {
-    invariant factor >= 0 and has_least == numbers[..at].has(Int.min_value())
-    invariant every done in numbers[..at] { done == Int.min_value() or divides(factor, done) }
-    invariant every other: Int {
-      if other > 0 and every done in numbers[..at] { divides(other, done) } {
-        divides(other, factor)
-      }
-    }
-
-    if number == Int.min_value() { has_least = true } else { factor = factor.gcd(number) }
-  }
-
-  // gcd refuses the least Int, but its remainder has the same factors in common.
-  if not has_least { return factor }
-  if factor == 0 { 1 << 63 } else { factor.gcd(Int.min_value() % factor) }
-}
-
-// Whether the factor divides each number and no larger one does, or it and they are all zero.
-pub spec fn is_greatest_factor(factor: Int, numbers: [Int]) -> Bool {
-  if every number in numbers { number == 0 } { return factor == 0 }
-  factor > 0 and (every number in numbers { divides(factor, number) }) and every other: Int {
-    other <= factor or any number in numbers { not divides(other, number) }
-  }
-}
-
-pub spec fn divides(factor: Int, number: Int) -> Bool {
-  if factor == 0 { number == 0 } else { number % factor == 0 }
 }
 
 // Whether an equation says the same as another, in numbers that are no larger.

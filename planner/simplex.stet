@@ -2,6 +2,7 @@
 //
 // It's the simplex method, which lets a step run a fraction of a time. Nothing relies on its being
 // right, since a sum of demands holds for any weights that aren't negative.
+import ../common/factors { gcd_128 }
 import ../common/overflow { TooLarge, checked_product, checked_sum }
 import ./demands { Demand }
 
@@ -161,23 +162,14 @@ fn Row.substituted(self, column: Size, solved: Row) -> Row fails TooLarge {
     checked_sum(kept, checked_product(times, solved.slopes[at]))
   })
 
-  var factor = gcd(max(scale, 1), value)
-  for slope in slopes { factor = gcd(factor, slope) }
+  var factor = gcd_128(max(scale, 1), value)
+  for slope in slopes { factor = gcd_128(factor, slope) }
   Row {
     variable: @variable,
     scale: scale / factor,
     value: value / factor,
     slopes: slopes.map(slope => slope / factor),
   }
-}
-
-fn gcd(positive: i128, other: i128) -> i128 {
-  proved require positive > 0
-  claim result > 0
-
-  var factor = positive, rest = other.floor_mod(positive)
-  while rest > 0 { (factor, rest) = (rest, factor % rest) }
-  factor
 }
 
 // How many times each demand has been added up to make a row.

@@ -22,9 +22,3 @@ test "a congruence is solved by just the numbers that meet it" (
 fn is_multiple(number: Int, factor: Int) -> Bool {
   if factor == 0 { number == 0 } else { number % factor == 0 }
 }
-
-test "each number gets the greatest common factor of the others" {
-  factors = factors_of_others([6, 0, 10, 15].map(number => Integer.from_int(number)))
-  expect factors.filter_map(factor => factor.to_int()) == [5, 1, 3, 2]
-  expect factors_of_others([Integer.from_int(6)]) == [Integer.from_int(0)]
-}

@@ -3,13 +3,14 @@
 part region_proof
 
 import big { Integer }
-import ../../common/huge { divide, divides_multiple, is_negative, length, product, values }
-import ../../common/units { divides }
-import ../../common/vectors { dot, dot_after_growing, dot_after_runs, dot_of_first, magnitude }
-import ./congruences {
-  Progression, comes_out_even, divides_in_turn, divides_sum, factors_of_others, is_in_progression,
-  solve_congruence, times_in,
+import ../../common/divisibility {
+  divides, divides_in_turn, divides_multiple, strides_move_in_multiples, sum_moves_in_multiples,
+  times_in,
 }
+import ../../common/factors { factors_of_others }
+import ../../common/huge { divide, is_negative, length, product, values }
+import ../../common/vectors { dot, dot_after_growing, dot_after_runs, magnitude }
+import ./congruences { Progression, comes_out_even, is_in_progression, solve_congruence }
 import ./rules { Rule }
 
 // Each step runs its least count, plus any number of its strides. A stride of 0 freezes it.

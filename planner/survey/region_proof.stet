@@ -128,23 +128,3 @@ proof fn others_move_in_multiples(region: Region, rule: Rule, step: Int, gap: In
     divides_multiple(modulus, -multiple)
   }
 }
-
-proof fn strides_move_in_multiples(modulus: Int, amount: Int, stride: Int, runs: Int) {
-  require divides(modulus, magnitude(stride * amount)), divides(stride, runs)
-  claim divides(modulus, amount * runs)
-}
-
-proof fn sum_moves_in_multiples(modulus: Int, amounts: [Int], from: [Int], to: [Int], steps: Int) {
-  require 0 <= steps <= amounts.size, from.size == amounts.size, to.size == amounts.size
-  require every at, amount in amounts { divides(modulus, amount * (to[at] - from[at])) }
-  claim divides(modulus, dot_of_first(amounts, to, steps) - dot_of_first(amounts, from, steps))
-
-  if steps > 0 {
-    sum_moves_in_multiples(modulus, amounts, from, to, steps - 1)
-    divides_sum(
-      modulus,
-      dot_of_first(amounts, to, steps - 1) - dot_of_first(amounts, from, steps - 1),
-      amounts[steps - 1] * (to[steps - 1] - from[steps - 1]),
-    )
-  }
-}

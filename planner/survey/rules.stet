@@ -3,11 +3,11 @@
 part rules_proof
 
 import big { Integer }
+import ../../common/divisibility { divides, divides_in_turn, negating_keeps_factor, times_in }
 import ../../common/equations { Equation }
-import ../../common/huge { divide, gcd, is_negative, length, product, values }
-import ../../common/units { divides }
+import ../../common/factors { extended_gcd, factor_of_all }
+import ../../common/huge { divide, is_negative, length, product, values }
 import ../../common/vectors { dot, dot_of_sum, is_sum }
-import ./congruences { divides_in_turn, factor_of_all, times_in }
 
 // Unless the counts may leave more than is wanted, they have to differ from it by a multiple of the
 // modulus. If that's 0, they have to leave it exactly.
@@ -121,7 +121,7 @@ fn merge(a: Rule, b: Rule, step: Size) -> Rule {
   if of_b.is_zero() { return copy a }
   if of_a.is_zero() { return copy b }
 
-  bezout = gcd(of_a.abs(), of_b.abs())
+  bezout = extended_gcd(of_a.abs(), of_b.abs())
   other = divide(bezout.factor.sub(product(bezout.multiplier, of_a)), of_b.abs()).quotient
   mix(product(bezout.multiplier, b.modulus), a, product(other, a.modulus), b)
 }
@@ -156,7 +156,7 @@ fn Rule.plus(self, other: Rule) -> Rule {
   sum = Rule {
     amounts: List.filled_by(@amounts.size, step => @amounts[step].add(other.amounts[step])),
     wanted: @wanted.add(other.wanted),
-    modulus: gcd(@modulus, other.modulus).factor,
+    modulus: extended_gcd(@modulus, other.modulus).factor,
   }
 
   proof adding_keeps_rules(sum, self, other)

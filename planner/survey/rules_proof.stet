@@ -23,10 +23,6 @@ spec fn Rule.follows_from(self, a: Rule, b: Rule) -> Bool {
   }
 }
 
-proof fn negating_keeps_factor(factor: Int, number: Int) {
-  claim if divides(factor, number) { divides(factor, -number) }
-}
-
 proof fn scaling_keeps_rule(scaled: Rule, times: Int, rule: Rule) {
   require not rule.allows_more, scaled.can_mix(rule.amounts.size)
   require every step, amount in rule.amounts {
