@@ -4,7 +4,7 @@
 // to panic. These, and extended_gcd in factors.stet, take time in proportion to the square of the
 // numbers' length instead.
 import big { Division, Integer }
-import ./equations { Equation }
+import ./vectors { dot }
 
 pub spec fn values(numbers: [Integer]) -> List<Int> { numbers.map(number => number.value()) }
 
@@ -30,22 +30,42 @@ pub fn as_ints(numbers: [Integer]) -> List<Int>? {
   ints
 }
 
-// How much more of the item is wanted than these counts leave.
-pub fn shortfall(equation: Equation, counts: [Integer]) -> Integer {
-  proved require equation.amounts.size == counts.size
-  claim result.value() == -equation.surplus(values(counts))
+// A table's amounts are Ints, and a rule's may have any size. Converting the Ints would allocate
+// each of them, at every call, so the loop below takes either kind.
+pub trait Amount {
+  spec exact(self) -> Int
+  is_nothing(self) -> Bool
+  made_in(self, runs: Integer) -> Integer
+}
 
-  var rest = Integer.from_int(equation.wanted)
-  for step, amount in equation.amounts {
-    invariant rest.value()
-      == equation.wanted - range_list(0, step).sum(at => {
-        (equation.amounts.get(at) else 0) * (values(counts).get(at) else 0)
-      })
+pub Int is Amount {
+  spec fn exact(self) -> Int { self }
+  fn is_nothing(self) -> Bool { self == 0 }
+  fn made_in(self, runs: Integer) -> Integer { runs.mul_int(self) }
+}
 
-    if amount != 0 { rest = rest.sub(counts[step].mul_int(amount)) }
+pub Integer is Amount {
+  spec fn exact(self) -> Int { @value() }
+  fn is_nothing(self) -> Bool { @is_zero() }
+  fn made_in(self, runs: Integer) -> Integer { product(runs, self) }
+}
+
+// How much more is wanted than these counts leave. It's negative if they leave too much.
+pub fn shortfall<T: Amount>(take wanted: Integer, amounts: [T], counts: [Integer]) -> Integer {
+  spec exact = amounts.map(amount => amount.exact())
+
+  proved require amounts.size == counts.size
+  claim result.value() == (old wanted).value() - dot(exact, values(counts))
+
+  for step, amount in amounts {
+    invariant wanted.value()
+      == (old wanted).value() - range_list(0, step)
+        .sum(at => { (exact.get(at) else 0) * (values(counts).get(at) else 0) })
+
+    if not amount.is_nothing() { wanted = wanted.sub(amount.made_in(counts[step])) }
   }
 
-  rest
+  wanted
 }
 
 // Rounds down, so the remainder is never negative.

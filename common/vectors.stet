@@ -51,18 +51,6 @@ spec fn gross_of_first(a: [Int], b: [Int], n: Int) -> Int {
   }
 }
 
-pub proof fn dot_after_adding(a: [Int], before: [Int], after: [Int], at: Int) {
-  require 0 <= at < a.size, before.size == a.size, after == before.with_item_at(at, before[at] + 1)
-  claim dot(a, after) == dot(a, before) + a[at]
-
-  sum_differs_at(
-    range_list(0, a.size),
-    at,
-    i => (a.get(i) else 0) * (after.get(i) else 0),
-    i => (a.get(i) else 0) * (before.get(i) else 0),
-  )
-}
-
 pub proof fn dot_after_runs(a: [Int], before: [Int], after: [Int], at: Int, runs: Int) {
   require 0 <= at < a.size, before.size == a.size
   require after == before.with_item_at(at, before[at] + runs)

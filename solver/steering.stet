@@ -1,7 +1,7 @@
 // The measures that the search steers by, and why steering by them misses no solution. Nothing here
 // is compiled.
 import ../common/equations { Equation, have_steps }
-import ../common/vectors { contains, dot_after_adding }
+import ../common/vectors { contains, dot_after_runs }
 import ./solutions { all_hold }
 
 // The sum of the squares of each item's surplus.
@@ -34,7 +34,7 @@ pub proof fn slope_after_adding(
 
   if equations.last() is some(last) {
     slope_after_adding(equations[..equations.size - 1], before, after, step, other)
-    dot_after_adding(last.amounts, before, after, step)
+    dot_after_runs(last.amounts, before, after, step, 1)
   }
 }
 
@@ -48,7 +48,7 @@ pub proof fn imbalance_after_adding(equations: [Equation], before: [Int], after:
 
   if equations.last() is some(last) {
     imbalance_after_adding(equations[..equations.size - 1], before, after, step)
-    dot_after_adding(last.amounts, before, after, step)
+    dot_after_runs(last.amounts, before, after, step, 1)
   }
 }
 

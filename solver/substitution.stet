@@ -26,7 +26,7 @@ pub fn solve_by_substitution(equations: [Equation], step_count: Size) -> List<Li
     proof only_unknown_makes_up_shortfall(values(counts), is_known, equations, item, step)
     equation = equations[item]
     amount = equation.amounts[step]
-    total = shortfall(equation, counts)
+    total = still_wanted(equation, counts)
     runs = divide(if amount > 0 { total } else { total.neg() }, Integer.from_int(amount).abs())
     prove every solution: List<Int> {
       if is_solution(equations, step_count, solution) {
@@ -46,10 +46,18 @@ pub fn solve_by_substitution(equations: [Equation], step_count: Size) -> List<Li
     is_known[step] = true
   }
 
-  if equations.any(equation => not shortfall(equation, counts).is_zero()) { return [] }
+  if equations.any(equation => not still_wanted(equation, counts).is_zero()) { return [] }
 
   solution = try as_ints(counts)
   if solution.all(count => count == 0) { [] } else { [solution] }
+}
+
+// How much more of the item is wanted than these counts leave.
+fn still_wanted(equation: Equation, counts: [Integer]) -> Integer {
+  proved require equation.amounts.size == counts.size
+  claim result.value() == -equation.surplus(values(counts))
+
+  shortfall(Integer.from_int(equation.wanted), equation.amounts, counts)
 }
 
 // The first equation that has just one step whose count isn't known, and that step.

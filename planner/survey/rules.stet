@@ -6,7 +6,7 @@ import big { Integer }
 import ../../common/divisibility { divides, divides_in_turn, negating_keeps_factor, times_in }
 import ../../common/equations { Equation }
 import ../../common/factors { extended_gcd, factor_of_all }
-import ../../common/huge { divide, is_negative, length, product, values }
+import ../../common/huge { divide, is_negative, length, product, shortfall, values }
 import ../../common/vectors { dot, dot_of_sum, is_sum }
 
 // Unless the counts may leave more than is wanted, they have to differ from it by a multiple of the
@@ -40,16 +40,7 @@ pub fn Rule.gap(self, counts: [Integer]) -> Integer {
     divides(@modulus.value(), result.value() + @surplus(values(counts)))
   }
 
-  var rest = copy @wanted
-  for step, amount in @amounts {
-    invariant rest.value()
-      == @wanted.value() - range_list(0, step).sum(at => {
-        (values(@amounts).get(at) else 0) * (values(counts).get(at) else 0)
-      })
-
-    if not amount.is_zero() { rest = rest.sub(product(counts[step], amount)) }
-  }
-
+  rest = shortfall(@wanted, @amounts, counts)
   if @allows_more and is_negative(rest) { return Integer.from_int(0) }
 
   gap = remainder(rest, @modulus)
