@@ -1,4 +1,10 @@
 // The balance equations, of which there is one for each item.
+//
+// An item's balance has three shapes, and both others are made from this one.
+// - An Equation is the table's own numbers, in Ints. The searches read it for every candidate, so
+//   it has to be quick.
+// - A Demand, in planner/demands.stet, is an inequality about the runs that a draft has yet to add.
+// - A Rule, in planner/survey/rules.stet, has numbers of any size, and may hold up to a modulus.
 import ./vectors { dot }
 
 // How much of one item each step makes, and how much of it should be left in the end.

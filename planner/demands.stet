@@ -5,6 +5,9 @@ import ./draft { Draft }
 import ./order { Order }
 
 // The amounts, times the runs that are added to a draft, have to come to at least the gap.
+//
+// It isn't an Equation, since it's measured from a draft, whose surpluses need 128 bits. It also
+// always means "at least", so an exact item makes two, and then any sum of them holds too.
 pub data Demand { amounts: List<Int>, gap: i128 }
 
 pub spec fn Demand.holds(self, draft: Draft, order: Order) -> Bool {

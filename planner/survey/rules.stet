@@ -11,6 +11,9 @@ import ../../common/vectors { dot, dot_of_sum, is_sum }
 
 // Unless the counts may leave more than is wanted, they have to differ from it by a multiple of the
 // modulus. If that's 0, they have to leave it exactly.
+//
+// It isn't an Equation, since taking a step out multiplies the amounts past any fixed width, and
+// leaves a modulus. Arithmetic on such numbers allocates, which is too slow for the planners.
 pub type Rule {
   pub readonly amounts: List<Integer>,
   pub readonly wanted: Integer,
