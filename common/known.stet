@@ -1,4 +1,5 @@
-// The solutions that have been found, with an index for asking whether a candidate contains one.
+// The combinations that a search has found, which may be solutions, cycles or plans, with an index
+// for asking whether a candidate contains one.
 import ./vectors { check_contains, contains, contains_any }
 
 const lane_count = 16
@@ -61,21 +62,23 @@ inline fn may_contain(whole: Sketch, part: Sketch) -> Bool {
 type Entry { sketch: Sketch, position: Size }
 
 pub type Known {
-  pub readonly solutions: List<List<Int>> = [],
-  // For a step and a positive count, the solutions that run it just that often.
+  pub readonly combinations: List<List<Int>> = [],
+  // For a step and a positive count, the combinations that run it just that often.
   by_count: Map<(Size, Int), List<Entry>> = Map(),
   sketches: List<Sketch> = [],
 }
-  claim @sketches.size == @solutions.size
-    and every position, solution in @solutions { is_sketch_of(@sketches[position], solution) }
+  claim @sketches.size == @combinations.size and every position, combination in @combinations {
+    is_sketch_of(@sketches[position], combination)
+  }
 
-  claim every position, solution in @solutions {
-    every step, count in solution { count <= 0 or is_filed(@by_count, step, count, position) }
+  claim every position, combination in @combinations {
+    every step, count in combination { count <= 0 or is_filed(@by_count, step, count, position) }
   }
 
   claim every _, entries in @by_count {
     every entry in entries {
-      entry.position < @solutions.size and is_sketch_of(entry.sketch, @solutions[entry.position])
+      entry.position < @combinations.size
+        and is_sketch_of(entry.sketch, @combinations[entry.position])
     }
   }
 
@@ -90,20 +93,20 @@ spec fn is_filed(
 }
 
 pub fn Known.new() -> Known {
-  claim result.solutions.is_empty()
+  claim result.combinations.is_empty()
 
   Known {}
 }
 
-pub fn Known.add(edit self, take solution: List<Int>) {
-  proved require every count in solution { count >= 0 }
-  claim @solutions == old @solutions + [old solution]
+pub fn Known.add(edit self, take combination: List<Int>) {
+  proved require every count in combination { count >= 0 }
+  claim @combinations == old @combinations + [old combination]
 
-  entry = Entry { sketch: sketch_of(solution), position: @solutions.size }
-  @solutions.push(solution)
+  entry = Entry { sketch: sketch_of(combination), position: @combinations.size }
+  @combinations.push(combination)
   @sketches.push(entry.sketch)
-  for step, count in @solutions[entry.position] {
-    invariant every position, each in @solutions {
+  for step, count in @combinations[entry.position] {
+    invariant every position, each in @combinations {
       every at, n in each {
         n <= 0
           or (position == entry.position and at >= step)
@@ -113,7 +116,8 @@ pub fn Known.add(edit self, take solution: List<Int>) {
 
     invariant every _, entries in @by_count {
       every filed in entries {
-        filed.position < @solutions.size and is_sketch_of(filed.sketch, @solutions[filed.position])
+        filed.position < @combinations.size
+          and is_sketch_of(filed.sketch, @combinations[filed.position])
       }
     }
 
@@ -121,15 +125,15 @@ pub fn Known.add(edit self, take solution: List<Int>) {
   }
 }
 
-// Whether counts contains a solution, given that it contained none before this step was last added.
-// Any that it contains now must run the step exactly as often as it does.
+// Whether counts contains a known combination, given that it contained none before this step was
+// last added. Any that it contains now must run the step exactly as often as it does.
 pub simd fn Known.has_part_of(self, counts: [Int], added_step: Size) -> Bool {
   require added_step < counts.size
   proved require every count in counts { count >= 0 }
-  proved require every solution in @solutions { solution.size == counts.size }
-  claim if result { contains_any(counts, @solutions) }
-  claim result or every solution in @solutions {
-    not (contains(counts, solution) and solution[added_step] == counts[added_step] > 0)
+  proved require every combination in @combinations { combination.size == counts.size }
+  claim if result { contains_any(counts, @combinations) }
+  claim result or every combination in @combinations {
+    not (contains(counts, combination) and combination[added_step] == counts[added_step] > 0)
   }
 
   entries = @by_count.get((added_step, counts[added_step])) else return false
@@ -137,8 +141,8 @@ pub simd fn Known.has_part_of(self, counts: [Int], added_step: Size) -> Bool {
 
   // The search found the latest ones close to this candidate, so they're the likeliest.
   for entry in reverse entries {
-    proof sketches_keep_order(counts, sketch, @solutions[entry.position], entry.sketch)
-    if may_contain(sketch, entry.sketch) and check_contains(counts, @solutions[entry.position]) {
+    proof sketches_keep_order(counts, sketch, @combinations[entry.position], entry.sketch)
+    if may_contain(sketch, entry.sketch) and check_contains(counts, @combinations[entry.position]) {
       return true
     }
   }
@@ -146,18 +150,25 @@ pub simd fn Known.has_part_of(self, counts: [Int], added_step: Size) -> Bool {
   false
 }
 
-// The position of the latest solution that counts contains. It assumes nothing about how the counts
-// were reached, so it can't use the index.
+// The position of the latest combination that counts contains. It assumes nothing about how the
+// counts were reached, so it can't use the index.
 pub simd fn Known.find_last_part_of(self, counts: [Int]) -> Size? {
   proved require every count in counts { count >= 0 }
-  proved require every solution in @solutions { solution.size == counts.size }
-  claim if result is some(at) { at < @solutions.size and contains(counts, @solutions[at]) }
-  claim every at in (result else -1) + 1..@solutions.size { not contains(counts, @solutions[at]) }
+  proved require every combination in @combinations { combination.size == counts.size }
+  claim if result is some(at) {
+    at < @combinations.size and contains(counts, @combinations[at])
+  }
+
+  claim every at in (result else -1) + 1..@combinations.size {
+    not contains(counts, @combinations[at])
+  }
 
   sketch = sketch_of(counts)
-  for at in reverse 0..@solutions.size {
-    proof sketches_keep_order(counts, sketch, @solutions[at], @sketches[at])
-    if may_contain(sketch, @sketches[at]) and check_contains(counts, @solutions[at]) { return at }
+  for at in reverse 0..@combinations.size {
+    proof sketches_keep_order(counts, sketch, @combinations[at], @sketches[at])
+    if may_contain(sketch, @sketches[at]) and check_contains(counts, @combinations[at]) {
+      return at
+    }
   }
 
   none

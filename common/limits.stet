@@ -9,19 +9,22 @@ pub data Limits {
   max_candidates: Size? = none,
 }
 
+// How a search for solutions or for plans ended.
 pub type Status =
   // No candidates remain.
   | complete
-  // Every solution up to max_size was found, but there may be larger ones.
+  // Every solution, cycle or lean plan up to max_size was found, but there may be larger ones.
   | reached_max_size
-  // Any cycle may be missing, and any solution but the small ones for a wanted result.
+  // Anything may be missing, but for the small lean plans and the small solutions for a wanted
+  // result.
   | reached_max_candidates
 
 pub spec fn is_within(counts: [Int], max_size: Int?) -> Bool {
   if max_size is some(most) { counts.sum() <= most } else { true }
 }
 
-// Whether a solution for a wanted result is small enough that these limits can't hide it.
+// Whether a lean plan, or a solution for a wanted result, is small enough that these limits can't
+// hide it.
 pub spec fn Limits.promise(self, counts: [Int]) -> Bool {
   size = counts.sum()
   is_within(counts, @max_size)

@@ -2,7 +2,7 @@
 // time, and only one that works against what's still wrong. It may also add the runs that are
 // forced.
 
-part planner_effort, planner_proof
+part planner_proof, planner_work_proof
 
 import ../common/combinations { combination_count, more_room_makes_more, more_steps_make_more }
 import ../common/known { Known }
@@ -73,10 +73,10 @@ pub fn Planner.lean_plans(self, order: ProofOnly<Order>) -> List<List<Int>> {
   }
 
   var lean = List<List<Int>>()
-  for at, plan in @found.solutions {
-    invariant every each in lean { order.is_lean(each) and @found.solutions[..at].has(each) }
+  for at, plan in @found.combinations {
+    invariant every each in lean { order.is_lean(each) and @found.combinations[..at].has(each) }
     invariant if @is_finished() {
-      every each in @found.solutions[..at] { not order.is_lean(each) or lean.has(each) }
+      every each in @found.combinations[..at] { not order.is_lean(each) or lean.has(each) }
     }
 
     if @is_known_to_be_lean(at, order) { lean.push(plan) }
@@ -87,11 +87,11 @@ pub fn Planner.lean_plans(self, order: ProofOnly<Order>) -> List<List<Int>> {
 
 // Whether no other plan that has been found, or may yet be, is inside the one at this position.
 fn Planner.is_known_to_be_lean(self, at: Size, order: ProofOnly<Order>) -> Bool {
-  proved require @is_sound(order) and at < @found.solutions.size
-  claim if result { order.is_lean(@found.solutions[at]) }
-  claim if @is_finished() and order.is_lean(@found.solutions[at]) { result }
+  proved require @is_sound(order) and at < @found.combinations.size
+  claim if result { order.is_lean(@found.combinations[at]) }
+  claim if @is_finished() and order.is_lean(@found.combinations[at]) { result }
 
-  plan = @found.solutions[at]
+  plan = @found.combinations[at]
   if @found.find_last_part_of(plan) != at { return false }
   for branch in @branches {
     if branch.may_lead_inside(plan, order) { return false }

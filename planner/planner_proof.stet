@@ -36,7 +36,7 @@ spec fn are_plans_in_turn(found: [List<Int>], order: Order, max_size: Int?) -> B
 }
 
 spec fn Planner.is_valid(self, order: Order) -> Bool {
-  are_plans_in_turn(@found.solutions, order, @max_size)
+  are_plans_in_turn(@found.combinations, order, @max_size)
     and (every branch in @branches { branch.is_valid(order) })
     and (every known in @loops { known.is_accurate(order) })
     and (@max_size is not none or not @was_cut)
@@ -44,7 +44,7 @@ spec fn Planner.is_valid(self, order: Order) -> Bool {
 
 spec fn Planner.accounts_for(self, plan: [Int], order: Order) -> Bool {
   (@was_cut and not is_within(plan, @max_size))
-    or @found.solutions.has(plan)
+    or @found.combinations.has(plan)
     or any branch in @branches { branch.leads_to(plan, order) }
 }
 
@@ -73,8 +73,8 @@ pub proof fn Planner.only_a_limit_cuts(self, order: Order) {
 }
 
 proof fn last_plan_left_is_lean(planner: Planner, order: Order, plan: [Int]) {
-  require planner.is_sound(order), fits(plan), planner.found.solutions.has(plan)
-  require every other in planner.found.solutions { other == plan or not contains(plan, other) }
+  require planner.is_sound(order), fits(plan), planner.found.combinations.has(plan)
+  require every other in planner.found.combinations { other == plan or not contains(plan, other) }
   require every branch in planner.branches { branch.leads_to_nothing_inside(plan, order) }
   claim order.is_lean(plan)
 
@@ -82,8 +82,8 @@ proof fn last_plan_left_is_lean(planner: Planner, order: Order, plan: [Int]) {
 }
 
 proof fn after_pruning(planner: Planner, order: Order, draft: Draft, at: Int) {
-  require planner.is_valid(order), 0 <= at < planner.found.solutions.size
-  require contains(draft.counts, planner.found.solutions[at])
+  require planner.is_valid(order), 0 <= at < planner.found.combinations.size
+  require contains(draft.counts, planner.found.combinations[at])
   claim planner.has_taken_over(draft, planner, order)
 }
 

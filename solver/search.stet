@@ -1,7 +1,7 @@
 // The search of Contejean and Devie (1994), in its depth-first form. The only candidates that it
 // holds are on the way to the one that it's trying, and there's at most one for each step.
 
-part search_effort, search_proof
+part search_proof, search_work_proof
 
 import ../common/combinations { combination_count, more_steps_make_more }
 import ../common/equations { Equation, have_steps }
@@ -61,7 +61,7 @@ pub fn Search.new(
 
   var known = Known()
   for at, cycle in cycles {
-    invariant known.solutions == cycles[..at]
+    invariant known.combinations == cycles[..at]
 
     known.add(cycle)
   }
@@ -99,7 +99,7 @@ pub fn Search.solutions(self) -> [List<Int>] {
     }
   }
 
-  @known.solutions[@cycle_count..]
+  @known.combinations[@cycle_count..]
 }
 
 // Tries the next candidate.

@@ -8,7 +8,7 @@ part of search
 spec data State { task: Task, known: List<List<Int>>, branches: List<Branch>, was_cut: Bool }
 
 spec fn Search.state(self) -> State {
-  State { task: @task, known: @known.solutions, branches: @branches, was_cut: @was_cut }
+  State { task: @task, known: @known.combinations, branches: @branches, was_cut: @was_cut }
 }
 
 pub spec fn Search.found(self) -> [List<Int>] { @state().found() }

@@ -48,7 +48,7 @@ pub fn Survey.lean_plans(self, order: ProofOnly<Order>) -> List<List<Int>> {
   claim has_no_repeats(result) and every plan in result { order.is_lean(plan) }
   claim every plan: List<Int> { not order.is_lean(plan) or result.has(plan) }
 
-  copy @found.solutions
+  copy @found.combinations
 }
 
 // Advances as far as it can afford for one candidate of the planners'. That gives it about half of

@@ -19,8 +19,8 @@ spec fn Branch.is_below(self, region: Region) -> Bool {
 spec fn Survey.is_valid(self, order: Order) -> Bool {
   @book.is_for(order)
     and (every at in @waiting { at < @book.rules.size })
-    and has_no_repeats(@found.solutions)
-    and (every plan in @found.solutions { order.is_lean(plan) })
+    and has_no_repeats(@found.combinations)
+    and (every plan in @found.combinations { order.is_lean(plan) })
     and every at, branch in @branches {
       branch.region.least.size == order.step_count
         and (every step in branch.steps { step < order.step_count })
@@ -29,7 +29,7 @@ spec fn Survey.is_valid(self, order: Order) -> Bool {
 }
 
 spec fn Survey.accounts_for(self, plan: [Int]) -> Bool {
-  @found.solutions.has(plan) or any branch in @branches { branch.leads_to(plan) }
+  @found.combinations.has(plan) or any branch in @branches { branch.leads_to(plan) }
 }
 
 spec fn Survey.is_sound_with(self, region: Region, order: Order) -> Bool {
@@ -52,7 +52,7 @@ proof fn least_plan_is_lean(survey: Survey, region: Region, plan: [Int], order: 
     fits(plan),
     plan == values(region.least),
     order.is_plan(plan)
-  require every other in survey.found.solutions { not contains(plan, other) }
+  require every other in survey.found.combinations { not contains(plan, other) }
   claim order.is_lean(plan)
 
   order.has_lean_plan_inside(plan)

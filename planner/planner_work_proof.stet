@@ -1,5 +1,5 @@
-// Why a scouting planner that has a max_size tries no more candidates than there
-// are combinations of that size or less. Nothing here is compiled.
+// Why a scouting planner that has a max_size tries no more candidates than there are combinations
+// of that size or less. Nothing here is compiled.
 //
 // Each branch stands for the combinations that lie ahead of it, and trying a candidate uses at
 // least one of them up.
@@ -48,7 +48,7 @@ spec fn work_in(branches: [Branch], max_size: Int?) -> Int {
   branches.sum(branch => branch.work(max_size))
 }
 
-// At most how many more candidates it will try, if its effort is bounded.
+// At most how many more candidates it will try, if it's a scout with a max_size.
 pub spec fn Planner.work_left(self) -> Int {
   claim result >= @branches.size
 
