@@ -11,7 +11,7 @@ part plans, costs, balance_proof
 
 import ./common/equations { Equation, have_steps }
 import ./common/factors { greatest_factor, is_greatest_factor }
-import ./common/limits as search_limits { is_within }
+import ./common/limits as search_limits { exceeds, is_within }
 import ./common/overflow { count_one }
 import ./common/vectors {
   check_contains, checked_dot, contains, contains_any, difference, dot, fits, gross_dot,
@@ -23,7 +23,7 @@ import ./solver/headroom { are_modest }
 import ./solver/progress { Progress, candidates_tried }
 import ./solver/solutions { all_hold, check_all }
 import ./solver/steering
-import ./solver/substitution { solve_by_substitution }
+import ./solver/substitution { Substitution, solve_by_substitution }
 
 pub type Limits = search_limits.Limits
 pub type Status = search_limits.Status
@@ -143,23 +143,17 @@ pub fn System.solve_partial(self, limits: Limits) -> Basis fails TooLarge {
     limits.max_candidates is some(most) and candidates_tried() == most
   }
 
-  if @solve_without_search(limits) is some(basis) { return basis }
-
-  var progress = Progress { limits }
-  nothing = List.filled(@wanted.size, 0)
-  if @wanted != nothing {
-    equations = @equations(@wanted)
-    proof modest_table_has_modest_equations(self, @wanted, equations)
-    progress.send_scout(equations, @steps.size)
+  // A solution that's worked out keeps to the limits as if a search had found it, which would have
+  // taken a candidate for each of its runs.
+  (solutions, status): (List<List<Int>>, Status) = match @substitute() {
+    :needs_search => return @search(limits)
+    :only_solution(counts) if exceeds(counts, limits.max_candidates) => return @search(limits)
+    :only_solution(counts) if exceeds(counts, limits.max_size) => ([], :reached_max_size)
+    :only_solution(counts) => ([counts], :complete)
+    :no_solution => ([], :complete)
   }
 
-  cycles = @find(nothing, [], edit progress)
-  if @wanted == nothing {
-    return Basis { system: self, solutions: cycles, cycles, limits, status: progress.status }
-  }
-
-  solutions = @find(@wanted, cycles, edit progress)
-  Basis { system: self, solutions, cycles, limits, status: progress.status }
+  Basis { system: self, solutions, cycles: [], limits, status }
 }
 
 // No indivisible solution or cycle is left out, as far as the status says.
@@ -249,33 +243,48 @@ pub fn Basis.break_down(self, counts: [Int]) -> List<Piece> fails BreakdownError
   [Piece { counts: rest, times: 1 }] + pieces
 }
 
-// Returns none unless the table leaves no choice. A search would take a candidate for each run of
-// the solution, so it's also none if max_candidates doesn't allow that many.
-fn System.solve_without_search(self, limits: Limits) -> Basis? {
-  claim if result is some(basis) {
-    basis.system == self
-      and basis.limits == limits
-      and basis.status != :reached_max_candidates
-      and (basis.status == :complete or limits.max_size is not none)
-  }
-
-  nothing = List.filled(@wanted.size, 0)
-  if solve_by_substitution(@equations(nothing), @steps.size) != [] { return none }
-
-  var solutions = try solve_by_substitution(@equations(@wanted), @steps.size)
-  var status: Status = :complete
-  if solutions.first()?.sum(count => i128(count)) is some(size) {
-    if limits.max_candidates is some(most) and size > most { return none }
-    if limits.max_size is some(most) and size > most {
-      solutions.clear()
-      status = :reached_max_size
-    }
-  }
-
-  Basis { system: self, solutions, cycles: [], limits, status }
+// Works the solution out if the table leaves no choice. It only answers for a table with no cycles.
+fn System.substitute(self) -> Substitution {
+  cycles = solve_by_substitution(@equations(List.filled(@wanted.size, 0)), @steps.size)
+  if cycles is not :no_solution { return :needs_search }
+  solve_by_substitution(@equations(@wanted), @steps.size)
 }
 
-fn System.find(self, net: [Int], cycles: [List<Int>], edit progress: Progress) -> List<List<Int>> {
+// Searches for the cycles, and then for the solutions that hold none of them.
+fn System.search(self, limits: Limits) -> Basis fails TooLarge {
+  claim if @is_modest() { succeeds }
+  claim if succeeds { result.system == self and result.limits == limits }
+  claim if succeeds and result.status == :reached_max_size { limits.max_size is not none }
+  claim if limits.max_candidates is some(most) { candidates_tried() <= most }
+  claim if succeeds and result.status == :reached_max_candidates {
+    limits.max_candidates is some(most) and candidates_tried() == most
+  }
+
+  var progress = Progress { limits }
+  nothing = List.filled(@wanted.size, 0)
+  if @wanted != nothing {
+    equations = @equations(@wanted)
+    proof modest_table_has_modest_equations(self, @wanted, equations)
+    progress.send_scout(equations, @steps.size)
+  }
+
+  cycles = @sorted_solutions_for(nothing, [], edit progress)
+  if @wanted == nothing {
+    return Basis { system: self, solutions: cycles, cycles, limits, status: progress.status }
+  }
+
+  solutions = @sorted_solutions_for(@wanted, cycles, edit progress)
+  Basis { system: self, solutions, cycles, limits, status: progress.status }
+}
+
+// The indivisible combinations that leave this net result, smallest first. It only puts a search of
+// equations in the table's terms, and Progress.search_both_forms does the searching.
+fn System.sorted_solutions_for(
+  self,
+  net: [Int],
+  cycles: [List<Int>],
+  edit progress: Progress,
+) -> List<List<Int>> {
   require net.size == @wanted.size
   proved require every cycle in cycles { cycle.size == @steps.size and runs_a_step(cycle) }
   proved require progress.keeps_to_limit() and progress.has_sound_scout()
@@ -313,7 +322,7 @@ fn System.find(self, net: [Int], cycles: [List<Int>], edit progress: Progress) -
 
   equations = @equations(net)
   proof modest_table_has_modest_equations(self, net, equations)
-  smallest_first(progress.find(equations, @steps.size, cycles))
+  smallest_first(progress.search_both_forms(equations, @steps.size, cycles))
 }
 
 // Sorts by the total number of steps, and then by the counts.

@@ -221,10 +221,10 @@ test "a limit of twice the candidates that a search takes without one changes no
   system = System(drawn.map(step => [step[0], step[1]]), wanted: [wanted[0], wanted[1]])
   limits = Limits { max_size: size.map(n => Size(n)) }
   var progress = Progress { limits }
-  cycles = system.find([0, 0], [], edit progress)
+  cycles = system.sorted_solutions_for([0, 0], [], edit progress)
   var enough = progress.tried
   if system.wanted != [0, 0] {
-    _ = system.find(system.wanted, cycles, edit progress)
+    _ = system.sorted_solutions_for(system.wanted, cycles, edit progress)
     enough = 2 * progress.tried
   }
 

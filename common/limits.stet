@@ -23,6 +23,13 @@ pub spec fn is_within(counts: [Int], max_size: Int?) -> Bool {
   if max_size is some(most) { counts.sum() <= most } else { true }
 }
 
+// Whether the counts add up to more than a limit, if it's set.
+pub fn exceeds(counts: [Int], limit: Size?) -> Bool {
+  claim result == not is_within(counts, limit)
+
+  limit is some(most) and counts.sum(count => i128(count)) > most
+}
+
 // Whether a lean plan, or a solution for a wanted result, is small enough that these limits can't
 // hide it.
 pub spec fn Limits.promise(self, counts: [Int]) -> Bool {

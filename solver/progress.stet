@@ -69,7 +69,7 @@ pub fn Progress.send_scout(edit self, equations: [Equation], step_count: Size) {
 // Evening the equations out speeds most tables up, but it makes a sparse one such as a long barter
 // ring exponentially slower. So both forms are searched in turns, until one of them finishes.
 // Evening also scales the numbers up, so if those overflow, the plain search goes on alone.
-pub fn Progress.find(
+pub fn Progress.search_both_forms(
   edit self,
   equations: [Equation],
   step_count: Size,

@@ -23,7 +23,7 @@ test "at max_candidates, the searches have had equal turns, and the one with mos
     evened = evened_out(equations, step_count) else panic("small numbers fit")
     for turns in 0..100 {
       var progress = Progress { limits: Limits { max_candidates: 2 * turns } }
-      found = progress.find(equations, step_count, [])
+      found = progress.search_both_forms(equations, step_count, [])
       if progress.status == :complete { break }
 
       (by_plain, by_evened) = (found_alone(equations, turns), found_alone(evened, turns))
@@ -63,9 +63,9 @@ test "a race goes on if the scout overflows, but then fails if it reaches the li
   too_large = List.filled(3, Equation { amounts: [Int.max_value(), -1], wanted: 1 })
   var progress = Progress { limits: Limits { max_candidates: 43 } }
   progress.send_scout(too_large, 2)
-  expect progress.find(ordinary, 2, []) == [[40, 1]] and progress.status == :complete
+  expect progress.search_both_forms(ordinary, 2, []) == [[40, 1]] and progress.status == :complete
 
   progress = Progress { limits: Limits { max_candidates: 42 } }
   progress.send_scout(too_large, 2)
-  expect progress.find(ordinary, 2, []) fails TooLarge {}
+  expect progress.search_both_forms(ordinary, 2, []) fails TooLarge {}
 }

@@ -9,11 +9,15 @@ import ../common/huge { as_ints, divide, exact_division, is_negative, shortfall,
 import ../common/vectors { magnitude }
 import ./solutions { is_solution }
 
-// Returns the only solution, or an empty list if there's none. It returns none if some step can't
-// be settled this way, or if the solution has a count that doesn't fit in an Int.
-pub fn solve_by_substitution(equations: [Equation], step_count: Size) -> List<List<Int>>? {
+pub type Substitution =
+  | only_solution(List<Int>)
+  | no_solution
+  // Some step can't be settled this way, or the solution has a count that doesn't fit in an Int.
+  | needs_search
+
+pub fn solve_by_substitution(equations: [Equation], step_count: Size) -> Substitution {
   proved require have_steps(equations, step_count)
-  claim if result is some(found) { are_all_solutions(found, equations, step_count) }
+  claim result.is_true_of(equations, step_count)
 
   // The counts may have any size, since they can outgrow an Int before one shows that there's no
   // solution. Those that aren't known yet are 0.
@@ -22,7 +26,7 @@ pub fn solve_by_substitution(equations: [Equation], step_count: Size) -> List<Li
   while is_known.has(false) {
     invariant are_settled(values(counts), is_known, equations)
 
-    (item, step) = try next_to_settle(equations, is_known)
+    (item, step) = next_to_settle(equations, is_known) else return :needs_search
     proof only_unknown_makes_up_shortfall(values(counts), is_known, equations, item, step)
     equation = equations[item]
     amount = equation.amounts[step]
@@ -41,15 +45,15 @@ pub fn solve_by_substitution(equations: [Equation], step_count: Size) -> List<Li
       )
     }
 
-    if is_negative(runs.quotient) or not runs.remainder.is_zero() { return [] }
+    if is_negative(runs.quotient) or not runs.remainder.is_zero() { return :no_solution }
     counts[step] = runs.quotient
     is_known[step] = true
   }
 
-  if equations.any(equation => not still_wanted(equation, counts).is_zero()) { return [] }
+  if equations.any(equation => not still_wanted(equation, counts).is_zero()) { return :no_solution }
 
-  solution = try as_ints(counts)
-  if solution.all(count => count == 0) { [] } else { [solution] }
+  solution = as_ints(counts) else return :needs_search
+  if solution.all(count => count == 0) { :no_solution } else { :only_solution(solution) }
 }
 
 // How much more of the item is wanted than these counts leave.
@@ -92,9 +96,9 @@ fn only_unknown(equation: Equation, is_known: [Bool]) -> Size? {
   found
 }
 
-pub spec fn are_all_solutions(found: [List<Int>], equations: [Equation], step_count: Int) -> Bool {
-  found.size <= 1 and every counts: List<Int> {
-    is_solution(equations, step_count, counts) == (found.size == 1 and found[0] == counts)
+pub spec fn Substitution.is_true_of(self, equations: [Equation], step_count: Int) -> Bool {
+  self is :needs_search or every counts: List<Int> {
+    is_solution(equations, step_count, counts) == (self is :only_solution(only) and only == counts)
   }
 }
 
