@@ -18,7 +18,8 @@ import ./common/vectors {
   has_no_repeats, runs_a_step, take_out_all,
 }
 import ./planner/order { Order }
-import ./planner/race { drafts_tried, find_lean_plans }
+import ./planner/race { find_lean_plans }
+import ./planner/team { drafts_tried }
 import ./solver/headroom { are_modest }
 import ./solver/progress { Progress, candidates_tried }
 import ./solver/solutions { all_hold, check_all }

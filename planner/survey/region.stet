@@ -8,7 +8,7 @@ import ../../common/divisibility {
   times_in,
 }
 import ../../common/factors { factors_of_others }
-import ../../common/huge { divide, is_negative, length, product, values }
+import ../../common/huge { divide, is_negative, product, values }
 import ../../common/vectors { dot, dot_after_growing, dot_after_runs, magnitude }
 import ./congruences { Progression, comes_out_even, is_in_progression, solve_congruence }
 import ./rules { Rule }
@@ -29,16 +29,6 @@ pub fn Region.all(step_count: Size) -> Region {
     least: List.filled(step_count, Integer.from_int(0)),
     strides: List.filled(step_count, Integer.from_int(1)),
   }
-}
-
-// About how many times longer its numbers take to work with than small ones.
-pub fn Region.effort(self) -> F64 {
-  var most = 1.0
-  for step, count in @least {
-    most = max(most, length(count) / 8.0 + length(@strides[step]).powi(2))
-  }
-
-  most
 }
 
 // The counts in which the step runs more than its least, and the others run just theirs.

@@ -3,7 +3,6 @@
 // The steps are taken out of those one at a time, suppliers first. Each leaves a rule about itself
 // and the later steps. So if their counts meet their rules, it has a count that meets its own, and
 // counts can be chosen from the last step back without a dead end.
-import math
 import ../order { Order }
 import ./rules { Rule, all_are_met, eliminate }
 
@@ -15,7 +14,7 @@ pub type Rulebook {
   // Whether no item has two steps that make it, and no steps form a loop.
   pub readonly is_plain: Bool,
   // The steps that are still to be taken out, next one last, and the rules that are left for them.
-  steps: List<Size>,
+  pub readonly steps: List<Size>,
   pub readonly remaining: List<Rule>,
 }
 
@@ -64,18 +63,6 @@ fn is_made_plainly(amounts: [Int], turns: [Size]) -> Bool {
 }
 
 pub fn Rulebook.is_finished(self) -> Bool { @remaining.is_empty() }
-
-// About how much arithmetic it will take to advance.
-pub fn Rulebook.effort(self, order: ProofOnly<Order>) -> F64 {
-  proved require @is_for(order)
-
-  step = @steps.last() else return 1.0
-  math.sum(@remaining.filter_map(rule => if rule.amounts[step].is_zero() {
-    none
-  } else {
-    rule.effort()
-  }))
-}
 
 // Takes the next step out. With none left, a rule that still wants something can never be met.
 pub fn Rulebook.advance(edit self, order: Order) {

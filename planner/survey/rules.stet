@@ -6,7 +6,7 @@ import big { Integer }
 import ../../common/divisibility { divides, divides_in_turn, negating_keeps_factor, times_in }
 import ../../common/equations { Equation }
 import ../../common/factors { extended_gcd, factor_of_all }
-import ../../common/huge { divide, is_negative, length, product, shortfall, values }
+import ../../common/huge { divide, is_negative, product, shortfall, values }
 import ../../common/vectors { dot, dot_of_sum, is_sum }
 
 // Unless the counts may leave more than is wanted, they have to differ from it by a multiple of the
@@ -49,13 +49,6 @@ pub fn Rule.gap(self, counts: [Integer]) -> Integer {
   gap = remainder(rest, @modulus)
   proof negating_keeps_factor(@modulus.value(), @surplus(values(counts)))
   gap
-}
-
-// About how much arithmetic it takes to work with the rule, counting 1 for a small amount.
-pub fn Rule.effort(self) -> F64 {
-  var total = 1.0 + F64(@amounts.size) / 16.0
-  for amount in @amounts { total += length(amount).powi(2) }
-  total
 }
 
 fn remainder(number: Integer, modulus: Integer) -> Integer {

@@ -7,7 +7,6 @@
 
 part survey_proof
 
-import math
 import ../../common/huge { as_ints, values }
 import ../../common/known { Known }
 import ../../common/overflow { TooLarge }
@@ -15,20 +14,19 @@ import ../../common/vectors { contains, fits, has_no_repeats }
 import ../order { Order }
 import ./region { Region, some_closer_is_raised }
 import ./rulebook { Rulebook }
+import ./rules { Rule }
 
 // A region that's waiting to be raised by each of these steps, last first. The earlier ones are
 // frozen meanwhile, so no plan is found before one that's inside it.
 type Branch { region: Region, steps: List<Size> }
 
 pub type Survey {
-  book: Rulebook,
+  pub readonly book: Rulebook,
   found: Known,
   branches: List<Branch>,
   // The region that's being narrowed, and the positions of the rules that may still narrow it.
-  region: Region?,
+  pub readonly region: Region?,
   waiting: List<Size>,
-  // How much more arithmetic it may do before the planners have another candidate.
-  credit: F64 = 0.0,
 }
 
 pub fn Survey.new(order: Order) -> Survey {
@@ -51,39 +49,15 @@ pub fn Survey.lean_plans(self, order: ProofOnly<Order>) -> List<List<Int>> {
   copy @found.combinations
 }
 
-// Advances as far as it can afford for one candidate of the planners'. That gives it about half of
-// the time on a table that suits it, and a tenth on any other.
-pub fn Survey.take_turn(edit self, order: Order) fails TooLarge {
-  proved require @is_sound(order)
-  claim if succeeds { @is_sound(order) }
-
-  (steps, items) = (F64(order.step_count), F64(order.equations.size))
-  @credit += if @book.is_plain {
-    (16.0 + steps * items) / 64.0
-  } else {
-    (16.0 + steps + items) / 512.0
-  }
-
-  while @credit > 0.0 and not @is_finished() {
-    @credit -= @effort(proof_only(order))
-    @advance(order)
-  }
-}
-
-// About how much arithmetic it will take to advance.
-fn Survey.effort(self, order: ProofOnly<Order>) -> F64 {
+// The rule that will narrow the region next, unless it's ready to be split.
+pub fn Survey.next_rule(self, order: ProofOnly<Order>) -> read Rule? {
   proved require @is_sound(order)
 
-  if not @book.is_finished() { return 1.0 + 4.0 * @book.effort(order) }
-
-  region = @region else return 1.0 + F64(@book.turns.size)
-  at = @waiting.first()
-    else return region.effort() * math.sum(@book.rules.map(rule => rule.effort()))
-  region.effort() * @book.rules[at].effort()
+  @book.rules[try @waiting.first()]
 }
 
 // Does a little more of the search. It fails if that finds a lean plan whose counts don't fit.
-fn Survey.advance(edit self, order: Order) fails TooLarge {
+pub fn Survey.advance(edit self, order: Order) fails TooLarge {
   proved require @is_sound(order) and not @is_finished()
   claim if succeeds { @is_sound(order) }
 
