@@ -1,4 +1,4 @@
-import ./order { order_of }
+import ./helpers { order_of }
 
 fn forced_counts(rows: [List<Int>], marked: [Int]) -> List<Int>? {
   order = order_of(rows, marked)

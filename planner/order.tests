@@ -1,9 +1,4 @@
-// Each row has an item's amounts, and then what's wanted of it.
-pub fn order_of(rows: [List<Int>], marked: [Int]) -> Order {
-  step_count = rows[0].size - 1
-  equations = rows.map(row => Equation { amounts: copy row[..step_count], wanted: row[step_count] })
-  Order(equations, List.filled_by(rows.size, item => marked.has(item)), step_count)
-}
+import ./helpers { order_of }
 
 test "only a marked item may be left over, and none may fall short" {
   order = order_of([[2, 0, 3], [1, 1, 2]], marked: [0])

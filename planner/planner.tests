@@ -1,4 +1,4 @@
-import ./order { order_of }
+import ./helpers { Amount, all_plans, drawn_order, order_of }
 
 fn finished(order: Order, max_size: Size? = none) -> Planner {
   var planner = Planner(order, max_size, each(Style.all))
@@ -26,21 +26,12 @@ test "a planner has nothing to try if running no step is a plan" {
   expect planner.is_finished() and planner.lean_plans(proof_only(order)) == [[0, 0]]
 }
 
-pub fn all_plans(order: Order, style: Style) -> List<List<Int>> {
-  var planner = Planner(order, none, style)
-  while not planner.is_finished() { planner.advance(order) }
-  planner.lean_plans(proof_only(order)).sorted()
-}
-
-type Amount = Int where -3 <= it <= 3
-
 // A race usually has the same winner on small tables, so this runs the styles separately.
 test "leaping, stepping and bounding all end, with the same plans" (
   rows: [[Amount; 5]; 3],
   is_marked: [Bool; 3],
 ) {
-  marked = List.filled_by(3, item => item).filter(item => is_marked[item])
-  order = order_of(rows.map(row => row.map(amount => Int(amount))), marked)
+  order = drawn_order(rows, is_marked)
   expect all_plans(order, :leaping) == all_plans(order, :stepping)
   expect all_plans(order, :leaping) == all_plans(order, :bounding)
 }

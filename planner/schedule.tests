@@ -1,4 +1,4 @@
-import ./order { order_of }
+import ./helpers { order_of }
 
 // The first few turns of a search, which mustn't finish within them.
 fn turns(count: Int, order: Order, limits: Limits) -> List<Turn> {

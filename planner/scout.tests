@@ -1,4 +1,4 @@
-import ./order { order_of }
+import ./helpers { order_of }
 
 fn scout_after(turns: Int, order: Order, max_size: Size? = none) -> Scout {
   var scout = Scout(order, max_size)

@@ -1,3 +1,4 @@
+import ../common/rows { equations_of }
 import ./search { Search }
 
 type Amount = Int where -4 <= it <= 4
@@ -10,8 +11,7 @@ fn solve(equations: [Equation]) -> List<List<Int>> {
 
 // A race usually has the same winner on small tables, so this tries the two forms separately.
 test "evened equations have the same solutions" (rows: [[Amount; 5]; 3]) {
-  equations =
-    rows.map(row => Equation { amounts: row[..4].map(amount => Int(amount)), wanted: row[4] })
+  equations = equations_of(rows.map(row => row.map(amount => Int(amount))))
   evened = evened_out(equations, 4) else panic("small numbers fit")
   expect solve(evened) == solve(equations)
 }

@@ -1,8 +1,7 @@
-// Each row has an item's amounts, and then what's wanted of it.
+import ../common/rows { equations_of }
+
 fn solved(rows: [List<Int>]) -> Substitution {
-  step_count = rows[0].size - 1
-  equations = rows.map(row => Equation { amounts: copy row[..step_count], wanted: row[step_count] })
-  solve_by_substitution(equations, step_count)
+  solve_by_substitution(equations_of(rows), rows[0].size - 1)
 }
 
 test "substitution works out each count of a line from the one after it" {

@@ -1,14 +1,9 @@
-import big { Integer }
-import ../order { order_of }
+import ../helpers { is_met, order_of }
 
 fn finished(order: Order) -> Rulebook {
   var book = Rulebook(order)
   while not book.is_finished() { book.advance(order) }
   book
-}
-
-fn is_met(rule: Rule, counts: [Int]) -> Bool {
-  rule.gap(counts.map(count => Integer.from_int(count))).is_zero()
 }
 
 test "a step comes after its suppliers, and a loop loses no step" {

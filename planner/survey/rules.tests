@@ -1,12 +1,12 @@
+import ../../common/rows { equations_of }
+import ../helpers { is_met }
+
 type Amount = Int where -6 <= it <= 6
 
-fn are_met(rules: [Rule], counts: [Int]) -> Bool {
-  rules.all(rule => rule.gap(counts.map(count => Integer.from_int(count))).is_zero())
-}
+fn are_met(rules: [Rule], counts: [Int]) -> Bool { rules.all(rule => is_met(rule, counts)) }
 
-// Each row has an item's amounts, and then what's wanted of it.
 fn exact_rules(rows: [List<Int>]) -> List<Rule> {
-  rows.map(row => Rule.of(Equation { amounts: copy row[..3], wanted: row[3] }, allows_more: false))
+  equations_of(rows).map(equation => Rule.of(equation, allows_more: false))
 }
 
 test "a rule that allows more only has a gap if the counts fall short" {

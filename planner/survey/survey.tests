@@ -1,5 +1,4 @@
-import ../order { order_of }
-import ../planner { all_plans }
+import ../helpers { Amount, all_plans, drawn_order, order_of }
 
 // The lean plans, or none if the survey doesn't finish soon.
 fn surveyed(order: Order) -> List<List<Int>>? {
@@ -31,13 +30,10 @@ test "a survey doesn't refuse for a plan that's too large but isn't lean" {
   expect surveyed(order_of(rows, marked: [0, 1, 2, 3])) == [[0, 0, 0, 1]]
 }
 
-type Amount = Int where -3 <= it <= 3
-
 test "a survey that finishes has the planners' plans" (
   rows: [[Amount; 5]; 3],
   is_marked: [Bool; 3],
 ) {
-  marked = List.filled_by(3, item => item).filter(item => is_marked[item])
-  order = order_of(rows.map(row => row.map(amount => Int(amount))), marked)
+  order = drawn_order(rows, is_marked)
   if surveyed(order) is some(plans) { expect plans == all_plans(order, :leaping) }
 }
