@@ -25,7 +25,7 @@
 - `TooLarge` always reads "the numbers are too large to work with", and `:missing_piece` reads "no breakdown was found in this partial list, but a complete list would give one".
 - A table leaves no choice if, time after time, some item has just one step whose count isn't known. `solve_partial` works those counts out as it sets up, so such a table with no solution is complete under any limits. One whose solution has more runs than `max_candidates` is searched like any other.
 - `max_candidates` doesn't limit setting up, which takes time in proportion to the table's size, times the number of steps or of items, whichever is less.
-- Several searches take turns, and share `max_candidates`. The first to finish decides the status. Every second candidate goes to a scout for the small answers that rule 7 promises, until it has none left to try. The scout never finishes a list, and the others do within twice the candidates that they'd take alone.
+- Several searches take turns, and share `max_candidates`. The first to finish decides the status. Every second candidate goes to a scout for the small answers that rule 7 promises, until it has none left to try. The scout never finishes a list.
 - A search for solutions looks for the cycles first, and a table of several items is searched in two forms. At `max_candidates`, the cycles come from the form that has found more, so a higher limit may list other cycles. The solutions for a wanted result are all that either form or the scout has found.
 - If the numbers of the scout for solutions don't fit in 128 bits, the search goes on without it. Should it then reach `max_candidates`, the call fails with `TooLarge`, since a list could break rule 7.
 - A table of several items is searched for plans in three styles. If the numbers of the scout or of the two quick styles don't fit in 128 bits, the call fails with `TooLarge`. The slow style gets one candidate in every 32 + 2 × steps × items. A list at `max_candidates` takes no plans from it, and if its numbers don't fit, the search goes on without it.

@@ -1,6 +1,11 @@
 // A depth-first search for the lean plans. Like the search for solutions, it adds one step at a
 // time, and only one that works against what's still wrong. It may also add the runs that are
 // forced.
+//
+// It steers only by what's lacking or isn't allowed to be left, so the size of a leftover seldom
+// matters, unless a loop piles it up. But exact items with large amounts may still take about as
+// many candidates as their plans and loops have runs. It has no cache, and holds only the plans and
+// the loops that it has met, and the drafts on its way. loops.stet says why it ends.
 
 part planner_proof, planner_work_proof
 

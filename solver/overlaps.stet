@@ -9,7 +9,7 @@ import ./steering { overlap_of }
 
 // How many more numbers may be kept than the table has. They take 256 MB, which holds every row for
 // up to 4,096 steps. With much less, a search for short cycles among 3,000 steps is 7 times as
-// slow.
+// slow. Each of a table's two forms has this much, and so has the scout.
 const spare_room = 1 << 24
 
 pub type Overlaps {

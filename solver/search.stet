@@ -1,5 +1,7 @@
 // The search of Contejean and Devie (1994), in its depth-first form. The only candidates that it
-// holds are on the way to the one that it's trying, and there's at most one for each step.
+// holds are on the way to the one that it's trying, and there's at most one for each step. That
+// it ends isn't proved here, though their paper proves it. A candidate takes longer as more
+// solutions are found, since it's compared with them.
 
 part search_proof, search_work_proof
 

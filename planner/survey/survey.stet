@@ -120,6 +120,7 @@ fn Survey.split(edit self, take region: Region, order: ProofOnly<Order>) fails T
     proof some_closer_is_raised(region, rule, steps)
 
     // The step that's furthest upstream is tried first, since it can always meet its own rule.
+    // The index in this key is why the proofs rest on sorted_by's assumed claim, as README.md says.
     @branches.push(Branch { region, steps: steps.sorted_by(step => -@book.turns[step]) })
     return
   }
