@@ -30,7 +30,6 @@ pub fn find_lean_plans(order: Order, limits: Limits) -> Findings fails TooLarge 
 
   var team = Team(order, limits, styles_for(order)), schedule = Schedule(order, limits)
   loop {
-    invariant team.is_sound(order, limits) and schedule.limits == limits
     invariant schedule.tried == drafts_tried()
       and (team.is_complete() or not order.is_met_already())
     invariant if limits.max_candidates is some(most) {

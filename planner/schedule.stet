@@ -157,7 +157,6 @@ fn share_per_candidate(order: Order, is_plain: Bool) -> F64 {
 fn time_to_advance(survey: Survey, order: ProofOnly<Order>) -> F64 {
   proved require survey.is_sound(order)
 
-  proof survey.has_book_for(order)
   book = survey.book
   if not book.is_finished() { return 1.0 + passes_to_mix * time_to_take_out(book, order) }
 

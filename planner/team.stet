@@ -107,6 +107,7 @@ pub fn Team.winning_list(self, order: ProofOnly<Order>, limits: ProofOnly<Limits
   }
 
   if @planners.first_where(planner => planner.is_finished()) is some(winner) {
+    // So the status only names max_size if the caller set it.
     proof winner.only_a_limit_cuts(order)
     status: Status = if winner.was_cut { :reached_max_size } else { :complete }
     return Findings { plans: winner.lean_plans(order), status }

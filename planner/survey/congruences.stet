@@ -38,7 +38,6 @@ pub fn solve_congruence(amount: Integer, gap: Integer, modulus: Integer) -> Prog
     multiplier.value(),
   )
   proof is_times_in(modulus.value(), factor.value(), stride.value())
-  proof is_times_in(gap.value(), factor.value(), share.quotient.value())
   if not share.remainder.is_zero() { return none }
 
   spec any_one = first.value()

@@ -47,11 +47,6 @@ pub spec fn Survey.is_sound(self, order: Order) -> Bool {
   @is_valid(order) and every plan: List<Int> { not order.is_lean(plan) or @accounts_for(plan) }
 }
 
-pub proof fn Survey.has_book_for(self, order: Order) {
-  require @is_sound(order)
-  claim @book.is_for(order)
-}
-
 proof fn least_plan_is_lean(survey: Survey, region: Region, plan: [Int], order: Order) {
   require survey.is_sound_with(region, order),
     fits(plan),
